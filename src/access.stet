@@ -1,0 +1,42 @@
+// Who is calling, and which rows they may reach. A statement takes each table from one of these
+// functions, so a handler can't forget the rule.
+
+import keys
+import sql
+import server/auth
+import server/http { Staff }
+import server/tables
+
+// ## Callers
+
+// In order of rank, since the library knows a role by its number.
+pub type Role = family | teacher
+
+pub type Teacher = Staff<Text>
+
+const teacher_id: Str = "teacher"
+
+data TokenOwner is sql.Row { id: Int }
+
+// The teacher's token is a setting. A family's is stored, as its hash.
+pub fn sign_in(request: http.SignInRequest, teacher_token: keys.Key) -> auth.SignIn<Text> {
+  proof = auth.verify_key("TEACHER_TOKEN", request.bearer(), teacher_token) catch e {
+    return auth.key_unavailable(e)
+  }
+
+  if proof is not none {
+    return auth.by_proof_lookup(proof, _ => :found(copy teacher_id, Int(Role.teacher)))
+  }
+
+  auth.by_hash(request.bearer(), hash => {
+    owner = Families.whole().find_by_token<TokenOwner>("token_hash", hash) else return :unknown
+    :found("{owner.id}", Int(Role.family))
+  })
+}
+
+// ## Tables
+
+pub type Families {}
+Families is tables.Shared { name = "family" }
+
+pub fn families(_: Teacher) -> sql.Writable<Families, sql.Everyone> { Families.rows() }

@@ -1,0 +1,18 @@
+// The tables. The tests check every statement in the program against them.
+import server/db
+import server/idempotency_sql
+
+pub type Migrations {}
+
+// At startup the server runs any of these that it hasn't run before. To change a table, add a step
+// at the end, and never edit one that has run.
+pub Migrations is db.Schema {
+  steps = [
+    db.app_id("662368382af94ad0"),
+    idempotency_sql.create_table,
+    db.step(
+      "create_family",
+      "create table family (id bigserial primary key, name text not null, token_hash bytea unique)",
+    ),
+  ]
+}
