@@ -1,0 +1,18 @@
+// Days and times as they are in Chennai.
+import time { Date, TimeOfDay }
+
+// India has one time zone, and doesn't change its clocks.
+const utc_offset = 330m
+
+pub fn today(now: Moment) -> Date { time.date(now + utc_offset) }
+
+pub fn moment_of(day: Date, at: TimeOfDay) -> Moment { day.at(at) - utc_offset }
+
+// Some days in a row, including both ends.
+pub data Span { first_day: Date, last_day: Date }
+
+pub fn Span.covers(self, day: Date) -> Bool { @covers_number(day.day_number()) }
+
+pub fn Span.covers_number(self, day: Int) -> Bool {
+  @first_day.day_number() <= day <= @last_day.day_number()
+}
