@@ -4,7 +4,7 @@
 import keys
 import sql
 import server/auth
-import server/http { Staff }
+import server/http { SignedIn, Staff }
 import server/tables
 
 // ## Callers
@@ -13,6 +13,7 @@ import server/tables
 pub type Role = family | teacher
 
 pub type Teacher = Staff<Text>
+pub type AnyUser = SignedIn<Text>
 
 const teacher_id: Str = "teacher"
 
@@ -34,9 +35,28 @@ pub fn sign_in(request: http.SignInRequest, teacher_token: keys.Key) -> auth.Sig
   })
 }
 
-// ## Tables
+// ## Families
 
 pub type Families {}
 Families is tables.Shared { name = "family" }
 
 pub fn families(_: Teacher) -> sql.Writable<Families, sql.Everyone> { Families.rows() }
+
+// ## The timetable
+// Everyone may read it, and only the teacher may change it.
+
+pub type Levels {}
+Levels is tables.Shared { name = "level" }
+
+pub fn levels() -> sql.Rows<Levels> { Levels.rows().read_only() }
+pub fn levels_to_edit(_: Teacher) -> sql.Writable<Levels, sql.Everyone> { Levels.rows() }
+
+pub type Groups {}
+
+Groups is tables.Shared {
+  name = "class_group"
+  fixed = ["level_id"]
+}
+
+pub fn groups() -> sql.Rows<Groups> { Groups.rows().read_only() }
+pub fn groups_to_edit(_: Teacher) -> sql.Writable<Groups, sql.Everyone> { Groups.rows() }

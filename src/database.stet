@@ -14,5 +14,17 @@ pub Migrations is db.Schema {
       "create_family",
       "create table family (id bigserial primary key, name text not null, token_hash bytea unique)",
     ),
+    db.step(
+      "create_groups",
+      """
+        create table level (id bigserial primary key, name text not null unique);
+        create table class_group (
+          id bigserial primary key,
+          name text not null,
+          level_id bigint not null references level,
+          seats bigint not null check (seats > 0),
+          unique (id, level_id))
+        """,
+    ),
   ]
 }

@@ -11,9 +11,11 @@ import server/http
 import ./access { Role }
 import ./database
 import ./families
+import ./groups
 
 fn add_routes(edit router: http.Router<Text>) {
   families.add_routes(edit router)
+  groups.add_routes(edit router)
   router.health("/healthz", () => true)
 }
 

@@ -36,3 +36,12 @@ pub fn add_family(name: Str) -> Family {
   token = teacher().post("/families/{id}/token", "").text_at("token")
   Family { id, client: with_token(name, token) }
 }
+
+pub fn add_level(name: Str) -> Int {
+  id_of(teacher().post("/levels", json.object().put("name", name).finish()))
+}
+
+pub fn add_group(level: Int, seats: Int = 10) -> Int {
+  body = json.object().put("name", "A group").put("level_id", level).put("seats", seats)
+  id_of(teacher().post("/groups", body.finish()))
+}
