@@ -60,3 +60,13 @@ Groups is tables.Shared {
 
 pub fn groups() -> sql.Rows<Groups> { Groups.rows().read_only() }
 pub fn groups_to_edit(_: Teacher) -> sql.Writable<Groups, sql.Everyone> { Groups.rows() }
+
+pub type Classes {}
+
+Classes is tables.Shared {
+  name = "class"
+  fixed = ["group_id", "level_id", "day", "starts", "ends"]
+}
+
+pub fn classes() -> sql.Rows<Classes> { Classes.rows().read_only() }
+pub fn classes_to_edit(_: Teacher) -> sql.Writable<Classes, sql.Everyone> { Classes.rows() }

@@ -1,10 +1,14 @@
 // Inputs and replies that several routes share.
 import json { Json }
 import sql { Row }
+import time { Date }
 import server/owned
 
 pub type Name = Text where 1 <= it.char_count() <= 200
 pub data Named is Json { name: Name }
+
+// These years leave room for any expiration date that follows from them.
+pub type Day = Date where 2000 <= it.year <= 2999, "must be in the years 2000 to 2999"
 
 pub data Added is Json, Row { id: Int }
 

@@ -26,5 +26,21 @@ pub Migrations is db.Schema {
           unique (id, level_id))
         """,
     ),
+    db.step(
+      "create_class",
+      """
+        create table class (
+          id bigserial primary key,
+          group_id bigint not null,
+          level_id bigint not null,
+          day date not null,
+          starts time not null,
+          ends time not null check (ends > starts),
+          seats bigint not null check (seats > 0),
+          foreign key (group_id, level_id) references class_group (id, level_id),
+          unique (group_id, day, starts));
+        create index class_by_day on class (day, starts, id)
+        """,
+    ),
   ]
 }

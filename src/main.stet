@@ -9,6 +9,7 @@ import server/config
 import server/db { Db }
 import server/http
 import ./access { Role }
+import ./classes
 import ./database
 import ./families
 import ./groups
@@ -16,6 +17,7 @@ import ./groups
 fn add_routes(edit router: http.Router<Text>) {
   families.add_routes(edit router)
   groups.add_routes(edit router)
+  classes.add_routes(edit router)
   router.health("/healthz", () => true)
 }
 

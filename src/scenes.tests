@@ -1,11 +1,13 @@
 // Helpers for the tests that run the real server beside an empty database, on a simulated network
-// and clock. Each begins on Monday 2027-03-01, at 14:30 in Chennai.
+// and clock. Each begins on Monday 2027-03-01, at 14:30 in Chennai. A day is given by its
+// number, counting that one as 1.
 import json
 import server/db { Schema }
 import server/scenarios { Reply, TestClient, as_user }
 import server/test_db
 import ./database
 import ./main
+import ./rules/samples { march }
 
 const teacher_token: Str = "the teacher's token for tests"
 
@@ -29,6 +31,11 @@ pub fn id_of(reply: Reply) -> Int {
   reply.int_at("id")
 }
 
+// Returns one field of each item in a list.
+pub fn column(reply: Reply, field: Str) -> List<Text> {
+  List.filled_by(reply.int_at("items.size"), at => reply.text_at("items.{at}.{field}"))
+}
+
 pub data Family { id: Int, client: TestClient }
 
 pub fn add_family(name: Str) -> Family {
@@ -44,4 +51,24 @@ pub fn add_level(name: Str) -> Int {
 pub fn add_group(level: Int, seats: Int = 10) -> Int {
   body = json.object().put("name", "A group").put("level_id", level).put("seats", seats)
   id_of(teacher().post("/groups", body.finish()))
+}
+
+fn days(first: Int, last: Int) -> json.Writer {
+  json.object().put("first_day", march(first)).put("last_day", march(last))
+}
+
+pub fn add_term(
+  group: Int,
+  weekdays: List<Text>,
+  first: Int,
+  last: Int,
+  starts: Str = "17:00",
+  ends: Str = "18:00",
+) -> Reply {
+  body = days(first, last).put("weekdays", weekdays).put("starts", starts).put("ends", ends)
+  teacher().post("/groups/{group}/classes", body.finish())
+}
+
+pub fn class_on(group: Int, day: Int) -> Int {
+  teacher().get("/classes?group_id={group}&from={march(day)}&to={march(day)}").int_at("items.0.id")
 }

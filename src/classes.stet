@@ -1,0 +1,103 @@
+// The timetable's routes. The teacher adds a group's classes a term at a time.
+import error
+import format
+import json { Json }
+import sql { Row }
+import time { Date, TimeOfDay }
+import server/db { Page, Tx }
+import server/http { Created }
+import server/verbs { Verbs }
+import ./access { AnyUser, Teacher }
+import ./api { Day, Paging }
+import ./groups
+import ./rules/timetable { Class }
+
+pub fn add_routes(edit router: http.Router<Text>) {
+  router.query("GET /classes", list_classes)
+  router.change("POST /groups/:id/classes", create_classes)
+  router.change("DELETE /classes/:id", delete_class)
+}
+
+pub data ClassView is Json {
+  id: Int,
+  group_id: Int,
+  level_id: Int,
+  day: Date,
+  starts: TimeOfDay,
+  ends: TimeOfDay,
+}
+
+pub fn view(class: Class) -> ClassView {
+  Class { id, group_id, level_id, day, starts, ends, .. } = class
+  ClassView { id, group_id, level_id, day, starts, ends }
+}
+
+data Filter is http.Query { group_id: Int? = none, from: Day? = none, to: Day? = none }
+data Listed is Json { class: format.Flat<ClassView>, seats: Int }
+
+fn list_classes(_: AnyUser, edit tx: Tx, filter: Filter, paging: Paging) -> Page<Listed> {
+  var rows = access.classes()
+  if filter.group_id is some(id) { rows = rows.where("group_id = {id}") }
+  if filter.from is some(day) { rows = rows.where("day >= {day}") }
+  if filter.to is some(day) { rows = rows.where("day <= {day}") }
+
+  page = tx.page<Class>(rows, "day, starts, id", paging.page())
+  items = page.items.map(class => Listed { class: format.Flat(view(class)), seats: class.seats })
+  Page { items, next: page.next }
+}
+
+type Weekday = mon | tue | wed | thu | fri | sat | sun
+type Weekdays = List<Weekday> where not it.is_empty(), "can't be empty"
+
+data Term is Json {
+  first_day: Day,
+  last_day: Day,
+  weekdays: Weekdays,
+  starts: TimeOfDay,
+  ends: TimeOfDay,
+}
+
+const longest_term_days = 3 * 366
+
+data NewClass is Row {
+  group_id: Int,
+  level_id: Int,
+  day: Date,
+  starts: TimeOfDay,
+  ends: TimeOfDay,
+  seats: Int,
+}
+
+data AddedClasses is Json { added: Int }
+
+// A class that the group already has is left as it is, so terms may overlap.
+fn create_classes(teacher: Teacher, edit tx: Tx, id: Int, term: Term) -> Created<AddedClasses> {
+  Term { first_day, last_day, weekdays, starts, ends } = term
+  error.check(starts < ends, "A class has to end after it starts.")
+  error.check(
+    0 <= time.days_between(first_day, last_day) < longest_term_days,
+    "last_day has to be within the three years from first_day.",
+  )
+
+  group = groups.find_group(edit tx, id)
+  new = first_day.through(last_day)
+    .filter(day => weekdays.any(weekday => Int(weekday) + 1 == day.weekday()))
+    .map(day => NewClass {
+      group_id: id,
+      level_id: group.level_id,
+      day,
+      starts,
+      ends,
+      seats: group.seats,
+    })
+
+  classes = access.classes_to_edit(teacher)
+  Created(AddedClasses {
+    added: tx.insert_all_new_and_count(classes, "group_id, day, starts", new),
+  })
+}
+
+// This is for a class that was added by mistake.
+fn delete_class(teacher: Teacher, edit tx: Tx, id: Int) {
+  tx.must_change("delete from {access.classes_to_edit(teacher)} where id = {id}")
+}
