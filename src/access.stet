@@ -70,3 +70,9 @@ Classes is tables.Shared {
 
 pub fn classes() -> sql.Rows<Classes> { Classes.rows().read_only() }
 pub fn classes_to_edit(_: Teacher) -> sql.Writable<Classes, sql.Everyone> { Classes.rows() }
+
+pub type Closures {}
+Closures is tables.Shared { name = "closure" }
+
+pub fn closures() -> sql.Rows<Closures> { Closures.rows().read_only() }
+pub fn closures_to_edit(_: Teacher) -> sql.Writable<Closures, sql.Everyone> { Closures.rows() }

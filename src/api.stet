@@ -10,6 +10,9 @@ pub data Named is Json { name: Name }
 // These years leave room for any expiration date that follows from them.
 pub type Day = Date where 2000 <= it.year <= 2999, "must be in the years 2000 to 2999"
 
+pub data DaysOff is Json { first_day: Day, last_day: Day, reason: Name }
+  where first_day <= last_day, "last_day can't be before first_day"
+
 pub data Added is Json, Row { id: Int }
 
 // Reads a list's `after` and `limit` from the query string.

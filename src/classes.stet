@@ -9,13 +9,16 @@ import server/http { Created }
 import server/verbs { Verbs }
 import ./access { AnyUser, Teacher }
 import ./api { Day, Paging }
+import ./closures
 import ./groups
-import ./rules/timetable { Class }
+import ./rules/timetable { Class, Status }
 
 pub fn add_routes(edit router: http.Router<Text>) {
   router.query("GET /classes", list_classes)
   router.change("POST /groups/:id/classes", create_classes)
   router.change("DELETE /classes/:id", delete_class)
+  router.change("PUT /classes/:id/cancellation", cancel_class)
+  router.change("DELETE /classes/:id/cancellation", reinstate_class)
 }
 
 pub data ClassView is Json {
@@ -33,7 +36,7 @@ pub fn view(class: Class) -> ClassView {
 }
 
 data Filter is http.Query { group_id: Int? = none, from: Day? = none, to: Day? = none }
-data Listed is Json { class: format.Flat<ClassView>, seats: Int }
+data Listed is Json { class: format.Flat<ClassView>, seats: Int, status: Status }
 
 fn list_classes(_: AnyUser, edit tx: Tx, filter: Filter, paging: Paging) -> Page<Listed> {
   var rows = access.classes()
@@ -42,7 +45,11 @@ fn list_classes(_: AnyUser, edit tx: Tx, filter: Filter, paging: Paging) -> Page
   if filter.to is some(day) { rows = rows.where("day <= {day}") }
 
   page = tx.page<Class>(rows, "day, starts, id", paging.page())
-  items = page.items.map(class => Listed { class: format.Flat(view(class)), seats: class.seats })
+  closed = closures.load(edit tx)
+  items = page.items.map(class => {
+    Listed { class: format.Flat(view(class)), seats: class.seats, status: class.status(closed) }
+  })
+
   Page { items, next: page.next }
 }
 
@@ -100,4 +107,15 @@ fn create_classes(teacher: Teacher, edit tx: Tx, id: Int, term: Term) -> Created
 // This is for a class that was added by mistake.
 fn delete_class(teacher: Teacher, edit tx: Tx, id: Int) {
   tx.must_change("delete from {access.classes_to_edit(teacher)} where id = {id}")
+}
+
+fn cancel_class(teacher: Teacher, edit tx: Tx, id: Int) { set_canceled(teacher, edit tx, id, true) }
+
+fn reinstate_class(teacher: Teacher, edit tx: Tx, id: Int) {
+  set_canceled(teacher, edit tx, id, false)
+}
+
+fn set_canceled(teacher: Teacher, edit tx: Tx, id: Int, is_canceled: Bool) {
+  classes = access.classes_to_edit(teacher)
+  tx.must_change("update {classes} set is_canceled = {is_canceled} where id = {id}")
 }

@@ -42,5 +42,16 @@ pub Migrations is db.Schema {
         create index class_by_day on class (day, starts, id)
         """,
     ),
+    db.step(
+      "create_closure",
+      """
+        alter table class add is_canceled boolean not null default false;
+        create table closure (
+          id bigserial primary key,
+          first_day date not null,
+          last_day date not null check (last_day >= first_day),
+          reason text not null)
+        """,
+    ),
   ]
 }

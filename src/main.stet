@@ -10,6 +10,7 @@ import server/db { Db }
 import server/http
 import ./access { Role }
 import ./classes
+import ./closures
 import ./database
 import ./families
 import ./groups
@@ -18,6 +19,7 @@ fn add_routes(edit router: http.Router<Text>) {
   families.add_routes(edit router)
   groups.add_routes(edit router)
   classes.add_routes(edit router)
+  closures.add_routes(edit router)
   router.health("/healthz", () => true)
 }
 

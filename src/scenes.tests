@@ -72,3 +72,11 @@ pub fn add_term(
 pub fn class_on(group: Int, day: Int) -> Int {
   teacher().get("/classes?group_id={group}&from={march(day)}&to={march(day)}").int_at("items.0.id")
 }
+
+pub fn cancel(class: Int) {
+  expect teacher().put("/classes/{class}/cancellation", "").status() == 204
+}
+
+pub fn close(first: Int, last: Int) -> Int {
+  id_of(teacher().post("/closures", days(first, last).put("reason", "Tour").finish()))
+}

@@ -1,4 +1,5 @@
 // Days and times as they are in Chennai.
+import sql { Row }
 import time { Date, TimeOfDay }
 
 // India has one time zone, and doesn't change its clocks.
@@ -9,7 +10,7 @@ pub fn today(now: Moment) -> Date { time.date(now + utc_offset) }
 pub fn moment_of(day: Date, at: TimeOfDay) -> Moment { day.at(at) - utc_offset }
 
 // Some days in a row, including both ends.
-pub data Span { first_day: Date, last_day: Date }
+pub data Span is Row { first_day: Date, last_day: Date }
 
 pub fn Span.covers(self, day: Date) -> Bool { @covers_number(day.day_number()) }
 

@@ -1,6 +1,8 @@
-// A group's classes, each on a date of its own.
+// A group's classes, each on a date of its own, and whether they're held.
+import json { Json }
 import sql { Row }
 import time { Date, TimeOfDay }
+import ./calendar { Span }
 
 pub data Class is Row {
   id: Int,
@@ -10,4 +12,13 @@ pub data Class is Row {
   starts: TimeOfDay,
   ends: TimeOfDay,
   seats: Int,
+  is_canceled: Bool,
+}
+
+pub type Status = held | canceled | closed
+pub Status is Json
+
+pub fn Class.status(self, closures: [Span]) -> Status {
+  if @is_canceled { return :canceled }
+  if closures.any(closure => closure.covers(@day)) { :closed } else { :held }
 }

@@ -1,0 +1,39 @@
+// Days on which the whole school is closed, for a holiday or a tour.
+import json { Json }
+import sql { Row }
+import time { Date }
+import server/db { Page, Tx }
+import server/http { Created }
+import server/row
+import server/verbs { Verbs }
+import ./access { AnyUser, Teacher }
+import ./api { Added, DaysOff, Paging }
+import ./rules/calendar { Span }
+
+pub fn add_routes(edit router: http.Router<Text>) {
+  router.read("GET /closures", list_closures)
+  router.change("POST /closures", create_closure)
+  router.change("DELETE /closures/:id", delete_closure)
+}
+
+pub fn load(edit tx: Tx) -> List<Span> {
+  tx.all<Span>("select first_day, last_day from {access.closures()}")
+}
+
+data Closure is Json, Row { id: Int, first_day: Date, last_day: Date, reason: Text }
+
+fn list_closures(_: AnyUser, paging: Paging) -> Page<Closure> {
+  db.page<Closure>(access.closures(), "first_day, id", paging.page())
+}
+
+fn create_closure(teacher: Teacher, edit tx: Tx, new: DaysOff) -> Created<Added> {
+  added = row.required(tx.execute_one<Added>("""
+    insert into {access.closures_to_edit(teacher)} (first_day, last_day, reason)
+    values ({new.first_day}, {new.last_day}, {new.reason}) returning id
+    """))
+  Created(added)
+}
+
+fn delete_closure(teacher: Teacher, edit tx: Tx, id: Int) {
+  tx.must_change("delete from {access.closures_to_edit(teacher)} where id = {id}")
+}
