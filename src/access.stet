@@ -1,11 +1,14 @@
 // Who is calling, and which rows they may reach. A statement takes each table from one of these
 // functions, so a handler can't forget the rule.
 
+import error
 import keys
 import sql
 import server/auth
-import server/http { SignedIn, Staff }
+import server/db { Tx }
+import server/http { MaybeStaff, SignedIn, Staff }
 import server/tables
+import server/verbs
 
 // ## Callers
 
@@ -76,3 +79,58 @@ Closures is tables.Shared { name = "closure" }
 
 pub fn closures() -> sql.Rows<Closures> { Closures.rows().read_only() }
 pub fn closures_to_edit(_: Teacher) -> sql.Writable<Closures, sql.Everyone> { Closures.rows() }
+
+// ## Students
+
+pub type Students {}
+
+Students is tables.Shared {
+  name = "student"
+  fixed = ["family_id"]
+}
+
+// The teacher sees every student, and a family only its own.
+pub fn students(user: MaybeStaff<Text>) -> sql.Rows<Students> {
+  if user.staff is not none { return Students.rows().read_only() }
+  family_id = user.caller.id.to_int() else panic("only the teacher's id isn't a number")
+  Students.rows().where("family_id = {family_id}").read_only()
+}
+
+pub fn students_to_edit(_: Teacher) -> sql.Writable<Students, sql.Everyone> { Students.rows() }
+
+// A student whose records the caller may reach. As a handler's first parameter, it's the student in
+// the path, and another family gets 404.
+pub check Student { pub id: Int, pub is_for_teacher: Bool }
+
+data InPath { student_id: Int }
+
+pub Student is verbs.Caller<Text> {
+  checks = ["teacher or own family"]
+
+  fn admit(take by: MaybeStaff<Text>, given: InPath, edit tx: Tx) -> Student {
+    id = student_among(students(by), edit tx, given.student_id)
+    Student { id, is_for_teacher: by.staff is not none }
+  }
+}
+
+pub fn find_student(_: Teacher, edit tx: Tx, id: Int) -> Student {
+  Student { id: student_among(Students.rows().read_only(), edit tx, id), is_for_teacher: true }
+}
+
+fn student_among(rows: sql.Rows<Students>, edit tx: Tx, id: Int) -> Int {
+  tx.one<Int>("select id from {rows} where id = {id}")
+    else fail error.not_found("There's no such student.")
+}
+
+// ## One student's records
+
+pub type Placements {}
+Placements is tables.Shared { name = "placement" }
+
+pub fn placements(student: Student) -> sql.Rows<Placements> {
+  Placements.rows().where("student_id = {student.id}").read_only()
+}
+
+pub fn placements_to_edit(_: Teacher, student: Student) -> sql.Writable<Placements, sql.Everyone> {
+  Placements.rows().restrict_to("student_id = {student.id}")
+}

@@ -15,5 +15,9 @@ pub data DaysOff is Json { first_day: Day, last_day: Day, reason: Name }
 
 pub data Added is Json, Row { id: Int }
 
+// A whole list, which has the shape of a page.
+pub data Items<T> { items: List<T> }
+pub Items<T: Json> is Json
+
 // Reads a list's `after` and `limit` from the query string.
 pub type Paging = owned.Wanted<200>

@@ -53,5 +53,23 @@ pub Migrations is db.Schema {
           reason text not null)
         """,
     ),
+    db.step(
+      "create_student",
+      """
+        create table student (
+          id bigserial primary key,
+          family_id bigint not null references family,
+          name text not null);
+        create index student_by_family on student (family_id, id);
+        create table placement (
+          student_id bigint not null references student,
+          starts_on date not null,
+          group_id bigint references class_group,
+          level_id bigint references level,
+          primary key (student_id, starts_on),
+          check (group_id is null or level_id is not null));
+        create index placement_by_group on placement (group_id)
+        """,
+    ),
   ]
 }

@@ -14,12 +14,14 @@ import ./closures
 import ./database
 import ./families
 import ./groups
+import ./students
 
 fn add_routes(edit router: http.Router<Text>) {
   families.add_routes(edit router)
   groups.add_routes(edit router)
   classes.add_routes(edit router)
   closures.add_routes(edit router)
+  students.add_routes(edit router)
   router.health("/healthz", () => true)
 }
 

@@ -80,3 +80,21 @@ pub fn cancel(class: Int) {
 pub fn close(first: Int, last: Int) -> Int {
   id_of(teacher().post("/closures", days(first, last).put("reason", "Tour").finish()))
 }
+
+pub data Child { id: Int, parent: TestClient }
+
+// Each has a family of her own.
+pub fn add_student(name: Str) -> Child {
+  family = add_family(name)
+  body = json.object().put("family_id", family.id).put("name", name).finish()
+  Child { id: id_of(teacher().post("/students", body)), parent: family.client }
+}
+
+pub fn Child.path(self, rest: Str) -> Text { "/students/{@id}/{rest}" }
+
+pub fn Child.get(self, rest: Str) -> Reply { @parent.get(@path(rest)) }
+
+pub fn Child.place(self, day: Int, group: Int?, level: Int? = none) -> Reply {
+  body = json.object().put("group_id", group).put("level_id", level).finish()
+  teacher().put(@path("placements/{march(day)}"), body)
+}
