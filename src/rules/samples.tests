@@ -1,6 +1,9 @@
 // Values for the rules' tests.
-import time { Date }
+import time { Date, TimeOfDay }
 import ./calendar { Span }
+import ./lessons { Block, BlockSize }
+import ./placement { Placement }
+import ./timetable { Class }
 
 // Day 1 is Monday 2027-03-01, and the count goes on past the month's end.
 pub fn march(day: Int) -> Date {
@@ -9,4 +12,30 @@ pub fn march(day: Int) -> Date {
 
 pub fn span(first: Int, last: Int) -> Span {
   Span { first_day: march(first), last_day: march(last) }
+}
+
+fn o_clock(hour: Int) -> TimeOfDay { TimeOfDay.of(hour, 0, 0) else panic("that's an hour") }
+
+pub fn at_hour(day: Int, hour: Int) -> Moment { calendar.moment_of(march(day), o_clock(hour)) }
+
+// It lasts an hour.
+pub fn class(day: Int, group: Int = 1, level: Int = 1, hour: Int = 17) -> Class {
+  Class {
+    id: group * 1000 + day,
+    group_id: group,
+    level_id: level,
+    day: march(day),
+    starts: o_clock(hour),
+    ends: o_clock(hour + 1),
+    seats: 10,
+    is_canceled: false,
+  }
+}
+
+pub fn placed(day: Int, group: Int?, level: Int? = 1) -> Placement {
+  Placement { starts_on: march(day), group_id: group, level_id: level }
+}
+
+pub fn block(size: BlockSize) -> Block {
+  Block { id: 1, lessons: size, notice_hours: 24, makeup_days: 10 }
 }

@@ -22,3 +22,7 @@ pub fn Class.status(self, closures: [Span]) -> Status {
   if @is_canceled { return :canceled }
   if closures.any(closure => closure.covers(@day)) { :closed } else { :held }
 }
+
+pub fn Class.starts_at(self) -> Moment { calendar.moment_of(@day, @starts) }
+
+pub fn Class.has_started(self, now: Moment) -> Bool { now >= @starts_at() }

@@ -1,0 +1,157 @@
+// Which payment covers each of a student's classes. Nothing here is stored, so a late change to the
+// timetable, a break or a payment is reflected in every answer.
+import sql { Row }
+import time { Date }
+import ./calendar { Span }
+import ./expiry { MakeupDays }
+import ./placement { Placement }
+import ./timetable { Class }
+
+pub type BlockSize = Int where 1 <= it <= 1000
+pub type NoticeHours = Int where 0 <= it <= 30 * 24
+
+// A block of lessons, with the terms for makeups that it was sold on.
+pub data Block is Row {
+  id: Int,
+  lessons: BlockSize,
+  notice_hours: NoticeHours,
+  makeup_days: MakeupDays,
+}
+
+// `paid` holds a position in the student's list of blocks.
+pub type Charge = canceled | closed | on_break | paid(Size) | unpaid
+
+pub data Lesson { class: Class, charge: Charge }
+
+// Whether the student is expected at this class, and so has to pay for it.
+pub fn Lesson.is_due(self) -> Bool { @charge is :paid(_) | :unpaid }
+
+pub fn Lesson.is_paid(self) -> Bool { @charge is :paid(_) }
+
+pub fn Lesson.is_paid_by(self, block: Int) -> Bool { @charge is :paid(at) and at == block }
+
+// Returns the classes of whichever group the student is in on each day, earliest first.
+pub fn own_classes(classes: [Class], placements: [Placement]) -> List<Class> {
+  claim every at in 1..result.size { result[at - 1].day <= result[at].day }
+
+  classes
+    .filter(class => placement.on(placements, class.day)?.group_id == class.group_id)
+    .sorted_by(class => (class.day, class.starts, class.id))
+}
+
+spec fn is_interrupted(class: Class, closures: [Span], breaks: [Span]) -> Bool {
+  class.is_canceled
+    or expiry.is_paused(closures, class.day.day_number())
+    or expiry.is_paused(breaks, class.day.day_number())
+}
+
+spec fn covered_by(lessons: [Lesson], block: Int) -> Int {
+  lessons.count(lesson => lesson.is_paid_by(block))
+}
+
+spec fn is_past_block(lesson: Lesson, block: Int) -> Bool {
+  lesson.charge is :unpaid or (lesson.charge is :paid(paying) and paying > block)
+}
+
+// Once a class has gone past a block, that block covers no later class.
+spec fn is_spent_in_order(lessons: [Lesson]) -> Bool {
+  every at, lesson in lessons {
+    if lesson.charge is :paid(paying) {
+      every before in 0..at { not is_past_block(lessons[before], paying) }
+    }
+  }
+}
+
+// Spends the blocks on the classes, taking both in the order given.
+pub fn charge(classes: [Class], closures: [Span], breaks: [Span], blocks: [Block]) -> List<Lesson> {
+  claim result.size == classes.size
+  claim every at, lesson in result { lesson.class == classes[at] }
+
+  // A class that's canceled, closed or in a break costs nothing, and every other costs one lesson.
+  claim every lesson in result {
+    lesson.is_due() != is_interrupted(lesson.class, closures, breaks)
+  }
+
+  // No block covers more lessons than were bought.
+  claim every lesson in result {
+    if lesson.charge is :paid(paying) { paying < blocks.size }
+  }
+
+  claim every at, block in blocks { covered_by(result, at) <= block.lessons }
+
+  // A family never owes for a class, or draws on a later block, while a block has lessons left.
+  claim every lesson in result {
+    every at, block in blocks {
+      if is_past_block(lesson, at) { covered_by(result, at) == block.lessons }
+    }
+  }
+
+  claim is_spent_in_order(result)
+
+  var lessons = List<Lesson>(), current: Size = 0, used = 0
+  for class in classes {
+    invariant current <= blocks.size and used >= 0
+    invariant if current < blocks.size { used < blocks[current].lessons }
+    invariant every at, block in blocks {
+      covered_by(lessons, at)
+        == if at < current { block.lessons } else if at == current { used } else { 0 }
+    }
+
+    invariant every lesson in lessons {
+      if lesson.charge is :paid(paying) { paying <= current and paying < blocks.size }
+    }
+
+    invariant every lesson in lessons {
+      if lesson.charge is :unpaid { current == blocks.size }
+    }
+
+    invariant is_spent_in_order(lessons)
+
+    charge: Charge = match class.status(closures) {
+      :canceled => :canceled
+      :closed => :closed
+      :held if breaks.any(span => span.covers(class.day)) => :on_break
+      :held if current < blocks.size => :paid(current)
+      :held => :unpaid
+    }
+
+    lessons.push(Lesson { class, charge })
+    if charge is not :paid(_) { continue }
+    used += 1
+    if used == blocks[current].lessons {
+      current += 1
+      used = 0
+    }
+  }
+
+  lessons
+}
+
+pub data Renewal {
+  // The day of the first class that no payment covers. It's none if the timetable ends before that.
+  renews_on: Date?,
+  // The day of the last class in the timetable that a payment covers.
+  paid_through: Date?,
+  lessons_left: Int,
+  lessons_owed: Int,
+}
+
+pub fn renewal(lessons: [Lesson], blocks: [Block], now: Moment) -> Renewal {
+  claim (result.renews_on is none) == every lesson in lessons { lesson.charge is not :unpaid }
+  claim every at, lesson in lessons {
+    if lesson.charge is :unpaid
+        and every earlier in lessons[..at] { earlier.charge is not :unpaid } {
+      result.renews_on == lesson.class.day
+    }
+  }
+
+  used = lessons.count(lesson => lesson.is_paid() and lesson.class.has_started(now))
+  Renewal {
+    renews_on: lessons.first_where(lesson => lesson.charge is :unpaid)?.class.day,
+    paid_through: lessons.last_where(lesson => lesson.is_paid())?.class.day,
+    lessons_left: blocks.sum(block => block.lessons) - used,
+    lessons_owed: lessons.count(
+      lesson => lesson.charge is :unpaid and lesson.class.has_started(now)
+    ),
+  }
+}
