@@ -134,3 +134,16 @@ pub fn placements(student: Student) -> sql.Rows<Placements> {
 pub fn placements_to_edit(_: Teacher, student: Student) -> sql.Writable<Placements, sql.Everyone> {
   Placements.rows().restrict_to("student_id = {student.id}")
 }
+
+pub type Breaks {}
+
+Breaks is tables.Shared {
+  name = "student_break"
+  fixed = ["student_id", "first_day", "last_day"]
+}
+
+pub fn breaks(student: Student) -> sql.Writable<Breaks, sql.Everyone> {
+  Breaks.rows().restrict_to("student_id = {student.id}")
+}
+
+pub fn all_breaks(_: Teacher) -> sql.Rows<Breaks> { Breaks.rows().read_only() }

@@ -71,5 +71,18 @@ pub Migrations is db.Schema {
         create index placement_by_group on placement (group_id)
         """,
     ),
+    db.step(
+      "create_break",
+      """
+        create table student_break (
+          id bigserial primary key,
+          student_id bigint not null references student,
+          first_day date not null,
+          last_day date not null check (last_day >= first_day),
+          reason text not null,
+          status text not null check (status in ('requested', 'agreed', 'declined')));
+        create index break_by_student on student_break (student_id, first_day, id)
+        """,
+    ),
   ]
 }

@@ -9,6 +9,7 @@ import server/config
 import server/db { Db }
 import server/http
 import ./access { Role }
+import ./breaks
 import ./classes
 import ./closures
 import ./database
@@ -22,6 +23,7 @@ fn add_routes(edit router: http.Router<Text>) {
   classes.add_routes(edit router)
   closures.add_routes(edit router)
   students.add_routes(edit router)
+  breaks.add_routes(edit router)
   router.health("/healthz", () => true)
 }
 

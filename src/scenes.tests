@@ -3,11 +3,11 @@
 // number, counting that one as 1.
 import json
 import server/db { Schema }
-import server/scenarios { Reply, TestClient, as_user }
+import server/scenarios { Reply, TestClient, as_user, checkpoint, move_clock }
 import server/test_db
 import ./database
 import ./main
-import ./rules/samples { march }
+import ./rules/samples { at_hour, march }
 
 const teacher_token: Str = "the teacher's token for tests"
 
@@ -25,6 +25,11 @@ fn with_token(name: Str, token: Str) -> TestClient {
 }
 
 pub fn teacher() -> TestClient { with_token("teacher", teacher_token) }
+
+// Sets the clock to that hour in Chennai.
+pub fn go_to(day: Int, hour: Int) {
+  move_clock(at_hour(day, hour) - Moment.from_ms(checkpoint().at))
+}
 
 pub fn id_of(reply: Reply) -> Int {
   expect reply.status() == 201
@@ -77,8 +82,10 @@ pub fn cancel(class: Int) {
   expect teacher().put("/classes/{class}/cancellation", "").status() == 204
 }
 
+pub fn days_off(first: Int, last: Int) -> Text { days(first, last).put("reason", "Away").finish() }
+
 pub fn close(first: Int, last: Int) -> Int {
-  id_of(teacher().post("/closures", days(first, last).put("reason", "Tour").finish()))
+  id_of(teacher().post("/closures", days_off(first, last)))
 }
 
 pub data Child { id: Int, parent: TestClient }
@@ -97,4 +104,19 @@ pub fn Child.get(self, rest: Str) -> Reply { @parent.get(@path(rest)) }
 pub fn Child.place(self, day: Int, group: Int?, level: Int? = none) -> Reply {
   body = json.object().put("group_id", group).put("level_id", level).finish()
   teacher().put(@path("placements/{march(day)}"), body)
+}
+
+pub fn Child.ask_for_break(self, first: Int, last: Int) -> Int {
+  id_of(@parent.post(@path("breaks"), days_off(first, last)))
+}
+
+pub fn Child.decide(self, request: Int, is_agreed: Bool) -> Reply {
+  body = json.object().put("is_agreed", is_agreed).finish()
+  teacher().put(@path("breaks/{request}/decision"), body)
+}
+
+pub fn Child.take_break(self, first: Int, last: Int) -> Int {
+  request = @ask_for_break(first, last)
+  expect @decide(request, true).status() == 204
+  request
 }
