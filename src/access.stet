@@ -147,3 +147,14 @@ pub fn breaks(student: Student) -> sql.Writable<Breaks, sql.Everyone> {
 }
 
 pub fn all_breaks(_: Teacher) -> sql.Rows<Breaks> { Breaks.rows().read_only() }
+
+pub type Payments {}
+Payments is tables.Shared { name = "payment" }
+
+pub fn payments(student: Student) -> sql.Rows<Payments> {
+  Payments.rows().where("student_id = {student.id}").read_only()
+}
+
+pub fn payments_to_edit(_: Teacher, student: Student) -> sql.Writable<Payments, sql.Everyone> {
+  Payments.rows().restrict_to("student_id = {student.id}")
+}

@@ -84,5 +84,19 @@ pub Migrations is db.Schema {
         create index break_by_student on student_break (student_id, first_day, id)
         """,
     ),
+    db.step(
+      "create_payment",
+      """
+        create table payment (
+          id bigserial primary key,
+          student_id bigint not null references student,
+          lessons bigint not null check (lessons between 1 and 1000),
+          rupees numeric(12, 2) not null check (rupees >= 0),
+          paid_on date not null,
+          notice_hours bigint not null check (notice_hours between 0 and 720),
+          makeup_days bigint not null check (makeup_days between 1 and 366));
+        create index payment_by_student on payment (student_id, id)
+        """,
+    ),
   ]
 }

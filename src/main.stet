@@ -15,6 +15,7 @@ import ./closures
 import ./database
 import ./families
 import ./groups
+import ./payments
 import ./students
 
 fn add_routes(edit router: http.Router<Text>) {
@@ -24,6 +25,7 @@ fn add_routes(edit router: http.Router<Text>) {
   closures.add_routes(edit router)
   students.add_routes(edit router)
   breaks.add_routes(edit router)
+  payments.add_routes(edit router)
   router.health("/healthz", () => true)
 }
 

@@ -120,3 +120,37 @@ pub fn Child.take_break(self, first: Int, last: Int) -> Int {
   expect @decide(request, true).status() == 204
   request
 }
+
+// Its makeups last ten days.
+pub fn Child.pay(self, lessons: Int) -> Int {
+  body = json.object().put("lessons", lessons).put("rupees", 300 * lessons).put("makeup_days", 10)
+  id_of(teacher().post(@path("payments"), body.finish()))
+}
+
+// Three groups that meet each week for ten weeks, on days 2, 5 and 6 at first.
+pub data School { junior: Int, senior: Int, tuesday: Int, friday: Int, senior_saturday: Int }
+
+pub fn add_school(friday_seats: Int = 10) -> School {
+  (junior, senior) = (add_level("Adavus"), add_level("Varnam"))
+  School {
+    junior,
+    senior,
+    tuesday: add_weekly_group(junior, "tue", 10),
+    friday: add_weekly_group(junior, "fri", friday_seats),
+    senior_saturday: add_weekly_group(senior, "sat", 10),
+  }
+}
+
+fn add_weekly_group(level: Int, weekday: Text, seats: Int) -> Int {
+  group = add_group(level, seats)
+  expect add_term(group, [weekday], 1, 70).status() == 201
+  group
+}
+
+// Adds a student to the Tuesday group.
+pub fn School.enroll(self, name: Str, lessons: Int = 8) -> Child {
+  child = add_student(name)
+  expect child.place(1, @tuesday).status() == 204
+  _ = child.pay(lessons)
+  child
+}

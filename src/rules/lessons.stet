@@ -1,5 +1,6 @@
 // Which payment covers each of a student's classes. Nothing here is stored, so a late change to the
 // timetable, a break or a payment is reflected in every answer.
+import json { Json }
 import sql { Row }
 import time { Date }
 import ./calendar { Span }
@@ -135,6 +136,8 @@ pub data Renewal {
   lessons_left: Int,
   lessons_owed: Int,
 }
+
+pub Renewal is Json { writes_null = true }
 
 pub fn renewal(lessons: [Lesson], blocks: [Block], now: Moment) -> Renewal {
   claim (result.renews_on is none) == every lesson in lessons { lesson.charge is not :unpaid }

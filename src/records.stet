@@ -1,0 +1,24 @@
+// Reads a student's history from the database, for the rules to work on.
+import server/db { Tx }
+import ./access { Student }
+import ./closures
+import ./rules/calendar { Span }
+import ./rules/history { History }
+import ./rules/lessons { Block }
+import ./rules/placement { Placement }
+import ./rules/timetable { Class }
+
+pub fn load(edit tx: Tx, student: Student) -> History {
+  placements = access.placements(student)
+  History {
+    classes: tx.all<Class>("""
+      select * from {access.classes()} where exists (
+        select 1 from {placements}
+        where placement.group_id = class.group_id and placement.starts_on <= class.day)
+      """),
+    placements: tx.all<Placement>("select * from {placements}"),
+    closures: closures.load(edit tx),
+    agreed_breaks: tx.all<Span>("select * from {access.breaks(student)} where status = 'agreed'"),
+    blocks: tx.all<Block>("select * from {access.payments(student)} order by id"),
+  }
+}
