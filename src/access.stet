@@ -158,3 +158,14 @@ pub fn payments(student: Student) -> sql.Rows<Payments> {
 pub fn payments_to_edit(_: Teacher, student: Student) -> sql.Writable<Payments, sql.Everyone> {
   Payments.rows().restrict_to("student_id = {student.id}")
 }
+
+pub type Absences {}
+
+Absences is tables.Shared {
+  name = "absence"
+  fixed = ["student_id", "class_id", "reported_at"]
+}
+
+pub fn absences(student: Student) -> sql.Writable<Absences, sql.Everyone> {
+  Absences.rows().restrict_to("student_id = {student.id}")
+}

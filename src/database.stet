@@ -98,5 +98,18 @@ pub Migrations is db.Schema {
         create index payment_by_student on payment (student_id, id)
         """,
     ),
+    db.step(
+      "create_absence",
+      """
+        create table absence (
+          id bigserial primary key,
+          student_id bigint not null references student,
+          class_id bigint not null references class,
+          reported_at timestamptz not null,
+          is_excused boolean not null default false,
+          unique (student_id, class_id));
+        create index absence_by_class on absence (class_id)
+        """,
+    ),
   ]
 }

@@ -8,6 +8,7 @@ import system
 import server/config
 import server/db { Db }
 import server/http
+import ./absences
 import ./access { Role }
 import ./breaks
 import ./classes
@@ -26,6 +27,7 @@ fn add_routes(edit router: http.Router<Text>) {
   students.add_routes(edit router)
   breaks.add_routes(edit router)
   payments.add_routes(edit router)
+  absences.add_routes(edit router)
   router.health("/healthz", () => true)
 }
 

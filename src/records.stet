@@ -3,7 +3,7 @@ import server/db { Tx }
 import ./access { Student }
 import ./closures
 import ./rules/calendar { Span }
-import ./rules/history { History }
+import ./rules/history { Absence, History }
 import ./rules/lessons { Block }
 import ./rules/placement { Placement }
 import ./rules/timetable { Class }
@@ -20,5 +20,10 @@ pub fn load(edit tx: Tx, student: Student) -> History {
     closures: closures.load(edit tx),
     agreed_breaks: tx.all<Span>("select * from {access.breaks(student)} where status = 'agreed'"),
     blocks: tx.all<Block>("select * from {access.payments(student)} order by id"),
+    absences: tx.all<Absence>("""
+      select absence.id as absence_id, reported_at, is_excused, class.*
+      from {access.absences(student)} join {access.classes()} on class.id = absence.class_id
+      order by day, starts, absence.id
+      """),
   }
 }

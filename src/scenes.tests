@@ -154,3 +154,7 @@ pub fn School.enroll(self, name: Str, lessons: Int = 8) -> Child {
   _ = child.pay(lessons)
   child
 }
+
+pub fn Child.report_absence(self, class: Int) -> Reply {
+  @parent.post(@path("absences"), json.object().put("class_id", class).finish())
+}

@@ -1,8 +1,12 @@
 // All the recorded facts that bear on one student.
+import sql { Row }
 import ./calendar { Span }
 import ./lessons { Block, Lesson }
 import ./placement { Placement }
 import ./timetable { Class }
+
+pub data Absence { id: Int, class: Class, reported_at: Moment, is_excused: Bool }
+pub Absence is Row { id as "absence_id" }
 
 pub data History {
   // These may include classes that her groups had while she wasn't in them.
@@ -12,6 +16,7 @@ pub data History {
   agreed_breaks: List<Span> = [],
   // In the order that they were recorded.
   blocks: List<Block> = [],
+  absences: List<Absence> = [],
 }
 
 pub fn History.lessons(self) -> List<Lesson> {

@@ -1,6 +1,7 @@
 // Values for the rules' tests.
 import time { Date, TimeOfDay }
 import ./calendar { Span }
+import ./history { Absence, History }
 import ./lessons { Block, BlockSize }
 import ./placement { Placement }
 import ./timetable { Class }
@@ -38,4 +39,15 @@ pub fn placed(day: Int, group: Int?, level: Int? = 1) -> Placement {
 
 pub fn block(size: BlockSize) -> Block {
   Block { id: 1, lessons: size, notice_hours: 24, makeup_days: 10 }
+}
+
+// She has paid for her group's six classes, on the Tuesdays from day 2.
+pub fn tuesday_student() -> History {
+  classes = List.filled_by(6, week => class(2 + 7 * week))
+  History { classes, placements: [placed(1, 1)], blocks: [block(6)] }
+}
+
+// It's reported in good time, and its id is its day.
+pub fn absent(day: Int) -> Absence {
+  Absence { id: day, class: class(day), reported_at: at_hour(-9, 0), is_excused: false }
 }

@@ -1,0 +1,88 @@
+// Families report absences, and see which of them earned a makeup.
+import error
+import json { Json }
+import server/db { Tx }
+import server/http { Created }
+import server/verbs { Verbs }
+import ./access { Student, Teacher }
+import ./api { Added, Items }
+import ./classes { ClassView }
+import ./records
+import ./rules/makeups
+
+pub fn add_routes(edit router: http.Router<Text>) {
+  router.query("GET /students/:student_id/absences", list_absences)
+  router.change("POST /students/:student_id/absences", report_absence)
+  router.change("PUT /students/:student_id/absences/:id/excuse", excuse)
+  router.change("DELETE /students/:student_id/absences/:id", withdraw_absence)
+}
+
+type Outcome = earned_makeup | not_charged | unpaid | reported_late
+
+data AbsenceView is Json {
+  id: Int,
+  class: ClassView,
+  reported_at: Moment,
+  is_excused: Bool,
+  outcome: Outcome,
+}
+
+fn list_absences(student: Student, edit tx: Tx) -> Items<AbsenceView> {
+  history = records.load(edit tx, student)
+  own = history.lessons()
+  items = history.absences.map(absence => AbsenceView {
+    id: absence.id,
+    class: classes.view(absence.class),
+    reported_at: absence.reported_at,
+    is_excused: absence.is_excused,
+    outcome: match makeups.verdict(absence, own, history.blocks) {
+      :earned(_) => :earned_makeup
+      :not_charged => :not_charged
+      :unpaid => :unpaid
+      :reported_late => :reported_late
+    },
+  })
+
+  Items { items }
+}
+
+data NewAbsence is Json { class_id: Int }
+
+fn report_absence(student: Student, edit tx: Tx, new: NewAbsence) -> Created<Added> {
+  own = records.load(edit tx, student).lessons()
+  if not own.any(lesson => lesson.class.id == new.class_id and lesson.is_due()) {
+    fail error.conflict("The student isn't expected at that class.", code: "not_expected")
+  }
+
+  added = tx.execute_one<Added>("""
+    insert into {access.absences(student)} (student_id, class_id, reported_at)
+    values ({student.id}, {new.class_id}, {Clock.now()})
+    on conflict (student_id, class_id) do nothing returning id
+    """)
+  Created(
+    added else fail error.conflict("That absence is already reported.", code: "already_reported")
+  )
+}
+
+data Excuse is Json { is_excused: Bool }
+
+// An excused absence needs no notice.
+fn excuse(teacher: Teacher, edit tx: Tx, student_id: Int, id: Int, given: Excuse) {
+  student = access.find_student(teacher, edit tx, student_id)
+  tx.must_change(
+    "update {access.absences(student)} set is_excused = {given.is_excused} where id = {id}"
+  )
+}
+
+fn withdraw_absence(student: Student, edit tx: Tx, id: Int) {
+  history = records.load(edit tx, student)
+  absence = history.absences.first_where(each => each.id == id) else fail error.not_found()
+  if absence.class.has_started(Clock.now()) and not student.is_for_teacher {
+    fail error.conflict(
+      "Only the teacher can withdraw an absence once its class has started.",
+      code: "started",
+    )
+  }
+
+  tx.must_change("delete from {access.absences(student)} where id = {id}")
+}

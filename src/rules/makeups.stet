@@ -1,0 +1,49 @@
+// Which absences earn a makeup, and when each expires.
+import time { Date }
+import ./calendar { Span }
+import ./expiry
+import ./history { Absence, History }
+import ./lessons { Block, Lesson }
+
+// `not_charged` means that the class cost no lesson, so there's nothing to make up.
+pub type Verdict = earned(Block) | not_charged | unpaid | reported_late
+
+pub fn verdict(absence: Absence, lessons: [Lesson], blocks: [Block]) -> Verdict {
+  // Nobody gets both a lesson back and a makeup for it, or a makeup for a lesson that isn't paid.
+  claim if result is :earned(_) {
+    any lesson in lessons { lesson.class.id == absence.class.id and lesson.is_paid() }
+  }
+
+  lesson = lessons.first_where(each => each.class.id == absence.class.id) else return :not_charged
+  match lesson.charge {
+    :canceled | :closed | :on_break => :not_charged
+    :unpaid => :unpaid
+    :paid(at) => {
+      deadline = absence.class.starts_at() - 1h * blocks[at].notice_hours
+      if absence.is_excused or absence.reported_at <= deadline {
+        :earned(blocks[at])
+      } else {
+        :reported_late
+      }
+    }
+  }
+}
+
+pub data Makeup { absence: Absence, expires_on: Date }
+
+// Returns a makeup for each absence that earned one, whether or not it can still be used.
+pub fn earned(history: History) -> List<Makeup> {
+  own = history.lessons()
+  pauses = student_pauses(history, own)
+  history.absences.filter_map(absence => {
+    :earned(block) = verdict(absence, own, history.blocks) else return none
+    Makeup { absence, expires_on: expiry.last_day(absence.class.day, block.makeup_days, pauses) }
+  })
+}
+
+fn student_pauses(history: History, own: [Lesson]) -> List<Span> {
+  canceled = own
+    .filter(lesson => lesson.charge is :canceled)
+    .map(lesson => Span { first_day: lesson.class.day, last_day: lesson.class.day })
+  history.closures + history.agreed_breaks + canceled
+}
