@@ -1,5 +1,6 @@
 // All the recorded facts that bear on one student.
 import sql { Row }
+import time { Date }
 import ./calendar { Span }
 import ./lessons { Block, Lesson }
 import ./placement { Placement }
@@ -7,6 +8,14 @@ import ./timetable { Class }
 
 pub data Absence { id: Int, class: Class, reported_at: Moment, is_excused: Bool }
 pub Absence is Row { id as "absence_id" }
+
+// Only `booked` holds a seat and spends the makeup. The others say why it was handed back.
+pub type BookingStatus = booked | class_canceled | unsuitable
+pub BookingStatus is Row
+
+// The use of an absence's makeup in another class.
+pub data Booking { id: Int, absence_id: Int, class: Class, status: BookingStatus }
+pub Booking is Row { id as "booking_id" }
 
 pub data History {
   // These may include classes that her groups had while she wasn't in them.
@@ -17,8 +26,25 @@ pub data History {
   // In the order that they were recorded.
   blocks: List<Block> = [],
   absences: List<Absence> = [],
+  bookings: List<Booking> = [],
 }
 
 pub fn History.lessons(self) -> List<Lesson> {
   lessons.charge(lessons.own_classes(@classes, @placements), @closures, @agreed_breaks, @blocks)
+}
+
+pub fn History.is_on_break(self, day: Date) -> Bool { @agreed_breaks.any(span => span.covers(day)) }
+
+// A cancellation or a break hands a makeup back, even if it's only recorded after the class.
+pub fn History.status_of(self, booking: Booking) -> BookingStatus {
+  if booking.status is not :booked { return booking.status }
+  if booking.class.status(@closures) is not :held { return :class_canceled }
+  if @is_on_break(booking.class.day) { :unsuitable } else { :booked }
+}
+
+// Returns the booking that has spent this absence's makeup.
+pub fn History.booking_for(self, absence_id: Int) -> Booking? {
+  @bookings.first_where(
+    booking => booking.absence_id == absence_id and @status_of(booking) is :booked
+  )
 }

@@ -34,16 +34,30 @@ pub data Makeup { absence: Absence, expires_on: Date }
 // Returns a makeup for each absence that earned one, whether or not it can still be used.
 pub fn earned(history: History) -> List<Makeup> {
   own = history.lessons()
-  pauses = student_pauses(history, own)
+  shared_pauses = student_pauses(history, own)
   history.absences.filter_map(absence => {
     :earned(block) = verdict(absence, own, history.blocks) else return none
+    pauses = lost_weeks(history, absence) + shared_pauses
     Makeup { absence, expires_on: expiry.last_day(absence.class.day, block.makeup_days, pauses) }
   })
 }
 
+// These extend all of her makeups.
 fn student_pauses(history: History, own: [Lesson]) -> List<Span> {
   canceled = own
     .filter(lesson => lesson.charge is :canceled)
     .map(lesson => Span { first_day: lesson.class.day, last_day: lesson.class.day })
   history.closures + history.agreed_breaks + canceled
+}
+
+// If the class that a makeup was booked in is called off, it's a week until that group meets again.
+fn lost_weeks(history: History, absence: Absence) -> List<Span> {
+  history.bookings
+    .filter(
+      booking => booking.absence_id == absence.id and history.status_of(booking) is :class_canceled
+    )
+    .map(booking => Span {
+      first_day: booking.class.day,
+      last_day: booking.class.day.plus_days(6) else panic("no class is after the year 2999"),
+    })
 }

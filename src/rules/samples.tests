@@ -1,7 +1,7 @@
 // Values for the rules' tests.
 import time { Date, TimeOfDay }
 import ./calendar { Span }
-import ./history { Absence, History }
+import ./history { Absence, Booking, History }
 import ./lessons { Block, BlockSize }
 import ./placement { Placement }
 import ./timetable { Class }
@@ -50,4 +50,8 @@ pub fn tuesday_student() -> History {
 // It's reported in good time, and its id is its day.
 pub fn absent(day: Int) -> Absence {
   Absence { id: day, class: class(day), reported_at: at_hour(-9, 0), is_excused: false }
+}
+
+pub fn booked(absence_id: Int, visited: Class) -> Booking {
+  Booking { id: absence_id, absence_id, class: visited, status: :booked }
 }

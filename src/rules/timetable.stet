@@ -26,3 +26,7 @@ pub fn Class.status(self, closures: [Span]) -> Status {
 pub fn Class.starts_at(self) -> Moment { calendar.moment_of(@day, @starts) }
 
 pub fn Class.has_started(self, now: Moment) -> Bool { now >= @starts_at() }
+
+pub fn Class.overlaps(self, other: Class) -> Bool {
+  @day == other.day and @starts < other.ends and other.starts < @ends
+}

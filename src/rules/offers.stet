@@ -1,0 +1,100 @@
+// Which classes a makeup can be used in. Offering a class and booking it ask the same function.
+import sql { Row }
+import ./expiry { is_paused }
+import ./history { History }
+import ./makeups { Makeup }
+import ./placement
+import ./timetable { Class }
+
+pub data Opening is Row { class: Class, free_seats: Int }
+
+pub type Refusal =
+  | already_booked
+  | started
+  | class_off
+  | before_absence
+  | expired
+  | on_break
+  | wrong_level
+  | clash
+  | full
+
+// Whether the student's latest placement on the class's day is at its level.
+spec fn is_at_level(history: History, class: Class) -> Bool {
+  any current in history.placements {
+    current.level_id == class.level_id
+      and current.starts_on <= class.day
+      and every other in history.placements {
+        other.starts_on <= current.starts_on or other.starts_on > class.day
+      }
+  }
+}
+
+spec fn takes_place(history: History, class: Class) -> Bool {
+  not class.is_canceled
+    and not is_paused(history.closures, class.day.day_number())
+    and not is_paused(history.agreed_breaks, class.day.day_number())
+}
+
+// Whether the makeup has been used, or is booked in a class that's still to come.
+spec fn is_spent(history: History, makeup: Makeup) -> Bool {
+  any booking in history.bookings {
+    booking.absence_id == makeup.absence.id
+      and booking.status is :booked
+      and takes_place(history, booking.class)
+  }
+}
+
+pub spec fn may_offer(history: History, makeup: Makeup, opening: Opening, now: Moment) -> Bool {
+  is_at_level(history, opening.class)
+    and takes_place(history, opening.class)
+    and not is_spent(history, makeup)
+    and opening.class.day <= makeup.expires_on
+    and opening.class.starts_at() > now
+    and opening.free_seats > 0
+}
+
+pub fn suitable(
+  history: History,
+  makeup: Makeup,
+  openings: [Opening],
+  now: Moment,
+) -> List<Opening> {
+  claim every offer in result { may_offer(history, makeup, offer, now) }
+
+  openings.filter(opening => refusal(history, makeup, opening, now) is none)
+}
+
+pub fn refusal(history: History, makeup: Makeup, opening: Opening, now: Moment) -> Refusal? {
+  claim if result is none { may_offer(history, makeup, opening, now) }
+
+  if history.booking_for(makeup.absence.id) is not none { return :already_booked }
+  if opening.class.has_started(now) { return :started }
+  if misfit(history, makeup, opening.class) is some(reason) { return reason }
+  if opening.free_seats <= 0 { :full } else { none }
+}
+
+// The refusals that would also end a booking that's already been made.
+fn misfit(history: History, makeup: Makeup, class: Class) -> Refusal? {
+  if class.status(history.closures) is not :held { return :class_off }
+  if class.starts_at() <= makeup.absence.class.starts_at() { return :before_absence }
+  if class.day > makeup.expires_on { return :expired }
+  if history.is_on_break(class.day) { return :on_break }
+  if placement.on(history.placements, class.day)?.level_id != class.level_id { return :wrong_level }
+  if is_busy(history, makeup, class) { :clash } else { none }
+}
+
+// Her own class counts even if she's absent from it, since she can withdraw the absence.
+fn is_busy(history: History, makeup: Makeup, class: Class) -> Bool {
+  has_own_class = history.classes.any(other => {
+    other.overlaps(class)
+      and other.status(history.closures) is :held
+      and placement.on(history.placements, other.day)?.group_id == other.group_id
+  })
+
+  has_own_class or history.bookings.any(other => {
+    other.absence_id != makeup.absence.id
+      and other.class.overlaps(class)
+      and history.status_of(other) is :booked
+  })
+}
