@@ -84,5 +84,9 @@ fn withdraw_absence(student: Student, edit tx: Tx, id: Int) {
     )
   }
 
+  if history.booking_for(id) is not none {
+    fail error.conflict("Its makeup is booked or used.", code: "already_booked")
+  }
+
   tx.must_change("delete from {access.absences(student)} where id = {id}")
 }

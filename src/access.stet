@@ -9,6 +9,7 @@ import server/db { Tx }
 import server/http { MaybeStaff, SignedIn, Staff }
 import server/tables
 import server/verbs
+import ./rules/offers { Opening }
 
 // ## Callers
 
@@ -168,4 +169,49 @@ Absences is tables.Shared {
 
 pub fn absences(student: Student) -> sql.Writable<Absences, sql.Everyone> {
   Absences.rows().restrict_to("student_id = {student.id}")
+}
+
+pub type Bookings {}
+
+Bookings is tables.Shared {
+  name = "booking"
+  fixed = ["student_id", "absence_id", "class_id"]
+}
+
+pub fn bookings(student: Student) -> sql.Writable<Bookings, sql.Everyone> {
+  Bookings.rows().restrict_to("student_id = {student.id}")
+}
+
+// ## Seats
+
+data Attendee is sql.Row { class_id: Int, student_id: Int, is_makeup: Bool }
+
+// Those who have a seat in each class: the group's students who aren't absent or on a break, and
+// those who have booked a makeup.
+fn attendees() -> sql.Rows<Attendee> {
+  """
+    select class.id as class_id, placement.student_id, false as is_makeup
+    from {Classes.rows()} join {Placements.rows()} on placement.group_id = class.group_id
+    where placement.starts_on = (
+        select max(earlier.starts_on) from {Placements.rows()} earlier
+        where earlier.student_id = placement.student_id and earlier.starts_on <= class.day)
+      and not exists (
+        select 1 from {Absences.rows()}
+        where absence.student_id = placement.student_id and absence.class_id = class.id)
+      and not exists (
+        select 1 from {Breaks.rows()}
+        where student_break.student_id = placement.student_id and student_break.status = 'agreed'
+          and class.day between student_break.first_day and student_break.last_day)
+    union all
+    select class_id, student_id, true from {Bookings.rows()} where status = 'booked'
+    """
+}
+
+// Any family may know how many seats are free, but not who has the others.
+pub fn openings() -> sql.Rows<Opening> {
+  """
+    select listed.*,
+      seats - (select count(*) from {attendees()} seated where class_id = listed.id) as free_seats
+    from {Classes.rows()} listed
+    """
 }

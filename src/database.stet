@@ -111,5 +111,21 @@ pub Migrations is db.Schema {
         create index absence_by_class on absence (class_id)
         """,
     ),
+    db.step(
+      "create_booking",
+      """
+        alter table absence add unique (student_id, id);
+        create table booking (
+          id bigserial primary key,
+          student_id bigint not null,
+          absence_id bigint not null,
+          class_id bigint not null references class,
+          status text not null check (status in ('booked', 'class_canceled', 'unsuitable')),
+          foreign key (student_id, absence_id) references absence (student_id, id) on delete cascade);
+        create unique index makeup_used_once on booking (absence_id) where status = 'booked';
+        create index booking_by_student on booking (student_id, absence_id);
+        create index booking_by_class on booking (class_id)
+        """,
+    ),
   ]
 }

@@ -10,6 +10,7 @@ import server/db { Db }
 import server/http
 import ./absences
 import ./access { Role }
+import ./bookings
 import ./breaks
 import ./classes
 import ./closures
@@ -28,6 +29,7 @@ fn add_routes(edit router: http.Router<Text>) {
   breaks.add_routes(edit router)
   payments.add_routes(edit router)
   absences.add_routes(edit router)
+  bookings.add_routes(edit router)
   router.health("/healthz", () => true)
 }
 

@@ -3,7 +3,7 @@ import server/db { Tx }
 import ./access { Student }
 import ./closures
 import ./rules/calendar { Span }
-import ./rules/history { Absence, History }
+import ./rules/history { Absence, Booking, History }
 import ./rules/lessons { Block }
 import ./rules/placement { Placement }
 import ./rules/timetable { Class }
@@ -24,6 +24,11 @@ pub fn load(edit tx: Tx, student: Student) -> History {
       select absence.id as absence_id, reported_at, is_excused, class.*
       from {access.absences(student)} join {access.classes()} on class.id = absence.class_id
       order by day, starts, absence.id
+      """),
+    bookings: tx.all<Booking>("""
+      select booking.id as booking_id, absence_id, status, class.*
+      from {access.bookings(student)} join {access.classes()} on class.id = booking.class_id
+      order by booking.id
       """),
   }
 }

@@ -158,3 +158,17 @@ pub fn School.enroll(self, name: Str, lessons: Int = 8) -> Child {
 pub fn Child.report_absence(self, class: Int) -> Reply {
   @parent.post(@path("absences"), json.object().put("class_id", class).finish())
 }
+
+// Reports an absence from that day's Tuesday class, and returns its id.
+pub fn School.miss(self, child: Child, day: Int) -> Int {
+  id_of(child.report_absence(class_on(@tuesday, day)))
+}
+
+pub fn Child.offered_days(self, makeup: Int) -> List<Text> {
+  column(@get("makeups/{makeup}/offers"), "day")
+}
+
+pub fn Child.book(self, makeup: Int, class: Int) -> Reply {
+  body = json.object().put("makeup_id", makeup).put("class_id", class).finish()
+  @parent.post(@path("bookings"), body)
+}

@@ -37,7 +37,7 @@ pub fn earned(history: History) -> List<Makeup> {
   shared_pauses = student_pauses(history, own)
   history.absences.filter_map(absence => {
     :earned(block) = verdict(absence, own, history.blocks) else return none
-    pauses = lost_weeks(history, absence) + shared_pauses
+    pauses = copy shared_pauses + lost_weeks(history, absence)
     Makeup { absence, expires_on: expiry.last_day(absence.class.day, block.makeup_days, pauses) }
   })
 }

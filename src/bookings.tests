@@ -1,0 +1,80 @@
+import tasks
+import server/scenarios
+import ./scenes { add_school, cancel, class_on, column, go_to, id_of, teacher, with_server }
+
+with scenarios
+
+test "a makeup is offered, booked and used once" {
+  with_server(() => {
+    school = add_school()
+    meera = school.enroll("Meera")
+    makeup = school.miss(meera, 9)
+    expect meera.get("makeups").text_at("items.0.expires_on") == "2027-03-19"
+    expect meera.offered_days(makeup) == ["2027-03-12", "2027-03-19"]
+    expect meera.book(makeup, class_on(school.senior_saturday, 13)).text_at("code") == "wrong_level"
+    expect meera.book(makeup, class_on(school.friday, 26)).text_at("code") == "expired"
+
+    first = id_of(meera.book(makeup, class_on(school.friday, 19)))
+    expect meera.offered_days(makeup).is_empty()
+    expect meera.parent.delete(meera.path("absences/{makeup}")).text_at("code") == "already_booked"
+    expect meera.parent.delete(meera.path("bookings/{first}")).status() == 204
+
+    second = id_of(meera.book(makeup, class_on(school.friday, 12)))
+    expect column(meera.get("makeups"), "status") == ["booked"]
+    go_to(12, 17)
+    expect column(meera.get("makeups"), "status") == ["used"]
+    expect meera.parent.delete(meera.path("bookings/{second}")).text_at("code") == "started"
+    expect teacher().delete(meera.path("absences/{makeup}")).text_at("code") == "already_booked"
+    expect meera.book(makeup, class_on(school.friday, 19)).text_at("code") == "already_booked"
+  })
+}
+
+test "a makeup expires at the end of its last day in Chennai" {
+  with_server(() => {
+    school = add_school()
+    meera = school.enroll("Meera")
+    _ = school.miss(meera, 9)
+    go_to(19, 23)
+    expect column(meera.get("makeups"), "status") == ["available"]
+    go_to(20, 0)
+    expect column(meera.get("makeups"), "status") == ["expired"]
+  })
+}
+
+test "a cancellation that's recorded afterward hands the makeup back, with a week more" {
+  with_server(() => {
+    school = add_school()
+    meera = school.enroll("Meera")
+    makeup = school.miss(meera, 9)
+    _ = id_of(meera.book(makeup, class_on(school.friday, 19)))
+    go_to(20, 9)
+    cancel(class_on(school.friday, 19))
+    expect meera.offered_days(makeup) == ["2027-03-26"]
+    _ = id_of(meera.book(makeup, class_on(school.friday, 26)))
+    expect column(meera.get("bookings"), "status") == ["class_canceled", "booked"]
+  })
+}
+
+test "one makeup that's booked twice at once is used once" {
+  with_server(() => {
+    school = add_school()
+    meera = school.enroll("Meera")
+    makeup = school.miss(meera, 9)
+    wanted = [class_on(school.friday, 12), class_on(school.friday, 19)]
+    statuses =
+      simulate(only: [], () => tasks.map_index(2, i => meera.book(makeup, wanted[i]).status()))
+    expect statuses.sorted() == [201, 409]
+  })
+}
+
+test "when two families want the last seat at once, one gets it" {
+  with_server(() => {
+    school = add_school(friday_seats: 1)
+    children = [school.enroll("Meera"), school.enroll("Kavya")]
+    ids = children.map(child => school.miss(child, 9))
+    class = class_on(school.friday, 12)
+    statuses =
+      simulate(only: [], () => tasks.map_index(2, i => children[i].book(ids[i], class).status()))
+    expect statuses.sorted() == [201, 409]
+  })
+}
