@@ -184,7 +184,7 @@ pub fn bookings(student: Student) -> sql.Writable<Bookings, sql.Everyone> {
 
 // ## Seats
 
-data Attendee is sql.Row { class_id: Int, student_id: Int, is_makeup: Bool }
+pub data Attendee is sql.Row { class_id: Int, student_id: Int, is_makeup: Bool }
 
 // Those who have a seat in each class: the group's students who aren't absent or on a break, and
 // those who have booked a makeup.
@@ -206,6 +206,8 @@ fn attendees() -> sql.Rows<Attendee> {
     select class_id, student_id, true from {Bookings.rows()} where status = 'booked'
     """
 }
+
+pub fn all_attendees(_: Teacher) -> sql.Rows<Attendee> { attendees() }
 
 // Any family may know how many seats are free, but not who has the others.
 pub fn openings() -> sql.Rows<Opening> {

@@ -7,6 +7,8 @@ import server/owned
 pub type Name = Text where 1 <= it.char_count() <= 200
 pub data Named is Json { name: Name }
 
+pub type Seats = Int where 1 <= it <= 1000
+
 // These years leave room for any expiration date that follows from them.
 pub type Day = Date where 2000 <= it.year <= 2999, "must be in the years 2000 to 2999"
 

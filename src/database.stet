@@ -1,5 +1,6 @@
 // The tables. The tests check every statement in the program against them.
 import server/db
+import server/db_rules
 import server/idempotency_sql
 
 pub type Migrations {}
@@ -126,6 +127,30 @@ pub Migrations is db.Schema {
         create index booking_by_student on booking (student_id, absence_id);
         create index booking_by_class on booking (class_id)
         """,
+    ),
+    // This counts the same people as `attendees` in access.stet.
+    db_rules.always(
+      "class_has_room",
+      "class",
+      """
+        seats >= (select count(*) from booking
+            where booking.class_id = class.id and booking.status = 'booked')
+          + (select count(*) from placement
+            where placement.group_id = class.group_id and placement.starts_on <= class.day
+              and not exists (
+                select 1 from placement later
+                where later.student_id = placement.student_id
+                  and later.starts_on > placement.starts_on and later.starts_on <= class.day)
+              and not exists (
+                select 1 from absence
+                where absence.class_id = class.id and absence.student_id = placement.student_id)
+              and not exists (
+                select 1 from student_break
+                where student_break.student_id = placement.student_id
+                  and student_break.status = 'agreed'
+                  and class.day between student_break.first_day and student_break.last_day))
+        """,
+      message: "That would leave a class with more students than seats.",
     ),
   ]
 }

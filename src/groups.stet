@@ -7,7 +7,7 @@ import server/http { Created }
 import server/row
 import server/verbs { Verbs }
 import ./access { AnyUser, Teacher }
-import ./api { Added, Name, Named, Paging }
+import ./api { Added, Name, Named, Paging, Seats }
 
 pub fn add_routes(edit router: http.Router<Text>) {
   router.read("GET /levels", list_levels)
@@ -44,7 +44,6 @@ fn list_groups(_: AnyUser, paging: Paging) -> Page<Group> {
   db.page<Group>(access.groups(), "id", paging.page())
 }
 
-type Seats = Int where 1 <= it <= 1000
 data NewGroup is Json { name: Name, level_id: Int, seats: Seats }
 
 fn create_group(teacher: Teacher, edit tx: Tx, new: NewGroup) -> Created<Added> {

@@ -18,6 +18,7 @@ import ./database
 import ./families
 import ./groups
 import ./payments
+import ./seats
 import ./students
 
 fn add_routes(edit router: http.Router<Text>) {
@@ -30,6 +31,7 @@ fn add_routes(edit router: http.Router<Text>) {
   payments.add_routes(edit router)
   absences.add_routes(edit router)
   bookings.add_routes(edit router)
+  seats.add_routes(edit router)
   router.health("/healthz", () => true)
 }
 
