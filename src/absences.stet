@@ -8,6 +8,7 @@ import ./access { Student, Teacher }
 import ./api { Added, Items }
 import ./classes { ClassView }
 import ./records
+import ./review
 import ./rules/makeups
 
 pub fn add_routes(edit router: http.Router<Text>) {
@@ -72,6 +73,7 @@ fn excuse(teacher: Teacher, edit tx: Tx, student_id: Int, id: Int, given: Excuse
   tx.must_change(
     "update {access.absences(student)} set is_excused = {given.is_excused} where id = {id}"
   )
+  review.one_student(edit tx, student)
 }
 
 fn withdraw_absence(student: Student, edit tx: Tx, id: Int) {

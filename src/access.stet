@@ -182,6 +182,8 @@ pub fn bookings(student: Student) -> sql.Writable<Bookings, sql.Everyone> {
   Bookings.rows().restrict_to("student_id = {student.id}")
 }
 
+pub fn all_bookings(_: Teacher) -> sql.Rows<Bookings> { Bookings.rows().read_only() }
+
 // ## Seats
 
 pub data Attendee is sql.Row { class_id: Int, student_id: Int, is_makeup: Bool }

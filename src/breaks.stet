@@ -9,6 +9,7 @@ import server/row
 import server/verbs { Verbs }
 import ./access { Student, Teacher }
 import ./api { DaysOff, Paging }
+import ./review
 import ./rules/calendar
 
 pub fn add_routes(edit router: http.Router<Text>) {
@@ -58,6 +59,7 @@ fn request_break(student: Student, edit tx: Tx, new: DaysOff) -> Created<Request
     values ({student.id}, {new.first_day}, {new.last_day}, {new.reason}, {status})
     returning id, status
     """))
+  review.one_student(edit tx, student)
   Created(added)
 }
 
@@ -68,6 +70,7 @@ fn decide(teacher: Teacher, edit tx: Tx, student_id: Int, id: Int, decision: Dec
   student = access.find_student(teacher, edit tx, student_id)
   status: Status = if decision.is_agreed { :agreed } else { :declined }
   tx.must_change("update {access.breaks(student)} set status = {status} where id = {id}")
+  review.one_student(edit tx, student)
 }
 
 fn withdraw_break(student: Student, edit tx: Tx, id: Int) {
@@ -78,4 +81,5 @@ fn withdraw_break(student: Student, edit tx: Tx, id: Int) {
   }
 
   tx.delete(access.breaks(student), found)
+  review.one_student(edit tx, student)
 }

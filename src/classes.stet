@@ -9,8 +9,9 @@ import server/http { Created }
 import server/verbs { Verbs }
 import ./access { AnyUser, Teacher }
 import ./api { Day, Paging }
-import ./closures
 import ./groups
+import ./records
+import ./review
 import ./rules/timetable { Class, Status }
 
 pub fn add_routes(edit router: http.Router<Text>) {
@@ -45,7 +46,7 @@ fn list_classes(_: AnyUser, edit tx: Tx, filter: Filter, paging: Paging) -> Page
   if filter.to is some(day) { rows = rows.where("day <= {day}") }
 
   page = tx.page<Class>(rows, "day, starts, id", paging.page())
-  closed = closures.load(edit tx)
+  closed = records.load_closures(edit tx)
   items = page.items.map(class => {
     Listed { class: format.Flat(view(class)), seats: class.seats, status: class.status(closed) }
   })
@@ -99,14 +100,15 @@ fn create_classes(teacher: Teacher, edit tx: Tx, id: Int, term: Term) -> Created
     })
 
   classes = access.classes_to_edit(teacher)
-  Created(AddedClasses {
-    added: tx.insert_all_new_and_count(classes, "group_id, day, starts", new),
-  })
+  added = tx.insert_all_new_and_count(classes, "group_id, day, starts", new)
+  review.whole_school(edit tx, teacher)
+  Created(AddedClasses { added })
 }
 
 // This is for a class that was added by mistake.
 fn delete_class(teacher: Teacher, edit tx: Tx, id: Int) {
   tx.must_change("delete from {access.classes_to_edit(teacher)} where id = {id}")
+  review.whole_school(edit tx, teacher)
 }
 
 fn cancel_class(teacher: Teacher, edit tx: Tx, id: Int) { set_canceled(teacher, edit tx, id, true) }
@@ -118,4 +120,5 @@ fn reinstate_class(teacher: Teacher, edit tx: Tx, id: Int) {
 fn set_canceled(teacher: Teacher, edit tx: Tx, id: Int, is_canceled: Bool) {
   classes = access.classes_to_edit(teacher)
   tx.must_change("update {classes} set is_canceled = {is_canceled} where id = {id}")
+  review.whole_school(edit tx, teacher)
 }

@@ -8,16 +8,12 @@ import server/row
 import server/verbs { Verbs }
 import ./access { AnyUser, Teacher }
 import ./api { Added, DaysOff, Paging }
-import ./rules/calendar { Span }
+import ./review
 
 pub fn add_routes(edit router: http.Router<Text>) {
   router.read("GET /closures", list_closures)
   router.change("POST /closures", create_closure)
   router.change("DELETE /closures/:id", delete_closure)
-}
-
-pub fn load(edit tx: Tx) -> List<Span> {
-  tx.all<Span>("select first_day, last_day from {access.closures()}")
 }
 
 data Closure is Json, Row { id: Int, first_day: Date, last_day: Date, reason: Text }
@@ -31,9 +27,11 @@ fn create_closure(teacher: Teacher, edit tx: Tx, new: DaysOff) -> Created<Added>
     insert into {access.closures_to_edit(teacher)} (first_day, last_day, reason)
     values ({new.first_day}, {new.last_day}, {new.reason}) returning id
     """))
+  review.whole_school(edit tx, teacher)
   Created(added)
 }
 
 fn delete_closure(teacher: Teacher, edit tx: Tx, id: Int) {
   tx.must_change("delete from {access.closures_to_edit(teacher)} where id = {id}")
+  review.whole_school(edit tx, teacher)
 }

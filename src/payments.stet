@@ -11,6 +11,7 @@ import ./access { Student, Teacher }
 import ./api { Added, Day, Items }
 import ./classes { ClassView }
 import ./records
+import ./review
 import ./rules/calendar
 import ./rules/expiry { MakeupDays }
 import ./rules/lessons { BlockSize, NoticeHours, Renewal }
@@ -55,6 +56,7 @@ fn create_payment(
 fn delete_payment(teacher: Teacher, edit tx: Tx, student_id: Int, id: Int) {
   student = access.find_student(teacher, edit tx, student_id)
   tx.must_change("delete from {access.payments_to_edit(teacher, student)} where id = {id}")
+  review.one_student(edit tx, student)
 }
 
 data Payment is Json, Row {

@@ -1,7 +1,6 @@
 // Reads a student's history from the database, for the rules to work on.
 import server/db { Tx }
 import ./access { Student }
-import ./closures
 import ./rules/calendar { Span }
 import ./rules/history { Absence, Booking, History }
 import ./rules/lessons { Block }
@@ -17,7 +16,7 @@ pub fn load(edit tx: Tx, student: Student) -> History {
         where placement.group_id = class.group_id and placement.starts_on <= class.day)
       """),
     placements: tx.all<Placement>("select * from {placements}"),
-    closures: closures.load(edit tx),
+    closures: load_closures(edit tx),
     agreed_breaks: tx.all<Span>("select * from {access.breaks(student)} where status = 'agreed'"),
     blocks: tx.all<Block>("select * from {access.payments(student)} order by id"),
     absences: tx.all<Absence>("""
@@ -31,4 +30,8 @@ pub fn load(edit tx: Tx, student: Student) -> History {
       order by booking.id
       """),
   }
+}
+
+pub fn load_closures(edit tx: Tx) -> List<Span> {
+  tx.all<Span>("select first_day, last_day from {access.closures()}")
 }

@@ -1,7 +1,7 @@
 // Which classes a makeup can be used in. Offering a class and booking it ask the same function.
 import sql { Row }
 import ./expiry { is_paused }
-import ./history { History }
+import ./history { Booking, BookingStatus, History }
 import ./makeups { Makeup }
 import ./placement
 import ./timetable { Class }
@@ -72,6 +72,22 @@ pub fn refusal(history: History, makeup: Makeup, opening: Opening, now: Moment) 
   if opening.class.has_started(now) { return :started }
   if misfit(history, makeup, opening.class) is some(reason) { return reason }
   if opening.free_seats <= 0 { :full } else { none }
+}
+
+// Returns the status that a booking should have now, if its class is still to come.
+pub fn reviewed(history: History, earned: [Makeup], booking: Booking) -> BookingStatus {
+  claim if result is :booked {
+    is_at_level(history, booking.class)
+      and takes_place(history, booking.class)
+      and any makeup in earned {
+        makeup.absence.id == booking.absence_id and booking.class.day <= makeup.expires_on
+      }
+  }
+
+  status = history.status_of(booking)
+  if status is not :booked { return status }
+  makeup = earned.first_where(each => each.absence.id == booking.absence_id) else return :unsuitable
+  if misfit(history, makeup, booking.class) is none { :booked } else { :unsuitable }
 }
 
 // The refusals that would also end a booking that's already been made.
