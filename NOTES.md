@@ -4,7 +4,7 @@
 SPEC.md is silent on these. Each has the answer that the service gives today.
 
 - **Does a block of lessons lapse by date?** No. It lasts until its last lesson is used, so an interruption moves the renewal date later. Only makeups have an expiration date.
-- **Which absences earn a makeup, and for how long?** Those reported 24 hours before the class, or excused by the teacher. A makeup lasts 30 days. The teacher can set both numbers on each payment.
+- **Which absences earn a makeup, and for how long?** Those reported 24 hours before the class, or excused by the teacher. A makeup lasts 30 days. The teacher can change both numbers, and an absence keeps those that stood when it was reported.
 - **How far does one canceled class extend a makeup?** By its one day, if it's the student's own class. If it's the class that the makeup was booked in, by the week that starts on its day, so that a weekly class comes round again.
 - **What if the teacher backdates a change, so that a makeup which was already taken was never earned?** The family keeps the class that it had, and isn't charged for it.
 

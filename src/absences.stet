@@ -9,7 +9,8 @@ import ./api { Added, Items }
 import ./classes { ClassView }
 import ./records
 import ./review
-import ./rules/makeups
+import ./rules/makeups { Verdict }
+import ./terms
 
 pub fn add_routes(edit router: http.Router<Text>) {
   router.query("GET /students/:student_id/absences", list_absences)
@@ -18,14 +19,12 @@ pub fn add_routes(edit router: http.Router<Text>) {
   router.change("DELETE /students/:student_id/absences/:id", withdraw_absence)
 }
 
-type Outcome = earned_makeup | not_charged | unpaid | reported_late
-
 data AbsenceView is Json {
   id: Int,
   class: ClassView,
   reported_at: Moment,
   is_excused: Bool,
-  outcome: Outcome,
+  outcome: Verdict,
 }
 
 fn list_absences(student: Student, edit tx: Tx) -> Items<AbsenceView> {
@@ -36,12 +35,7 @@ fn list_absences(student: Student, edit tx: Tx) -> Items<AbsenceView> {
     class: classes.view(absence.class),
     reported_at: absence.reported_at,
     is_excused: absence.is_excused,
-    outcome: match makeups.verdict(absence, own, history.blocks) {
-      :earned(_) => :earned_makeup
-      :not_charged => :not_charged
-      :unpaid => :unpaid
-      :reported_late => :reported_late
-    },
+    outcome: makeups.verdict(absence, own),
   })
 
   Items { items }
@@ -55,9 +49,11 @@ fn report_absence(student: Student, edit tx: Tx, new: NewAbsence) -> Created<Add
     fail error.conflict("The student isn't expected at that class.", code: "not_expected")
   }
 
+  given = terms.current(edit tx)
   added = tx.execute_one<Added>("""
-    insert into {access.absences(student)} (student_id, class_id, reported_at)
-    values ({student.id}, {new.class_id}, {Clock.now()})
+    insert into {access.absences(student)}
+      (student_id, class_id, reported_at, notice_hours, makeup_days)
+    values ({student.id}, {new.class_id}, {Clock.now()}, {given.notice_hours}, {given.makeup_days})
     on conflict (student_id, class_id) do nothing returning id
     """)
   Created(

@@ -81,6 +81,12 @@ Closures is tables.Shared { name = "closure" }
 pub fn closures() -> sql.Rows<Closures> { Closures.rows().read_only() }
 pub fn closures_to_edit(_: Teacher) -> sql.Writable<Closures, sql.Everyone> { Closures.rows() }
 
+pub type SchoolTerms {}
+SchoolTerms is tables.Shared { name = "terms" }
+
+pub fn terms() -> sql.Rows<SchoolTerms> { SchoolTerms.rows().read_only() }
+pub fn terms_to_edit(_: Teacher) -> sql.Writable<SchoolTerms, sql.Everyone> { SchoolTerms.rows() }
+
 // ## Students
 
 pub type Students {}
@@ -164,7 +170,7 @@ pub type Absences {}
 
 Absences is tables.Shared {
   name = "absence"
-  fixed = ["student_id", "class_id", "reported_at"]
+  fixed = ["student_id", "class_id", "reported_at", "notice_hours", "makeup_days"]
 }
 
 pub fn absences(student: Student) -> sql.Writable<Absences, sql.Everyone> {

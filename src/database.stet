@@ -93,9 +93,7 @@ pub Migrations is db.Schema {
           student_id bigint not null references student,
           lessons bigint not null check (lessons between 1 and 1000),
           rupees numeric(12, 2) not null check (rupees >= 0),
-          paid_on date not null,
-          notice_hours bigint not null check (notice_hours between 0 and 720),
-          makeup_days bigint not null check (makeup_days between 1 and 366));
+          paid_on date not null);
         create index payment_by_student on payment (student_id, id)
         """,
     ),
@@ -107,6 +105,8 @@ pub Migrations is db.Schema {
           student_id bigint not null references student,
           class_id bigint not null references class,
           reported_at timestamptz not null,
+          notice_hours bigint not null check (notice_hours between 0 and 720),
+          makeup_days bigint not null check (makeup_days between 1 and 366),
           is_excused boolean not null default false,
           unique (student_id, class_id));
         create index absence_by_class on absence (class_id)
@@ -151,6 +151,16 @@ pub Migrations is db.Schema {
                   and class.day between student_break.first_day and student_break.last_day))
         """,
       message: "That would leave a class with more students than seats.",
+    ),
+    db.step(
+      "create_terms",
+      """
+        create table terms (
+          is_only_row boolean primary key default true check (is_only_row),
+          notice_hours bigint not null check (notice_hours between 0 and 720),
+          makeup_days bigint not null check (makeup_days between 1 and 366));
+        insert into terms (notice_hours, makeup_days) values (24, 30)
+        """,
     ),
   ]
 }

@@ -20,6 +20,7 @@ import ./groups
 import ./payments
 import ./seats
 import ./students
+import ./terms
 
 fn add_routes(edit router: http.Router<Text>) {
   families.add_routes(edit router)
@@ -32,6 +33,7 @@ fn add_routes(edit router: http.Router<Text>) {
   absences.add_routes(edit router)
   bookings.add_routes(edit router)
   seats.add_routes(edit router)
+  terms.add_routes(edit router)
   router.health("/healthz", () => true)
 }
 

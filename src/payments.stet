@@ -13,8 +13,7 @@ import ./classes { ClassView }
 import ./records
 import ./review
 import ./rules/calendar
-import ./rules/expiry { MakeupDays }
-import ./rules/lessons { BlockSize, NoticeHours, Renewal }
+import ./rules/lessons { BlockSize, Renewal }
 
 pub fn add_routes(edit router: http.Router<Text>) {
   router.change("POST /students/:student_id/payments", create_payment)
@@ -27,13 +26,7 @@ pub fn add_routes(edit router: http.Router<Text>) {
 type Money = Decimal(2)
 type Rupees = Money where 0 <= it <= 100_000_000
 
-data NewPayment is Json {
-  lessons: BlockSize,
-  rupees: Rupees,
-  paid_on: Day? = none,
-  notice_hours: NoticeHours = 24,
-  makeup_days: MakeupDays = 30,
-}
+data NewPayment is Json { lessons: BlockSize, rupees: Rupees, paid_on: Day? = none }
 
 fn create_payment(
   teacher: Teacher,
@@ -44,11 +37,8 @@ fn create_payment(
   student = access.find_student(teacher, edit tx, student_id)
   paid_on: Date = new.paid_on else calendar.today(Clock.now())
   Created(row.required(tx.execute_one<Added>("""
-    insert into {access.payments_to_edit(teacher, student)}
-      (student_id, lessons, rupees, paid_on, notice_hours, makeup_days)
-    values
-      ({student.id}, {new.lessons}, {new.rupees}, {paid_on}, {new.notice_hours}, {new.makeup_days})
-    returning id
+    insert into {access.payments_to_edit(teacher, student)} (student_id, lessons, rupees, paid_on)
+    values ({student.id}, {new.lessons}, {new.rupees}, {paid_on}) returning id
     """)))
 }
 
@@ -59,15 +49,7 @@ fn delete_payment(teacher: Teacher, edit tx: Tx, student_id: Int, id: Int) {
   review.one_student(edit tx, student)
 }
 
-data Payment is Json, Row {
-  id: Int,
-  lessons: Int,
-  rupees: Money,
-  paid_on: Date,
-  notice_hours: Int,
-  makeup_days: Int,
-}
-
+data Payment is Json, Row { id: Int, lessons: Int, rupees: Money, paid_on: Date }
 data PaymentView is Json { payment: Flat<Payment>, covers: List<Date> }
 
 fn list_payments(student: Student, edit tx: Tx) -> Items<PaymentView> {

@@ -20,7 +20,7 @@ pub fn load(edit tx: Tx, student: Student) -> History {
     agreed_breaks: tx.all<Span>("select * from {access.breaks(student)} where status = 'agreed'"),
     blocks: tx.all<Block>("select * from {access.payments(student)} order by id"),
     absences: tx.all<Absence>("""
-      select absence.id as absence_id, reported_at, is_excused, class.*
+      select absence.id as absence_id, reported_at, notice_hours, makeup_days, is_excused, class.*
       from {access.absences(student)} join {access.classes()} on class.id = absence.class_id
       order by day, starts, absence.id
       """),

@@ -121,16 +121,17 @@ pub fn Child.take_break(self, first: Int, last: Int) -> Int {
   request
 }
 
-// Its makeups last ten days.
 pub fn Child.pay(self, lessons: Int) -> Int {
-  body = json.object().put("lessons", lessons).put("rupees", 300 * lessons).put("makeup_days", 10)
+  body = json.object().put("lessons", lessons).put("rupees", 300 * lessons)
   id_of(teacher().post(@path("payments"), body.finish()))
 }
 
-// Three groups that meet each week for ten weeks, on days 2, 5 and 6 at first.
+// Three groups that meet each week for ten weeks, on days 2, 5 and 6 at first. A makeup lasts ten
+// days.
 pub data School { junior: Int, senior: Int, tuesday: Int, friday: Int, senior_saturday: Int }
 
 pub fn add_school(friday_seats: Int = 10) -> School {
+  expect teacher().put("/terms", `{"notice_hours":24,"makeup_days":10}`).status() == 204
   (junior, senior) = (add_level("Adavus"), add_level("Varnam"))
   School {
     junior,

@@ -1,12 +1,17 @@
 // All the recorded facts that bear on one student.
+import json { Json }
 import sql { Row }
 import time { Date }
 import ./calendar { Span }
+import ./expiry { MakeupDays }
 import ./lessons { Block, Lesson }
 import ./placement { Placement }
 import ./timetable { Class }
 
-pub data Absence { id: Int, class: Class, reported_at: Moment, is_excused: Bool }
+pub type NoticeHours = Int where 0 <= it <= 30 * 24
+pub data Terms is Json, Row { notice_hours: NoticeHours, makeup_days: MakeupDays }
+
+pub data Absence { id: Int, class: Class, reported_at: Moment, terms: Terms, is_excused: Bool }
 pub Absence is Row { id as "absence_id" }
 
 // Only `booked` holds a seat and spends the makeup. The others say why it was handed back.

@@ -4,20 +4,13 @@ import json { Json }
 import sql { Row }
 import time { Date }
 import ./calendar { Span }
-import ./expiry { MakeupDays }
+import ./expiry
 import ./placement { Placement }
 import ./timetable { Class }
 
 pub type BlockSize = Int where 1 <= it <= 1000
-pub type NoticeHours = Int where 0 <= it <= 30 * 24
 
-// A block of lessons, with the terms for makeups that it was sold on.
-pub data Block is Row {
-  id: Int,
-  lessons: BlockSize,
-  notice_hours: NoticeHours,
-  makeup_days: MakeupDays,
-}
+pub data Block is Row { id: Int, lessons: BlockSize }
 
 // `paid` holds a position in the student's list of blocks.
 pub type Charge = canceled | closed | on_break | paid(Size) | unpaid

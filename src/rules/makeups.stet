@@ -1,31 +1,28 @@
 // Which absences earn a makeup, and when each expires.
+import json { Json }
 import time { Date }
 import ./calendar { Span }
 import ./expiry
 import ./history { Absence, History }
-import ./lessons { Block, Lesson }
+import ./lessons { Lesson }
 
 // `not_charged` means that the class cost no lesson, so there's nothing to make up.
-pub type Verdict = earned(Block) | not_charged | unpaid | reported_late
+pub type Verdict = earned_makeup | not_charged | unpaid | reported_late
+pub Verdict is Json
 
-pub fn verdict(absence: Absence, lessons: [Lesson], blocks: [Block]) -> Verdict {
+pub fn verdict(absence: Absence, lessons: [Lesson]) -> Verdict {
   // Nobody gets both a lesson back and a makeup for it, or a makeup for a lesson that isn't paid.
-  claim if result is :earned(_) {
+  claim if result is :earned_makeup {
     any lesson in lessons { lesson.class.id == absence.class.id and lesson.is_paid() }
   }
 
   lesson = lessons.first_where(each => each.class.id == absence.class.id) else return :not_charged
+  deadline = absence.class.starts_at() - 1h * absence.terms.notice_hours
   match lesson.charge {
     :canceled | :closed | :on_break => :not_charged
     :unpaid => :unpaid
-    :paid(at) => {
-      deadline = absence.class.starts_at() - 1h * blocks[at].notice_hours
-      if absence.is_excused or absence.reported_at <= deadline {
-        :earned(blocks[at])
-      } else {
-        :reported_late
-      }
-    }
+    :paid(_) if absence.is_excused or absence.reported_at <= deadline => :earned_makeup
+    :paid(_) => :reported_late
   }
 }
 
@@ -36,9 +33,12 @@ pub fn earned(history: History) -> List<Makeup> {
   own = history.lessons()
   shared_pauses = student_pauses(history, own)
   history.absences.filter_map(absence => {
-    :earned(block) = verdict(absence, own, history.blocks) else return none
+    if verdict(absence, own) is not :earned_makeup { return none }
     pauses = copy shared_pauses + lost_weeks(history, absence)
-    Makeup { absence, expires_on: expiry.last_day(absence.class.day, block.makeup_days, pauses) }
+    Makeup {
+      absence,
+      expires_on: expiry.last_day(absence.class.day, absence.terms.makeup_days, pauses),
+    }
   })
 }
 

@@ -1,14 +1,15 @@
+import ./history { Terms }
 import ./samples { absent, at_hour, block, class, march, placed, span, tuesday_student }
 import ./timetable { Class }
 
 test "an absence earns a makeup if it's reported in time, or excused" {
   history = tuesday_student()
-  (own, blocks) = (history.lessons(), history.blocks)
+  own = history.lessons()
   on_time = Absence { ..absent(9), reported_at: at_hour(8, 17) }
   late = Absence { ..absent(9), reported_at: at_hour(8, 17) + 1ms }
-  expect verdict(on_time, own, blocks) is :earned(_)
-  expect verdict(late, own, blocks) is :reported_late
-  expect verdict(Absence { ..late, is_excused: true }, own, blocks) is :earned(_)
+  expect verdict(on_time, own) is :earned_makeup
+  expect verdict(late, own) is :reported_late
+  expect verdict(Absence { ..late, is_excused: true }, own) is :earned_makeup
 }
 
 test "only a class that used a paid lesson earns a makeup" {
@@ -18,14 +19,13 @@ test "only a class that used a paid lesson earns a makeup" {
   history.blocks = [block(1)]
   history.placements.push(placed(30, none))
   history.absences = [absent(2), absent(9), absent(16), absent(23), absent(30)]
-  expect history.absences.map(absence => verdict(absence, history.lessons(), history.blocks))
-    == [:not_charged, :not_charged, :earned(block(1)), :unpaid, :not_charged]
+  expect history.absences.map(absence => verdict(absence, history.lessons()))
+    == [:not_charged, :not_charged, :earned_makeup, :unpaid, :not_charged]
 }
 
-test "a makeup has the terms of the payment that covered its class" {
-  var history = tuesday_student()
-  history.blocks = [block(1), Block { ..block(1), makeup_days: 20 }]
-  history.absences = [absent(2), absent(9)]
+test "a makeup has the terms that its absence was reported under" {
+  longer = Absence { ..absent(9), terms: Terms { notice_hours: 24, makeup_days: 20 } }
+  history = History { ..tuesday_student(), absences: [absent(2), longer] }
   expect earned(history).map(makeup => makeup.expires_on) == [march(12), march(29)]
 }
 
@@ -40,4 +40,38 @@ test "holidays, breaks and her own canceled classes extend a makeup once per day
   expect earned(history)[0].expires_on == march(15)
   history.agreed_breaks = [span(9, 11)]
   expect earned(history)[0].expires_on == march(16)
+}
+
+type Week = Int where 0 <= it < 6
+type Day = Int where 1 <= it <= 45
+type SmallBlock = Int where 1 <= it <= 3
+
+test "canceling a class never brings the renewal closer, or costs another class's makeup" (
+  week: Week,
+  sizes: [SmallBlock],
+  missed: Set<Week>,
+  breaks: [(Day, Week)],
+) {
+  before = History {
+    ..tuesday_student(),
+    blocks: sizes.map(size => block(size)),
+    absences: missed.keys().map(each => absent(2 + 7 * each)),
+    agreed_breaks: breaks.map(((first, more)) => span(first, first + more)),
+  }
+
+  var after = copy before
+  after.classes[week].is_canceled = true
+
+  (was, now) = (renewal_of(before), renewal_of(after))
+  expect now.lessons_left >= was.lessons_left
+  if now.renews_on is some(day) { expect was.renews_on is some(earlier) and earlier <= day }
+  for makeup in earned(before) {
+    if makeup.absence.class.id == before.classes[week].id { continue }
+    expect earned(after)
+      .any(kept => kept.absence == makeup.absence and kept.expires_on >= makeup.expires_on)
+  }
+}
+
+fn renewal_of(history: History) -> lessons.Renewal {
+  lessons.renewal(history.lessons(), history.blocks, at_hour(20, 0))
 }

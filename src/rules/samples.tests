@@ -1,7 +1,7 @@
 // Values for the rules' tests.
 import time { Date, TimeOfDay }
 import ./calendar { Span }
-import ./history { Absence, Booking, History }
+import ./history { Absence, Booking, History, Terms }
 import ./lessons { Block, BlockSize }
 import ./placement { Placement }
 import ./timetable { Class }
@@ -37,9 +37,7 @@ pub fn placed(day: Int, group: Int?, level: Int? = 1) -> Placement {
   Placement { starts_on: march(day), group_id: group, level_id: level }
 }
 
-pub fn block(size: BlockSize) -> Block {
-  Block { id: 1, lessons: size, notice_hours: 24, makeup_days: 10 }
-}
+pub fn block(size: BlockSize) -> Block { Block { id: 1, lessons: size } }
 
 // She has paid for her group's six classes, on the Tuesdays from day 2.
 pub fn tuesday_student() -> History {
@@ -49,7 +47,13 @@ pub fn tuesday_student() -> History {
 
 // It's reported in good time, and its id is its day.
 pub fn absent(day: Int) -> Absence {
-  Absence { id: day, class: class(day), reported_at: at_hour(-9, 0), is_excused: false }
+  Absence {
+    id: day,
+    class: class(day),
+    reported_at: at_hour(-9, 0),
+    terms: Terms { notice_hours: 24, makeup_days: 10 },
+    is_excused: false,
+  }
 }
 
 pub fn booked(absence_id: Int, visited: Class) -> Booking {
