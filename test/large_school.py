@@ -1,0 +1,142 @@
+#!/usr/bin/env python3
+"""Runs two copies of the built server on one database, for a large school with years of history."""
+import datetime
+import json
+import os
+import subprocess
+import time
+import urllib.error
+import urllib.request
+from concurrent.futures import ThreadPoolExecutor
+
+TOKEN = "the teacher's token for scripts"
+PORTS = [int(os.environ["PORT"]), int(os.environ["PORT"]) + 1]
+WEEK = ["mon", "tue", "wed", "thu", "fri", "sat", "sun"]
+GROUPS, GROUP_SIZE = 14, 10
+CHENNAI = datetime.timezone(datetime.timedelta(hours=5, minutes=30))
+TODAY = datetime.datetime.now(CHENNAI).date()
+slowest = {}
+
+
+def day(offset):
+    return str(TODAY + datetime.timedelta(days=offset))
+
+
+def send(method, path, body=None, port=PORTS[0]):
+    request = urllib.request.Request(
+        f"http://127.0.0.1:{port}{path}",
+        method=method,
+        data=None if body is None else json.dumps(body).encode(),
+        headers={"authorization": f"Bearer {TOKEN}", "content-type": "application/json"},
+    )
+    began = time.monotonic()
+    try:
+        reply = urllib.request.urlopen(request, timeout=60)
+    except urllib.error.HTTPError as refusal:
+        reply = refusal
+    text = reply.read()
+    parts = [part for part in path.split("?")[0].split("/") if not part[:1].isdigit()]
+    route = f"{method} {'/'.join(parts)}"
+    slowest[route] = max(slowest.get(route, 0), time.monotonic() - began)
+    return reply.status, json.loads(text) if text.startswith(b"{") else text
+
+
+def call(method, path, body=None):
+    status, reply = send(method, path, body)
+    assert status < 300, (method, path, status, reply)
+    return reply
+
+
+def wait_until_up(port):
+    for _ in range(300):
+        try:
+            if send("GET", "/healthz", port=port)[0] == 200:
+                return
+        except OSError:
+            pass
+        time.sleep(0.1)
+    raise SystemExit("the server didn't start")
+
+
+def add_group(level, seats, weekdays, hour):
+    """Its classes are the longest term that's allowed, and most of them are in the past."""
+    group = call("POST", "/groups", {"name": "A group", "level_id": level, "seats": seats})["id"]
+    term = {"first_day": day(-900), "last_day": day(197), "weekdays": weekdays}
+    call("POST", f"/groups/{group}/classes", term | {"starts": f"{hour:02}:00", "ends": f"{hour:02}:45"})
+    return group
+
+
+def classes_from(group, offset):
+    return call("GET", f"/classes?group_id={group}&from={day(offset)}")["items"]
+
+
+def enroll(group):
+    """Returns the path of a new student, and the makeup that she has for a class that's to come."""
+    family = call("POST", "/families", {"name": "A family"})["id"]
+    student = call("POST", "/students", {"family_id": family, "name": "A student"})["id"]
+    path = f"/students/{student}"
+    call("PUT", f"{path}/placements/{day(-900)}", {"group_id": group})
+    call("POST", f"{path}/payments", {"lessons": 1000, "rupees": 100_000_000})
+    call("POST", f"{path}/breaks", {"first_day": day(-60), "last_day": day(-40), "reason": "Exams"})
+    missed = classes_from(group, 3)[0]["id"]
+    return path, call("POST", f"{path}/absences", {"class_id": missed})["id"]
+
+
+def check_school():
+    call("PUT", "/terms", {"notice_hours": 24, "makeup_days": 366})
+    level = call("POST", "/levels", {"name": "Adavus"})["id"]
+    for offset in range(-900, -70, 20):
+        call("POST", "/closures", {"first_day": day(offset), "last_day": day(offset + 1), "reason": "Holiday"})
+    groups = [add_group(level, GROUP_SIZE + 2, [WEEK[n % 7], WEEK[(n + 3) % 7]], 6 + n) for n in range(GROUPS)]
+    students = [enroll(group) for group in groups for _ in range(GROUP_SIZE)]
+
+    # Twenty students race for one seat, through both copies.
+    seat = classes_from(add_group(level, 1, ["sun"], 21), 14)[0]["id"]
+
+    def book(at):
+        path, makeup = students[at]
+        return send("POST", f"{path}/bookings", {"makeup_id": makeup, "class_id": seat}, PORTS[at % 2])
+
+    with ThreadPoolExecutor(20) as pool:
+        answers = sorted((status, reply.get("code")) for status, reply in pool.map(book, range(20)))
+    assert answers == [(201, None)] + [(409, "full")] * 19, answers
+
+    # The rest book too, and then a tour hands back every makeup.
+    for path, makeup in students[20:]:
+        offer = call("GET", f"{path}/makeups/{makeup}/offers")["items"][0]
+        call("POST", f"{path}/bookings", {"makeup_id": makeup, "class_id": offer["id"]})
+    tour = call("POST", "/closures", {"first_day": day(1), "last_day": "2999-12-31", "reason": "Tour"})["id"]
+    call("DELETE", f"/closures/{tour}")
+    for path, _ in students:
+        assert [makeup["status"] for makeup in call("GET", f"{path}/makeups")["items"]] == ["available"]
+    assert call("GET", f"/classes/{seat}/roster")["items"] == []
+    call("PUT", f"/groups/{groups[0]}/seats", {"seats": 1000, "from": "2000-01-01"})
+
+    # This student has a class every day, and has missed the next 190.
+    daily = add_group(level, 1, WEEK, 22)
+    path, makeup = enroll(daily)
+    for missed in classes_from(daily, 4)[:189]:
+        call("POST", f"{path}/absences", {"class_id": missed["id"]})
+    lessons = call("GET", f"{path}/lessons")["items"]
+    paid = [lesson["class"]["day"] for lesson in lessons if lesson["status"] == "paid"]
+    assert len(lessons) == 1098 and len(paid) == 1098 - 42 * 2 - 21
+    assert call("GET", f"{path}/payments")["items"][0]["covers"] == paid
+    assert call("GET", f"{path}/renewal")["paid_through"] == day(197)
+    assert len(call("GET", f"{path}/absences")["items"]) == 190
+    assert len(call("GET", f"{path}/makeups")["items"]) == 190
+    assert call("GET", f"{path}/makeups/{makeup}/offers")["items"]
+
+
+servers = []
+try:
+    for port in PORTS:
+        settings = os.environ | {"PORT": str(port), "TEACHER_TOKEN": TOKEN}
+        servers.append(subprocess.Popen([os.environ["PROGRAM"]], env=settings, stderr=open(f"{port}.log", "w")))
+        wait_until_up(port)
+    check_school()
+finally:
+    for server in servers:
+        server.terminate()
+        server.wait()
+    for route, seconds in sorted(slowest.items(), key=lambda entry: -entry[1])[:8]:
+        print(f"{seconds * 1000:6.0f} ms at most for {route}")
