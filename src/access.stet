@@ -7,6 +7,7 @@ import sql
 import server/auth
 import server/db { Tx }
 import server/http { MaybeStaff, SignedIn, Staff }
+import server/rate
 import server/tables
 import server/verbs
 import ./rules/offers { Opening }
@@ -109,10 +110,17 @@ pub fn students_to_edit(_: Teacher) -> sql.Writable<Students, sql.Everyone> { St
 // the path, and another family gets 404.
 pub check Student { pub id: Int, pub is_for_teacher: Bool }
 
+// Each change may store a reply for its idempotency key, so a family can't make them without end.
+const family_changes = rate.Rate { name: "family changes", n: 200, per: 1h }
+
 data InPath { student_id: Int }
 
 pub Student is verbs.Caller<Text> {
   checks = ["teacher or own family"]
+
+  fn enter(by: MaybeStaff<Text>, request: http.Request) {
+    if by.staff is none and request.method != "GET" { rate.enforce(family_changes, by.caller.id) }
+  }
 
   fn admit(take by: MaybeStaff<Text>, given: InPath, edit tx: Tx) -> Student {
     id = student_among(students(by), edit tx, given.student_id)

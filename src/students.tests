@@ -30,3 +30,16 @@ test "a student takes her group's level, unless the teacher gives another" {
     expect column(meera.get("placements"), "starts_on") == ["2027-03-01", "2027-03-20"]
   })
 }
+
+test "a family that makes too many changes has to wait, but can still read" {
+  with_server(() => {
+    (meera, kavya) = (add_student("Meera"), add_student("Kavya"))
+    for _ in 0..200 {
+      expect meera.parent.delete(meera.path("breaks/1")).status() == 404
+    }
+
+    expect meera.parent.delete(meera.path("breaks/1")).status() == 429
+    expect meera.get("renewal").status() == 200
+    expect kavya.parent.delete(kavya.path("breaks/1")).status() == 404
+  })
+}
