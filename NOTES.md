@@ -16,3 +16,31 @@ SPEC.md is silent on these. Each has the answer that the service gives today.
 5. Each makeup can be used just once.
 6. There's a seat for everyone who's expected at a class.
 7. No other family can see or change my child's records.
+
+## Other rules
+Lessons and payments
+- A student is charged for each class of her group that's held outside her agreed breaks, whether or not she comes. A lesson counts as used when its class starts.
+- Payments are spent in the order that they were recorded, on the oldest unpaid classes first, whatever their `paid_on`.
+- The renewal date is in the past if lessons are owed, and is null if the timetable ends before her lessons do.
+- A placement lasts until her next one. Its level is the group's, unless the teacher gives another. With no group she isn't charged, and with no level she's offered no makeups.
+- A group's level and a class's day and time never change. A class can't be deleted while an absence or a booking names it.
+
+Breaks and absences
+- A break only counts while it's agreed. One that the teacher enters is agreed at once, and she can change her answer later.
+- A family can withdraw an agreed break before its first day, and an absence before its class starts. The teacher can do either at any time. Nobody can withdraw an absence whose makeup is booked or used.
+- An absence from an unpaid class earns its makeup once the class is paid for. If its class is later canceled, closed or put in a break, she gets the lesson back in place of the makeup.
+
+Makeups
+- A makeup's days are counted from the day after the missed class, and it can be used through its last day. A pause that begins after that doesn't revive it.
+- It's for a class that starts after the missed one, and doesn't overlap her own class or another of her makeups.
+- It's used when its class starts, whether or not she comes. Until then the booking can be withdrawn.
+- If a change spoils a booking for a class that's to come, the makeup is handed back, and undoing the change doesn't book it again.
+- A used makeup is only handed back if its class is afterward canceled, closed or put in an agreed break. Undoing that makes it used again, unless it has been booked elsewhere since.
+
+Seats
+- An absence or an agreed break frees a seat for a makeup. Any change that would overfill a class, past or future, gets 409, even if it only withdraws that absence. The teacher can add seats.
+
+Limits
+- Days are in the years 2000 to 2999. One request adds up to three years of classes.
+- A payment buys up to 1,000 lessons, for up to 100,000,000 rupees. A class has up to 1,000 seats. Notice is up to 30 days, and a makeup lasts up to 366.
+- A student can have 50 requests for breaks waiting. A family can make 200 changes an hour, on each copy of the server.
