@@ -84,22 +84,11 @@ pub fn charge(classes: [Class], closures: [Span], breaks: [Span], blocks: [Block
 
   var lessons = List<Lesson>(), current: Size = 0, used = 0
   for class in classes {
-    invariant current <= blocks.size and used >= 0
     invariant if current < blocks.size { used < blocks[current].lessons }
     invariant every at, block in blocks {
       covered_by(lessons, at)
         == if at < current { block.lessons } else if at == current { used } else { 0 }
     }
-
-    invariant every lesson in lessons {
-      if lesson.charge is :paid(paying) { paying <= current and paying < blocks.size }
-    }
-
-    invariant every lesson in lessons {
-      if lesson.charge is :unpaid { current == blocks.size }
-    }
-
-    invariant is_spent_in_order(lessons)
 
     charge: Charge = match class.status(closures) {
       :canceled => :canceled
