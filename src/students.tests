@@ -10,6 +10,7 @@ test "a family sees only its own students" {
     expect column(meera.parent.get("/students"), "name") == ["Meera"]
     expect meera.get("placements").status() == 200
     expect kavya.parent.get(meera.path("placements")).status() == 404
+    expect kavya.parent.get(meera.path("renewal")).status() == 404
     expect meera.parent.put(meera.path("placements/2027-03-01"), "\{}").status() == 403
   })
 }
