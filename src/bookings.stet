@@ -96,17 +96,8 @@ fn create_booking(student: Student, edit tx: Tx, new: NewBooking) -> Created<Add
     else fail error.not_found("There's no such class.")
   if offers.refusal(history, makeup, opening, Clock.now()) is some(reason) { fail refused(reason) }
 
-  // If this makeup has a booking, it's one that has been handed back.
-  bookings = access.bookings(student)
-  for earlier in history.bookings {
-    if earlier.absence_id != new.makeup_id { continue }
-    tx.must_change(
-      "update {bookings} set status = {history.status_of(earlier)} where id = {earlier.id}"
-    )
-  }
-
   Created(row.required(tx.execute_one<Added>("""
-    insert into {bookings} (student_id, absence_id, class_id, status)
+    insert into {access.bookings(student)} (student_id, absence_id, class_id, status)
     values ({student.id}, {new.makeup_id}, {new.class_id}, 'booked') returning id
     """)))
 }

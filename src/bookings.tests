@@ -1,5 +1,8 @@
+import error
 import tasks
+import server/db
 import server/scenarios
+import server/test_db
 import ./scenes { add_school, cancel, class_on, column, go_to, id_of, teacher, with_server }
 
 with scenarios
@@ -76,5 +79,21 @@ test "when two families want the last seat at once, one gets it" {
     statuses =
       simulate(only: [], () => tasks.map_index(2, i => children[i].book(ids[i], class).status()))
     expect statuses.sorted() == [201, 409]
+  })
+}
+
+test "the database refuses a second booking, even if a handler doesn't" {
+  with_server(() => {
+    school = add_school()
+    meera = school.enroll("Meera")
+    makeup = school.miss(meera, 9)
+    _ = id_of(meera.book(makeup, class_on(school.friday, 12)))
+    second = class_on(school.friday, 19)
+    with db.Pool = db.new_pool(), db.Db = test_db.of_scene() {
+      expect db.execute("""
+        insert into booking (student_id, absence_id, class_id, status)
+        values ({meera.id}, {makeup}, {second}, 'booked')
+        """) fails error.Error { status: 409, .. }
+    }
   })
 }

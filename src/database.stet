@@ -162,5 +162,25 @@ pub Migrations is db.Schema {
         insert into terms (notice_hours, makeup_days) values (24, 30)
         """,
     ),
+    // A booking that stood when its class started stays `booked`, so that it counts again if a late
+    // cancellation, closure or break is undone.
+    db_rules.always(
+      "makeup_gives_one_class",
+      "absence",
+      """
+        1 >= (select count(*) from booking join class on class.id = booking.class_id
+          where booking.student_id = absence.student_id and booking.absence_id = absence.id
+            and booking.status = 'booked' and not class.is_canceled
+            and not exists (
+              select 1 from closure where class.day between closure.first_day and closure.last_day)
+            and not exists (
+              select 1 from student_break
+              where student_break.student_id = absence.student_id
+                and student_break.status = 'agreed'
+                and class.day between student_break.first_day and student_break.last_day))
+        """,
+      message: "That would give a student two classes for one makeup.",
+    ),
+    db.step("allow_rebooking_a_visit", "drop index makeup_used_once"),
   ]
 }

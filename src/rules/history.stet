@@ -14,7 +14,8 @@ pub data Terms is Json, Row { notice_hours: NoticeHours, makeup_days: MakeupDays
 pub data Absence { id: Int, class: Class, reported_at: Moment, terms: Terms, is_excused: Bool }
 pub Absence is Row { id as "absence_id" }
 
-// Only `booked` holds a seat and spends the makeup. The others say why it was handed back.
+// Only `booked` holds a seat and spends the makeup. The others say why it was handed back. What's
+// stored never changes once the class has started, so ask `History.status_of`.
 pub type BookingStatus = booked | class_canceled | unsuitable
 pub BookingStatus is Row
 

@@ -86,8 +86,18 @@ pub fn reviewed(history: History, earned: [Makeup], booking: Booking) -> Booking
 
   status = history.status_of(booking)
   if status is not :booked { return status }
+  if is_spent_elsewhere(history, booking) { return :unsuitable }
   makeup = earned.first_where(each => each.absence.id == booking.absence_id) else return :unsuitable
   if misfit(history, makeup, booking.class) is none { :booked } else { :unsuitable }
+}
+
+// This happens when the teacher undoes whatever had handed back an earlier visit.
+fn is_spent_elsewhere(history: History, booking: Booking) -> Bool {
+  history.bookings.any(other => {
+    other.absence_id == booking.absence_id
+      and other.id != booking.id
+      and history.status_of(other) is :booked
+  })
 }
 
 // The refusals that would also end a booking that's already been made.
