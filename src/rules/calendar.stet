@@ -7,7 +7,13 @@ const utc_offset = 330m
 
 pub fn today(now: Moment) -> Date { time.date(now + utc_offset) }
 
-pub fn moment_of(day: Date, at: TimeOfDay) -> Moment { day.at(at) - utc_offset }
+pub fn moment_of(day: Date, at: TimeOfDay) -> Moment {
+  // Chennai is 19,800 seconds ahead of UTC.
+  claim result.micros()
+    == (day.day_number() * 86_400_000 + at.ms_since_midnight() - 19_800_000) * 1000
+
+  day.at(at) - utc_offset
+}
 
 // Some days in a row, including both ends.
 pub data Span is Row { first_day: Date, last_day: Date }

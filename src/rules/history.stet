@@ -35,7 +35,26 @@ pub data History {
   bookings: List<Booking> = [],
 }
 
+// Whether the class is one of her own that's held outside her breaks.
+pub spec fn History.owes_for(self, class: Class) -> Bool {
+  lessons.is_own(class, @placements)
+    and not lessons.is_interrupted(class, @closures, @agreed_breaks)
+}
+
 pub fn History.lessons(self) -> List<Lesson> {
+  // Each of her own classes is listed once, earliest first, and no other is.
+  claim is_permutation(
+    result.map(lesson => lesson.class),
+    @classes.filter(class => lessons.is_own(class, @placements)),
+  )
+  claim every at, lesson in result {
+    every before in 0..at { result[before].class.starts_at() <= lesson.class.starts_at() }
+  }
+
+  claim every lesson in result { lesson.is_due() == @owes_for(lesson.class) }
+  claim every lesson in result { (lesson.charge is :canceled) == lesson.class.is_canceled }
+  claim lessons.spends_exactly(result, @blocks)
+
   lessons.charge(lessons.own_classes(@classes, @placements), @closures, @agreed_breaks, @blocks)
 }
 

@@ -24,16 +24,25 @@ pub fn Lesson.is_paid(self) -> Bool { @charge is :paid(_) }
 
 pub fn Lesson.is_paid_by(self, block: Int) -> Bool { @charge is :paid(at) and at == block }
 
+// Whether this is a class of the group that the student is in on its day.
+pub spec fn is_own(class: Class, placements: [Placement]) -> Bool {
+  placement.on(placements, class.day) is some(current) and current.group_id == class.group_id
+}
+
 // Returns the classes of whichever group the student is in on each day, earliest first.
 pub fn own_classes(classes: [Class], placements: [Placement]) -> List<Class> {
+  claim is_permutation(result, classes.filter(class => is_own(class, placements)))
   claim every at in 1..result.size { result[at - 1].day <= result[at].day }
+  claim every at, class in result {
+    every before in 0..at { result[before].starts_at() <= class.starts_at() }
+  }
 
   classes
     .filter(class => placement.on(placements, class.day)?.group_id == class.group_id)
     .sorted_by(class => (class.day, class.starts, class.id))
 }
 
-spec fn is_interrupted(class: Class, closures: [Span], breaks: [Span]) -> Bool {
+pub spec fn is_interrupted(class: Class, closures: [Span], breaks: [Span]) -> Bool {
   class.is_canceled
     or expiry.is_paused(closures, class.day.day_number())
     or expiry.is_paused(breaks, class.day.day_number())
@@ -56,31 +65,34 @@ spec fn is_spent_in_order(lessons: [Lesson]) -> Bool {
   }
 }
 
+// No block covers more lessons than it bought. A family never owes for a class, or draws on a later
+// block, while a block has lessons left.
+pub spec fn spends_exactly(lessons: [Lesson], blocks: [Block]) -> Bool {
+  is_spent_in_order(lessons)
+    and every lesson in lessons {
+      if lesson.charge is :paid(paying) { paying < blocks.size }
+    }
+    and every at, block in blocks { covered_by(lessons, at) <= block.lessons }
+    and every lesson in lessons {
+      every at, block in blocks {
+        if is_past_block(lesson, at) { covered_by(lessons, at) == block.lessons }
+      }
+    }
+}
+
 // Spends the blocks on the classes, taking both in the order given.
 pub fn charge(classes: [Class], closures: [Span], breaks: [Span], blocks: [Block]) -> List<Lesson> {
   claim result.size == classes.size
   claim every at, lesson in result { lesson.class == classes[at] }
+  claim result.map(lesson => lesson.class) == classes
 
   // A class that's canceled, closed or in a break costs nothing, and every other costs one lesson.
   claim every lesson in result {
     lesson.is_due() != is_interrupted(lesson.class, closures, breaks)
   }
 
-  // No block covers more lessons than were bought.
-  claim every lesson in result {
-    if lesson.charge is :paid(paying) { paying < blocks.size }
-  }
-
-  claim every at, block in blocks { covered_by(result, at) <= block.lessons }
-
-  // A family never owes for a class, or draws on a later block, while a block has lessons left.
-  claim every lesson in result {
-    every at, block in blocks {
-      if is_past_block(lesson, at) { covered_by(result, at) == block.lessons }
-    }
-  }
-
-  claim is_spent_in_order(result)
+  claim every lesson in result { (lesson.charge is :canceled) == lesson.class.is_canceled }
+  claim spends_exactly(result, blocks)
 
   var lessons = List<Lesson>(), current: Size = 0, used = 0
   for class in classes {
