@@ -93,6 +93,5 @@ fn list_lessons(student: Student, edit tx: Tx) -> Items<LessonView> {
 }
 
 fn show_renewal(student: Student, edit tx: Tx) -> Renewal {
-  history = records.load(edit tx, student)
-  lessons.renewal(history.lessons(), history.blocks, Clock.now())
+  records.load(edit tx, student).renewal(Clock.now())
 }

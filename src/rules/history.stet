@@ -1,10 +1,12 @@
 // All the recorded facts that bear on one student.
+part proofs/history
+
 import json { Json }
 import sql { Row }
 import time { Date }
 import ./calendar { Span }
 import ./expiry { MakeupDays }
-import ./lessons { Block, Lesson }
+import ./lessons { Block, Lesson, Renewal, bought }
 import ./placement { Placement }
 import ./timetable { Class }
 
@@ -54,8 +56,49 @@ pub fn History.lessons(self) -> List<Lesson> {
   claim every lesson in result { lesson.is_due() == @owes_for(lesson.class) }
   claim every lesson in result { (lesson.charge is :canceled) == lesson.class.is_canceled }
   claim lessons.spends_exactly(result, @blocks)
+  claim lessons.covers_all_it_can(result, @blocks)
 
   lessons.charge(lessons.own_classes(@classes, @placements), @closures, @agreed_breaks, @blocks)
+}
+
+// How many classes she has to pay for, to the end of the timetable.
+pub spec fn History.owed_in_all(self) -> Int { @classes.count(class => @owes_for(class)) }
+
+// The same, among those that have started.
+pub spec fn History.owed_by(self, now: Moment) -> Int {
+  @classes.count(class => @owes_for(class) and class.starts_at() <= now)
+}
+
+// The same, among those on or before that day.
+pub spec fn History.owed_through(self, day: Int) -> Int {
+  @classes.count(class => @owes_for(class) and class.day.day_number() <= day)
+}
+
+// Whether the `nth` class that she has to pay for, counting from 1, is on that day.
+pub spec fn History.has_nth_lesson_on(self, nth: Int, day: Date) -> Bool {
+  @owed_through(day.day_number() - 1) < nth <= @owed_through(day.day_number())
+}
+
+// The claims count her classes in the records, and don't depend on how `lessons` charges them.
+pub fn History.renewal(self, now: Moment) -> Renewal {
+  spec paid_for = bought(@blocks)
+  claim result.lessons_left == max(paid_for - @owed_by(now), 0)
+  claim result.lessons_owed == max(@owed_by(now) - paid_for, 0)
+  claim match result.renews_on {
+    some(day) => @has_nth_lesson_on(paid_for + 1, day)
+    none => @owed_in_all() <= paid_for
+  }
+
+  claim match result.paid_through {
+    some(day) => @has_nth_lesson_on(min(paid_for, @owed_in_all()), day)
+    none => min(paid_for, @owed_in_all()) == 0
+  }
+
+  own = @lessons()
+  proof count_earliest(self, own, class => class.starts_at() <= now)
+  proof first_unpaid_comes_next(self, own)
+  proof last_paid_comes_last(self, own)
+  lessons.renewal(own, @blocks, now)
 }
 
 pub fn History.is_on_break(self, day: Date) -> Bool { @agreed_breaks.any(span => span.covers(day)) }

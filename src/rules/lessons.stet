@@ -80,6 +80,16 @@ pub spec fn spends_exactly(lessons: [Lesson], blocks: [Block]) -> Bool {
     }
 }
 
+pub spec fn bought(blocks: [Block]) -> Int { blocks.sum(block => block.lessons) }
+
+// Taken together, the blocks cover what they bought, unless the classes run out first.
+pub spec fn covers_all_it_can(lessons: [Lesson], blocks: [Block]) -> Bool {
+  paid = lessons.count(lesson => lesson.is_paid())
+  paid <= bought(blocks) and every lesson in lessons {
+    if lesson.charge is :unpaid { paid == bought(blocks) }
+  }
+}
+
 // Spends the blocks on the classes, taking both in the order given.
 pub fn charge(classes: [Class], closures: [Span], breaks: [Span], blocks: [Block]) -> List<Lesson> {
   claim result.size == classes.size
@@ -93,9 +103,13 @@ pub fn charge(classes: [Class], closures: [Span], breaks: [Span], blocks: [Block
 
   claim every lesson in result { (lesson.charge is :canceled) == lesson.class.is_canceled }
   claim spends_exactly(result, blocks)
+  claim covers_all_it_can(result, blocks)
 
   var lessons = List<Lesson>(), current: Size = 0, used = 0
   for class in classes {
+    invariant current <= blocks.size and used >= 0
+    invariant current < blocks.size or used == 0
+    invariant lessons.count(lesson => lesson.is_paid()) == bought(blocks[..current]) + used
     invariant if current < blocks.size { used < blocks[current].lessons }
     invariant every at, block in blocks {
       covered_by(lessons, at)
@@ -139,6 +153,13 @@ pub fn renewal(lessons: [Lesson], blocks: [Block], now: Moment) -> Renewal {
     if lesson.charge is :unpaid
         and every earlier in lessons[..at] { earlier.charge is not :unpaid } {
       result.renews_on == lesson.class.day
+    }
+  }
+
+  claim (result.paid_through is none) == every lesson in lessons { not lesson.is_paid() }
+  claim every at, lesson in lessons {
+    if lesson.is_paid() and every later in lessons[at + 1..] { not later.is_paid() } {
+      result.paid_through == lesson.class.day
     }
   }
 

@@ -62,7 +62,7 @@ test "canceling a class never brings the renewal closer, or costs another class'
   var after = copy before
   after.classes[week].is_canceled = true
 
-  (was, now) = (renewal_of(before), renewal_of(after))
+  (was, now) = (before.renewal(at_hour(20, 0)), after.renewal(at_hour(20, 0)))
   expect now.lessons_left >= was.lessons_left
   if now.renews_on is some(day) { expect was.renews_on is some(earlier) and earlier <= day }
   for makeup in earned(before) {
@@ -70,8 +70,4 @@ test "canceling a class never brings the renewal closer, or costs another class'
     expect earned(after)
       .any(kept => kept.absence == makeup.absence and kept.expires_on >= makeup.expires_on)
   }
-}
-
-fn renewal_of(history: History) -> lessons.Renewal {
-  lessons.renewal(history.lessons(), history.blocks, at_hour(20, 0))
 }
