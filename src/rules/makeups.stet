@@ -2,18 +2,32 @@
 import json { Json }
 import time { Date }
 import ./calendar { Span }
-import ./expiry
-import ./history { Absence, History }
+import ./expiry { is_paused }
+import ./history { Absence, Booking, History }
 import ./lessons { Lesson }
 
 // `not_charged` means that the class cost no lesson, so there's nothing to make up.
 pub type Verdict = earned_makeup | not_charged | unpaid | reported_late
 pub Verdict is Json
 
+spec fn has_notice(absence: Absence) -> Bool {
+  notice = absence.class.starts_at().micros() - absence.reported_at.micros()
+  absence.is_excused or notice >= absence.terms.notice_hours * 3_600_000_000
+}
+
 pub fn verdict(absence: Absence, lessons: [Lesson]) -> Verdict {
   // Nobody gets both a lesson back and a makeup for it, or a makeup for a lesson that isn't paid.
   claim if result is :earned_makeup {
     any lesson in lessons { lesson.class.id == absence.class.id and lesson.is_paid() }
+  }
+
+  // A class is listed at most once, so this leaves one answer.
+  spec missed = lessons.filter(lesson => lesson.class.id == absence.class.id)
+  claim match result {
+    :earned_makeup => has_notice(absence)
+    :reported_late => not has_notice(absence) and any lesson in missed { lesson.is_paid() }
+    :unpaid => any lesson in missed { lesson.charge is :unpaid }
+    :not_charged => missed.is_empty() or any lesson in missed { not lesson.is_due() }
   }
 
   lesson = lessons.first_where(each => each.class.id == absence.class.id) else return :not_charged
@@ -28,22 +42,90 @@ pub fn verdict(absence: Absence, lessons: [Lesson]) -> Verdict {
 
 pub data Makeup { absence: Absence, expires_on: Date }
 
+// Whether the teacher canceled the class that this booking was in, or closed the school that day.
+spec fn was_called_off(history: History, booking: Booking) -> Bool {
+  match booking.status {
+    :booked =>
+      booking.class.is_canceled or is_paused(history.closures, booking.class.day.day_number())
+    :class_canceled => true
+    :unsuitable => false
+  }
+}
+
+// Whether a closure, a break or a canceled class of her own falls on this day.
+spec fn is_day_off(history: History, day: Int) -> Bool {
+  is_paused(history.closures, day)
+    or is_paused(history.agreed_breaks, day)
+    or any class in history.classes {
+      class.day.day_number() == day
+        and class.is_canceled
+        and lessons.is_own(class, history.placements)
+    }
+}
+
+spec fn is_in_lost_week(history: History, absence: Absence, day: Int) -> Bool {
+  any booking in history.bookings {
+    booking.absence_id == absence.id
+      and was_called_off(history, booking)
+      and 0 <= day - booking.class.day.day_number() < 7
+  }
+}
+
+spec fn counts_against(history: History, absence: Absence, day: Int) -> Bool {
+  not is_day_off(history, day) and not is_in_lost_week(history, absence, day)
+}
+
+// How many of its days the absence's makeup has used up, by the end of `through`.
+pub spec fn days_used(history: History, absence: Absence, through: Int) -> Int {
+  decreases through - absence.class.day.day_number()
+
+  if through <= absence.class.day.day_number() { return 0 }
+  days_used(history, absence, through - 1)
+    + if counts_against(history, absence, through) { 1 } else { 0 }
+}
+
+// Whether `expires_on` is the very day on which the makeup uses up the last of its days.
+pub spec fn has_true_expiry(history: History, makeup: Makeup) -> Bool {
+  last = makeup.expires_on.day_number()
+  days_used(history, makeup.absence, last) == makeup.absence.terms.makeup_days
+    and counts_against(history, makeup.absence, last)
+}
+
 // Returns a makeup for each absence that earned one, whether or not it can still be used.
 pub fn earned(history: History) -> List<Makeup> {
+  claim if history.lessons() returns own {
+    result.map(makeup => makeup.absence)
+      == history.absences.filter(absence => verdict(absence, own) is :earned_makeup)
+  }
+
+  claim every makeup in result { has_true_expiry(history, makeup) }
+
   own = history.lessons()
   shared_pauses = student_pauses(history, own)
-  history.absences.filter_map(absence => {
-    if verdict(absence, own) is not :earned_makeup { return none }
-    pauses = copy shared_pauses + lost_weeks(history, absence)
-    Makeup {
-      absence,
-      expires_on: expiry.last_day(absence.class.day, absence.terms.makeup_days, pauses),
-    }
-  })
+  history.absences
+    .filter(absence => verdict(absence, own) is :earned_makeup)
+    .map(absence => makeup_for(history, absence, shared_pauses))
+}
+
+fn makeup_for(history: History, absence: Absence, shared_pauses: [Span]) -> Makeup {
+  proved require every day: Int { is_paused(shared_pauses, day) == is_day_off(history, day) }
+  claim result.absence == absence and has_true_expiry(history, result)
+
+  pauses = copy shared_pauses + lost_weeks(history, absence)
+  expires_on = expiry.last_day(absence.class.day, absence.terms.makeup_days, pauses)
+  proof counts_agree(history, absence, pauses, expires_on.day_number())
+  Makeup { absence, expires_on }
 }
 
 // These extend all of her makeups.
 fn student_pauses(history: History, own: [Lesson]) -> List<Span> {
+  proved require is_permutation(
+    own.map(lesson => lesson.class),
+    history.classes.filter(class => lessons.is_own(class, history.placements)),
+  )
+  proved require every lesson in own { (lesson.charge is :canceled) == lesson.class.is_canceled }
+  claim every day: Int { is_paused(result, day) == is_day_off(history, day) }
+
   canceled = own
     .filter(lesson => lesson.charge is :canceled)
     .map(lesson => Span { first_day: lesson.class.day, last_day: lesson.class.day })
@@ -52,6 +134,10 @@ fn student_pauses(history: History, own: [Lesson]) -> List<Span> {
 
 // If the class that a makeup was booked in is called off, it's a week until that group meets again.
 fn lost_weeks(history: History, absence: Absence) -> List<Span> {
+  claim every day: Int {
+    is_paused(result, day) == is_in_lost_week(history, absence, day)
+  }
+
   history.bookings
     .filter(
       booking => booking.absence_id == absence.id and history.status_of(booking) is :class_canceled
@@ -60,4 +146,19 @@ fn lost_weeks(history: History, absence: Absence) -> List<Span> {
       first_day: booking.class.day,
       last_day: booking.class.day.plus_days(6) else panic("no class is after the year 2999"),
     })
+}
+
+proof fn counts_agree(history: History, absence: Absence, pauses: [Span], through: Int) {
+  require through <= 3_000_000
+  require every day: Int {
+    is_paused(pauses, day) != counts_against(history, absence, day)
+  }
+
+  claim expiry.running_days(pauses, absence.class.day.day_number(), through)
+    == days_used(history, absence, through)
+  decreases through - absence.class.day.day_number()
+
+  if through > absence.class.day.day_number() {
+    counts_agree(history, absence, pauses, through - 1)
+  }
 }
