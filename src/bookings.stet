@@ -45,6 +45,10 @@ fn list_makeups(student: Student, edit tx: Tx) -> Items<MakeupView> {
 }
 
 fn find_makeup(history: History, id: Int) -> Makeup {
+  claim if succeeds {
+    result.absence.id == id and makeups.has_true_expiry(history, result)
+  }
+
   makeups.earned(history).first_where(makeup => makeup.absence.id == id)
     else fail error.not_found("There's no such makeup.")
 }

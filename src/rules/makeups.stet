@@ -40,10 +40,11 @@ pub fn verdict(absence: Absence, lessons: [Lesson]) -> Verdict {
   }
 }
 
-pub data Makeup { absence: Absence, expires_on: Date }
+// Only `earned` can make one.
+pub type Makeup { pub readonly absence: Absence, pub readonly expires_on: Date }
 
 // Whether the teacher canceled the class that this booking was in, or closed the school that day.
-spec fn was_called_off(history: History, booking: Booking) -> Bool {
+pub spec fn was_called_off(history: History, booking: Booking) -> Bool {
   match booking.status {
     :booked =>
       booking.class.is_canceled or is_paused(history.closures, booking.class.day.day_number())
@@ -76,12 +77,17 @@ spec fn counts_against(history: History, absence: Absence, day: Int) -> Bool {
 }
 
 // How many of its days the absence's makeup has used up, by the end of `through`.
-pub spec fn days_used(history: History, absence: Absence, through: Int) -> Int {
+spec fn days_used(history: History, absence: Absence, through: Int) -> Int {
   decreases through - absence.class.day.day_number()
 
   if through <= absence.class.day.day_number() { return 0 }
   days_used(history, absence, through - 1)
     + if counts_against(history, absence, through) { 1 } else { 0 }
+}
+
+// Whether the absence's makeup has any of its days left when `day` begins.
+pub spec fn has_days_left(history: History, absence: Absence, day: Date) -> Bool {
+  days_used(history, absence, day.day_number() - 1) < absence.terms.makeup_days
 }
 
 // Whether `expires_on` is the very day on which the makeup uses up the last of its days.
@@ -146,6 +152,27 @@ fn lost_weeks(history: History, absence: Absence) -> List<Span> {
       first_day: booking.class.day,
       last_day: booking.class.day.plus_days(6) else panic("no class is after the year 2999"),
     })
+}
+
+// Up to its expiration date a makeup has a day left each morning, and after that it has none.
+pub proof fn lasts_through_expiry(history: History, makeup: Makeup, day: Date) {
+  require has_true_expiry(history, makeup)
+  claim (day <= makeup.expires_on) == has_days_left(history, makeup.absence, day)
+
+  last = makeup.expires_on.day_number()
+  if day <= makeup.expires_on {
+    days_used_grows(history, makeup.absence, day.day_number() - 1, last - 1)
+  } else {
+    days_used_grows(history, makeup.absence, last, day.day_number() - 1)
+  }
+}
+
+proof fn days_used_grows(history: History, absence: Absence, early: Int, late: Int) {
+  require early <= late
+  claim days_used(history, absence, early) <= days_used(history, absence, late)
+  decreases late - early
+
+  if early < late { days_used_grows(history, absence, early, late - 1) }
 }
 
 proof fn counts_agree(history: History, absence: Absence, pauses: [Span], through: Int) {

@@ -2,7 +2,8 @@
 import sql { Row }
 import ./expiry { is_paused }
 import ./history { Booking, BookingStatus, History }
-import ./makeups { Makeup }
+import ./lessons
+import ./makeups { Makeup, has_days_left, has_true_expiry }
 import ./placement
 import ./timetable { Class }
 
@@ -36,20 +37,44 @@ spec fn takes_place(history: History, class: Class) -> Bool {
     and not is_paused(history.agreed_breaks, class.day.day_number())
 }
 
+spec fn stands(history: History, booking: Booking) -> Bool {
+  booking.status is :booked and takes_place(history, booking.class)
+}
+
 // Whether the makeup has been used, or is booked in a class that's still to come.
 spec fn is_spent(history: History, makeup: Makeup) -> Bool {
   any booking in history.bookings {
-    booking.absence_id == makeup.absence.id
-      and booking.status is :booked
-      and takes_place(history, booking.class)
+    booking.absence_id == makeup.absence.id and stands(history, booking)
   }
 }
 
+spec fn are_apart(a: Class, b: Class) -> Bool {
+  a.day != b.day or a.ends <= b.starts or b.ends <= a.starts
+}
+
+// Whether she has no class of her own at that time, and no other makeup.
+spec fn is_free_for(history: History, makeup: Makeup, class: Class) -> Bool {
+  every own in history.classes { are_apart(own, class) or not history.owes_for(own) }
+    and every other in history.bookings {
+      are_apart(other.class, class)
+        or other.absence_id == makeup.absence.id
+        or not stands(history, other)
+    }
+}
+
+// This counts the makeup's days in the records, and doesn't read its `expires_on`.
+spec fn suits(history: History, makeup: Makeup, class: Class) -> Bool {
+  placement.on(history.placements, class.day) is some(current)
+    and current.level_id == class.level_id
+    and takes_place(history, class)
+    and class.starts_at() > makeup.absence.class.starts_at()
+    and has_days_left(history, makeup.absence, class.day)
+    and is_free_for(history, makeup, class)
+}
+
 pub spec fn may_offer(history: History, makeup: Makeup, opening: Opening, now: Moment) -> Bool {
-  is_at_level(history, opening.class)
-    and takes_place(history, opening.class)
+  suits(history, makeup, opening.class)
     and not is_spent(history, makeup)
-    and opening.class.day <= makeup.expires_on
     and opening.class.starts_at() > now
     and opening.free_seats > 0
 }
@@ -60,13 +85,21 @@ pub fn suitable(
   openings: [Opening],
   now: Moment,
 ) -> List<Opening> {
-  claim every offer in result { may_offer(history, makeup, offer, now) }
+  proved require has_true_expiry(history, makeup)
+  claim result == openings.filter(opening => may_offer(history, makeup, opening, now))
+  claim every offer in result {
+    is_at_level(history, offer.class) and offer.class.day <= makeup.expires_on
+  }
 
   openings.filter(opening => refusal(history, makeup, opening, now) is none)
 }
 
 pub fn refusal(history: History, makeup: Makeup, opening: Opening, now: Moment) -> Refusal? {
-  claim if result is none { may_offer(history, makeup, opening, now) }
+  proved require has_true_expiry(history, makeup)
+  claim (result is none) == may_offer(history, makeup, opening, now)
+  claim if result is none {
+    is_at_level(history, opening.class) and opening.class.day <= makeup.expires_on
+  }
 
   if history.booking_for(makeup.absence.id) is not none { return :already_booked }
   if opening.class.has_started(now) { return :started }
@@ -76,6 +109,20 @@ pub fn refusal(history: History, makeup: Makeup, opening: Opening, now: Moment) 
 
 // Returns the status that a booking should have now, if its class is still to come.
 pub fn reviewed(history: History, earned: [Makeup], booking: Booking) -> BookingStatus {
+  proved require every makeup in earned { has_true_expiry(history, makeup) }
+
+  // A booking is kept exactly as long as it suits, and is its makeup's only one.
+  spec spending = earned.first_where(makeup => makeup.absence.id == booking.absence_id)
+  spec is_only_one = every other in history.bookings {
+    other.id == booking.id or other.absence_id != booking.absence_id or not stands(history, other)
+  }
+
+  claim (result is :booked)
+    == (booking.status is :booked
+      and is_only_one
+      and spending is some(makeup)
+      and suits(history, makeup, booking.class))
+  claim (result is :class_canceled) == makeups.was_called_off(history, booking)
   claim if result is :booked {
     is_at_level(history, booking.class)
       and takes_place(history, booking.class)
@@ -102,6 +149,13 @@ fn is_spent_elsewhere(history: History, booking: Booking) -> Bool {
 
 // The refusals that would also end a booking that's already been made.
 fn misfit(history: History, makeup: Makeup, class: Class) -> Refusal? {
+  proved require has_true_expiry(history, makeup)
+  claim (result is none) == suits(history, makeup, class)
+  claim if result is none {
+    is_at_level(history, class) and class.day <= makeup.expires_on
+  }
+
+  proof makeups.lasts_through_expiry(history, makeup, class.day)
   if class.status(history.closures) is not :held { return :class_off }
   if class.starts_at() <= makeup.absence.class.starts_at() { return :before_absence }
   if class.day > makeup.expires_on { return :expired }
