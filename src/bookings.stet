@@ -15,6 +15,7 @@ import ./rules/calendar
 import ./rules/history { History }
 import ./rules/makeups { Makeup }
 import ./rules/offers { Opening, Refusal }
+import ./rules/timetable { Class }
 
 pub fn add_routes(edit router: http.Router<Text>) {
   router.query("GET /students/:student_id/makeups", list_makeups)
@@ -100,10 +101,14 @@ fn create_booking(student: Student, edit tx: Tx, new: NewBooking) -> Created<Add
     else fail error.not_found("There's no such class.")
   if offers.refusal(history, makeup, opening, Clock.now()) is some(reason) { fail refused(reason) }
 
-  Created(row.required(tx.execute_one<Added>("""
+  Created(save_booking(edit tx, student, makeup, opening.class))
+}
+
+fn save_booking(edit tx: Tx, student: Student, makeup: Makeup, class: Class) -> Added {
+  row.required(tx.execute_one<Added>("""
     insert into {access.bookings(student)} (student_id, absence_id, class_id, status)
-    values ({student.id}, {new.makeup_id}, {new.class_id}, 'booked') returning id
-    """)))
+    values ({student.id}, {makeup.absence.id}, {class.id}, 'booked') returning id
+    """))
 }
 
 fn refused(reason: Refusal) -> error.Error {

@@ -18,9 +18,30 @@ import ./database
 import ./families
 import ./groups
 import ./payments
+import ./records
+import ./review
+import ./rules/offers
 import ./seats
 import ./students
 import ./terms
+
+// A booking is only saved for a makeup and a class that `offers.refusal` has accepted, on that
+// student's records as they were loaded in the same transaction.
+claim before bookings.save_booking(_, student, makeup, class) inside db.change {
+  any records.load(_, loaded_for) returned loaded {
+    loaded_for.id == student.id and any offers.refusal(history, asked, opening, _) returned reason {
+      reason is none and history == loaded and asked == makeup and opening.class == class
+    }
+  }
+}
+
+// Only these are given the bookings in a form that they could write to.
+claim never uses access.bookings except [
+  bookings.save_booking,
+  bookings.delete_booking,
+  records.load,
+  review.one_student,
+]
 
 fn add_routes(edit router: http.Router<Text>) {
   families.add_routes(edit router)
