@@ -1,63 +1,103 @@
 // Runs generated steps on both the server and a plain model, and compares what families then see.
-import server/scenarios { Reply }
-import ./model { Dancer, DaysOff, Group, Missed, Model, class_days, group_on }
+import json
+import server/scenarios { Reply, move_clock }
+import ./model {
+  Class, Dancer, DaysOff, Group, Level, Missed, Model, Payment, Place, Slot, Visit, day_minutes,
+}
 import ./rules/samples { march }
 import ./scenes {
-  Child, School, add_school, class_on, close, column, days_off, go_to, teacher, with_server,
+  Child, School, add_school, add_term, column, days_off, go_to, id_of, teacher, with_server,
 }
 
 with scenarios
 
-// These ranges are small, so that steps often meet on the same days.
+// These ranges are small, so that steps often meet on the same days. A Few also picks from a list.
 type Who = Int where 0 <= it < 2
 type Day = Int where 1 <= it <= 28
-type ClassNumber = Int where 0 <= it < 12
+type ClassNumber = Int where 0 <= it < 16
 type Few = Int where 0 <= it <= 7
 
+// At `class_time`, a class in the usual slot has just started, and one in the late slot hasn't.
+table Hour   | o_clock: Int {
+  evening    | 20
+  morning    | 9
+  class_time | 17
+}
+
 type Step =
-  | move(Who, Day, Group?)
+  | move(Who, Day, Group?, Level?)
   | pay(Who, Few)
+  | add_class(Group, ClassNumber, Slot)
   | set_canceled(ClassNumber, Bool)
   | close(Day, Few)
   | reopen
   | take_break(Who, Day, Few)
   | end_break(Who)
   | miss(Who, ClassNumber)
-  | book(Who, Few, Few)
-  | wait(Few)
+  | miss_own(Who, Few)
+  | book(Who, Few, ClassNumber)
+  | book_offer(Who, Few, Few)
+  | wait(Few, Hour)
 
 type Steps = List<Step> where it.size <= 14
 
 data Stage { school: School, children: List<Child> }
 
-// Both begin with makeups, and Meera has booked the one seat on day 12.
+// Both begin with makeups, and Meera has booked the one seat on day 12. Days 16 and 19 have two
+// classes each.
 const opening_steps: List<Step> = [
-  :move(0, 1, :tuesday),
-  :move(1, 1, :tuesday),
+  :wait(0, :evening),
+  :add_class(:friday, 7, :late),
+  :add_class(:tuesday, 6, :early),
+  :move(0, 1, :tuesday, none),
+  :move(1, 1, :tuesday, none),
   :pay(0, 3),
-  :pay(1, 2),
-  :miss(0, 3),
-  :miss(0, 6),
-  :miss(1, 3),
-  :book(0, 0, 0),
+  :pay(1, 1),
+  :pay(1, 0),
+  :miss_own(0, 1),
+  :miss_own(0, 2),
+  :miss_own(1, 1),
+  :book_offer(0, 0, 0),
 ]
 
 test "the server agrees with a plain model" (steps: Steps) {
   set_time_limit(10m)
+  play(steps)
+}
+
+fn play(steps: [Step]) {
   with_server(() => {
     stage = Stage {
       school: add_school(friday_seats: 1),
       children: [scenes.add_student("Meera"), scenes.add_student("Kavya")],
     }
 
-    var model = Model { today: 1, dancers: [Dancer {}, Dancer {}] }
-    go_to(1, 20)
+    var model = stage.first_model()
     for step in opening_steps { stage.take_step(edit model, step) }
     for step in steps {
       stage.take_step(edit model, step)
-      for who, child in stage.children { compare(child, model, model.dancers[who]) }
+      for who, child in stage.children { compare_summary(child, model, model.dancers[who]) }
     }
+
+    for who, child in stage.children { compare_records(child, model, model.dancers[who]) }
   })
+}
+
+fn Stage.first_model(self) -> Model {
+  var model = Model { now: day_minutes, dancers: [Dancer {}, Dancer {}] }
+  for group in Group.all {
+    listed = teacher().get("/classes?group_id={@group_id(group)}")
+    for week in 0..10 {
+      (id, day) = (listed.int_at("items.{week}.id"), group.first_day + 7 * week)
+      model.add_class(Class { id, group, day, slot: :usual, seats: seats_in(group) })
+    }
+  }
+
+  model
+}
+
+fn seats_in(group: Group) -> Int {
+  if group is :friday { 1 } else { 10 }
 }
 
 fn Stage.group_id(self, group: Group) -> Int {
@@ -68,11 +108,16 @@ fn Stage.group_id(self, group: Group) -> Int {
   }
 }
 
-fn Stage.class_id(self, day: Int) -> Int {
-  class_on(@group_id(group_on(day) else panic("that day has a class")), day)
+fn Stage.level_id(self, level: Level) -> Int {
+  match level {
+    :junior => @school.junior
+    :senior => @school.senior
+  }
 }
 
-// A step that would overfill a class has to be refused, and change nothing.
+// ## Steps
+
+// A step that would break a rule has to be refused, and change nothing.
 fn Stage.take_step(self, edit model: Model, step: Step) {
   var next = copy model
   reply = @send(edit next, step) else {
@@ -81,7 +126,7 @@ fn Stage.take_step(self, edit model: Model, step: Step) {
   }
 
   next.hand_back_spoiled_visits()
-  if next.is_overfull() {
+  if next.breaks_a_rule() {
     expect reply.status() == 409
     return
   }
@@ -90,26 +135,41 @@ fn Stage.take_step(self, edit model: Model, step: Step) {
   model = next
 }
 
-// Returns the reply to a change that only a lack of seats could stop.
+// Returns the position that `choice` picks in a list of that size.
+fn pick(choice: Int, size: Int) -> Int? {
+  if size == 0 { none } else { choice % size }
+}
+
+fn refused(reply: Reply, status: Int = 409) -> Reply? {
+  expect reply.status() == status
+  none
+}
+
+// Returns the reply to a change that only the database's rules could stop.
 fn Stage.send(self, edit model: Model, step: Step) -> Reply? {
   match step {
-    :move(who, day, group) => {
-      model.dancers[who].moves[day] = group
-      @children[who].place(day, group.map(each => @group_id(each)))
+    :move(who, day, group, level) => {
+      model.dancers[who].moves[day] = Place { group, level: level else group?.level }
+      @children[who].place(
+        day,
+        group.map(each => @group_id(each)),
+        level.map(each => @level_id(each)),
+      )
     }
     :pay(who, more) => {
-      _ = @children[who].pay(more + 1)
-      model.dancers[who].paid += more + 1
+      model.dancers[who].payments.push(Payment {
+        id: @children[who].pay(more + 1),
+        lessons: more + 1,
+      })
+
       none
     }
+    :add_class(group, beside, slot) =>
+      @add_class(edit model, group, model.classes[beside].day, slot)
     :set_canceled(number, is_canceled) => {
-      day = class_days[number]
-      if is_canceled { model.canceled.add(day) } else { model.canceled.swap_remove(day) }
-      teacher().call(
-        if is_canceled { "PUT" } else { "DELETE" },
-        "/classes/{@class_id(day)}/cancellation",
-        "",
-      )
+      id = model.classes[number].id
+      if is_canceled { model.canceled.add(id) } else { model.canceled.swap_remove(id) }
+      teacher().call(if is_canceled { "PUT" } else { "DELETE" }, "/classes/{id}/cancellation", "")
     }
     :close(first, more) => {
       reply = teacher().post("/closures", days_off(first, first + more))
@@ -123,70 +183,130 @@ fn Stage.send(self, edit model: Model, step: Step) -> Reply? {
       @children[who].decide(id, true)
     }
     :end_break(who) => @children[who].decide((try model.dancers[who].breaks.pop()).id, false)
-    :miss(who, number) => @miss(edit model, who, class_days[number])
-    :book(who, absence, offer) => @book(edit model, who, absence, offer)
-    :wait(days) => {
-      model.today += days
-      go_to(model.today, 20)
+    :miss(who, number) => @miss(edit model, who, copy model.classes[number])
+    :miss_own(who, which) => {
+      own = model.own_classes(model.dancers[who])
+      @miss(edit model, who, own[try pick(which, own.size)])
+    }
+    :book(who, which, number) => {
+      absence = try pick(which, model.dancers[who].absences.size)
+      @book(edit model, who, absence, copy model.classes[number])
+    }
+    :book_offer(who, which, offer) => {
+      dancer = copy model.dancers[who]
+      absence = try pick(which, dancer.absences.size)
+      offers = model.offers(dancer, dancer.absences[absence])
+      @book(
+        edit model,
+        who,
+        absence,
+        offers.get(pick(offer, offers.size) else 0) else copy model.classes[offer],
+      )
+    }
+    :wait(days, hour) => {
+      // It's a minute past the hour, so that the time which requests take never matters.
+      later = (model.today() + days) * day_minutes + hour.o_clock * 60 + 1
+      if later <= model.now { return none }
+      model.now = later
+      go_to(model.today(), hour.o_clock)
+      move_clock(1m)
       none
     }
   }
 }
 
-fn Stage.miss(self, edit model: Model, who: Who, day: Int) -> Reply? {
-  reply = @children[who].report_absence(@class_id(day))
-  dancer = model.dancers[who]
-  if not model.lesson_days(dancer).has(day) or dancer.absences.any(missed => missed.day == day) {
-    expect reply.status() == 409
-    return none
+fn Stage.add_class(self, edit model: Model, group: Group, day: Int, slot: Slot) -> Reply {
+  every_day: List<Text> = ["mon", "tue", "wed", "thu", "fri", "sat", "sun"]
+  reply = add_term(@group_id(group), every_day, day, day, slot.starts, slot.ends)
+  if model.classes.any(class => (class.group, class.day, class.slot) == (group, day, slot)) {
+    expect reply.int_at("added") == 0
+    return reply
   }
 
-  // Tomorrow's class is only 21 hours away.
-  missed = Missed { id: reply.int_at("id"), day, is_in_time: day > model.today + 1 }
-  model.dancers[who].absences.push(missed)
+  // If the class was refused it has no id, and the model is about to be thrown away.
+  listed = teacher().get("/classes?group_id={@group_id(group)}&from={march(day)}&to={march(day)}")
+  at = column(listed, "starts").find("{slot.starts}:00")
+  id = at.map(found => listed.int_at("items.{found}.id")) else 0
+  model.add_class(Class { id, group, day, slot, seats: seats_in(group) })
   reply
 }
 
-// Books one of the offers. If there are none, it tries a Friday, which has to be refused.
-fn Stage.book(self, edit model: Model, who: Who, which: Few, offer: Few) -> Reply? {
-  dancer = copy model.dancers[who]
-  absence = which % dancer.absences.size
-  missed = dancer.absences[absence]
-  days = model.offers(dancer, missed)
-  if days.is_empty() {
-    reply = @children[who].book(missed.id, @class_id(5 + 7 * offer))
-    expect reply.status() == if model.has_earned(dancer, missed) { 409 } else { 404 }
-    return none
+fn Stage.miss(self, edit model: Model, who: Who, class: Class) -> Reply? {
+  reply = @children[who].report_absence(class.id)
+  dancer = model.dancers[who]
+  if not model.lessons(dancer).has(class) or not dancer.has_own_seat(class) {
+    return refused(reply)
   }
 
-  day = days[offer % days.size]
-  model.book(who, absence, day)
-  @children[who].book(missed.id, @class_id(day))
+  is_in_time = class.start() - model.now >= 24 * 60
+  model.dancers[who].absences.push(Missed { id: id_of(reply), class, is_in_time })
+  reply
 }
 
-fn compare(child: Child, model: Model, dancer: Dancer) {
-  days = model.lesson_days(dancer)
-  had = days.count(day => day <= model.today)
-  renewal = child.get("renewal")
-  expect renewal.text_at("renews_on")
-    == (days.get(dancer.paid).map(day => "{march(day)}") else "null")
-  expect renewal.int_at("lessons_left") == max(dancer.paid - had, 0)
-  expect renewal.int_at("lessons_owed") == max(had - dancer.paid, 0)
+fn Stage.book(self, edit model: Model, who: Who, absence: Int, class: Class) -> Reply? {
+  dancer = model.dancers[who]
+  missed = dancer.absences[absence]
+  reply = @children[who].book(missed.id, class.id)
+  if not model.has_earned(dancer, missed) { return refused(reply, 404) }
+  if not model.offers(dancer, missed).has(class) { return refused(reply) }
 
-  earned = dancer.absences
-    .filter(missed => model.has_earned(dancer, missed))
-    .sorted_by(missed => missed.day)
+  model.dancers[who].absences[absence].visits.push(Visit { id: id_of(reply), class })
+  reply
+}
+
+// ## Comparisons
+
+fn day_of(class: Class?) -> Text { class.map(found => "{march(found.day)}") else "null" }
+
+fn absences_in_order(dancer: Dancer) -> List<Missed> {
+  dancer.absences.sorted_by(missed => (missed.class.start(), missed.id))
+}
+
+fn compare_summary(child: Child, model: Model, dancer: Dancer) {
+  (lessons, paid) = (model.lessons(dancer), dancer.paid())
+  had = lessons.count(class => model.has_started(class))
+  renewal = child.get("renewal")
+  expect renewal.text_at("renews_on") == day_of(lessons.get(paid))
+  expect renewal.text_at("paid_through") == day_of(lessons.first_items(paid).last())
+  expect renewal.int_at("lessons_left") == max(paid - had, 0)
+  expect renewal.int_at("lessons_owed") == max(had - paid, 0)
+
+  earned = absences_in_order(dancer).filter(missed => model.has_earned(dancer, missed))
   shown = child.get("makeups")
   expect column(shown, "id") == earned.map(missed => "{missed.id}")
   for at, missed in earned {
     last = model.expires_on(dancer, missed)
-    status = match model.spent_on(dancer, missed) {
-      some(day) => if day <= model.today { "used" } else { "booked" }
-      none => if last < model.today { "expired" } else { "available" }
+    status: Text = match model.spent_on(dancer, missed).first() {
+      some(visit) => model.visit_status(dancer, visit)
+      none => if last < model.today() { "expired" } else { "available" }
     }
 
     expect shown.text_at("items.{at}.expires_on") == "{march(last)}"
     expect shown.text_at("items.{at}.status") == status
-    expect child.offered_days(missed.id) == model.offers(dancer, missed).map(day => "{march(day)}")
+
+    (offered, offers) = (child.get("makeups/{missed.id}/offers"), model.offers(dancer, missed))
+    expect column(offered, "id") == offers.map(class => "{class.id}")
+    expect column(offered, "free_seats") == offers.map(class => "{model.free_seats(class)}")
   }
+}
+
+fn compare_records(child: Child, model: Model, dancer: Dancer) {
+  (lessons, own) = (child.get("lessons"), model.own_classes(dancer))
+  expect column(lessons, "class.id") == own.map(class => "{class.id}")
+  expect column(lessons, "status") == own.map(class => model.lesson_status(dancer, class))
+  expect column(lessons, "payment_id")
+    == own.map(class => model.payment_for(dancer, class).map(id => "{id}") else "null")
+
+  payments = child.get("payments")
+  expect column(payments, "id") == dancer.payments.map(payment => "{payment.id}")
+  for at, payment in dancer.payments {
+    covered = own.filter(class => model.payment_for(dancer, class) == payment.id)
+    expect payments.json_at("items.{at}.covers")
+      == json.encode(covered.map(class => march(class.day)))
+  }
+
+  expect column(child.get("absences"), "outcome")
+    == absences_in_order(dancer).map(missed => model.outcome(dancer, missed))
+  expect column(child.get("bookings"), "status")
+    == dancer.visits().map(visit => model.visit_status(dancer, visit))
 }

@@ -1,144 +1,207 @@
 // A slow, plain school for two students, written from SPEC.md and NOTES.md. It calls none of the
-// server's code. A class is known by its day, since each group meets on a weekday of its own.
+// server's code. A time is a number of minutes, and an id is the one that the server gave.
 
-pub type Group = tuesday | friday | senior_saturday
+pub type Level = junior | senior
 
-pub fn group_on(day: Int) -> Group? {
-  match day % 7 {
-    2 => :tuesday
-    5 => :friday
-    6 => :senior_saturday
-    else => none
-  }
+pub table Group   | level: Level | first_day: Int {
+  tuesday         | :junior      | 2
+  friday          | :junior      | 5
+  senior_saturday | :senior      | 6
 }
 
-pub const class_days: List<Int> =
-  List.filled_by(70, at => at + 1).filter(day => group_on(day) is not none)
+// Each lasts an hour, so the usual one touches the early one and overlaps the late one.
+pub table Slot | minute: Int | starts: Str | ends: Str {
+  usual        | 1020        | "17:00"     | "18:00"
+  early        | 960         | "16:00"     | "17:00"
+  late         | 1050        | "17:30"     | "18:30"
+}
 
+pub const day_minutes = 24 * 60
+
+pub data Class { id: Int, group: Group, day: Int, slot: Slot, seats: Int }
+
+pub fn Class.start(self) -> Int { @day * day_minutes + @slot.minute }
+
+pub data Place { group: Group?, level: Level? }
+pub data Payment { id: Int, lessons: Int }
 pub data DaysOff { id: Int, first: Int, last: Int }
-pub data Visit { day: Int, is_handed_back: Bool = false, was_canceled: Bool = false }
-pub data Missed { id: Int, day: Int, is_in_time: Bool, visits: List<Visit> = [] }
+
+// `handed_back` is the status that it was given, if a change spoiled it before its class.
+pub data Visit { id: Int, class: Class, handed_back: Text? = none }
+pub data Missed { id: Int, class: Class, is_in_time: Bool, visits: List<Visit> = [] }
 
 pub data Dancer {
-  moves: Map<Int, Group?> = Map(),
-  paid: Int = 0,
+  moves: Map<Int, Place> = Map(),
+  payments: List<Payment> = [],
   breaks: List<DaysOff> = [],
   absences: List<Missed> = [],
 }
 
-// It's always 20:00, which is after that day's class.
 pub data Model {
-  today: Int,
+  now: Int,
   dancers: List<Dancer>,
+  // Earliest first.
+  classes: List<Class> = [],
   canceled: Set<Int> = Set(),
   closures: List<DaysOff> = [],
 }
+
+pub fn Model.today(self) -> Int { @now / day_minutes }
+
+pub fn Model.has_started(self, class: Class) -> Bool { class.start() <= @now }
+
+pub fn Model.add_class(edit self, take class: Class) {
+  @classes.push(class)
+  @classes.sort_by(each => (each.start(), each.id))
+}
+
+// ## Lessons
 
 fn is_among(spans: [DaysOff], day: Int) -> Bool {
   spans.any(span => span.first <= day <= span.last)
 }
 
-fn Dancer.group(self, day: Int) -> Group? {
+fn Dancer.place(self, day: Int) -> Place {
   for earlier in reverse 1..=day {
-    if @moves.get(earlier) is some(group) { return group }
+    if @moves.get(earlier) is some(place) { return place }
   }
 
-  none
+  Place { group: none, level: none }
 }
 
-fn Dancer.is_member(self, day: Int) -> Bool {
-  group_on(day) is not none and @group(day) == group_on(day)
+fn Dancer.is_member(self, class: Class) -> Bool { @place(class.day).group == class.group }
+
+fn Dancer.is_on_break(self, day: Int) -> Bool { is_among(@breaks, day) }
+
+pub fn Dancer.paid(self) -> Int { @payments.sum(payment => payment.lessons) }
+
+fn Model.is_off(self, class: Class) -> Bool {
+  @canceled.has(class.id) or is_among(@closures, class.day)
 }
 
-fn Model.is_off(self, day: Int) -> Bool { @canceled.has(day) or is_among(@closures, day) }
-
-fn Model.can_attend(self, dancer: Dancer, day: Int) -> Bool {
-  not @is_off(day) and not is_among(dancer.breaks, day)
+fn Model.can_attend(self, dancer: Dancer, class: Class) -> Bool {
+  not @is_off(class) and not dancer.is_on_break(class.day)
 }
 
-pub fn Model.lesson_days(self, dancer: Dancer) -> List<Int> {
-  class_days.filter(day => dancer.is_member(day) and @can_attend(dancer, day))
+pub fn Model.own_classes(self, dancer: Dancer) -> List<Class> {
+  @classes.filter(class => dancer.is_member(class))
+}
+
+pub fn Model.lessons(self, dancer: Dancer) -> List<Class> {
+  @own_classes(dancer).filter(class => @can_attend(dancer, class))
+}
+
+// Returns the id of the payment that covers the class.
+pub fn Model.payment_for(self, dancer: Dancer, class: Class) -> Int? {
+  tickets = dancer.payments.flat_map(payment => List.filled(payment.lessons, payment.id))
+  tickets.get(try @lessons(dancer).find_where(each => each.id == class.id))
+}
+
+pub fn Model.lesson_status(self, dancer: Dancer, class: Class) -> Text {
+  if @canceled.has(class.id) { return "canceled" }
+  if is_among(@closures, class.day) { return "closed" }
+  if dancer.is_on_break(class.day) { return "on_break" }
+  if @payment_for(dancer, class) is none { "unpaid" } else { "paid" }
+}
+
+// ## Makeups
+
+pub fn Model.outcome(self, dancer: Dancer, missed: Missed) -> Text {
+  if not dancer.is_member(missed.class) or not @can_attend(dancer, missed.class) {
+    return "not_charged"
+  }
+
+  if @payment_for(dancer, missed.class) is none { return "unpaid" }
+  if missed.is_in_time { "earned_makeup" } else { "reported_late" }
 }
 
 pub fn Model.has_earned(self, dancer: Dancer, missed: Missed) -> Bool {
-  missed.is_in_time and @lesson_days(dancer).first_items(dancer.paid).has(missed.day)
+  @outcome(dancer, missed) == "earned_makeup"
 }
 
 pub fn Model.expires_on(self, dancer: Dancer, missed: Missed) -> Int {
-  var day = missed.day, left = 10
+  canceled = @own_classes(dancer).filter(class => @canceled.has(class.id))
+  lost = missed.visits.filter(visit => @visit_status(dancer, visit) == "class_canceled")
+  var day = missed.class.day, left = 10
   while left > 0 {
     day += 1
     is_paused = is_among(@closures, day)
-      or is_among(dancer.breaks, day)
-      or (@canceled.has(day) and dancer.is_member(day))
-      or missed.visits.any(visit => @lost_to_teacher(visit) and visit.day <= day < visit.day + 7)
+      or dancer.is_on_break(day)
+      or canceled.any(class => class.day == day)
+      or lost.any(visit => visit.class.day <= day < visit.class.day + 7)
     if not is_paused { left -= 1 }
   }
 
   day
 }
 
-fn Model.lost_to_teacher(self, visit: Visit) -> Bool {
-  if visit.is_handed_back { visit.was_canceled } else { @is_off(visit.day) }
+pub fn Model.visit_status(self, dancer: Dancer, visit: Visit) -> Text {
+  if visit.handed_back is some(status) { return status }
+  if @is_off(visit.class) { return "class_canceled" }
+  if dancer.is_on_break(visit.class.day) { return "unsuitable" }
+  if @has_started(visit.class) { "used" } else { "booked" }
 }
 
-pub fn Model.spent_on(self, dancer: Dancer, missed: Missed) -> Int? {
-  missed.visits.first_where(
-    visit => not visit.is_handed_back and @can_attend(dancer, visit.day)
-  )?.day
+// Returns the visits that have spent the makeup. There should never be two.
+pub fn Model.spent_on(self, dancer: Dancer, missed: Missed) -> List<Visit> {
+  missed.visits.filter(visit => @visit_status(dancer, visit) is "used" | "booked")
 }
 
-fn Model.suits(self, dancer: Dancer, missed: Missed, day: Int) -> Bool {
-  group = dancer.group(day) else return false
-  @has_earned(dancer, missed)
-    and missed.day < day <= @expires_on(dancer, missed)
-    and @can_attend(dancer, day)
-    and (group == :senior_saturday) == (group_on(day) == :senior_saturday)
-    and not dancer.is_member(day)
-    and not dancer.absences.any(other => other.id != missed.id and @spent_on(dancer, other) == day)
+fn Model.suits(self, dancer: Dancer, missed: Missed, class: Class) -> Bool {
+  other_visits = dancer.absences
+    .filter(other => other.id != missed.id)
+    .flat_map(other => @spent_on(dancer, other).map(visit => visit.class))
+  dancer.place(class.day).level == class.group.level
+    and class.start() > missed.class.start()
+    and @can_attend(dancer, class)
+    and (@lessons(dancer) + other_visits).all(busy => (busy.start() - class.start()).abs() >= 60)
+    and @has_earned(dancer, missed)
+    and class.day <= @expires_on(dancer, missed)
 }
 
-// The Friday group has one seat, and the others have plenty.
-fn Model.free_seats(self, day: Int) -> Int {
-  taken = @dancers.sum(dancer => {
-    is_regular = dancer.is_member(day)
-      and not is_among(dancer.breaks, day)
-      and not dancer.absences.any(missed => missed.day == day)
-    visits = dancer.absences.sum(
-      missed => missed.visits.count(visit => visit.day == day and not visit.is_handed_back)
-    )
-    visits + if is_regular { 1 } else { 0 }
+pub fn Model.offers(self, dancer: Dancer, missed: Missed) -> List<Class> {
+  if not @spent_on(dancer, missed).is_empty() { return [] }
+  @classes.filter(class => {
+    not @has_started(class) and @suits(dancer, missed, class) and @free_seats(class) > 0
   })
-
-  (if group_on(day) == :friday { 1 } else { 10 }) - taken
-}
-
-pub fn Model.is_overfull(self) -> Bool { class_days.any(day => @free_seats(day) < 0) }
-
-pub fn Model.offers(self, dancer: Dancer, missed: Missed) -> List<Int> {
-  if @spent_on(dancer, missed) is not none { return [] }
-  class_days.filter(day => day > @today and @suits(dancer, missed, day) and @free_seats(day) > 0)
-}
-
-pub fn Model.book(edit self, who: Int, absence: Int, day: Int) {
-  before = copy self
-  edit visits = @dancers[who].absences[absence].visits
-  for edit visit in visits { visit = before.handed_back(visit) }
-  visits.push(Visit { day })
 }
 
 pub fn Model.hand_back_spoiled_visits(edit self) {
   before = copy self
   for who, dancer in before.dancers {
     for absence, missed in dancer.absences {
+      is_used = missed.visits.any(visit => before.visit_status(dancer, visit) == "used")
       for edit visit in @dancers[who].absences[absence].visits {
-        if visit.day <= before.today or before.suits(dancer, missed, visit.day) { continue }
-        visit = before.handed_back(visit)
+        if visit.handed_back is not none or before.has_started(visit.class) { continue }
+        if not is_used and before.suits(dancer, missed, visit.class) { continue }
+        visit.handed_back = if before.is_off(visit.class) { "class_canceled" } else { "unsuitable" }
       }
     }
   }
 }
 
-fn Model.handed_back(self, visit: Visit) -> Visit {
-  Visit { day: visit.day, is_handed_back: true, was_canceled: @lost_to_teacher(visit) }
+// ## Seats
+
+pub fn Dancer.has_own_seat(self, class: Class) -> Bool {
+  @is_member(class)
+    and not @is_on_break(class.day)
+    and not @absences.any(missed => missed.class.id == class.id)
+}
+
+pub fn Dancer.visits(self) -> List<Visit> {
+  @absences.flat_map(missed => copy missed.visits).sorted_by(visit => visit.id)
+}
+
+pub fn Dancer.makeup_seats(self, class: Class) -> Int {
+  @visits().count(visit => visit.class.id == class.id and visit.handed_back is none)
+}
+
+pub fn Model.free_seats(self, class: Class) -> Int {
+  class.seats - @dancers.sum(dancer => Int(dancer.has_own_seat(class)) + dancer.makeup_seats(class))
+}
+
+// Whether a class is overfull, or a makeup has given two classes.
+pub fn Model.breaks_a_rule(self) -> Bool {
+  @classes.any(class => @free_seats(class) < 0)
+    or @dancers.any(dancer => dancer.absences.any(missed => @spent_on(dancer, missed).size > 1))
 }
