@@ -16,6 +16,8 @@ type Who = Int where 0 <= it < 2
 type Day = Int where 1 <= it <= 28
 type ClassNumber = Int where 0 <= it < 16
 type Few = Int where 0 <= it <= 7
+type FewSeats = Int where 1 <= it <= 3
+type Sender = family | teacher
 
 // At `class_time`, a class in the usual slot has just started, and one in the late slot hasn't.
 table Hour   | o_clock: Int {
@@ -26,17 +28,28 @@ table Hour   | o_clock: Int {
 
 type Step =
   | move(Who, Day, Group?, Level?)
+  | remove_move(Who, Few)
   | pay(Who, Few)
+  | remove_payment(Who, Few)
   | add_class(Group, ClassNumber, Slot)
+  | remove_class(ClassNumber)
   | set_canceled(ClassNumber, Bool)
   | close(Day, Few)
   | reopen
+  | ask_for_break(Who, Day, Few)
   | take_break(Who, Day, Few)
-  | end_break(Who)
+  | decide(Who, Few, Bool)
+  | withdraw_break(Who, Few, Sender)
   | miss(Who, ClassNumber)
   | miss_own(Who, Few)
+  | excuse(Who, Few, Bool)
+  | withdraw_absence(Who, Few, Sender)
   | book(Who, Few, ClassNumber)
   | book_offer(Who, Few, Few)
+  | withdraw_booking(Who, Few, Sender)
+  | set_terms(Few, Day)
+  | set_class_seats(ClassNumber, FewSeats)
+  | set_group_seats(Group, Day?, FewSeats)
   | wait(Few, Hour)
 
 type Steps = List<Step> where it.size <= 14
@@ -80,6 +93,7 @@ fn play(steps: [Step]) {
     }
 
     for who, child in stage.children { compare_records(child, model, model.dancers[who]) }
+    for class in model.classes.first_items(16) { stage.compare_roster(model, class) }
   })
 }
 
@@ -89,7 +103,7 @@ fn Stage.first_model(self) -> Model {
     listed = teacher().get("/classes?group_id={@group_id(group)}")
     for week in 0..10 {
       (id, day) = (listed.int_at("items.{week}.id"), group.first_day + 7 * week)
-      model.add_class(Class { id, group, day, slot: :usual, seats: seats_in(group) })
+      model.add_class(Class { id, group, day, slot: :usual })
     }
   }
 
@@ -156,6 +170,12 @@ fn Stage.send(self, edit model: Model, step: Step) -> Reply? {
         level.map(each => @level_id(each)),
       )
     }
+    :remove_move(who, which) => {
+      days = model.dancers[who].moves.keys()
+      day = days[try pick(which, days.size)]
+      model.dancers[who].moves.swap_remove(day)
+      @delete(:teacher, who, "placements/{march(day)}")
+    }
     :pay(who, more) => {
       model.dancers[who].payments.push(Payment {
         id: @children[who].pay(more + 1),
@@ -164,8 +184,20 @@ fn Stage.send(self, edit model: Model, step: Step) -> Reply? {
 
       none
     }
+    :remove_payment(who, which) => {
+      edit payments = model.dancers[who].payments
+      at = try pick(which, payments.size)
+      @delete(:teacher, who, "payments/{payments.remove(at).id}")
+    }
     :add_class(group, beside, slot) =>
       @add_class(edit model, group, model.classes[beside].day, slot)
+    :remove_class(number) => {
+      id = model.classes[number].id
+      reply = teacher().delete("/classes/{id}")
+      if model.is_named(id) { return refused(reply) }
+      model.classes.remove(number)
+      reply
+    }
     :set_canceled(number, is_canceled) => {
       id = model.classes[number].id
       if is_canceled { model.canceled.add(id) } else { model.canceled.swap_remove(id) }
@@ -177,17 +209,34 @@ fn Stage.send(self, edit model: Model, step: Step) -> Reply? {
       reply
     }
     :reopen => teacher().delete("/closures/{(try model.closures.pop()).id}")
-    :take_break(who, first, more) => {
+    :ask_for_break(who, first, more) => {
       id = @children[who].ask_for_break(first, first + more)
-      model.dancers[who].breaks.push(DaysOff { id, first, last: first + more })
-      @children[who].decide(id, true)
+      model.dancers[who].breaks.push(DaysOff { id, first, last: first + more, is_agreed: false })
+      none
     }
-    :end_break(who) => @children[who].decide((try model.dancers[who].breaks.pop()).id, false)
+    :take_break(who, first, more) => {
+      reply = teacher().post(@children[who].path("breaks"), days_off(first, first + more))
+      model.dancers[who].breaks.push(DaysOff { id: id_of(reply), first, last: first + more })
+      reply
+    }
+    :decide(who, which, is_agreed) => {
+      at = try pick(which, model.dancers[who].breaks.size)
+      model.dancers[who].breaks[at].is_agreed = is_agreed
+      @children[who].decide(model.dancers[who].breaks[at].id, is_agreed)
+    }
+    :withdraw_break(who, which, sender) => @withdraw_break(edit model, who, which, sender)
     :miss(who, number) => @miss(edit model, who, copy model.classes[number])
     :miss_own(who, which) => {
       own = model.own_classes(model.dancers[who])
       @miss(edit model, who, own[try pick(which, own.size)])
     }
+    :excuse(who, which, is_excused) => {
+      at = try pick(which, model.dancers[who].absences.size)
+      model.dancers[who].absences[at].is_excused = is_excused
+      path = @children[who].path("absences/{model.dancers[who].absences[at].id}/excuse")
+      teacher().put(path, json.object().put("is_excused", is_excused).finish())
+    }
+    :withdraw_absence(who, which, sender) => @withdraw_absence(edit model, who, which, sender)
     :book(who, which, number) => {
       absence = try pick(which, model.dancers[who].absences.size)
       @book(edit model, who, absence, copy model.classes[number])
@@ -202,6 +251,23 @@ fn Stage.send(self, edit model: Model, step: Step) -> Reply? {
         absence,
         offers.get(pick(offer, offers.size) else 0) else copy model.classes[offer],
       )
+    }
+    :withdraw_booking(who, which, sender) => @withdraw_booking(edit model, who, which, sender)
+    :set_terms(notice_days, makeup_days) => {
+      model.notice_hours = 24 * notice_days
+      model.makeup_days = makeup_days
+      body = json.object().put("notice_hours", model.notice_hours).put("makeup_days", makeup_days)
+      teacher().put("/terms", body.finish())
+    }
+    :set_class_seats(number, seats) => {
+      id = model.classes[number].id
+      model.class_seats[id] = seats
+      teacher().put("/classes/{id}/seats", json.object().put("seats", seats).finish())
+    }
+    :set_group_seats(group, from, seats) => {
+      model.set_group_seats(group, from else model.today(), seats)
+      body = json.object().put("seats", seats).put("from", from.map(day => march(day)))
+      teacher().put("/groups/{@group_id(group)}/seats", body.finish())
     }
     :wait(days, hour) => {
       // It's a minute past the hour, so that the time which requests take never matters.
@@ -227,7 +293,7 @@ fn Stage.add_class(self, edit model: Model, group: Group, day: Int, slot: Slot) 
   listed = teacher().get("/classes?group_id={@group_id(group)}&from={march(day)}&to={march(day)}")
   at = column(listed, "starts").find("{slot.starts}:00")
   id = at.map(found => listed.int_at("items.{found}.id")) else 0
-  model.add_class(Class { id, group, day, slot, seats: seats_in(group) })
+  model.add_class(Class { id, group, day, slot })
   reply
 }
 
@@ -238,8 +304,9 @@ fn Stage.miss(self, edit model: Model, who: Who, class: Class) -> Reply? {
     return refused(reply)
   }
 
-  is_in_time = class.start() - model.now >= 24 * 60
-  model.dancers[who].absences.push(Missed { id: id_of(reply), class, is_in_time })
+  is_in_time = class.start() - model.now >= model.notice_hours * 60
+  missed = Missed { id: id_of(reply), class, is_in_time, makeup_days: model.makeup_days }
+  model.dancers[who].absences.push(missed)
   reply
 }
 
@@ -251,6 +318,49 @@ fn Stage.book(self, edit model: Model, who: Who, absence: Int, class: Class) -> 
   if not model.offers(dancer, missed).has(class) { return refused(reply) }
 
   model.dancers[who].absences[absence].visits.push(Visit { id: id_of(reply), class })
+  reply
+}
+
+fn Stage.delete(self, sender: Sender, who: Who, rest: Str) -> Reply {
+  child = @children[who]
+  match sender {
+    :family => child.parent.delete(child.path(rest))
+    :teacher => teacher().delete(child.path(rest))
+  }
+}
+
+fn Stage.withdraw_break(self, edit model: Model, who: Who, which: Few, sender: Sender) -> Reply? {
+  at = try pick(which, model.dancers[who].breaks.size)
+  DaysOff { id, first, is_agreed, .. } = model.dancers[who].breaks[at]
+  reply = @delete(sender, who, "breaks/{id}")
+  if sender is :family and is_agreed and first <= model.today() { return refused(reply) }
+
+  model.dancers[who].breaks.remove(at)
+  reply
+}
+
+fn Stage.withdraw_absence(self, edit model: Model, who: Who, which: Few, sender: Sender) -> Reply? {
+  dancer = model.dancers[who]
+  at = try pick(which, dancer.absences.size)
+  missed = dancer.absences[at]
+  reply = @delete(sender, who, "absences/{missed.id}")
+  if sender is :family and model.has_started(missed.class) { return refused(reply) }
+  if not model.spent_on(dancer, missed).is_empty() { return refused(reply) }
+
+  model.dancers[who].absences.remove(at)
+  reply
+}
+
+fn Stage.withdraw_booking(self, edit model: Model, who: Who, which: Few, sender: Sender) -> Reply? {
+  visits = model.dancers[who].visits()
+  visit = visits[try pick(which, visits.size)]
+  reply = @delete(sender, who, "bookings/{visit.id}")
+  if model.visit_status(model.dancers[who], visit) != "booked" { return refused(reply) }
+
+  for edit missed in model.dancers[who].absences {
+    missed.visits.retain(each => each.id != visit.id)
+  }
+
   reply
 }
 
@@ -309,4 +419,14 @@ fn compare_records(child: Child, model: Model, dancer: Dancer) {
     == absences_in_order(dancer).map(missed => model.outcome(dancer, missed))
   expect column(child.get("bookings"), "status")
     == dancer.visits().map(visit => model.visit_status(dancer, visit))
+}
+
+fn Stage.compare_roster(self, model: Model, class: Class) {
+  var regulars = List<Text>(), visitors = List<Text>()
+  for who, dancer in model.dancers {
+    if dancer.has_own_seat(class) { regulars.push("{@children[who].id}") }
+    visitors.grow_by(dancer.makeup_seats(class), "{@children[who].id}")
+  }
+
+  expect column(teacher().get("/classes/{class.id}/roster"), "student_id") == regulars + visitors
 }

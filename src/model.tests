@@ -18,17 +18,25 @@ pub table Slot | minute: Int | starts: Str | ends: Str {
 
 pub const day_minutes = 24 * 60
 
-pub data Class { id: Int, group: Group, day: Int, slot: Slot, seats: Int }
+pub data Class { id: Int, group: Group, day: Int, slot: Slot }
 
 pub fn Class.start(self) -> Int { @day * day_minutes + @slot.minute }
 
 pub data Place { group: Group?, level: Level? }
 pub data Payment { id: Int, lessons: Int }
-pub data DaysOff { id: Int, first: Int, last: Int }
+pub data DaysOff { id: Int, first: Int, last: Int, is_agreed: Bool = true }
 
 // `handed_back` is the status that it was given, if a change spoiled it before its class.
 pub data Visit { id: Int, class: Class, handed_back: Text? = none }
-pub data Missed { id: Int, class: Class, is_in_time: Bool, visits: List<Visit> = [] }
+
+pub data Missed {
+  id: Int,
+  class: Class,
+  is_in_time: Bool,
+  makeup_days: Int,
+  is_excused: Bool = false,
+  visits: List<Visit> = [],
+}
 
 pub data Dancer {
   moves: Map<Int, Place> = Map(),
@@ -44,6 +52,11 @@ pub data Model {
   classes: List<Class> = [],
   canceled: Set<Int> = Set(),
   closures: List<DaysOff> = [],
+  notice_hours: Int = 24,
+  makeup_days: Int = 10,
+  group_seats: Map<Group, Int> =
+    Map.of_pairs([(:tuesday, 10), (:friday, 1), (:senior_saturday, 10)]),
+  class_seats: Map<Int, Int> = Map(),
 }
 
 pub fn Model.today(self) -> Int { @now / day_minutes }
@@ -51,14 +64,23 @@ pub fn Model.today(self) -> Int { @now / day_minutes }
 pub fn Model.has_started(self, class: Class) -> Bool { class.start() <= @now }
 
 pub fn Model.add_class(edit self, take class: Class) {
+  @class_seats[class.id] = @group_seats[class.group]
   @classes.push(class)
   @classes.sort_by(each => (each.start(), each.id))
+}
+
+// Whether an absence or a booking names the class.
+pub fn Model.is_named(self, class_id: Int) -> Bool {
+  @dancers.any(dancer => {
+    dancer.absences.any(missed => missed.class.id == class_id)
+      or dancer.visits().any(visit => visit.class.id == class_id)
+  })
 }
 
 // ## Lessons
 
 fn is_among(spans: [DaysOff], day: Int) -> Bool {
-  spans.any(span => span.first <= day <= span.last)
+  spans.any(span => span.is_agreed and span.first <= day <= span.last)
 }
 
 fn Dancer.place(self, day: Int) -> Place {
@@ -112,7 +134,7 @@ pub fn Model.outcome(self, dancer: Dancer, missed: Missed) -> Text {
   }
 
   if @payment_for(dancer, missed.class) is none { return "unpaid" }
-  if missed.is_in_time { "earned_makeup" } else { "reported_late" }
+  if missed.is_in_time or missed.is_excused { "earned_makeup" } else { "reported_late" }
 }
 
 pub fn Model.has_earned(self, dancer: Dancer, missed: Missed) -> Bool {
@@ -122,7 +144,7 @@ pub fn Model.has_earned(self, dancer: Dancer, missed: Missed) -> Bool {
 pub fn Model.expires_on(self, dancer: Dancer, missed: Missed) -> Int {
   canceled = @own_classes(dancer).filter(class => @canceled.has(class.id))
   lost = missed.visits.filter(visit => @visit_status(dancer, visit) == "class_canceled")
-  var day = missed.class.day, left = 10
+  var day = missed.class.day, left = missed.makeup_days
   while left > 0 {
     day += 1
     is_paused = is_among(@closures, day)
@@ -182,6 +204,13 @@ pub fn Model.hand_back_spoiled_visits(edit self) {
 
 // ## Seats
 
+pub fn Model.set_group_seats(edit self, group: Group, from: Int, seats: Int) {
+  @group_seats[group] = seats
+  for class in @classes {
+    if class.group == group and class.day >= from { @class_seats[class.id] = seats }
+  }
+}
+
 pub fn Dancer.has_own_seat(self, class: Class) -> Bool {
   @is_member(class)
     and not @is_on_break(class.day)
@@ -197,7 +226,8 @@ pub fn Dancer.makeup_seats(self, class: Class) -> Int {
 }
 
 pub fn Model.free_seats(self, class: Class) -> Int {
-  class.seats - @dancers.sum(dancer => Int(dancer.has_own_seat(class)) + dancer.makeup_seats(class))
+  @class_seats[class.id]
+    - @dancers.sum(dancer => Int(dancer.has_own_seat(class)) + dancer.makeup_seats(class))
 }
 
 // Whether a class is overfull, or a makeup has given two classes.
