@@ -73,12 +73,36 @@ const opening_steps: List<Step> = [
   :book_offer(0, 0, 0),
 ]
 
+// These go on to the morning of day 19, and leave three bookings that little would spoil.
+const precarious_steps: List<Step> = [
+  :wait(7, :evening),
+  :wait(7, :evening),
+  // A break hands back the makeup that Meera used on day 12, and she books it for day 19.
+  :take_break(0, 12, 0),
+  :book(0, 0, 8),
+  // Kavya's first makeup only lasts to day 26 because of a break and a canceled class.
+  :take_break(1, 10, 5),
+  :set_canceled(7, true),
+  :book(1, 0, 12),
+  // Her second is for a late report that's excused.
+  :miss(1, 6),
+  :excuse(1, 1, true),
+  :book(1, 1, 9),
+  :wait(4, :morning),
+]
+
 test "the server agrees with a plain model" (steps: Steps) {
   set_time_limit(10m)
-  play(steps)
+  play(opening_steps, bookings: 1, steps)
 }
 
-fn play(steps: [Step]) {
+test "it agrees with the plain model when bookings are easily spoiled" (steps: Steps) {
+  set_time_limit(10m)
+  play(opening_steps + precarious_steps, bookings: 3, steps)
+}
+
+// `bookings` is how many the opening should leave to come.
+fn play(opening: [Step], bookings: Int, steps: [Step]) {
   with_server(() => {
     stage = Stage {
       school: add_school(friday_seats: 1),
@@ -86,7 +110,11 @@ fn play(steps: [Step]) {
     }
 
     var model = stage.first_model()
-    for step in opening_steps { stage.take_step(edit model, step) }
+    for step in opening { stage.take_step(edit model, step) }
+    expect stage.children.sum(
+      child => column(child.get("bookings"), "status").count(status => status == "booked")
+    ) == bookings
+
     for step in steps {
       stage.take_step(edit model, step)
       for who, child in stage.children { compare_summary(child, model, model.dancers[who]) }

@@ -41,21 +41,58 @@ test "a booking that no longer suits is handed back, and frees its seat" {
   })
 }
 
-test "withdrawing a break or a tour takes back its extension" {
-  is_tour = each(false, true)
+type Undoing = tour_removed | break_withdrawn | break_declined | class_reinstated | class_removed
+
+test "undoing a pause takes back its extension" {
+  undoing = each(Undoing.all)
   with_server(() => {
     school = add_school()
     meera = school.enroll("Meera")
-    path = if is_tour {
-      "/closures/{close(10, 16)}"
-    } else {
-      meera.path("breaks/{meera.take_break(10, 16)}")
+
+    // Her makeup needs six days of exams, a day's tour and a canceled class to last until day 26.
+    expect teacher().put("/terms", `{"notice_hours":24,"makeup_days":9}`).status() == 204
+    (exams, tour, class) = (meera.take_break(10, 15), close(17, 17), class_on(school.tuesday, 16))
+    cancel(class)
+    _ = id_of(meera.book(school.miss(meera, 9), class_on(school.friday, 26)))
+    (reply, expires_on) = match undoing {
+      :tour_removed => (teacher().delete("/closures/{tour}"), "2027-03-25")
+      :break_withdrawn => (teacher().delete(meera.path("breaks/{exams}")), "2027-03-20")
+      :break_declined => (meera.decide(exams, false), "2027-03-20")
+      :class_reinstated => (teacher().delete("/classes/{class}/cancellation"), "2027-03-25")
+      :class_removed => (teacher().delete("/classes/{class}"), "2027-03-25")
     }
 
-    _ = id_of(meera.book(school.miss(meera, 9), class_on(school.friday, 26)))
-    expect teacher().delete(path).status() == 204
+    expect reply.status() == 204
     expect column(meera.get("bookings"), "status") == ["unsuitable"]
-    expect meera.get("makeups").text_at("items.0.expires_on") == "2027-03-19"
+    expect meera.get("makeups").text_at("items.0.expires_on") == expires_on
+  })
+}
+
+test "taking back an excuse hands back its booking" {
+  with_server(() => {
+    school = add_school()
+    meera = school.enroll("Meera")
+    go_to(9, 9)
+    makeup = school.miss(meera, 9)
+    path = meera.path("absences/{makeup}/excuse")
+    expect teacher().put(path, `{"is_excused":true}`).status() == 204
+    _ = id_of(meera.book(makeup, class_on(school.friday, 12)))
+    expect teacher().put(path, `{"is_excused":false}`).status() == 204
+    expect column(meera.get("bookings"), "status") == ["unsuitable"]
+  })
+}
+
+test "a class later today is offered, and reinstating it doesn't book it again" {
+  with_server(() => {
+    school = add_school()
+    meera = school.enroll("Meera")
+    (makeup, class) = (school.miss(meera, 9), class_on(school.friday, 12))
+    go_to(12, 16)
+    expect meera.offered_days(makeup) == ["2027-03-12", "2027-03-19"]
+    _ = id_of(meera.book(makeup, class))
+    cancel(class)
+    expect teacher().delete("/classes/{class}/cancellation").status() == 204
+    expect column(meera.get("bookings"), "status") == ["class_canceled"]
   })
 }
 
