@@ -1,6 +1,6 @@
 import tasks
 import server/scenarios
-import ./scenes { add_school, add_student, class_on, column, id_of, teacher, with_server }
+import ./scenes { School, add_school, add_student, class_on, column, id_of, teacher, with_server }
 
 with scenarios
 
@@ -63,5 +63,82 @@ test "a seat that's withdrawn and booked at once goes to one of them" {
     )
     expect statuses == (201, 409) or statuses == (409, 204)
     expect teacher().get("/classes/{class}/roster").int_at("items.size") == 1
+  })
+}
+
+// Each way that a student can stand toward the Friday class on day 12.
+table Standing          | seats: Int {
+  joins_that_day        | 1
+  joins_next_day        | 0
+  leaves_that_day       | 0
+  leaves_next_day       | 1
+  left_and_came_back    | 1
+  changed_level         | 1
+  in_another_group      | 0
+  absent                | 0
+  absent_next_week      | 1
+  break_begins          | 0
+  break_ends            | 0
+  breaks_either_side    | 1
+  break_requested       | 1
+  break_declined        | 1
+  makeup                | 1
+  makeup_next_week      | 0
+  makeup_handed_back    | 0
+  makeup_was_called_off | 0
+}
+
+fn add_with_standing(school: School, standing: Standing) {
+  child = school.enroll(standing.name)
+  (class, next_week) = (class_on(school.friday, 12), class_on(school.friday, 19))
+  friday = school.friday
+  match standing {
+    :joins_that_day => _ = child.place(12, friday)
+    :joins_next_day => _ = child.place(13, friday)
+    :leaves_that_day => _ = (child.place(2, friday), child.place(12, none))
+    :leaves_next_day => _ = (child.place(2, friday), child.place(13, none))
+    :left_and_came_back =>
+      _ = (child.place(2, friday), child.place(6, none), child.place(9, friday))
+    :changed_level => _ = (child.place(2, friday), child.place(9, friday, school.senior))
+    :in_another_group => {}
+    :absent => _ = (child.place(2, friday), id_of(child.report_absence(class)))
+    :absent_next_week => _ = (child.place(2, friday), id_of(child.report_absence(next_week)))
+    :break_begins => _ = (child.place(2, friday), child.take_break(12, 14))
+    :break_ends => _ = (child.place(2, friday), child.take_break(10, 12))
+    :breaks_either_side =>
+      _ = (child.place(2, friday), child.take_break(9, 11), child.take_break(13, 14))
+    :break_requested => _ = (child.place(2, friday), child.ask_for_break(10, 14))
+    :break_declined => _ = (child.place(2, friday), child.decide(child.take_break(10, 14), false))
+    :makeup => _ = id_of(child.book(school.miss(child, 9), class))
+    :makeup_next_week => _ = id_of(child.book(school.miss(child, 9), next_week))
+    :makeup_handed_back =>
+      _ = (id_of(child.book(school.miss(child, 9), class)), child.take_break(12, 12))
+    :makeup_was_called_off => {
+      _ = id_of(child.book(school.miss(child, 9), class))
+      expect teacher().delete("/closures/{scenes.close(12, 12)}").status() == 204
+    }
+  }
+}
+
+// The rule `class_has_room` and `access.attendees` each count the seats that are taken.
+test "the roster, the offers and the database's rule count the same students" {
+  standing = each(Standing.all)
+  with_server(() => {
+    school = add_school()
+    class = class_on(school.friday, 12)
+
+    // A class can't have no seats, so it takes two regulars to try one seat too few.
+    for name in ["Anu", "Devi"] { _ = add_student(name).place(1, school.friday) }
+    add_with_standing(school, standing)
+    taken = 2 + standing.seats
+    expect teacher().get("/classes/{class}/roster").int_at("items.size") == taken
+
+    meera = school.enroll("Meera")
+    offers = meera.get("makeups/{school.miss(meera, 9)}/offers")
+    expect (offers.int_at("items.0.id"), offers.int_at("items.0.free_seats")) == (class, 10 - taken)
+
+    path = "/classes/{class}/seats"
+    expect teacher().put(path, json.object().put("seats", taken - 1).finish()).status() == 409
+    expect teacher().put(path, json.object().put("seats", taken).finish()).status() == 204
   })
 }
