@@ -1,8 +1,10 @@
+import json
 import server/access_test { Customer }
 import server/request_search
-import server/scenarios
+import server/scenarios { Reply }
 import server/test_db
-import ./scenes { add_group, add_student, add_term, class_on, id_of, teacher, with_server }
+import server/two_worlds
+import ./scenes { Child, add_group, add_student, add_term, class_on, id_of, teacher, with_server }
 
 with scenarios
 
@@ -14,8 +16,16 @@ fn set_up_family(name: Str) -> Customer {
 
   child = add_student(name)
   _ = (child.place(1, own), child.pay(4), child.ask_for_break(27, 28))
+  expect child.parent.delete(child.path("breaks/{child.ask_for_break(3, 4)}")).status() == 204
+  mistake = id_of(child.report_absence(class_on(own, 2)))
+  expect child.parent.delete(child.path("absences/{mistake}")).status() == 204
   makeups = [9, 16, 23].map(day => id_of(child.report_absence(class_on(own, day))))
   _ = id_of(child.book(makeups[0], class_on(other, 12)))
+
+  // This leaves a makeup and a seat that suit each other, so that the request can work again.
+  makeup = child.get("makeups").int_at("items.2.id")
+  withdrawn = id_of(child.book(makeup, child.get("makeups/{makeup}/offers").int_at("items.0.id")))
+  expect child.parent.delete(child.path("bookings/{withdrawn}")).status() == 204
   _ = child.offered_days(makeups[1])
   _ = teacher().put(child.path("absences/{makeups[2]}/excuse"), `{"is_excused":true}`)
   _ = teacher().put("/classes/{class_on(other, 26)}/seats", `{"seats":2}`)
@@ -71,18 +81,80 @@ test "each route keeps families apart, and the teacher's records out of their ha
   )
 }
 
+// These refuse a family by its role alone. Each would take two more worlds to try.
+const teacher_writes: [Str] = [
+  "POST /families",
+  "POST /families/:id/token",
+  "POST /levels",
+  "POST /groups",
+  "POST /groups/:id/classes",
+  "PUT /groups/:id/seats",
+  "PUT /classes/:id/seats",
+  "DELETE /classes/:id",
+  "PUT /classes/:id/cancellation",
+  "DELETE /classes/:id/cancellation",
+  "POST /closures",
+  "DELETE /closures/:id",
+  "PUT /terms",
+  "POST /students",
+  "PUT /students/:student_id/placements/:starts_on",
+  "DELETE /students/:student_id/placements/:starts_on",
+  "POST /students/:student_id/payments",
+  "DELETE /students/:student_id/payments/:id",
+  "PUT /students/:student_id/breaks/:id/decision",
+  "PUT /students/:student_id/absences/:id/excuse",
+]
+
+// The test above looks for one family's text and ids in another's replies. This one would also
+// notice a number, a date or a refusal that gave something away. Ids are given out in order, so
+// both worlds add the same number of rows.
+test "nothing that a family is sent depends on another child's payments or requests" {
+  set_time_limit(10m)
+  two_worlds.run(with_server, except: teacher_writes, worlds => {
+    // The school is tiny, since each id in it is tried in each input of each route.
+    level = scenes.add_level("Adavus")
+    (own, other) = (add_group(level), add_group(level))
+    _ = (add_term(own, ["tue"], 8, 16), add_term(other, ["fri"], 12, 12))
+    (meera, kavya) = (add_student("Meera"), add_student("Kavya"))
+    _ = (meera.place(1, own), kavya.place(1, own), kavya.pay(1))
+    makeups = [meera, kavya].map(child => id_of(child.report_absence(class_on(own, 16))))
+    _ = worlds.secretly_either(
+      owner: meera.parent,
+      outsiders: [kavya.parent],
+      () => pay_and_ask_for_break(meera, lessons: 1, day: 12),
+      () => pay_and_ask_for_break(meera, lessons: 20, day: 30),
+    )
+
+    // Meera has only earned her makeup in the second world.
+    for child in [meera, kavya] {
+      body = json.object().put("makeup_id", makeups[0]).put("class_id", class_on(other, 12))
+      _ = kavya.parent.post(child.path("bookings"), body.finish())
+    }
+  })
+}
+
+fn pay_and_ask_for_break(child: Child, lessons: Int, day: Int) -> Reply {
+  _ = child.pay(lessons)
+  child.parent.post(child.path("breaks"), scenes.days_off(day, day))
+}
+
+// The search follows an id from a reply to a request by its value, so no two tables may share one.
+fn with_distinct_ids(scene: fn()) {
+  scenes.with_database(
+    [
+      """
+        select setval(oid::regclass, 1000 * row_number() over (order by relname))
+        from pg_class where relkind = 'S'
+        """,
+    ],
+    scene,
+  )
+}
+
 // A search takes half a minute on Postgres, so there's only time for a few.
 type FewSeeds = u8 where it < 4
 
 test "no run of requests gets a 500" (seed: FewSeeds) {
   set_time_limit(10m)
-
-  // The search can't find a class that suits a makeup. The test in main.tests books those.
-  request_search.run(
-    with_server,
-    seed,
-    set_up_family,
-    except: ["POST /students/:student_id/bookings"],
-    requests: 100,
-  )
+  request_search.run(with_distinct_ids, seed, set_up_family, requests: 300)
 }

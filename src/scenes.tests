@@ -2,6 +2,7 @@
 // and clock. Each begins on Monday 2027-03-01, at 14:30 in Chennai. A day is given by its
 // number, counting that one as 1.
 import json
+import sql
 import server/db { Schema }
 import server/scenarios { Reply, TestClient, as_user, checkpoint, move_clock }
 import server/test_db
@@ -11,11 +12,15 @@ import ./rules/samples { at_hour, march }
 
 const teacher_token: Str = "the teacher's token for tests"
 
-pub fn with_server(scene: fn()) {
+pub fn with_server(scene: fn()) { with_database([], scene) }
+
+// `inserts` are run before the server starts.
+pub fn with_database(inserts: [Sql], scene: fn()) {
   test_db.run(
     main.main,
     database.Migrations.steps,
     settings: ["TEACHER_TOKEN={teacher_token}"],
+    inserts: inserts,
     scene,
   )
 }
