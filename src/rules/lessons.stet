@@ -108,7 +108,6 @@ pub fn charge(classes: [Class], closures: [Span], breaks: [Span], blocks: [Block
   var lessons = List<Lesson>(), current: Size = 0, used = 0
   for class in classes {
     invariant current <= blocks.size and used >= 0
-    invariant current < blocks.size or used == 0
     invariant lessons.count(lesson => lesson.is_paid()) == bought(blocks[..current]) + used
     invariant if current < blocks.size { used < blocks[current].lessons }
     invariant every at, block in blocks {

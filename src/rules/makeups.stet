@@ -163,6 +163,7 @@ pub proof fn lasts_through_expiry(history: History, makeup: Makeup, day: Date) {
   if day <= makeup.expires_on {
     days_used_grows(history, makeup.absence, day.day_number() - 1, last - 1)
   } else {
+    // They were all used by the end of its last day, and the count never falls.
     days_used_grows(history, makeup.absence, last, day.day_number() - 1)
   }
 }

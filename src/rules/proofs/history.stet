@@ -62,9 +62,6 @@ proof fn first_unpaid_comes_next(history: History, own: [Lesson]) {
     day = first.class.day.day_number()
     count_earliest(history, own, class => class.day.day_number() <= day)
     count_earliest(history, own, class => class.day.day_number() <= day - 1)
-    prove every lesson in own {
-      if lesson.charge is :unpaid { lesson.class.day.day_number() >= day }
-    }
 
     prove own.count(lesson => lesson.charge is :unpaid and lesson.class.day.day_number() <= day - 1)
       == 0
@@ -86,9 +83,6 @@ proof fn last_paid_comes_last(history: History, own: [Lesson]) {
     day = last.class.day.day_number()
     count_earliest(history, own, class => class.day.day_number() <= day)
     count_earliest(history, own, class => class.day.day_number() <= day - 1)
-    prove every lesson in own {
-      if lesson.is_paid() { lesson.class.day.day_number() <= day }
-    }
 
     prove own.count(lesson => lesson.is_paid() and lesson.class.day.day_number() <= day)
       == own.count(lesson => lesson.is_paid())
