@@ -107,6 +107,23 @@ test "a backdated promotion doesn't hand back a makeup that was used" {
   })
 }
 
+test "a visit that becomes a class of her own costs a lesson, and hands the makeup back" {
+  with_server(() => {
+    school = add_school()
+    meera = school.enroll("Meera", lessons: 3)
+    makeup = school.miss(meera, 9)
+    _ = id_of(meera.book(makeup, class_on(school.friday, 12)))
+    go_to(12, 20)
+    expect meera.place(12, school.friday).status() == 204
+    expect meera.get("payments").json_at("items.0.covers")
+      == `["2027-03-02","2027-03-09","2027-03-12"]`
+    expect column(meera.get("makeups"), "status") == ["available"]
+
+    _ = id_of(meera.book(makeup, class_on(school.tuesday, 16)))
+    expect column(meera.get("bookings"), "status") == ["unsuitable", "booked"]
+  })
+}
+
 type Interruption = cancellation | tour | exams
 
 // Meera uses her makeup on day 12. That class is then interrupted after the fact, and she books the
