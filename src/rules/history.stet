@@ -112,6 +112,9 @@ pub fn History.status_of(self, booking: Booking) -> BookingStatus {
 
 // Returns the booking that has spent this absence's makeup.
 pub fn History.booking_for(self, absence_id: Int) -> Booking? {
+  // No class costs her both a makeup and a lesson.
+  claim if result is some(spent) { not @owes_for(spent.class) }
+
   @bookings.first_where(
     booking => booking.absence_id == absence_id and @status_of(booking) is :booked
   )
