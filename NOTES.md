@@ -7,11 +7,11 @@ SPEC.md is silent on these. Each has the answer that the service gives today.
 - **Which absences earn a makeup, and for how long?** Those reported 24 hours before the class, or excused by the teacher. A makeup lasts 30 days. The teacher can change both numbers, and an absence keeps those that stood when it was reported.
 - **How far does one canceled class extend a makeup?** By its one day, if it's the student's own class. If it's the class that the makeup was booked in, by the week that starts on its day, so that a weekly class comes round again.
 - **What if the teacher backdates a change, so that a makeup which was already taken was never earned?** The family keeps the class that it had, and isn't charged for it.
-- **What if the teacher undoes a late cancellation, closure or break, after the makeup that it handed back has been used again?** She gets 409, since one makeup would then have given two classes. To go ahead, she first enters a break for that student over one of the two days.
+- **What if the teacher undoes a late cancellation, closure, break or move, after the makeup that it handed back has been used again?** She gets 409, since one makeup would then have given two classes. To go ahead, she first enters a break for that student over one of the two days.
 
 ## Rules that must always hold
 1. A class that the teacher cancels never uses up a lesson that I paid for. Nor does a holiday, a tour or an agreed break.
-2. I get exactly the lessons that I paid for, and my renewal date is the day of the first class that they don't cover.
+2. I get exactly the lessons that I paid for, and my renewal date is the day of the first class that they don't cover. No class costs both a lesson and a makeup.
 3. Each day of a holiday, a cancellation or an agreed break extends my makeup by one day, however many of them overlap.
 4. A makeup is only offered at my child's level on the day of that class, and before it expires.
 5. Each makeup can be used just once.
@@ -36,7 +36,7 @@ Makeups
 - It's for a class that starts after the missed one, and doesn't overlap her own class or another of her makeups.
 - It's used when its class starts, whether or not she comes. Until then the booking can be withdrawn.
 - If a change spoils a booking for a class that's to come, the makeup is handed back, and undoing the change doesn't book it again.
-- A used makeup is only handed back if its class is afterward canceled, closed or put in an agreed break. Undoing that makes it used again, and hands back any booking that has been made with it since. The student keeps her seat in the first class meanwhile.
+- A used makeup is only handed back if its class is afterward canceled, closed or put in an agreed break, or if she's moved into its group from that day or earlier, so that it's charged as a lesson. Undoing that makes it used again, and hands back any booking that has been made with it since. The student keeps her seat in the first class meanwhile.
 
 Seats
 - An absence or an agreed break frees a seat for a makeup. Any change that would overfill a class, past or future, gets 409, even if it only withdraws that absence. The teacher can add seats.

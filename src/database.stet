@@ -182,5 +182,33 @@ pub Migrations is db.Schema {
       message: "That would give a student two classes for one makeup.",
     ),
     db.step("allow_rebooking_a_visit", "drop index makeup_used_once"),
+    // This counts the same bookings as `History.status_of`, so it also leaves out one in a class
+    // that has become her own.
+    db_rules.always(
+      "makeup_gives_one_visit",
+      "absence",
+      """
+        1 >= (select count(*) from booking join class on class.id = booking.class_id
+          where booking.student_id = absence.student_id and booking.absence_id = absence.id
+            and booking.status = 'booked' and not class.is_canceled
+            and not exists (
+              select 1 from closure where class.day between closure.first_day and closure.last_day)
+            and not exists (
+              select 1 from student_break
+              where student_break.student_id = absence.student_id
+                and student_break.status = 'agreed'
+                and class.day between student_break.first_day and student_break.last_day)
+            and not exists (
+              select 1 from placement
+              where placement.student_id = absence.student_id
+                and placement.group_id = class.group_id and placement.starts_on <= class.day
+                and not exists (
+                  select 1 from placement later
+                  where later.student_id = absence.student_id
+                    and later.starts_on > placement.starts_on and later.starts_on <= class.day)))
+        """,
+      message: "That would give a student two classes for one makeup.",
+    ),
+    db_rules.drop("makeup_gives_one_class"),
   ]
 }

@@ -160,7 +160,7 @@ pub fn Model.expires_on(self, dancer: Dancer, missed: Missed) -> Int {
 pub fn Model.visit_status(self, dancer: Dancer, visit: Visit) -> Text {
   if visit.handed_back is some(status) { return status }
   if @is_off(visit.class) { return "class_canceled" }
-  if dancer.is_on_break(visit.class.day) { return "unsuitable" }
+  if dancer.is_on_break(visit.class.day) or dancer.is_member(visit.class) { return "unsuitable" }
   if @has_started(visit.class) { "used" } else { "booked" }
 }
 

@@ -124,7 +124,7 @@ test "a visit that becomes a class of her own costs a lesson, and hands the make
   })
 }
 
-type Interruption = cancellation | tour | exams
+type Interruption = cancellation | tour | exams | move
 
 // Meera uses her makeup on day 12. That class is then interrupted after the fact, and she books the
 // makeup again for day 19. Returns the path whose deletion undoes the interruption.
@@ -139,6 +139,10 @@ fn book_again_after(interruption: Interruption, school: School, meera: Child) ->
     }
     :tour => "/closures/{close(12, 12)}"
     :exams => meera.path("breaks/{meera.take_break(12, 12)}")
+    :move => {
+      _ = (meera.place(12, school.friday), meera.place(13, school.tuesday))
+      meera.path("placements/2027-03-12")
+    }
   }
 
   _ = id_of(meera.book(makeup, class_on(school.friday, 19)))
@@ -165,13 +169,25 @@ test "no change can leave a makeup with two classes that were taken" {
     path = book_again_after(interruption, school, meera)
     go_to(19, 17)
     expect teacher().delete(path).status() == 409
-    handed_back = if interruption is :exams { "unsuitable" } else { "class_canceled" }
+    handed_back = if interruption is :exams | :move { "unsuitable" } else { "class_canceled" }
     expect column(meera.get("bookings"), "status") == [handed_back, "used"]
 
     // She can still correct the record, by saying which class Meera wasn't at.
     _ = meera.take_break(19, 19)
     expect teacher().delete(path).status() == 204
     expect column(meera.get("bookings"), "status") == ["used", "unsuitable"]
+  })
+}
+
+test "a visit counts again if a later placement takes her out of that group before it" {
+  with_server(() => {
+    school = add_school()
+    meera = school.enroll("Meera")
+    _ = book_again_after(:move, school, meera)
+    expect meera.place(10, school.friday).status() == 204
+    expect teacher().delete(meera.path("placements/2027-03-12")).status() == 204
+    go_to(19, 17)
+    expect meera.place(11, school.tuesday).status() == 409
   })
 }
 

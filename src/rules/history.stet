@@ -103,11 +103,21 @@ pub fn History.renewal(self, now: Moment) -> Renewal {
 
 pub fn History.is_on_break(self, day: Date) -> Bool { @agreed_breaks.any(span => span.covers(day)) }
 
-// A cancellation or a break hands a makeup back, even if it's only recorded after the class.
+// Whether the class is of the group that she's in on its day.
+pub fn History.is_member_for(self, class: Class) -> Bool {
+  placement.on(@placements, class.day)?.group_id == class.group_id
+}
+
+// A cancellation, a break or a move into that class's group hands a makeup back, even if it's only
+// recorded after the class.
 pub fn History.status_of(self, booking: Booking) -> BookingStatus {
   if booking.status is not :booked { return booking.status }
   if booking.class.status(@closures) is not :held { return :class_canceled }
-  if @is_on_break(booking.class.day) { :unsuitable } else { :booked }
+  if @is_on_break(booking.class.day) or @is_member_for(booking.class) {
+    :unsuitable
+  } else {
+    :booked
+  }
 }
 
 // Returns the booking that has spent this absence's makeup.

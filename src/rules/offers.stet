@@ -38,7 +38,9 @@ spec fn takes_place(history: History, class: Class) -> Bool {
 }
 
 spec fn stands(history: History, booking: Booking) -> Bool {
-  booking.status is :booked and takes_place(history, booking.class)
+  booking.status is :booked
+    and takes_place(history, booking.class)
+    and not lessons.is_own(booking.class, history.placements)
 }
 
 // Whether the makeup has been used, or is booked in a class that's still to come.
@@ -118,7 +120,7 @@ pub fn reviewed(history: History, earned: [Makeup], booking: Booking) -> Booking
   }
 
   claim (result is :booked)
-    == (booking.status is :booked
+    == (stands(history, booking)
       and is_only_one
       and spending is some(makeup)
       and suits(history, makeup, booking.class))
@@ -169,7 +171,7 @@ fn is_busy(history: History, makeup: Makeup, class: Class) -> Bool {
   has_own_class = history.classes.any(other => {
     other.overlaps(class)
       and other.status(history.closures) is :held
-      and placement.on(history.placements, other.day)?.group_id == other.group_id
+      and history.is_member_for(other)
   })
 
   has_own_class or history.bookings.any(other => {
