@@ -1,6 +1,8 @@
 import tasks
 import server/scenarios
-import ./scenes { School, add_school, add_student, class_on, column, id_of, teacher, with_server }
+import ./scenes {
+  School, add_school, add_student, class_on, column, go_to, id_of, teacher, with_server,
+}
 
 with scenarios
 
@@ -44,6 +46,18 @@ test "a student can only join a group from a day when it has room" {
     expect teacher().put(path, `{"seats":2,"from":"2027-03-19"}`).status() == 204
     expect meera.place(19, school.friday).status() == 204
     expect teacher().put(path, `{"seats":1}`).status() == 409
+  })
+}
+
+test "a visitor who had the last seat can join the group from that day" {
+  with_server(() => {
+    school = add_school(friday_seats: 1)
+    meera = school.enroll("Meera")
+    class = class_on(school.friday, 12)
+    _ = id_of(meera.book(school.miss(meera, 9), class))
+    go_to(12, 20)
+    expect meera.place(12, school.friday).status() == 204
+    expect column(teacher().get("/classes/{class}/roster"), "is_makeup") == ["false"]
   })
 }
 
