@@ -452,8 +452,11 @@ fn compare_records(child: Child, model: Model, dancer: Dancer) {
 fn Stage.compare_roster(self, model: Model, class: Class) {
   var regulars = List<Text>(), visitors = List<Text>()
   for who, dancer in model.dancers {
-    if dancer.has_own_seat(class) { regulars.push("{@children[who].id}") }
-    visitors.grow_by(dancer.makeup_seats(class), "{@children[who].id}")
+    if dancer.has_own_seat(class) {
+      regulars.push("{@children[who].id}")
+    } else if dancer.has_seat(class) {
+      visitors.push("{@children[who].id}")
+    }
   }
 
   expect column(teacher().get("/classes/{class.id}/roster"), "student_id") == regulars + visitors

@@ -221,13 +221,13 @@ pub fn Dancer.visits(self) -> List<Visit> {
   @absences.flat_map(missed => copy missed.visits).sorted_by(visit => visit.id)
 }
 
-pub fn Dancer.makeup_seats(self, class: Class) -> Int {
-  @visits().count(visit => visit.class.id == class.id and visit.handed_back is none)
+pub fn Dancer.has_seat(self, class: Class) -> Bool {
+  @has_own_seat(class)
+    or @visits().any(visit => visit.class.id == class.id and visit.handed_back is none)
 }
 
 pub fn Model.free_seats(self, class: Class) -> Int {
-  @class_seats[class.id]
-    - @dancers.sum(dancer => Int(dancer.has_own_seat(class)) + dancer.makeup_seats(class))
+  @class_seats[class.id] - @dancers.count(dancer => dancer.has_seat(class))
 }
 
 // Whether a class is overfull, or a makeup has given two classes.

@@ -145,14 +145,40 @@ test "the roster, the offers and the database's rule count the same students" {
     for name in ["Anu", "Devi"] { _ = add_student(name).place(1, school.friday) }
     add_with_standing(school, standing)
     taken = 2 + standing.seats
-    expect teacher().get("/classes/{class}/roster").int_at("items.size") == taken
 
     meera = school.enroll("Meera")
     offers = meera.get("makeups/{school.miss(meera, 9)}/offers")
     expect (offers.int_at("items.0.id"), offers.int_at("items.0.free_seats")) == (class, 10 - taken)
-
-    path = "/classes/{class}/seats"
-    expect teacher().put(path, json.object().put("seats", taken - 1).finish()).status() == 409
-    expect teacher().put(path, json.object().put("seats", taken).finish()).status() == 204
+    expect_seats_taken(class, taken)
   })
+}
+
+type Away = never_away | absent | on_break
+
+test "a student who has visited a class has one seat in it, whatever is recorded afterward" {
+  (joins, leaves, away) = (each(10, 12, 13), each(11, 14), each(Away.all))
+  with_server(() => {
+    school = add_school()
+    class = class_on(school.friday, 12)
+    _ = add_student("Anu").place(1, school.friday)
+    meera = school.enroll("Meera")
+    _ = id_of(meera.book(school.miss(meera, 9), class))
+    go_to(15, 9)
+    _ = (meera.place(joins, school.friday), meera.place(leaves, none))
+    match away {
+      :never_away => {}
+      :absent => _ = meera.report_absence(class)
+      :on_break => _ = meera.take_break(12, 12)
+    }
+
+    expect_seats_taken(class, 2)
+  })
+}
+
+// Asks both the roster and the database's rule, and leaves the class with no seat to spare.
+fn expect_seats_taken(class: Int, taken: Int) {
+  expect teacher().get("/classes/{class}/roster").int_at("items.size") == taken
+  path = "/classes/{class}/seats"
+  expect teacher().put(path, json.object().put("seats", taken - 1).finish()).status() == 409
+  expect teacher().put(path, json.object().put("seats", taken).finish()).status() == 204
 }
