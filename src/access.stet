@@ -202,10 +202,18 @@ pub fn all_bookings(_: Teacher) -> sql.Rows<Bookings> { Bookings.rows().read_onl
 
 pub data Attendee is sql.Row { class_id: Int, student_id: Int, is_makeup: Bool }
 
-// Those who have a seat in each class: the group's students who aren't absent or on a break, and
-// those who have booked a makeup. A test in seats.tests checks that the database's rule
-// `class_has_room` counts the same people.
+// Those who have a seat in each class, each once. A test in seats.tests checks that the database's
+// rule `class_has_seats` counts the same people.
 fn attendees() -> sql.Rows<Attendee> {
+  """
+    select class_id, student_id, bool_and(is_makeup) as is_makeup
+    from {expected()} expected group by class_id, student_id
+    """
+}
+
+// The group's students who aren't absent or on a break, and those who have booked a makeup. A
+// student is both if she was moved into the group after her visit.
+fn expected() -> sql.Rows<Attendee> {
   """
     select class.id as class_id, placement.student_id, false as is_makeup
     from {Classes.rows()} join {Placements.rows()} on placement.group_id = class.group_id

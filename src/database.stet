@@ -128,7 +128,6 @@ pub Migrations is db.Schema {
         create index booking_by_class on booking (class_id)
         """,
     ),
-    // This counts the same people as `attendees` in access.stet.
     db_rules.always(
       "class_has_room",
       "class",
@@ -210,5 +209,34 @@ pub Migrations is db.Schema {
       message: "That would give a student two classes for one makeup.",
     ),
     db_rules.drop("makeup_gives_one_class"),
+    // This counts the same people as `attendees` in access.stet.
+    db_rules.always(
+      "class_has_seats",
+      "class",
+      """
+        seats >= (select count(*) from booking
+            where booking.class_id = class.id and booking.status = 'booked')
+          + (select count(*) from placement
+            where placement.group_id = class.group_id and placement.starts_on <= class.day
+              and not exists (
+                select 1 from placement later
+                where later.student_id = placement.student_id
+                  and later.starts_on > placement.starts_on and later.starts_on <= class.day)
+              and not exists (
+                select 1 from absence
+                where absence.class_id = class.id and absence.student_id = placement.student_id)
+              and not exists (
+                select 1 from student_break
+                where student_break.student_id = placement.student_id
+                  and student_break.status = 'agreed'
+                  and class.day between student_break.first_day and student_break.last_day)
+              and not exists (
+                select 1 from booking visit
+                where visit.class_id = class.id and visit.student_id = placement.student_id
+                  and visit.status = 'booked'))
+        """,
+      message: "That would leave a class with more students than seats.",
+    ),
+    db_rules.drop("class_has_room"),
   ]
 }

@@ -134,7 +134,7 @@ fn add_with_standing(school: School, standing: Standing) {
   }
 }
 
-// The rule `class_has_room` and `access.attendees` each count the seats that are taken.
+// The rule `class_has_seats` and `access.attendees` each count the seats that are taken.
 test "the roster, the offers and the database's rule count the same students" {
   standing = each(Standing.all)
   with_server(() => {
