@@ -179,6 +179,25 @@ test "no change can leave a makeup with two classes that were taken" {
   })
 }
 
+test "a visit that may count again can't be erased by withdrawing its absence" {
+  interruption = each(Interruption.all)
+  with_server(() => {
+    school = add_school()
+    meera = school.enroll("Meera")
+    path = book_again_after(interruption, school, meera)
+    (makeup, second) =
+      (meera.get("makeups").int_at("items.0.id"), meera.get("bookings").int_at("items.1.id"))
+    expect meera.parent.delete(meera.path("bookings/{second}")).status() == 204
+    reply = teacher().delete(meera.path("absences/{makeup}"))
+    expect reply.status() == 409
+    expect reply.text_at("code") == "already_booked"
+
+    expect teacher().delete(path).status() == 204
+    expect meera.report_absence(class_on(school.tuesday, 9)).text_at("code") == "already_reported"
+    expect column(meera.get("makeups"), "status") == ["used"]
+  })
+}
+
 test "a visit counts again if a later placement takes her out of that group before it" {
   with_server(() => {
     school = add_school()
