@@ -97,3 +97,32 @@ test "the database refuses a second booking, even if a handler doesn't" {
     }
   })
 }
+
+type Erasure = booking_deleted | absence_deleted | status_changed
+
+test "the database keeps a visit once its class has started, even if a handler doesn't" {
+  (erasure, has_started) = (each(Erasure.all), each(false, true))
+  with_server(() => {
+    school = add_school()
+    meera = school.enroll("Meera")
+    _ = id_of(meera.book(school.miss(meera, 9), class_on(school.friday, 12)))
+    go_to(12, if has_started { 18 } else { 16 })
+    with db.Pool = db.new_pool(), db.Db = test_db.of_scene() {
+      if has_started {
+        expect erase(erasure) fails error.Error { status: 500, .. }
+      } else {
+        erase(erasure)
+      }
+    }
+
+    expect column(meera.get("bookings"), "status").has("used") == has_started
+  })
+}
+
+fn erase(erasure: Erasure) {
+  match erasure {
+    :booking_deleted => _ = db.execute("delete from booking")
+    :absence_deleted => _ = db.execute("delete from absence")
+    :status_changed => _ = db.execute("update booking set status = 'unsuitable'")
+  }
+}

@@ -238,5 +238,23 @@ pub Migrations is db.Schema {
       message: "That would leave a class with more students than seats.",
     ),
     db_rules.drop("class_has_room"),
+    // Once its class has started, a booking is the only record that the makeup was used. Handlers
+    // go by the server's clock, so these allow a minute for the database's to be ahead.
+    db_rules.on_delete(
+      "visit_is_kept",
+      "booking",
+      """
+        old.status <> 'booked' or exists (select 1 from class where class.id = old.class_id
+          and (day + starts) at time zone 'Asia/Kolkata' > now() - interval '1 minute')
+        """,
+    ),
+    db_rules.on_update(
+      "visit_is_final",
+      "booking",
+      """
+        old.status <> 'booked' or exists (select 1 from class where class.id = old.class_id
+          and (day + starts) at time zone 'Asia/Kolkata' > now() - interval '1 minute')
+        """,
+    ),
   ]
 }
