@@ -28,7 +28,7 @@ Lessons and payments
 
 Breaks and absences
 - A break only counts while it's agreed. One that the teacher enters is agreed at once, and she can change her answer later.
-- A family can withdraw an agreed break before its first day, and an absence before its class starts. The teacher can do either at any time. Nobody can withdraw an absence whose makeup is booked or used. Bookings that were handed back are deleted with it.
+- A family can withdraw an agreed break before its first day, and an absence before its class starts. The teacher can do either at any time. Nobody can withdraw an absence whose makeup is booked or has ever been used, even if it was handed back afterward. Bookings that were handed back before their class are deleted with it.
 - An absence from an unpaid class earns its makeup once the class is paid for. If its class is later canceled, closed or put in a break, she gets the lesson back in place of the makeup.
 
 Makeups

@@ -82,8 +82,12 @@ fn withdraw_absence(student: Student, edit tx: Tx, id: Int) {
     )
   }
 
-  if history.booking_for(id) is not none {
-    fail error.conflict("Its makeup is booked or used.", code: "already_booked")
+  // This includes a visit that a late change has handed back, since that change can be undone.
+  if history.bookings.any(booking => booking.absence_id == id and booking.status is :booked) {
+    fail error.conflict(
+      "Its makeup is booked, or was booked in a class that has started.",
+      code: "already_booked",
+    )
   }
 
   tx.must_change("delete from {access.absences(student)} where id = {id}")

@@ -373,7 +373,7 @@ fn Stage.withdraw_absence(self, edit model: Model, who: Who, which: Few, sender:
   missed = dancer.absences[at]
   reply = @delete(sender, who, "absences/{missed.id}")
   if sender is :family and model.has_started(missed.class) { return refused(reply) }
-  if not model.spent_on(dancer, missed).is_empty() { return refused(reply) }
+  if missed.visits.any(visit => visit.handed_back is none) { return refused(reply) }
 
   model.dancers[who].absences.remove(at)
   reply
