@@ -38,3 +38,21 @@ test "a family can't pile up requests" {
       == "too_many_requests"
   })
 }
+
+test "a family's hourly limit counts its changes, and not its reads" {
+  with_server(() => {
+    meera = add_student("Meera")
+    for method in ["GET", "HEAD"] {
+      for _ in 0..201 {
+        expect meera.parent.call(method, meera.path("breaks"), "").status() == 200
+      }
+    }
+
+    for _ in 0..100 {
+      expect meera.parent.delete(meera.path("breaks/{meera.ask_for_break(5, 9)}")).status() == 204
+    }
+
+    expect meera.parent.post(meera.path("breaks"), days_off(5, 9)).status() == 429
+    expect teacher().post(meera.path("breaks"), days_off(5, 9)).status() == 201
+  })
+}
