@@ -119,7 +119,7 @@ pub Student is verbs.Caller<Text> {
   checks = ["teacher or own family"]
 
   fn enter(by: MaybeStaff<Text>, request: http.Request) {
-    if by.staff is none and request.method != "GET" { rate.enforce(family_changes, by.caller.id) }
+    if by.staff is none and request.may_write() { rate.enforce(family_changes, by.caller.id) }
   }
 
   fn admit(take by: MaybeStaff<Text>, given: InPath, edit tx: Tx) -> Student {
