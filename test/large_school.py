@@ -127,6 +127,35 @@ def check_school():
     assert call("GET", f"{path}/makeups/{makeup}/offers")["items"]
 
 
+def check_largest_student():
+    """She has a class every day for three years, and misses each that isn't among the 366 canceled."""
+    level = call("POST", "/levels", {"name": "Varnam"})["id"]
+    own, other = (call("POST", "/groups", {"name": "A group", "level_id": level, "seats": 1})["id"] for _ in range(2))
+    for group, hour in [(own, 17), (other, 19)]:
+        term = {"first_day": day(3), "last_day": day(1100), "weekdays": WEEK}
+        call("POST", f"/groups/{group}/classes", term | {"starts": f"{hour}:00", "ends": f"{hour}:45"})
+    path = f"/students/{call('POST', '/students', {'family_id': 1, 'name': 'A student'})['id']}"
+    call("PUT", f"{path}/placements/{day(0)}", {"group_id": own})
+    call("POST", f"{path}/payments", {"lessons": 1000, "rupees": 0})
+    classes = [lesson["class"]["id"] for lesson in call("GET", f"{path}/lessons")["items"]]
+    for at, each in enumerate(classes):
+        if at % 3 == 2:
+            call("PUT", f"/classes/{each}/cancellation")
+        else:
+            call("POST", f"{path}/absences", {"class_id": each})
+
+    # Two days in three count toward the first makeup's 366.
+    makeups = call("GET", f"{path}/makeups")["items"]
+    assert len(makeups) == 732 and makeups[0]["expires_on"] == day(3 + 549)
+    offers = call("GET", f"{path}/makeups/{makeups[0]['id']}/offers")["items"]
+    assert len(offers) == 550
+    call("POST", f"{path}/bookings", {"makeup_id": makeups[0]["id"], "class_id": offers[-1]["id"]})
+
+    # Each change to the timetable now has to review her records.
+    call("PUT", f"/classes/{offers[-1]['id']}/cancellation")
+    assert call("GET", f"{path}/bookings")["items"][0]["status"] == "class_canceled"
+
+
 servers = []
 try:
     for port in PORTS:
@@ -134,6 +163,7 @@ try:
         servers.append(subprocess.Popen([os.environ["PROGRAM"]], env=settings, stderr=open(f"{port}.log", "w")))
         wait_until_up(port)
     check_school()
+    check_largest_student()
 finally:
     for server in servers:
         server.terminate()
