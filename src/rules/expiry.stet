@@ -1,4 +1,5 @@
 // When a makeup expires. Its time only runs on the days that no pause covers.
+import cost
 import time { Date }
 import ./calendar { Span }
 
@@ -22,6 +23,9 @@ pub spec fn running_days(pauses: [Span], missed: Int, through: Int) -> Int {
 pub fn last_day(missed: Date, days: MakeupDays, pauses: [Span]) -> Date {
   claim running_days(pauses, missed.day_number(), result.day_number()) == days
   claim not is_paused(pauses, result.day_number())
+
+  // This runs for each of a student's makeups, so it only looks at each pause once.
+  claim cost.steps() <= pauses.size + 1
 
   start = missed.day_number()
   var day: Int = start, counted = 0
