@@ -18,8 +18,6 @@ pub fn moment_of(day: Date, at: TimeOfDay) -> Moment {
 // Some days in a row, including both ends.
 pub data Span is Row { first_day: Date, last_day: Date }
 
-pub fn Span.covers(self, day: Date) -> Bool { @covers_number(day.day_number()) }
-
-pub fn Span.covers_number(self, day: Int) -> Bool {
-  @first_day.day_number() <= day <= @last_day.day_number()
+pub fn Span.covers(self, day: Date) -> Bool {
+  @first_day.day_number() <= day.day_number() <= @last_day.day_number()
 }

@@ -19,8 +19,17 @@ pub spec fn running_days(pauses: [Span], missed: Int, through: Int) -> Int {
   running_days(pauses, missed, through - 1) + if is_paused(pauses, through) { 0 } else { 1 }
 }
 
+spec fn is_in_order(pauses: [Span]) -> Bool {
+  every at, pause in pauses {
+    every before in 0..at {
+      pauses[before].first_day.day_number() <= pause.first_day.day_number()
+    }
+  }
+}
+
 // Returns the last day on which the makeup for a class on `missed` can be used.
 pub fn last_day(missed: Date, days: MakeupDays, pauses: [Span]) -> Date {
+  proved require is_in_order(pauses)
   claim running_days(pauses, missed.day_number(), result.day_number()) == days
   claim not is_paused(pauses, result.day_number())
 
@@ -28,23 +37,34 @@ pub fn last_day(missed: Date, days: MakeupDays, pauses: [Span]) -> Date {
   claim cost.steps() <= pauses.size + 1
 
   start = missed.day_number()
-  var day: Int = start, counted = 0
-  while counted < days {
-    invariant day >= start and counted <= days
-    invariant counted == running_days(pauses, start, day)
-    invariant counted < days or not is_paused(pauses, day)
+  var day: Int = start, left: Int = days
+  for at, pause in pauses {
+    invariant day >= start and 1 <= left <= days
+    invariant running_days(pauses, start, day) == days - left
+    invariant every earlier in pauses[..at] { earlier.last_day.day_number() <= day }
 
-    next = day + 1
-    if pauses.first_where(pause => pause.covers_number(next)) is some(pause) {
-      proof paused_days_are_free(pauses, start, day, pause.last_day.day_number())
-      day = pause.last_day.day_number()
-    } else {
-      day = next
-      counted += 1
-    }
+    // These days run before the pause begins.
+    gap = max(pause.first_day.day_number() - 1 - day, 0)
+    if gap >= left { break }
+    next = max(day + gap, pause.last_day.day_number())
+    proof unpaused_days_all_run(pauses, start, day, day + gap)
+    proof paused_days_are_free(pauses, start, day + gap, next)
+    left -= gap
+    day = next
   }
 
-  Date.from_day_number(day)
+  proof unpaused_days_all_run(pauses, start, day, day + left)
+  Date.from_day_number(day + left)
+}
+
+proof fn unpaused_days_all_run(pauses: [Span], missed: Int, before: Int, through: Int) {
+  require missed <= before <= through
+  require every day in before + 1..through + 1 { not is_paused(pauses, day) }
+  claim running_days(pauses, missed, through)
+    == running_days(pauses, missed, before) + through - before
+  decreases through - before
+
+  if through > before { unpaused_days_all_run(pauses, missed, before, through - 1) }
 }
 
 proof fn paused_days_are_free(pauses: [Span], missed: Int, before: Int, through: Int) {
@@ -59,6 +79,7 @@ proof fn paused_days_are_free(pauses: [Span], missed: Int, before: Int, through:
 // Pausing more days never brings an expiration date closer. So two lists that pause the same days
 // give the same date, however their pauses overlap or repeat.
 pub proof fn pauses_never_shorten(missed: Date, days: MakeupDays, fewer: [Span], more: [Span]) {
+  require is_in_order(fewer) and is_in_order(more)
   require every day: Int {
     if is_paused(fewer, day) { is_paused(more, day) }
   }

@@ -117,7 +117,9 @@ fn makeup_for(history: History, absence: Absence, shared_pauses: [Span]) -> Make
   proved require every day: Int { is_paused(shared_pauses, day) == is_day_off(history, day) }
   claim result.absence == absence and has_true_expiry(history, result)
 
-  pauses = copy shared_pauses + lost_weeks(history, absence)
+  pauses = (copy shared_pauses + lost_weeks(history, absence)).sorted_by(
+    pause => pause.first_day.day_number()
+  )
   expires_on = expiry.last_day(absence.class.day, absence.terms.makeup_days, pauses)
   proof counts_agree(history, absence, pauses, expires_on.day_number())
   Makeup { absence, expires_on }

@@ -42,6 +42,16 @@ test "holidays, breaks and her own canceled classes extend a makeup once per day
   expect earned(history)[0].expires_on == march(16)
 }
 
+test "pauses count in whatever order they were recorded" {
+  history = History {
+    ..tuesday_student(),
+    absences: [absent(2)],
+    closures: [span(13, 14), span(3, 3)],
+  }
+
+  expect earned(history)[0].expires_on == march(15)
+}
+
 type Week = Int where 0 <= it < 6
 type Day = Int where 1 <= it <= 45
 type SmallBlock = Int where 1 <= it <= 3
