@@ -35,6 +35,37 @@ claim before bookings.save_booking(_, student, makeup, class) inside db.change {
   }
 }
 
+// Each change reviews bookings. The library calls `Tx.record` after a handler and before its
+// commit, so this covers any route that's added later.
+claim before db.Tx.record inside db.change {
+  review.whole_school returned _ or review.one_student returned _ or cannot_spoil_a_booking()
+}
+
+// A change to the timetable can spoil anyone's booking.
+claim before db.Tx.record inside db.change {
+  review.whole_school returned _
+    or (not access.classes_to_edit called and not access.closures_to_edit called)
+    or cannot_spoil_a_booking()
+}
+
+// These routes need no review. Seats are left to the database's rule, an absence keeps its own
+// terms, and a payment only pays for more.
+spec fn cannot_spoil_a_booking() -> Bool {
+  families.create_family called
+    or families.replace_token called
+    or groups.create_level called
+    or groups.create_group called
+    or students.create_student called
+    or terms.set_terms called
+    or seats.set_group_seats called
+    or seats.set_class_seats called
+    or payments.create_payment called
+    or absences.report_absence called
+    or absences.withdraw_absence called
+    or bookings.create_booking called
+    or bookings.delete_booking called
+}
+
 // Only these are given the bookings in a form that they could write to.
 claim never uses access.bookings except [
   bookings.save_booking,
