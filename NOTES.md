@@ -8,6 +8,10 @@ SPEC.md is silent on these. Each has the answer that the service gives today.
 - **How far does one canceled class extend a makeup?** By its one day, if it's the student's own class. If it's the class that the makeup was booked in, by the week that starts on its day, so that a weekly class comes round again.
 - **What if the teacher backdates a change, so that a makeup which was already taken was never earned?** The family keeps the class that it had, and isn't charged for it.
 - **What if the teacher undoes a late cancellation, closure, break or move, after the makeup that it handed back has been used again?** She gets 409, since one makeup would then have given two classes. To go ahead, she first enters a break for that student over one of the two days.
+- **Should a makeup that's handed back late get fresh days?** It doesn't. Its days are still counted from the missed class, so if the teacher records a cancellation, break or move weeks after the visit, the makeup may come back expired. The alternative is to pause it from the visit until the day that it's handed back.
+- **Can the teacher remove a mistaken absence once its makeup's class has started?** No, even if that class is then canceled, since undoing the cancellation could give a second class. So the family keeps that makeup until it expires. The alternative is a way to revoke a makeup that keeps its visits on record.
+- **May a group have two classes whose times overlap?** Yes, and its students are charged for both. So to change a class's time, the teacher has to delete the old one. The alternative is to refuse the second.
+- **If a group's seats change `from` a later day, how many does a class get that's added before that day?** The new number, like every class that's added afterward. The alternative is to keep a group's seats by date.
 
 ## Rules that must always hold
 1. A class that the teacher cancels never uses up a lesson that I paid for. Nor does a holiday, a tour or an agreed break.
@@ -39,6 +43,7 @@ Makeups
 - A used makeup is only handed back if its class is afterward canceled, closed or put in an agreed break, or if she's moved into its group from that day or earlier, so that it's charged as a lesson. Undoing that makes it used again, and hands back any booking that has been made with it since. The student keeps her seat in the first class meanwhile.
 
 Seats
+- A student only takes one seat in a class, even if she visited it and was then moved into its group.
 - An absence or an agreed break frees a seat for a makeup. Any change that would overfill a class, past or future, gets 409, even if it only withdraws that absence. The teacher can add seats.
 
 Limits

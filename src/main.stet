@@ -36,7 +36,7 @@ claim before bookings.save_booking(_, student, makeup, class) inside db.change {
 }
 
 // Each change reviews bookings. The library calls `Tx.record` after a handler and before its
-// commit, so this covers any route that's added later.
+// commit, so this covers any `router.change` that's added later.
 claim before db.Tx.record inside db.change {
   review.whole_school returned _ or review.one_student returned _ or cannot_spoil_a_booking()
 }
