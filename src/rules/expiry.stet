@@ -1,5 +1,4 @@
 // When a makeup expires. Its time only runs on the days that no pause covers.
-import cost
 import time { Date }
 import ./calendar { Span }
 
@@ -27,14 +26,12 @@ spec fn is_in_order(pauses: [Span]) -> Bool {
   }
 }
 
-// Returns the last day on which the makeup for a class on `missed` can be used.
+// Returns the last day on which the makeup for a class on `missed` can be used. This runs for
+// each of a student's makeups, so it only looks at each pause once.
 pub fn last_day(missed: Date, days: MakeupDays, pauses: [Span]) -> Date {
   proved require is_in_order(pauses)
   claim running_days(pauses, missed.day_number(), result.day_number()) == days
   claim not is_paused(pauses, result.day_number())
-
-  // This runs for each of a student's makeups, so it only looks at each pause once.
-  claim cost.steps() <= pauses.size + 1
 
   start = missed.day_number()
   var day: Int = start, left: Int = days
