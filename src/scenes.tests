@@ -3,6 +3,7 @@
 // number, counting that one as 1.
 import json
 import sql
+import time { Date }
 import server/db { Schema }
 import server/scenarios { Reply, TestClient, as_user, checkpoint, move_clock }
 import server/test_db
@@ -131,6 +132,8 @@ pub fn Child.pay(self, lessons: Int) -> Int {
   id_of(teacher().post(@path("payments"), body.finish()))
 }
 
+pub fn Child.renews_on(self) -> Text { @get("renewal").text_at("renews_on") }
+
 // Three groups that meet each week for ten weeks, on days 2, 5 and 6 at first. A makeup lasts ten
 // days.
 pub data School { junior: Int, senior: Int, tuesday: Int, friday: Int, senior_saturday: Int }
@@ -153,10 +156,24 @@ fn add_weekly_group(level: Int, weekday: Text, seats: Int) -> Int {
   group
 }
 
+// Returns the number of that day.
+pub fn in_2030(month: Int, day: Int) -> Int {
+  1 + time.days_between(march(1), Date.of(2030, month, day) else panic("that's a date"))
+}
+
+// The junior groups also meet from March to May 2030, and a makeup lasts 30 days.
+pub fn add_school_of_2030() -> School {
+  school = add_school()
+  expect teacher().put("/terms", `{"notice_hours":24,"makeup_days":30}`).status() == 204
+  expect add_term(school.tuesday, ["tue"], in_2030(3, 1), in_2030(5, 31)).int_at("added") == 13
+  expect add_term(school.friday, ["fri"], in_2030(3, 1), in_2030(5, 31)).int_at("added") == 14
+  school
+}
+
 // Adds a student to the Tuesday group.
-pub fn School.enroll(self, name: Str, lessons: Int = 8) -> Child {
+pub fn School.enroll(self, name: Str, lessons: Int = 8, from: Int = 1) -> Child {
   child = add_student(name)
-  expect child.place(1, @tuesday).status() == 204
+  expect child.place(from, @tuesday).status() == 204
   _ = child.pay(lessons)
   child
 }
