@@ -91,6 +91,18 @@ const precarious_steps: List<Step> = [
   :wait(4, :morning),
 ]
 
+// These go on to day 29. Meera's visits on days 12 and 19 still count, and a break has handed back
+// Kavya's on day 19.
+const long_past_steps: List<Step> = [
+  :book(0, 1, 9),
+  :book(1, 0, 8),
+  :wait(7, :evening),
+  :wait(7, :evening),
+  :wait(7, :evening),
+  :take_break(1, 19, 0),
+  :wait(7, :morning),
+]
+
 test "the server agrees with a plain model" (steps: Steps) {
   set_time_limit(10m)
   play(opening_steps, bookings: 1, steps)
@@ -99,6 +111,11 @@ test "the server agrees with a plain model" (steps: Steps) {
 test "it agrees with the plain model when bookings are easily spoiled" (steps: Steps) {
   set_time_limit(10m)
   play(opening_steps + precarious_steps, bookings: 3, steps)
+}
+
+test "it agrees with the plain model when visits are long past" (steps: Steps) {
+  set_time_limit(10m)
+  play(opening_steps + long_past_steps, bookings: 0, steps)
 }
 
 // `bookings` is how many the opening should leave to come.
@@ -167,6 +184,7 @@ fn Stage.take_step(self, edit model: Model, step: Step) {
     return
   }
 
+  next.date_hand_backs(model)
   next.hand_back_spoiled_visits()
   if next.breaks_a_rule() {
     expect reply.status() == 409

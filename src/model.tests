@@ -27,7 +27,8 @@ pub data Payment { id: Int, lessons: Int }
 pub data DaysOff { id: Int, first: Int, last: Int, is_agreed: Bool = true }
 
 // `handed_back` is the status that it was given, if a change spoiled it before its class.
-pub data Visit { id: Int, class: Class, handed_back: Text? = none }
+// `came_back_on` is the day on which it last stopped being used, unless it's used again.
+pub data Visit { id: Int, class: Class, handed_back: Text? = none, came_back_on: Int? = none }
 
 pub data Missed {
   id: Int,
@@ -151,6 +152,7 @@ pub fn Model.expires_on(self, dancer: Dancer, missed: Missed) -> Int {
       or dancer.is_on_break(day)
       or canceled.any(class => class.day == day)
       or lost.any(visit => visit.class.day <= day < visit.class.day + 7)
+      or missed.visits.any(visit => visit.came_back_on is some(back) and visit.class.day <= day <= back)
     if not is_paused { left -= 1 }
   }
 
@@ -185,6 +187,30 @@ pub fn Model.offers(self, dancer: Dancer, missed: Missed) -> List<Class> {
   if not @spent_on(dancer, missed).is_empty() { return [] }
   @classes.filter(class => {
     not @has_started(class) and @suits(dancer, missed, class) and @free_seats(class) > 0
+  })
+}
+
+// `earlier` is the school as it was before the latest change.
+pub fn Model.date_hand_backs(edit self, earlier: Model) {
+  were_used = earlier.used_visits()
+  are_used = @used_visits()
+  today = @today()
+  for edit dancer in @dancers {
+    for edit missed in dancer.absences {
+      for edit visit in missed.visits {
+        if are_used.has(visit.id) {
+          visit.came_back_on = none
+        } else if were_used.has(visit.id) {
+          visit.came_back_on = today
+        }
+      }
+    }
+  }
+}
+
+fn Model.used_visits(self) -> List<Int> {
+  @dancers.flat_map(dancer => {
+    dancer.visits().filter(visit => @visit_status(dancer, visit) == "used").map(visit => visit.id)
   })
 }
 
