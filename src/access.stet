@@ -198,6 +198,19 @@ pub fn bookings(student: Student) -> sql.Writable<Bookings, sql.Everyone> {
 
 pub fn all_bookings(_: Teacher) -> sql.Rows<Bookings> { Bookings.rows().read_only() }
 
+pub type HandBacks {}
+
+HandBacks is tables.Shared {
+  name = "hand_back"
+  fixed = ["student_id", "booking_id", "handed_back_on"]
+}
+
+pub fn hand_backs(student: Student) -> sql.Writable<HandBacks, sql.Everyone> {
+  HandBacks.rows().restrict_to("student_id = {student.id}")
+}
+
+pub fn all_hand_backs(_: Teacher) -> sql.Rows<HandBacks> { HandBacks.rows().read_only() }
+
 // ## Seats
 
 pub data Attendee is sql.Row { class_id: Int, student_id: Int, is_makeup: Bool }

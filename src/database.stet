@@ -256,5 +256,32 @@ pub Migrations is db.Schema {
           and (day + starts) at time zone 'Asia/Kolkata' > now() - interval '1 minute')
         """,
     ),
+    // A visit has a row here for as long as it's handed back. Those that already are get no day.
+    db.step(
+      "create_hand_back",
+      """
+        alter table booking add unique (student_id, id);
+        create table hand_back (
+          student_id bigint not null,
+          booking_id bigint not null,
+          handed_back_on date,
+          primary key (student_id, booking_id),
+          foreign key (student_id, booking_id) references booking (student_id, id) on delete cascade);
+        insert into hand_back (student_id, booking_id)
+        select booking.student_id, booking.id from booking join class on class.id = booking.class_id
+        where booking.status = 'booked' and (
+          class.is_canceled
+          or exists (
+            select 1 from closure where class.day between closure.first_day and closure.last_day)
+          or exists (
+            select 1 from student_break
+            where student_break.student_id = booking.student_id and student_break.status = 'agreed'
+              and class.day between student_break.first_day and student_break.last_day)
+          or class.group_id = (
+            select placement.group_id from placement
+            where placement.student_id = booking.student_id and placement.starts_on <= class.day
+            order by placement.starts_on desc limit 1))
+        """,
+    ),
   ]
 }

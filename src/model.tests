@@ -152,7 +152,9 @@ pub fn Model.expires_on(self, dancer: Dancer, missed: Missed) -> Int {
       or dancer.is_on_break(day)
       or canceled.any(class => class.day == day)
       or lost.any(visit => visit.class.day <= day < visit.class.day + 7)
-      or missed.visits.any(visit => visit.came_back_on is some(back) and visit.class.day <= day <= back)
+      or missed.visits.any(
+        visit => visit.came_back_on is some(back) and visit.class.day <= day <= back
+      )
     if not is_paused { left -= 1 }
   }
 

@@ -25,8 +25,10 @@ pub fn load(edit tx: Tx, student: Student) -> History {
       order by day, starts, absence.id
       """),
     bookings: tx.all<Booking>("""
-      select booking.id as booking_id, absence_id, status, class.*
+      select booking.id as booking_id, absence_id, status, class.*,
+        hand_back.booking_id is not null as has_hand_back, handed_back_on
       from {access.bookings(student)} join {access.classes()} on class.id = booking.class_id
+        left join {access.hand_backs(student)} on hand_back.booking_id = booking.id
       order by booking.id
       """),
   }

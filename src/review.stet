@@ -1,9 +1,13 @@
 // A change to the timetable or to a student's records can spoil a makeup that's already booked.
-// Each such change ends with a review, which frees the seat and hands the makeup back.
+// Each such change ends with a review, which frees the seat and hands the makeup back. If the
+// class has started, the booking stays as it is, and the review only records the hand-back's day.
+import sql { Row }
+import time { Date }
 import server/db { Tx }
 import ./access { Student, Teacher }
 import ./records
 import ./rules/calendar
+import ./rules/history { History }
 import ./rules/makeups
 import ./rules/offers
 
@@ -18,13 +22,49 @@ pub fn one_student(edit tx: Tx, student: Student) {
       "update {access.bookings(student)} set status = {status} where id = {booking.id}"
     )
   }
+
+  // This can come last, since no booking stands beside a visit that was used until now, or is
+  // again.
+  record_hand_backs(edit tx, student, history, now)
 }
 
+data HandBack is Row { student_id: Int, booking_id: Int, handed_back_on: Date }
+
+// A hand-back keeps its first day, whatever its reasons become, until the visit counts again.
+fn record_hand_backs(edit tx: Tx, student: Student, history: History, now: Moment) {
+  var new = List<HandBack>(), undone = List<Int>()
+  for booking in history.bookings {
+    if booking.status is not :booked { continue }
+    if history.status_of(booking) is :booked {
+      if booking.has_hand_back { undone.push(booking.id) }
+    } else if booking.class.has_started(now) and not booking.has_hand_back {
+      new.push(HandBack {
+        student_id: student.id,
+        booking_id: booking.id,
+        handed_back_on: calendar.today(now),
+      })
+    }
+  }
+
+  rows = access.hand_backs(student)
+  if not new.is_empty() { _ = tx.insert_all(rows, new) }
+  if not undone.is_empty() {
+    tx.execute("delete from {rows} where booking_id = any({undone})")
+  }
+}
+
+// An earlier visit can only have changed if its class is off and it has no hand-back, or the
+// reverse.
 pub fn whole_school(edit tx: Tx, teacher: Teacher) {
   ids = tx.all<Int>("""
-    select distinct student_id
+    select distinct booking.student_id
     from {access.all_bookings(teacher)} join {access.classes()} on class.id = booking.class_id
-    where status = 'booked' and day >= {calendar.today(Clock.now())} order by student_id
+      left join {access.all_hand_backs(teacher)} on hand_back.booking_id = booking.id
+    where status = 'booked' and (
+      day >= {calendar.today(Clock.now())}
+      or (hand_back.booking_id is not null) <> (is_canceled or exists (
+        select 1 from {access.closures()} where class.day between first_day and last_day)))
+    order by booking.student_id
     """)
   for id in ids {
     student = access.find_student(teacher, edit tx, id)

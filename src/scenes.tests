@@ -17,9 +17,21 @@ pub fn with_server(scene: fn()) { with_database([], scene) }
 
 // `inserts` are run before the server starts.
 pub fn with_database(inserts: [Sql], scene: fn()) {
+  with_migrations(database.Migrations.steps.size, inserts, scene)
+}
+
+// How many migrations the last build had that didn't record hand-backs or refuse overlaps.
+const earlier_migrations = 21
+
+// `inserts` are what that build saved. The server upgrades them when it starts.
+pub fn with_upgrade(inserts: [Sql], scene: fn()) {
+  with_migrations(earlier_migrations, inserts, scene)
+}
+
+fn with_migrations(count: Size, inserts: [Sql], scene: fn()) {
   test_db.run(
     main.main,
-    database.Migrations.steps,
+    database.Migrations.steps[..count],
     settings: ["TEACHER_TOKEN={teacher_token}"],
     inserts: inserts,
     scene,

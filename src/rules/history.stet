@@ -22,7 +22,17 @@ pub type BookingStatus = booked | class_canceled | unsuitable
 pub BookingStatus is Row
 
 // The use of an absence's makeup in another class.
-pub data Booking { id: Int, absence_id: Int, class: Class, status: BookingStatus }
+pub data Booking {
+  id: Int,
+  absence_id: Int,
+  class: Class,
+  status: BookingStatus,
+  // Whether the last review found it handed back after its class had started.
+  has_hand_back: Bool = false,
+  // The day on which that happened, unless it was before such days were recorded.
+  handed_back_on: Date? = none,
+}
+
 pub Booking is Row { id as "booking_id" }
 
 pub data History {
