@@ -72,8 +72,27 @@ spec fn is_in_lost_week(history: History, absence: Absence, day: Int) -> Bool {
   }
 }
 
+// Whether this booking used the absence's makeup, and a later change has handed it back.
+spec fn was_handed_back_late(history: History, absence: Absence, booking: Booking) -> Bool {
+  booking.absence_id == absence.id
+    and booking.status is :booked
+    and (lessons.is_interrupted(booking.class, history.closures, history.agreed_breaks)
+      or lessons.is_own(booking.class, history.placements))
+}
+
+// Whether the day is between such a booking's class and its hand-back, including both.
+spec fn is_in_wait(history: History, absence: Absence, day: Int) -> Bool {
+  any booking in history.bookings {
+    was_handed_back_late(history, absence, booking)
+      and booking.handed_back_on is some(back)
+      and booking.class.day.day_number() <= day <= back.day_number()
+  }
+}
+
 spec fn counts_against(history: History, absence: Absence, day: Int) -> Bool {
-  not is_day_off(history, day) and not is_in_lost_week(history, absence, day)
+  not is_day_off(history, day)
+    and not is_in_lost_week(history, absence, day)
+    and not is_in_wait(history, absence, day)
 }
 
 // How many of its days the absence's makeup has used up, by the end of `through`.
@@ -105,6 +124,18 @@ pub fn earned(history: History) -> List<Makeup> {
   }
 
   claim every makeup in result { has_true_expiry(history, makeup) }
+
+  // A makeup that was still good on the day of its class never comes back expired, or on its last
+  // day.
+  claim every makeup in result {
+    every booking in history.bookings {
+      if was_handed_back_late(history, makeup.absence, booking)
+          and booking.handed_back_on is some(back)
+          and booking.class.day <= makeup.expires_on {
+        back < makeup.expires_on
+      }
+    }
+  }
 
   own = history.lessons()
   shared_pauses = student_pauses(history, own)
