@@ -3,7 +3,7 @@
 ## Rules that must always hold
 1. A class that the teacher cancels never uses up a lesson that I paid for. Nor does a holiday, a tour or an agreed break.
 2. I get exactly the lessons that I paid for, and my renewal date is the day of the first class that they don't cover. No class costs both a lesson and a makeup.
-3. Each day of a holiday, a cancellation or an agreed break extends my makeup by one day, however many of them overlap.
+3. Each day of a holiday, a cancellation or an agreed break extends my makeup by one day, however many of them overlap. When my used makeup is handed back, no day from its class through the hand-back has counted against it. No day extends a makeup twice.
 4. A makeup is only offered at my child's level on the day of that class, and before it expires.
 5. Each makeup can be used just once.
 6. There's a seat for everyone who's expected at a class.
@@ -31,7 +31,9 @@ Makeups
 - It's used when its class starts, whether or not she comes. Until then the booking can be withdrawn.
 - If a change spoils a booking for a class that's to come, the makeup is handed back, and undoing the change doesn't book it again.
 - A used makeup is only handed back if its class is afterward canceled, closed or put in an agreed break, or if she's moved into its group from that day or earlier, so that it's charged as a lesson. Undoing that makes it used again, and hands back any booking that has been made with it since. The student keeps her seat in the first class meanwhile.
-- If the makeup has been used again by then, undoing the change gets 409, since one makeup would have given two classes. To go ahead, the teacher first enters a break for that student over one of the two days.
+- The days from that class's day through the day of the hand-back, in Chennai, don't count against that makeup. That's the day on which the visit last went from used to handed back, whatever other reasons come and go. If the visit counts again, those days go too.
+- A visit that was already handed back before those days were recorded gets none for that hand-back. Nor does a booking that's handed back before its class starts.
+- If the makeup has been used again, undoing the change that handed it back gets 409, since one makeup would have given two classes. To go ahead, the teacher first enters a break for that student over one of the two days.
 - If a backdated change means that a used makeup was never earned, the family keeps the class that it had, and isn't charged for it.
 
 Seats

@@ -1,7 +1,7 @@
 // Tests of a makeup that's handed back days or weeks after it was used.
 import sql
+import tasks
 import server/scenarios
-import server/test_db
 import ./scenes {
   Child, School, add_school_of_2030, cancel, class_on, close, column, days_off, go_to, id_of,
   in_2030, teacher, with_server, with_upgrade,
@@ -121,7 +121,20 @@ test "a booking that's handed back before its class gets no days from a later re
   })
 }
 
-// Meera's makeup for February 9 lasts until March 11, and she used it on February 26.
+test "two changes that hand a visit back at once are both made, and give its days once" {
+  with_visit(visit => {
+    go_to(in_2030(4, 16), 9)
+    away = days_off(in_2030(3, 29), in_2030(3, 29))
+    paths = ["/closures", visit.meera.path("breaks")]
+    statuses =
+      simulate(only: [], () => tasks.map_index(2, i => teacher().post(paths[i], away).status()))
+    expect statuses == [201, 201]
+    expect visit.shown() == "available 2030-04-23"
+  })
+}
+
+// Meera's makeup for February 9 lasts until March 11, and she used it on February 26 with 14 days
+// left.
 const earlier_visit: Sql = """
   insert into family (name) values ('Iyer');
   insert into level (name) values ('Adavus');
@@ -158,7 +171,7 @@ test "a visit that's already handed back at the upgrade only gets days for its n
 
     expect teacher().delete(earlier.undo).status() == 204
     cancel(2)
-    expect test_db.rows("select handed_back_on from hand_back") == [["2027-03-20"]]
+    expect saved_expiry() == "2027-04-03"
   })
 }
 
@@ -175,6 +188,6 @@ test "a visit that counts at the upgrade gets days when it's handed back" {
   with_upgrade([earlier_visit, near_misses], () => {
     go_to(20, 9)
     cancel(2)
-    expect test_db.rows("select handed_back_on from hand_back") == [["2027-03-20"]]
+    expect saved_expiry() == "2027-04-03"
   })
 }

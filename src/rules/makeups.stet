@@ -148,7 +148,7 @@ fn makeup_for(history: History, absence: Absence, shared_pauses: [Span]) -> Make
   proved require every day: Int { is_paused(shared_pauses, day) == is_day_off(history, day) }
   claim result.absence == absence and has_true_expiry(history, result)
 
-  pauses = (copy shared_pauses + lost_weeks(history, absence)).sorted_by(
+  pauses = (copy shared_pauses + lost_weeks(history, absence) + waits(history, absence)).sorted_by(
     pause => pause.first_day.day_number()
   )
   expires_on = expiry.last_day(absence.class.day, absence.terms.makeup_days, pauses)
@@ -184,6 +184,22 @@ fn lost_weeks(history: History, absence: Absence) -> List<Span> {
     .map(booking => Span {
       first_day: booking.class.day,
       last_day: booking.class.day.plus_days(6) else panic("no class is after the year 2999"),
+    })
+}
+
+// While a makeup counted as used, she couldn't book it.
+fn waits(history: History, absence: Absence) -> List<Span> {
+  claim every day: Int { is_paused(result, day) == is_in_wait(history, absence, day) }
+
+  history.bookings
+    .filter(booking => {
+      booking.absence_id == absence.id
+        and booking.status is :booked
+        and history.status_of(booking) is not :booked
+    })
+    .filter_map(booking => Span {
+      first_day: booking.class.day,
+      last_day: try booking.handed_back_on,
     })
 }
 

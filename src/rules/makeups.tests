@@ -1,5 +1,5 @@
 import ./history { Terms }
-import ./samples { absent, at_hour, block, class, march, placed, span, tuesday_student }
+import ./samples { absent, at_hour, block, booked, class, march, placed, span, tuesday_student }
 import ./timetable { Class }
 
 test "an absence earns a makeup if it's reported in time, or excused" {
@@ -50,6 +50,42 @@ test "pauses count in whatever order they were recorded" {
   }
 
   expect earned(history)[0].expires_on == march(15)
+}
+
+// She misses day 2 and visits on day `visited`, and a break over that day is entered on day `back`.
+fn handed_back(visited: Int, back: Int) -> History {
+  visit = booked(2, class(visited, group: 2))
+  History {
+    ..tuesday_student(),
+    absences: [absent(2)],
+    agreed_breaks: [span(visited, visited)],
+    bookings: [Booking { ..visit, has_hand_back: true, handed_back_on: march(back) }],
+  }
+}
+
+test "a makeup comes back with the days that it had on the morning of its class" {
+  expect earned(handed_back(3, 3))[0].expires_on == march(13)
+  expect earned(handed_back(3, 20))[0].expires_on == march(30)
+  expect earned(handed_back(12, 12))[0].expires_on == march(13)
+  expect earned(handed_back(12, 300_000))[0].expires_on == march(300_001)
+
+  // It has none if the pause that let it last until that class has since been removed.
+  expect earned(handed_back(13, 20))[0].expires_on == march(12)
+}
+
+test "a visit on the day of the missed class is handed back with all of the makeup's days" {
+  var history = History { ..handed_back(2, 20), agreed_breaks: [] }
+  history.bookings[0].class = Class { ..class(2, group: 2, hour: 18), is_canceled: true }
+  expect earned(history)[0].expires_on == march(30)
+}
+
+test "the days until a hand-back count once, and only while the visit is handed back" {
+  var history = handed_back(10, 20)
+  history.closures = [span(18, 21)]
+  history.classes[2].is_canceled = true
+  expect earned(history)[0].expires_on == march(24)
+  history.agreed_breaks = []
+  expect earned(history)[0].expires_on == march(12)
 }
 
 type Week = Int where 0 <= it < 6
