@@ -1,6 +1,10 @@
-import server/scenarios
+import tasks
+import server/scenarios { Reply }
 import ./rules/samples { march }
-import ./scenes { add_group, add_level, add_term, class_on, column, teacher, with_server }
+import ./scenes {
+  add_group, add_level, add_school_of_2030, add_term, cancel, class_on, close, column, in_2030,
+  reinstate, teacher, with_server, with_upgrade,
+}
 
 with scenarios
 
@@ -27,5 +31,119 @@ test "a term that makes no sense is refused" {
     expect add_term(group, ["tue"], 1, 1099).status() == 400
     expect add_term(group, ["tue"], 1, 9, starts: "18:00").status() == 400
     expect add_term(group + 1, ["tue"], 1, 9).status() == 404
+  })
+}
+
+// ## Overlapping classes
+
+fn expect_overlap(reply: Reply, day: Str) {
+  expect reply.status() == 409
+  expect reply.text_at("code") == "overlap"
+  expect reply.text_at("error").contains(day)
+}
+
+fn listed_on(group: Int, day: Int) -> Reply {
+  teacher().get("/classes?group_id={group}&from={march(day)}&to={march(day)}")
+}
+
+test "a term that's sent again at an overlapping time adds nothing" {
+  with_server(() => {
+    school = add_school_of_2030()
+    (first, last) = (in_2030(3, 1), in_2030(5, 31))
+    meera = school.enroll("Meera", from: first)
+    expect_overlap(
+      add_term(school.tuesday, ["tue", "thu"], first, last, "17:30", "18:30"),
+      "2030-03-05",
+    )
+    expect listed_on(school.tuesday, in_2030(3, 7)).int_at("items.size") == 0
+    expect meera.renews_on() == "2030-04-30"
+    expect add_term(school.tuesday, ["tue", "thu"], first, last).int_at("added") == 13
+  })
+}
+
+test "a class in a closure blocks, but one that only touches or is another group's doesn't" {
+  with_server(() => {
+    school = add_school_of_2030()
+    day = in_2030(3, 12)
+    _ = close(day, day)
+    expect_overlap(add_term(school.tuesday, ["tue"], day, day, "16:30", "17:01"), "2030-03-12")
+    expect add_term(school.tuesday, ["tue"], day, day, "18:00", "19:00").int_at("added") == 1
+    expect add_term(school.tuesday, ["tue"], day, day, "16:00", "17:00").int_at("added") == 1
+    expect add_term(school.friday, ["tue"], day, day, "17:30", "18:30").int_at("added") == 1
+  })
+}
+
+test "a canceled class blocks nothing, and can't be reinstated over another" {
+  with_server(() => {
+    school = add_school_of_2030()
+    (meera, day) = (school.enroll("Meera", from: in_2030(3, 1)), in_2030(3, 12))
+    first = class_on(school.tuesday, day)
+    cancel(first)
+    expect add_term(school.tuesday, ["tue"], day, day, "17:30", "18:30").int_at("added") == 1
+    expect meera.renews_on() == "2030-04-30"
+
+    expect_overlap(reinstate(first), "2030-03-12")
+    listed = listed_on(school.tuesday, day)
+    expect column(listed, "status") == ["canceled", "held"]
+    expect teacher().delete("/classes/{listed.int_at("items.1.id")}").status() == 204
+    expect reinstate(first).status() == 204
+    expect reinstate(9999).status() == 404
+  })
+}
+
+test "a class that's skipped isn't an overlap, and the earliest of the others is named" {
+  with_server(() => {
+    group = add_group(add_level("Adavus"))
+    _ = (add_term(group, ["tue"], 2, 9), add_term(group, ["wed"], 3, 3, "17:10", "17:20"))
+    cancel(class_on(group, 9))
+    for day in [23, 16, 2] { _ = add_term(group, ["tue"], day, day, "18:00", "19:00") }
+    _ = add_term(group, ["tue"], 9, 9, "17:30", "18:30")
+
+    expect_overlap(add_term(group, ["tue"], 1, 28, "17:00", "20:00"), "2027-03-16")
+    expect_overlap(add_term(group, ["tue", "wed"], 1, 28, "17:00", "20:00"), "2027-03-03")
+    expect add_term(group, ["tue"], 1, 15, "17:00", "20:00").int_at("added") == 0
+  })
+}
+
+const saved_overlap: Sql = """
+  insert into level (name) values ('Adavus');
+  insert into class_group (name, level_id, seats) values ('Tuesday', 1, 10);
+  insert into class (group_id, level_id, day, starts, ends, seats)
+  values (1, 1, '2027-03-02', '17:00', '18:00', 10), (1, 1, '2027-03-02', '17:30', '18:30', 10)
+  """
+
+test "overlapping classes that are already saved stay, and block no other change" {
+  with_upgrade([saved_overlap], () => {
+    expect add_term(1, ["tue"], 1, 9).int_at("added") == 1
+    expect add_term(1, ["tue"], 2, 2, "18:30", "19:30").int_at("added") == 1
+    expect teacher().put("/groups/1/seats", `{"seats":5}`).status() == 204
+    expect teacher().put("/classes/2/seats", `{"seats":6}`).status() == 204
+    expect teacher().delete("/closures/{close(2, 2)}").status() == 204
+    expect reinstate(2).status() == 204
+    expect column(listed_on(1, 2), "status") == ["held", "held", "held"]
+
+    cancel(2)
+    expect_overlap(reinstate(2), "2027-03-02")
+  })
+}
+
+test "of two changes at once that would overlap, one is made" {
+  is_reinstated = each(false, true)
+  with_server(() => {
+    group = add_group(add_level("Adavus"))
+    if is_reinstated {
+      _ = add_term(group, ["tue"], 2, 2)
+      cancel(1)
+    }
+
+    replies = simulate(
+      only: [],
+      () => tasks.all(
+        () => if is_reinstated { reinstate(1) } else { add_term(group, ["tue"], 2, 2) },
+        () => add_term(group, ["tue"], 2, 2, "17:30", "18:30"),
+      ),
+    )
+    expect_overlap(if replies.1.status() == 201 { replies.0 } else { replies.1 }, "2027-03-02")
+    expect column(listed_on(group, 2), "status").count(status => status == "held") == 1
   })
 }

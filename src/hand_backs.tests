@@ -4,7 +4,7 @@ import tasks
 import server/scenarios
 import ./scenes {
   Child, School, add_school_of_2030, cancel, class_on, close, column, days_off, go_to, id_of,
-  in_2030, teacher, with_server, with_upgrade,
+  in_2030, reinstate, teacher, with_server, with_upgrade,
 }
 
 with scenarios
@@ -27,10 +27,6 @@ fn Visit.shown(self) -> Text {
   listed = @meera.get("makeups")
   expect listed.int_at("items.0.id") == @makeup
   "{listed.text_at("items.0.status")} {listed.text_at("items.0.expires_on")}"
-}
-
-fn Visit.reinstate(self) {
-  expect teacher().delete("/classes/{@class}/cancellation").status() == 204
 }
 
 test "a late move gives the makeup its days back, and undoing the move takes them away" {
@@ -76,7 +72,7 @@ test "the day of a hand-back only moves if the visit has counted again in betwee
     go_to(in_2030(4, 18), 9)
     closure = close(in_2030(3, 29), in_2030(3, 31))
     expect visit.shown() == "available 2030-04-23"
-    visit.reinstate()
+    expect reinstate(visit.class).status() == 204
     expect visit.shown() == "available 2030-04-23"
 
     expect teacher().delete("/closures/{closure}").status() == 204

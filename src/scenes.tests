@@ -100,6 +100,8 @@ pub fn cancel(class: Int) {
   expect teacher().put("/classes/{class}/cancellation", "").status() == 204
 }
 
+pub fn reinstate(class: Int) -> Reply { teacher().delete("/classes/{class}/cancellation") }
+
 pub fn days_off(first: Int, last: Int) -> Text { days(first, last).put("reason", "Away").finish() }
 
 pub fn close(first: Int, last: Int) -> Int {
