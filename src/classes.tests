@@ -1,9 +1,12 @@
+import error
 import tasks
+import server/db
 import server/scenarios { Reply }
+import server/test_db
 import ./rules/samples { march }
 import ./scenes {
-  add_group, add_level, add_school_of_2030, add_term, cancel, class_on, close, column, in_2030,
-  reinstate, teacher, with_server, with_upgrade,
+  add_group, add_level, add_school_of_2030, add_term, cancel, class_on, close, column,
+  expect_overlap, in_2030, reinstate, teacher, with_server, with_upgrade,
 }
 
 with scenarios
@@ -35,12 +38,6 @@ test "a term that makes no sense is refused" {
 }
 
 // ## Overlapping classes
-
-fn expect_overlap(reply: Reply, day: Str) {
-  expect reply.status() == 409
-  expect reply.text_at("code") == "overlap"
-  expect reply.text_at("error").contains(day)
-}
 
 fn listed_on(group: Int, day: Int) -> Reply {
   teacher().get("/classes?group_id={group}&from={march(day)}&to={march(day)}")
@@ -146,4 +143,33 @@ test "of two changes at once that would overlap, one is made" {
     expect_overlap(if replies.1.status() == 201 { replies.0 } else { replies.1 }, "2027-03-02")
     expect column(listed_on(group, 2), "status").count(status => status == "held") == 1
   })
+}
+
+type Overlap = added | reinstated | lengthened
+
+test "the database refuses an overlap, even if a handler doesn't" {
+  overlap = each(Overlap.all)
+  with_server(() => {
+    group = add_group(add_level("Adavus"))
+    _ = add_term(group, ["tue"], 2, 2)
+    cancel(1)
+    _ = (
+      add_term(group, ["tue"], 2, 2, "17:30", "18:30"),
+      add_term(group, ["tue"], 2, 2, "18:30", "19:00"),
+    )
+    with db.Pool = db.new_pool(), db.Db = test_db.of_scene() {
+      expect write_overlap(overlap) fails error.Error { status: 500, .. }
+    }
+  })
+}
+
+fn write_overlap(overlap: Overlap) {
+  _ = match overlap {
+    :added => db.execute("""
+      insert into class (group_id, level_id, day, starts, ends, seats)
+      values (1, 1, '2027-03-02', '18:59', '20:00', 10)
+      """)
+    :reinstated => db.execute("update class set is_canceled = false where id = 1")
+    :lengthened => db.execute("update class set ends = '18:31' where id = 2")
+  }
 }

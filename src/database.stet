@@ -283,5 +283,26 @@ pub Migrations is db.Schema {
             order by placement.starts_on desc limit 1))
         """,
     ),
+    // These only look at the class that's written, so overlaps that are already saved can stay.
+    db_rules.on_insert(
+      "new_class_has_no_overlap",
+      "class",
+      """
+        new.is_canceled or not exists (select 1 from class other
+          where other.group_id = new.group_id and other.day = new.day and other.id <> new.id
+            and not other.is_canceled and (other.starts, other.ends) overlaps (new.starts, new.ends))
+        """,
+    ),
+    db_rules.on_update(
+      "class_gains_no_overlap",
+      "class",
+      """
+        (old.group_id, old.day, old.starts, old.ends, old.is_canceled)
+          = (new.group_id, new.day, new.starts, new.ends, new.is_canceled)
+        or new.is_canceled or not exists (select 1 from class other
+          where other.group_id = new.group_id and other.day = new.day and other.id <> new.id
+            and not other.is_canceled and (other.starts, other.ends) overlaps (new.starts, new.ends))
+        """,
+    ),
   ]
 }

@@ -54,13 +54,13 @@ type Step =
 
 type Steps = List<Step> where it.size <= 14
 
-data Stage { school: School, children: List<Child> }
+data Stage { school: School, workshop: Int, children: List<Child> }
 
 // Both begin with makeups, and Meera has booked the one seat on day 12. Days 16 and 19 have two
 // classes each.
 const opening_steps: List<Step> = [
   :wait(0, :evening),
-  :add_class(:friday, 7, :late),
+  :add_class(:workshop, 7, :late),
   :add_class(:tuesday, 6, :early),
   :move(0, 1, :tuesday, none),
   :move(1, 1, :tuesday, none),
@@ -121,8 +121,10 @@ test "it agrees with the plain model when visits are long past" (steps: Steps) {
 // `bookings` is how many the opening should leave to come.
 fn play(opening: [Step], bookings: Int, steps: [Step]) {
   with_server(() => {
+    school = add_school(friday_seats: 1)
     stage = Stage {
-      school: add_school(friday_seats: 1),
+      school,
+      workshop: scenes.add_group(school.junior, seats: 1),
       children: [scenes.add_student("Meera"), scenes.add_student("Kavya")],
     }
 
@@ -145,9 +147,10 @@ fn play(opening: [Step], bookings: Int, steps: [Step]) {
 fn Stage.first_model(self) -> Model {
   var model = Model { now: day_minutes, dancers: [Dancer {}, Dancer {}] }
   for group in Group.all {
+    first_day = group.first_day else continue
     listed = teacher().get("/classes?group_id={@group_id(group)}")
     for week in 0..10 {
-      (id, day) = (listed.int_at("items.{week}.id"), group.first_day + 7 * week)
+      (id, day) = (listed.int_at("items.{week}.id"), first_day + 7 * week)
       model.add_class(Class { id, group, day, slot: :usual })
     }
   }
@@ -155,15 +158,12 @@ fn Stage.first_model(self) -> Model {
   model
 }
 
-fn seats_in(group: Group) -> Int {
-  if group is :friday { 1 } else { 10 }
-}
-
 fn Stage.group_id(self, group: Group) -> Int {
   match group {
     :tuesday => @school.tuesday
     :friday => @school.friday
     :senior_saturday => @school.senior_saturday
+    :workshop => @workshop
   }
 }
 
@@ -183,6 +183,8 @@ fn Stage.take_step(self, edit model: Model, step: Step) {
     model = next
     return
   }
+
+  if next.day_of_overlap() is some(day) { return scenes.expect_overlap(reply, "{march(day)}") }
 
   next.date_hand_backs(model)
   next.hand_back_spoiled_visits()
@@ -205,7 +207,7 @@ fn refused(reply: Reply, status: Int = 409) -> Reply? {
   none
 }
 
-// Returns the reply to a change that only the database's rules could stop.
+// Returns the reply to a change that only an overlap or the database's rules could stop.
 fn Stage.send(self, edit model: Model, step: Step) -> Reply? {
   match step {
     :move(who, day, group, level) => {

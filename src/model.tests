@@ -3,10 +3,12 @@
 
 pub type Level = junior | senior
 
-pub table Group   | level: Level | first_day: Int {
+// The workshop has no weekly class.
+pub table Group   | level: Level | first_day: Int? {
   tuesday         | :junior      | 2
   friday          | :junior      | 5
   senior_saturday | :senior      | 6
+  workshop        | :junior      | none
 }
 
 // Each lasts an hour, so the usual one touches the early one and overlaps the late one.
@@ -56,7 +58,7 @@ pub data Model {
   notice_hours: Int = 24,
   makeup_days: Int = 10,
   group_seats: Map<Group, Int> =
-    Map.of_pairs([(:tuesday, 10), (:friday, 1), (:senior_saturday, 10)]),
+    Map.of_pairs([(:tuesday, 10), (:friday, 1), (:senior_saturday, 10), (:workshop, 1)]),
   class_seats: Map<Int, Int> = Map(),
 }
 
@@ -68,6 +70,16 @@ pub fn Model.add_class(edit self, take class: Class) {
   @class_seats[class.id] = @group_seats[class.group]
   @classes.push(class)
   @classes.sort_by(each => (each.start(), each.id))
+}
+
+// Returns a day on which a group has two classes at once, and neither is canceled.
+pub fn Model.day_of_overlap(self) -> Int? {
+  held = @classes.filter(class => not @canceled.has(class.id))
+  held.first_where(class => held.any(other => {
+    other.id != class.id
+      and other.group == class.group
+      and (other.start() - class.start()).abs() < 60
+  }))?.day
 }
 
 // Whether an absence or a booking names the class.

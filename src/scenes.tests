@@ -92,6 +92,12 @@ pub fn add_term(
   teacher().post("/groups/{group}/classes", body.finish())
 }
 
+pub fn expect_overlap(reply: Reply, day: Str) {
+  expect reply.status() == 409
+  expect reply.text_at("code") == "overlap"
+  expect reply.text_at("error").contains(day)
+}
+
 pub fn class_on(group: Int, day: Int) -> Int {
   teacher().get("/classes?group_id={group}&from={march(day)}&to={march(day)}").int_at("items.0.id")
 }
