@@ -8,6 +8,7 @@
 5. Each makeup can be used just once.
 6. There's a seat for everyone who's expected at a class.
 7. No other family can see or change my child's records.
+8. No change gives a group two classes at overlapping times, unless one is canceled.
 
 ## Other rules
 Lessons and payments
@@ -17,6 +18,12 @@ Lessons and payments
 - The renewal date is in the past if lessons are owed, and is null if the timetable ends before her lessons do.
 - A placement lasts until her next one. Its level is the group's, unless the teacher gives another. With no group she isn't charged, and with no level she's offered no makeups.
 - A group's level and a class's day and time never change. A class can't be deleted while an absence or a booking names it.
+
+Classes
+- A request that would add a class overlapping one of the same group gets 409 `overlap`, which names the earliest such day, and adds nothing. One class may start when another ends, and different groups may overlap.
+- A class with the same day and start as one that the group has, even a canceled one, is skipped and isn't an overlap.
+- A canceled class blocks nothing, but reinstating it gets the same 409 if it would overlap. A class in a closure still blocks.
+- Overlapping classes that are already saved stay, are both charged, and block no other change.
 
 Breaks and absences
 - A break only counts while it's agreed. One that the teacher enters is agreed at once, and she can change her answer later.

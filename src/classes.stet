@@ -78,7 +78,7 @@ data NewClass is Row {
 
 data AddedClasses is Json { added: Int }
 
-// A class that the group already has is left as it is, so terms may overlap.
+// A day on which the group already has a class with that start is skipped, so terms may share days.
 fn create_classes(teacher: Teacher, edit tx: Tx, id: Int, term: Term) -> Created<AddedClasses> {
   Term { first_day, last_day, weekdays, starts, ends } = term
   error.check(starts < ends, "A class has to end after it starts.")
@@ -88,21 +88,48 @@ fn create_classes(teacher: Teacher, edit tx: Tx, id: Int, term: Term) -> Created
   )
 
   group = groups.find_group(edit tx, id)
-  new = first_day.through(last_day)
+  skipped = Set.of(tx.all<Date>("""
+    select day from {access.classes()}
+    where group_id = {id} and day between {first_day} and {last_day} and starts = {starts}
+    """))
+  days = first_day.through(last_day)
     .filter(day => weekdays.any(weekday => Int(weekday) + 1 == day.weekday()))
-    .map(day => NewClass {
-      group_id: id,
-      level_id: group.level_id,
-      day,
-      starts,
-      ends,
-      seats: group.seats,
-    })
+    .filter(day => not skipped.has(day))
+  refuse_overlap(edit tx, id, days, starts, ends)
+
+  new = days.map(day => NewClass {
+    group_id: id,
+    level_id: group.level_id,
+    day,
+    starts,
+    ends,
+    seats: group.seats,
+  })
 
   classes = access.classes_to_edit(teacher)
   added = tx.insert_all_new_and_count(classes, "group_id, day, starts", new)
   review.whole_school(edit tx, teacher)
   Created(AddedClasses { added })
+}
+
+// Fails if the group has a class that isn't canceled between those times, on any of the days.
+fn refuse_overlap(edit tx: Tx, group_id: Int, days: [Date], starts: TimeOfDay, ends: TimeOfDay) {
+  earliest = tx.one<Date>("""
+    select day from {access.classes()}
+    where group_id = {group_id} and day = any({days}::date[]) and not is_canceled
+      and starts < {ends} and {starts} < ends
+    order by day limit 1
+    """)
+    else return
+  fail error.conflict(
+    "That would overlap the group's class on {as_sentence(earliest)}.",
+    code: "overlap",
+  )
+}
+
+// An error's sentence can hold numbers, but not a Date or padded text.
+fn as_sentence(date: Date) -> error.Sentence {
+  "{date.year}-{date.month / 10}{date.month % 10}-{date.day / 10}{date.day % 10}"
 }
 
 // This is for a class that was added by mistake.
@@ -114,6 +141,10 @@ fn delete_class(teacher: Teacher, edit tx: Tx, id: Int) {
 fn cancel_class(teacher: Teacher, edit tx: Tx, id: Int) { set_canceled(teacher, edit tx, id, true) }
 
 fn reinstate_class(teacher: Teacher, edit tx: Tx, id: Int) {
+  if tx.find<Class>(access.classes(), id) is some(class) and class.is_canceled {
+    refuse_overlap(edit tx, class.group_id, [class.day], class.starts, class.ends)
+  }
+
   set_canceled(teacher, edit tx, id, false)
 }
 

@@ -134,6 +134,9 @@ def check_largest_student():
     for group, hour in [(own, 17), (other, 19)]:
         term = {"first_day": day(3), "last_day": day(1100), "weekdays": WEEK}
         call("POST", f"/groups/{group}/classes", term | {"starts": f"{hour}:00", "ends": f"{hour}:45"})
+    status, reply = send("POST", f"/groups/{own}/classes", term | {"starts": "17:30", "ends": "18:30"})
+    assert (status, reply["code"]) == (409, "overlap") and day(3) in reply["error"], reply
+    assert call("POST", f"/groups/{own}/classes", term | {"starts": "17:00", "ends": "18:30"}) == {"added": 0}
     path = f"/students/{call('POST', '/students', {'family_id': 1, 'name': 'A student'})['id']}"
     call("PUT", f"{path}/placements/{day(0)}", {"group_id": own})
     call("POST", f"{path}/payments", {"lessons": 1000, "rupees": 0})
