@@ -159,6 +159,40 @@ def check_largest_student():
     assert call("GET", f"{path}/bookings")["items"][0]["status"] == "class_canceled"
 
 
+def check_late_hand_backs():
+    """For 900 days, each of ten students missed her own class and made it up that evening."""
+    level = call("POST", "/levels", {"name": "Thillana"})["id"]
+    own, other = (add_group(level, GROUP_SIZE, WEEK, hour) for hour in [17, 19])
+    paths = [enroll(own)[0] for _ in range(GROUP_SIZE)]
+
+    # No route can book a class that has started.
+    subprocess.run(["psql", "-qX", os.environ["DATABASE_URL"], "-c", f"""
+        insert into absence (student_id, class_id, reported_at, notice_hours, makeup_days)
+        select student_id, class.id, '2000-01-01', 24, 30 from placement join class using (group_id)
+        where group_id = {own} and day < '{TODAY}';
+        insert into booking (student_id, absence_id, class_id, status)
+        select student_id, absence.id, visited.id, 'booked'
+        from absence join class missed on missed.id = class_id join class visited using (day)
+        where missed.group_id = {own} and visited.group_id = {other} and day < '{TODAY}';
+        analyze absence, booking"""], check=True)
+
+    def statuses(path):
+        return [makeup["status"] for makeup in call("GET", f"{path}/makeups")["items"]]
+
+    # Those that a holiday or her exams handed back long ago have no makeup, since they cost no lesson.
+    used = 900 - 42 * 2 - 21
+    visited = classes_from(other, -900)[2]["id"]
+    call("PUT", f"/classes/{visited}/cancellation")
+    for path in paths:
+        assert statuses(path) == ["available"] + ["used"] * (used - 1) + ["available"]
+    tour = call("POST", "/closures", {"first_day": day(-897), "last_day": day(-1), "reason": "Tour"})["id"]
+    assert {booking["status"] for booking in call("GET", f"{paths[0]}/bookings")["items"]} == {"class_canceled"}
+    call("DELETE", f"/closures/{tour}")
+    call("DELETE", f"/classes/{visited}/cancellation")
+    for path in paths:
+        assert statuses(path) == ["used"] * used + ["available"]
+
+
 servers = []
 try:
     for port in PORTS:
@@ -167,6 +201,7 @@ try:
         wait_until_up(port)
     check_school()
     check_largest_student()
+    check_late_hand_backs()
 finally:
     for server in servers:
         server.terminate()
