@@ -209,8 +209,6 @@ pub fn hand_backs(student: Student) -> sql.Writable<HandBacks, sql.Everyone> {
   HandBacks.rows().restrict_to("student_id = {student.id}")
 }
 
-pub fn all_hand_backs(_: Teacher) -> sql.Rows<HandBacks> { HandBacks.rows().read_only() }
-
 // ## Seats
 
 pub data Attendee is sql.Row { class_id: Int, student_id: Int, is_makeup: Bool }

@@ -12,6 +12,7 @@ import ./api { Day, Paging }
 import ./groups
 import ./records
 import ./review
+import ./rules/calendar { Span }
 import ./rules/timetable { Class, Status }
 
 pub fn add_routes(edit router: http.Router<Text>) {
@@ -108,7 +109,7 @@ fn create_classes(teacher: Teacher, edit tx: Tx, id: Int, term: Term) -> Created
 
   classes = access.classes_to_edit(teacher)
   added = tx.insert_all_new_and_count(classes, "group_id, day, starts", new)
-  review.whole_school(edit tx, teacher)
+  review.whole_school(edit tx, teacher, changed: none)
   Created(AddedClasses { added })
 }
 
@@ -135,21 +136,22 @@ fn as_sentence(date: Date) -> error.Sentence {
 // This is for a class that was added by mistake.
 fn delete_class(teacher: Teacher, edit tx: Tx, id: Int) {
   tx.must_change("delete from {access.classes_to_edit(teacher)} where id = {id}")
-  review.whole_school(edit tx, teacher)
+  review.whole_school(edit tx, teacher, changed: none)
 }
 
 fn cancel_class(teacher: Teacher, edit tx: Tx, id: Int) { set_canceled(teacher, edit tx, id, true) }
 
 fn reinstate_class(teacher: Teacher, edit tx: Tx, id: Int) {
-  if tx.find<Class>(access.classes(), id) is some(class) and class.is_canceled {
-    refuse_overlap(edit tx, class.group_id, [class.day], class.starts, class.ends)
-  }
-
   set_canceled(teacher, edit tx, id, false)
 }
 
 fn set_canceled(teacher: Teacher, edit tx: Tx, id: Int, is_canceled: Bool) {
   classes = access.classes_to_edit(teacher)
+  class = error.found(tx.find<Class>(classes, id))
+  if class.is_canceled and not is_canceled {
+    refuse_overlap(edit tx, class.group_id, [class.day], class.starts, class.ends)
+  }
+
   tx.must_change("update {classes} set is_canceled = {is_canceled} where id = {id}")
-  review.whole_school(edit tx, teacher)
+  review.whole_school(edit tx, teacher, Span { first_day: class.day, last_day: class.day })
 }

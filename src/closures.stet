@@ -1,4 +1,5 @@
 // Days on which the whole school is closed, for a holiday or a tour.
+import error
 import json { Json }
 import sql { Row }
 import time { Date }
@@ -9,6 +10,7 @@ import server/verbs { Verbs }
 import ./access { AnyUser, Teacher }
 import ./api { Added, DaysOff, Paging }
 import ./review
+import ./rules/calendar { Span }
 
 pub fn add_routes(edit router: http.Router<Text>) {
   router.read("GET /closures", list_closures)
@@ -27,11 +29,12 @@ fn create_closure(teacher: Teacher, edit tx: Tx, new: DaysOff) -> Created<Added>
     insert into {access.closures_to_edit(teacher)} (first_day, last_day, reason)
     values ({new.first_day}, {new.last_day}, {new.reason}) returning id
     """))
-  review.whole_school(edit tx, teacher)
+  review.whole_school(edit tx, teacher, Span { first_day: new.first_day, last_day: new.last_day })
   Created(added)
 }
 
 fn delete_closure(teacher: Teacher, edit tx: Tx, id: Int) {
-  tx.must_change("delete from {access.closures_to_edit(teacher)} where id = {id}")
-  review.whole_school(edit tx, teacher)
+  closures = access.closures_to_edit(teacher)
+  reopened = error.found(tx.execute_one<Span>("delete from {closures} where id = {id} returning *"))
+  review.whole_school(edit tx, teacher, reopened)
 }

@@ -57,6 +57,25 @@ test "a late cancellation gives days through the day that it's recorded, in Chen
   })
 }
 
+test "a closure hands back a visit on any of its days, until it's removed" {
+  (first, last) = each((29, 29), (27, 29), (28, 30), (29, 31))
+  with_visit(visit => {
+    go_to(in_2030(4, 16), 9)
+    closure = close(in_2030(3, first), in_2030(3, last))
+    go_to(in_2030(4, 17), 9)
+    expect visit.shown() == "available 2030-04-{23 + 29 - first}"
+
+    // Removing it has to clear the day, or the second hand-back would keep the first one's.
+    expect teacher().delete("/closures/{closure}").status() == 204
+    cancel(visit.class)
+    expect visit.shown() == "available 2030-04-24"
+    go_to(in_2030(4, 18), 9)
+    expect reinstate(visit.class).status() == 204
+    cancel(visit.class)
+    expect visit.shown() == "available 2030-04-25"
+  })
+}
+
 test "days that are in the week from a canceled class aren't given twice" {
   with_visit(visit => {
     go_to(in_2030(3, 30), 9)

@@ -6,7 +6,7 @@ import time { Date }
 import server/db { Tx }
 import ./access { Student, Teacher }
 import ./records
-import ./rules/calendar
+import ./rules/calendar { Span }
 import ./rules/history { History }
 import ./rules/makeups
 import ./rules/offers
@@ -53,18 +53,15 @@ fn record_hand_backs(edit tx: Tx, student: Student, history: History, now: Momen
   }
 }
 
-// An earlier visit can only have changed if its class is off and it has no hand-back, or the
-// reverse.
-pub fn whole_school(edit tx: Tx, teacher: Teacher) {
+// `changed` has the days of any classes that the change called off or put back on. Past visits on
+// other days aren't affected, so their students don't have to be loaded.
+pub fn whole_school(edit tx: Tx, teacher: Teacher, changed: Span?) {
   ids = tx.all<Int>("""
-    select distinct booking.student_id
+    select distinct student_id
     from {access.all_bookings(teacher)} join {access.classes()} on class.id = booking.class_id
-      left join {access.all_hand_backs(teacher)} on hand_back.booking_id = booking.id
-    where status = 'booked' and (
-      day >= {calendar.today(Clock.now())}
-      or (hand_back.booking_id is not null) <> (is_canceled or exists (
-        select 1 from {access.closures()} where class.day between first_day and last_day)))
-    order by booking.student_id
+    where status = 'booked' and (day >= {calendar.today(Clock.now())}
+      or day between {changed?.first_day} and {changed?.last_day})
+    order by student_id
     """)
   for id in ids {
     student = access.find_student(teacher, edit tx, id)
