@@ -7,8 +7,10 @@
 4. A makeup is only offered at my child's level on the day of that class, and before it expires.
 5. Each makeup can be used just once.
 6. There's a seat for everyone who's expected at a class.
-7. No other family can see or change my child's records.
+7. No other family can see or change my child's records, except that a seat which it frees may be booked for my waiting makeup. No reply tells it who is waiting or was booked.
 8. No change gives a group two classes at overlapping times, unless one is canceled.
+9. No seat stays free while it fits my waiting makeup, and the list never gives it to one that's behind mine.
+10. The list only books a class that I could have booked myself, in a group that I chose, with the warning that I asked for.
 
 ## Other rules
 Lessons and payments
@@ -36,7 +38,7 @@ Makeups
 - A canceled class of her own extends a makeup by its one day. If the class that a makeup was booked in is canceled or closed, that makeup is extended by the week that starts on its day, so that a weekly class comes round again.
 - It's for a class that starts after the missed one, and doesn't overlap her own class or another of her makeups.
 - It's used when its class starts, whether or not she comes. Until then the booking can be withdrawn.
-- If a change spoils a booking for a class that's to come, the makeup is handed back, and undoing the change doesn't book it again.
+- If a change spoils a booking for a class that's to come, the makeup is handed back, and undoing the change doesn't book it again, unless it's waiting and that class fits.
 - A used makeup is only handed back if its class is afterward canceled, closed or put in an agreed break, or if she's moved into its group from that day or earlier, so that it's charged as a lesson. Undoing that makes it used again, and hands back any booking that has been made with it since. The student keeps her seat in the first class meanwhile.
 - The days from that class's day through the day of the hand-back, in Chennai, don't count against that makeup. That's the day on which the visit last went from used to handed back, whatever other reasons come and go. If the visit counts again, those days go too.
 - So it comes back with the days that it had on the morning of that class. It has none if the pause that let it last until then has since been removed.
@@ -44,12 +46,22 @@ Makeups
 - If the makeup has been used again, undoing the change that handed it back gets 409, since one makeup would have given two classes. To go ahead, the teacher first enters a break for that student over one of the two days.
 - If a backdated change means that a used makeup was never earned, the family keeps the class that it had, and isn't charged for it.
 
+Waiting for a seat
+- Only an `available` makeup can be given a wait. Sending it again replaces both the groups and the notice, and keeps her place.
+- A makeup is waiting while it has a wait and is `available`. A class fits it if it's among its offers, belongs to one of the wait's groups, and starts at least the wait's `notice_hours` from now.
+- Any change that leaves a waiting makeup with a class that fits books it before the reply, after handing back the bookings that it spoils.
+- The makeup that expires soonest, as the change leaves it, goes first, and on a tie the wait that began first. Each takes the earliest class that fits, and then the lowest id. One that nothing fits holds nobody up.
+- A wait ends when it's deleted, when its absence or any booking of its makeup is withdrawn, or when the makeup is used. A late hand-back doesn't restore it. Deleting it leaves any booking.
+- Otherwise it stays, and keeps its age while its makeup is booked, expired or no longer earned. It can be deleted in any of those states.
+- If setting or deleting a placement would overfill a class that hasn't started, the bookings that the list made there are handed back as `unsuitable`, the last made first, and only as many as needed. That includes one whose wait has been deleted. Bookings made by hand never give way, and no other change takes a seat in this way.
+
 Seats
 - A student only takes one seat in a class, even if she visited it and was then moved into its group.
-- An absence or an agreed break frees a seat for a makeup. Any change that would overfill a class, past or future, gets 409, even if it only withdraws that absence. The teacher can add seats.
+- An absence or an agreed break frees a seat for a makeup. Any change that would overfill a class, past or future, gets 409, even if it only withdraws that absence, unless it's a placement and the list's bookings can give way. The teacher can add seats.
 - A group's new seat count applies to every class that's added afterward, even one on a day before its `from`.
 
 Limits
 - Days are in the years 2000 to 2999. One request adds up to three years of classes.
 - A payment buys up to 1,000 lessons, for up to 100,000,000 rupees. A class has up to 1,000 seats. Notice is up to 30 days, and a makeup lasts up to 366.
+- A wait names 1 to 50 different groups, and asks for up to 720 hours of notice.
 - A student can have 50 requests for breaks waiting. A family can make 200 changes an hour, on each copy of the server.
