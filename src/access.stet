@@ -209,6 +209,17 @@ pub fn hand_backs(student: Student) -> sql.Writable<HandBacks, sql.Everyone> {
   HandBacks.rows().restrict_to("student_id = {student.id}")
 }
 
+pub type Waits {}
+
+Waits is tables.Shared {
+  name = "wait"
+  fixed = ["student_id", "absence_id"]
+}
+
+pub fn waits(student: Student) -> sql.Writable<Waits, sql.Everyone> {
+  Waits.rows().restrict_to("student_id = {student.id}")
+}
+
 // ## Seats
 
 pub data Attendee is sql.Row { class_id: Int, student_id: Int, is_makeup: Bool }

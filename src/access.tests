@@ -20,13 +20,17 @@ fn set_up_family(name: Str) -> Customer {
   mistake = id_of(child.report_absence(class_on(own, 2)))
   expect child.parent.delete(child.path("absences/{mistake}")).status() == 204
   makeups = [9, 16, 23].map(day => id_of(child.report_absence(class_on(own, day))))
-  _ = id_of(child.book(makeups[0], class_on(other, 12)))
+  _ = id_of(child.book(makeups[1], class_on(other, 19)))
 
   // This leaves a makeup and a seat that suit each other, so that the request can work again.
   makeup = child.get("makeups").int_at("items.2.id")
   withdrawn = id_of(child.book(makeup, child.get("makeups/{makeup}/offers").int_at("items.0.id")))
   expect child.parent.delete(child.path("bookings/{withdrawn}")).status() == 204
-  _ = child.offered_days(makeups[1])
+  _ = child.offered_days(makeups[0])
+
+  // No class of her own group can fit, so this books nothing.
+  first = child.get("makeups").int_at("items.0.id")
+  expect child.wait_for(first, [own], 48).status() == 204
   _ = teacher().put(child.path("absences/{makeups[2]}/excuse"), `{"is_excused":true}`)
   _ = teacher().put("/classes/{class_on(other, 26)}/seats", `{"seats":2}`)
   _ = teacher().delete("/classes/{class_on(other, 5)}")
@@ -76,6 +80,9 @@ test "each route keeps families apart, and the teacher's records out of their ha
       :shared("/classes"),
       :shared("/closures"),
       :shared("/terms"),
+      // Anyone may wait for any group. To this test, an item of `group_ids` is an input with no
+      // name.
+      :shared_input("PUT /students/:student_id/makeups/:id/wait", ""),
     ],
     read_rows: test_db.rows,
   )

@@ -13,9 +13,10 @@ import ./classes { ClassView }
 import ./records
 import ./rules/calendar
 import ./rules/history { History }
-import ./rules/makeups { Makeup }
+import ./rules/makeups { Makeup, MakeupStatus }
 import ./rules/offers { Opening, Refusal }
 import ./rules/timetable { Class }
+import ./rules/waiting { Choices, Wait }
 
 pub fn add_routes(edit router: http.Router<Text>) {
   router.query("GET /students/:student_id/makeups", list_makeups)
@@ -25,27 +26,32 @@ pub fn add_routes(edit router: http.Router<Text>) {
   router.change("DELETE /students/:student_id/bookings/:id", delete_booking)
 }
 
-type MakeupStatus = available | booked | used | expired
-
 // A makeup has the id of the absence that earned it.
-data MakeupView is Json { id: Int, missed: ClassView, expires_on: Date, status: MakeupStatus }
+data MakeupView {
+  id: Int,
+  missed: ClassView,
+  expires_on: Date,
+  status: MakeupStatus,
+  wait: Choices?,
+}
+
+MakeupView is Json { writes_null = true }
 
 fn list_makeups(student: Student, edit tx: Tx) -> Items<MakeupView> {
   (history, now) = (records.load(edit tx, student), Clock.now())
+  waits = tx.all<Wait>("select * from {access.waits(student)}")
   items = makeups.earned(history).map(makeup => MakeupView {
     id: makeup.absence.id,
     missed: classes.view(makeup.absence.class),
     expires_on: makeup.expires_on,
-    status: match history.booking_for(makeup.absence.id) {
-      some(booking) => if booking.class.has_started(now) { :used } else { :booked }
-      none => if calendar.today(now) > makeup.expires_on { :expired } else { :available }
-    },
+    status: makeup.status(history, now),
+    wait: waits.first_where(wait => wait.absence_id == makeup.absence.id)?.choices,
   })
 
   Items { items }
 }
 
-fn find_makeup(history: History, id: Int) -> Makeup {
+pub fn find_makeup(history: History, id: Int) -> Makeup {
   claim if succeeds {
     result.absence.id == id and makeups.has_true_expiry(history, result)
   }
@@ -111,7 +117,7 @@ fn save_booking(edit tx: Tx, student: Student, makeup: Makeup, class: Class) -> 
     """))
 }
 
-fn refused(reason: Refusal) -> error.Error {
+pub fn refused(reason: Refusal) -> error.Error {
   match reason {
     :already_booked => error.conflict("That makeup is booked or used.", code: "already_booked")
     :started => error.conflict("That class has started.", code: "started")

@@ -304,5 +304,18 @@ pub Migrations is db.Schema {
             and not other.is_canceled and (other.starts, other.ends) overlaps (new.starts, new.ends))
         """,
     ),
+    db.step(
+      "create_wait",
+      """
+        create table wait (
+          id bigserial primary key,
+          student_id bigint not null,
+          absence_id bigint not null,
+          group_ids bigint[] not null check (cardinality(group_ids) between 1 and 50),
+          notice_hours bigint not null check (notice_hours between 0 and 720),
+          unique (student_id, absence_id),
+          foreign key (student_id, absence_id) references absence (student_id, id) on delete cascade)
+        """,
+    ),
   ]
 }

@@ -24,6 +24,7 @@ import ./rules/offers
 import ./seats
 import ./students
 import ./terms
+import ./waits
 
 // A booking is only saved for a makeup and a class that `offers.refusal` has accepted, on that
 // student's records as they were loaded in the same transaction.
@@ -64,6 +65,8 @@ spec fn cannot_spoil_a_booking() -> Bool {
     or absences.withdraw_absence called
     or bookings.create_booking called
     or bookings.delete_booking called
+    or waits.set_wait called
+    or waits.delete_wait called
 }
 
 // Only these are given the bookings in a form that they could write to.
@@ -84,6 +87,7 @@ fn add_routes(edit router: http.Router<Text>) {
   payments.add_routes(edit router)
   absences.add_routes(edit router)
   bookings.add_routes(edit router)
+  waits.add_routes(edit router)
   seats.add_routes(edit router)
   terms.add_routes(edit router)
   router.health("/healthz", () => true)

@@ -215,3 +215,12 @@ pub fn Child.book(self, makeup: Int, class: Int) -> Reply {
   body = json.object().put("makeup_id", makeup).put("class_id", class).finish()
   @parent.post(@path("bookings"), body)
 }
+
+pub fn Child.wait_for(self, makeup: Int, groups: List<Int>, notice_hours: Int? = none) -> Reply {
+  body = json.object().put("group_ids", groups).put("notice_hours", notice_hours).finish()
+  @parent.put(@path("makeups/{makeup}/wait"), body)
+}
+
+pub fn Child.stop_waiting(self, makeup: Int) -> Reply {
+  @parent.delete(@path("makeups/{makeup}/wait"))
+}

@@ -43,6 +43,16 @@ pub fn verdict(absence: Absence, lessons: [Lesson]) -> Verdict {
 // Only `earned` can make one.
 pub type Makeup { pub readonly absence: Absence, pub readonly expires_on: Date }
 
+pub type MakeupStatus = available | booked | used | expired
+pub MakeupStatus is Json
+
+pub fn Makeup.status(self, history: History, now: Moment) -> MakeupStatus {
+  match history.booking_for(@absence.id) {
+    some(booking) => if booking.class.has_started(now) { :used } else { :booked }
+    none => if calendar.today(now) > @expires_on { :expired } else { :available }
+  }
+}
+
 // Whether the teacher canceled the class that this booking was in, or closed the school that day.
 pub spec fn was_called_off(history: History, booking: Booking) -> Bool {
   match booking.status {

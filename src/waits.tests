@@ -1,0 +1,74 @@
+import server/scenarios
+import ./scenes { Child, add_group, add_school, class_on, go_to, id_of, teacher, with_server }
+
+with scenarios
+
+// These wait for groups that have nothing to offer, so nobody is booked.
+
+fn Child.shown_wait(self) -> Text { @get("makeups").json_at("items.0.wait") }
+
+test "a wait is shown, replaced and deleted, by her family or the teacher" {
+  with_server(() => {
+    school = add_school()
+    meera = school.enroll("Meera")
+    makeup = school.miss(meera, 9)
+    (own, senior) = (school.tuesday, school.senior_saturday)
+    expect meera.shown_wait() == "null"
+
+    expect meera.wait_for(makeup, [senior, own, senior], 720).status() == 204
+    expect meera.shown_wait() == `{"group_ids":[1,3],"notice_hours":720}`
+    path = meera.path("makeups/{makeup}/wait")
+    expect teacher().put(path, `{"group_ids":[3]}`).status() == 204
+    expect meera.shown_wait() == `{"group_ids":[3],"notice_hours":24}`
+
+    expect teacher().delete(path).status() == 204
+    expect meera.shown_wait() == "null"
+    expect meera.stop_waiting(makeup).status() == 404
+  })
+}
+
+test "a wait names 1 to 50 groups that exist, and 0 to 720 hours" {
+  with_server(() => {
+    school = add_school()
+    meera = school.enroll("Meera")
+    makeup = school.miss(meera, 9)
+    var groups = List<Int>()
+    for _ in 0..50 { groups.push(add_group(school.junior)) }
+
+    expect meera.wait_for(makeup, []).status() == 400
+    expect meera.wait_for(makeup, groups + [school.tuesday]).status() == 400
+    expect meera.wait_for(makeup, groups, -1).status() == 400
+    expect meera.wait_for(makeup, groups, 721).status() == 400
+    expect meera.wait_for(makeup, [school.tuesday, 999]).status() == 404
+    expect meera.shown_wait() == "null"
+
+    expect meera.wait_for(makeup, groups + groups, 0).status() == 204
+    expect meera.get("makeups").int_at("items.0.wait.group_ids.size") == 50
+  })
+}
+
+test "only a makeup of her own that's available can be given a wait" {
+  with_server(() => {
+    school = add_school()
+    (meera, anu) = (school.enroll("Meera", lessons: 3), school.enroll("Anu"))
+    (lapsing, spent, unpaid) =
+      (school.miss(meera, 2), school.miss(meera, 9), school.miss(meera, 23))
+    groups: List<Int> = [school.tuesday]
+    for unknown in [unpaid, school.miss(anu, 9), 999] {
+      expect meera.wait_for(unknown, groups).status() == 404
+    }
+
+    _ = id_of(meera.book(spent, class_on(school.friday, 12)))
+    expect meera.wait_for(spent, groups).text_at("code") == "already_booked"
+    go_to(12, 23)
+    expect meera.wait_for(spent, groups).text_at("code") == "already_booked"
+    expect meera.wait_for(lapsing, groups).status() == 204
+
+    // A wait outlasts its makeup, which a later change could extend.
+    go_to(13, 0)
+    reply = meera.wait_for(lapsing, groups)
+    expect (reply.status(), reply.text_at("code")) == (409, "expired")
+    expect meera.shown_wait() != "null"
+    expect meera.stop_waiting(lapsing).status() == 204
+  })
+}
