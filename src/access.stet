@@ -220,6 +220,29 @@ pub fn waits(student: Student) -> sql.Writable<Waits, sql.Everyone> {
   Waits.rows().restrict_to("student_id = {student.id}")
 }
 
+// ## Several students' records
+
+pub data Records {
+  placements: sql.Rows<Placements>,
+  breaks: sql.Rows<Breaks>,
+  payments: sql.Rows<Payments>,
+  absences: sql.Rows<Absences>,
+  bookings: sql.Rows<Bookings>,
+  hand_backs: sql.Rows<HandBacks>,
+}
+
+pub fn records_of(students: [Student]) -> Records {
+  ids = students.map(student => student.id)
+  Records {
+    placements: Placements.rows().where("student_id = any({ids})").read_only(),
+    breaks: Breaks.rows().where("student_id = any({ids})").read_only(),
+    payments: Payments.rows().where("student_id = any({ids})").read_only(),
+    absences: Absences.rows().where("student_id = any({ids})").read_only(),
+    bookings: Bookings.rows().where("student_id = any({ids})").read_only(),
+    hand_backs: HandBacks.rows().where("student_id = any({ids})").read_only(),
+  }
+}
+
 // ## Seats
 
 pub data Attendee is sql.Row { class_id: Int, student_id: Int, is_makeup: Bool }

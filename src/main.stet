@@ -73,7 +73,6 @@ spec fn cannot_spoil_a_booking() -> Bool {
 claim never uses access.bookings except [
   bookings.save_booking,
   bookings.delete_booking,
-  records.load,
   review.one_student,
 ]
 

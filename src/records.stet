@@ -1,4 +1,5 @@
-// Reads a student's history from the database, for the rules to work on.
+// Reads students' histories from the database, for the rules to work on.
+import sql { Row }
 import server/db { Tx }
 import ./access { Student }
 import ./rules/calendar { Span }
@@ -8,30 +9,57 @@ import ./rules/placement { Placement }
 import ./rules/timetable { Class }
 
 pub fn load(edit tx: Tx, student: Student) -> History {
-  placements = access.placements(student)
-  History {
-    classes: tx.all<Class>("""
-      select * from {access.classes()} where exists (
-        select 1 from {placements}
-        where placement.group_id = class.group_id and placement.starts_on <= class.day)
-      """),
-    placements: tx.all<Placement>("select * from {placements}"),
-    closures: load_closures(edit tx),
-    agreed_breaks: tx.all<Span>("select * from {access.breaks(student)} where status = 'agreed'"),
-    blocks: tx.all<Block>("select * from {access.payments(student)} order by id"),
-    absences: tx.all<Absence>("""
-      select absence.id as absence_id, reported_at, notice_hours, makeup_days, is_excused, class.*
-      from {access.absences(student)} join {access.classes()} on class.id = absence.class_id
-      order by day, starts, absence.id
-      """),
-    bookings: tx.all<Booking>("""
-      select booking.id as booking_id, absence_id, status, class.*,
-        hand_back.booking_id is not null as has_hand_back, handed_back_on
-      from {access.bookings(student)} join {access.classes()} on class.id = booking.class_id
-        left join {access.hand_backs(student)} on hand_back.booking_id = booking.id
-      order by booking.id
-      """),
+  load_all(edit tx, [student]).pop() else panic("each student has a history")
+}
+
+data Hers<T> { student_id: Int, record: T }
+Hers<T: Row> is Row
+
+// Returns their histories in the same order. It sends as many statements for a school as for one.
+pub fn load_all(edit tx: Tx, students: [Student]) -> List<History> {
+  of = access.records_of(students)
+  classes = tx.all<Class>("""
+    select * from {access.classes()} where exists (
+      select 1 from {of.placements}
+      where placement.group_id = class.group_id and placement.starts_on <= class.day)
+    """)
+  closures = load_closures(edit tx)
+  var found = Map.of(students, student => (student.id, History { closures }))
+
+  for row in tx.all<Hers<Placement>>("select * from {of.placements}") {
+    found[row.student_id].placements.push(row.record)
   }
+
+  for row in tx.all<Hers<Span>>("select * from {of.breaks} where status = 'agreed'") {
+    found[row.student_id].agreed_breaks.push(row.record)
+  }
+
+  for row in tx.all<Hers<Block>>("select * from {of.payments} order by id") {
+    found[row.student_id].blocks.push(row.record)
+  }
+
+  absences = tx.all<Hers<Absence>>("""
+    select student_id, absence.id as absence_id, reported_at, notice_hours, makeup_days, is_excused,
+      class.*
+    from {of.absences} join {access.classes()} on class.id = absence.class_id
+    order by day, starts, absence.id
+    """)
+  for row in absences { found[row.student_id].absences.push(row.record) }
+
+  bookings = tx.all<Hers<Booking>>("""
+    select booking.student_id, booking.id as booking_id, absence_id, status, class.*,
+      hand_back.booking_id is not null as has_hand_back, handed_back_on
+    from {of.bookings} join {access.classes()} on class.id = booking.class_id
+      left join {of.hand_backs} on hand_back.booking_id = booking.id
+    order by booking.id
+    """)
+  for row in bookings { found[row.student_id].bookings.push(row.record) }
+
+  students.map(student => {
+    history = found[student.id]
+    groups = history.placements.filter_map(each => each.group_id)
+    History { ..history, classes: classes.filter(class => groups.has(class.group_id)) }
+  })
 }
 
 pub fn load_closures(edit tx: Tx) -> List<Span> {
