@@ -229,6 +229,7 @@ pub data Records {
   absences: sql.Rows<Absences>,
   bookings: sql.Rows<Bookings>,
   hand_backs: sql.Rows<HandBacks>,
+  waits: sql.Rows<Waits>,
 }
 
 pub fn records_of(students: [Student]) -> Records {
@@ -240,7 +241,23 @@ pub fn records_of(students: [Student]) -> Records {
     absences: Absences.rows().where("student_id = any({ids})").read_only(),
     bookings: Bookings.rows().where("student_id = any({ids})").read_only(),
     hand_backs: HandBacks.rows().where("student_id = any({ids})").read_only(),
+    waits: Waits.rows().where("student_id = any({ids})").read_only(),
   }
+}
+
+// These are of any family, so main.stet says who may ask for them. A wait whose makeup is booked or
+// used can't be served, and is no reason to load her records.
+pub fn students_with_waits(edit tx: Tx) -> List<Student> {
+  ids = tx.all<Int>("""
+    select distinct student_id from {Waits.rows()} where not exists (
+      select 1 from {Bookings.rows()}
+      where booking.student_id = wait.student_id and booking.absence_id = wait.absence_id
+        and booking.status = 'booked' and not exists (
+          select 1 from {HandBacks.rows()}
+          where hand_back.student_id = booking.student_id and hand_back.booking_id = booking.id))
+    order by student_id
+    """)
+  ids.map(id => Student { id, is_for_teacher: false })
 }
 
 // ## Seats

@@ -40,6 +40,7 @@ fn set_up_family(name: Str) -> Customer {
     staff_only: [
       "/families/*",
       "/break-requests",
+      "/waiting-list",
       "/classes/:id/*",
       "/groups/:id/*",
       "POST /levels",

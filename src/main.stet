@@ -24,6 +24,7 @@ import ./rules/offers
 import ./seats
 import ./students
 import ./terms
+import ./waiting_list
 import ./waits
 
 // A booking is only saved for a makeup and a class that `offers.refusal` has accepted, on that
@@ -76,6 +77,9 @@ claim never uses access.bookings except [
   review.one_student,
 ]
 
+// Only this reaches other families' children, and it's the teacher's.
+claim never uses access.students_with_waits except [waiting_list.show_list]
+
 fn add_routes(edit router: http.Router<Text>) {
   families.add_routes(edit router)
   groups.add_routes(edit router)
@@ -87,6 +91,7 @@ fn add_routes(edit router: http.Router<Text>) {
   absences.add_routes(edit router)
   bookings.add_routes(edit router)
   waits.add_routes(edit router)
+  waiting_list.add_routes(edit router)
   seats.add_routes(edit router)
   terms.add_routes(edit router)
   router.health("/healthz", () => true)

@@ -182,8 +182,8 @@ pub fn in_2030(month: Int, day: Int) -> Int {
 }
 
 // The junior groups also meet from March to May 2030, and a makeup lasts 30 days.
-pub fn add_school_of_2030() -> School {
-  school = add_school()
+pub fn add_school_of_2030(friday_seats: Int = 10) -> School {
+  school = add_school(friday_seats)
   expect teacher().put("/terms", `{"notice_hours":24,"makeup_days":30}`).status() == 204
   expect add_term(school.tuesday, ["tue"], in_2030(3, 1), in_2030(5, 31)).int_at("added") == 13
   expect add_term(school.friday, ["fri"], in_2030(3, 1), in_2030(5, 31)).int_at("added") == 14
