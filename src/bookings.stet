@@ -16,7 +16,8 @@ import ./rules/history { History }
 import ./rules/makeups { Makeup, MakeupStatus }
 import ./rules/offers { Opening, Refusal }
 import ./rules/timetable { Class }
-import ./rules/waiting { Choices, Wait }
+import ./rules/waiting { Choices }
+import ./waits
 
 pub fn add_routes(edit router: http.Router<Text>) {
   router.query("GET /students/:student_id/makeups", list_makeups)
@@ -39,13 +40,13 @@ MakeupView is Json { writes_null = true }
 
 fn list_makeups(student: Student, edit tx: Tx) -> Items<MakeupView> {
   (history, now) = (records.load(edit tx, student), Clock.now())
-  waits = tx.all<Wait>("select * from {access.waits(student)}")
+  choices = waits.current(edit tx, student, history, now)
   items = makeups.earned(history).map(makeup => MakeupView {
     id: makeup.absence.id,
     missed: classes.view(makeup.absence.class),
     expires_on: makeup.expires_on,
     status: makeup.status(history, now),
-    wait: waits.first_where(wait => wait.absence_id == makeup.absence.id)?.choices,
+    wait: choices.get(makeup.absence.id),
   })
 
   Items { items }
@@ -142,4 +143,5 @@ fn delete_booking(student: Student, edit tx: Tx, id: Int) {
 
   if booking.class.has_started(Clock.now()) { fail refused(:started) }
   tx.must_change("delete from {access.bookings(student)} where id = {id}")
+  waits.end(edit tx, student, [booking.absence_id])
 }

@@ -10,6 +10,7 @@ import ./rules/calendar { Span }
 import ./rules/history { History }
 import ./rules/makeups
 import ./rules/offers
+import ./waits
 
 pub fn one_student(edit tx: Tx, student: Student) {
   (history, now) = (records.load(edit tx, student), Clock.now())
@@ -32,12 +33,13 @@ data HandBack is Row { student_id: Int, booking_id: Int, handed_back_on: Date }
 
 // A hand-back keeps its first day, whatever its reasons become, until the visit counts again.
 fn record_hand_backs(edit tx: Tx, student: Student, history: History, now: Moment) {
-  var new = List<HandBack>(), undone = List<Int>()
+  var new = List<HandBack>(), undone = List<Int>(), were_used = List<Int>()
   for booking in history.bookings {
     if booking.status is not :booked { continue }
     if history.status_of(booking) is :booked {
       if booking.has_hand_back { undone.push(booking.id) }
     } else if booking.class.has_started(now) and not booking.has_hand_back {
+      were_used.push(booking.absence_id)
       new.push(HandBack {
         student_id: student.id,
         booking_id: booking.id,
@@ -47,7 +49,11 @@ fn record_hand_backs(edit tx: Tx, student: Student, history: History, now: Momen
   }
 
   rows = access.hand_backs(student)
-  if not new.is_empty() { _ = tx.insert_all(rows, new) }
+  if not new.is_empty() {
+    _ = tx.insert_all(rows, new)
+    waits.end(edit tx, student, were_used)
+  }
+
   if not undone.is_empty() {
     tx.execute("delete from {rows} where booking_id = any({undone})")
   }

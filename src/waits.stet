@@ -7,8 +7,9 @@ import server/verbs { Verbs }
 import ./access { Student }
 import ./bookings
 import ./records
-import ./rules/history { NoticeHours }
+import ./rules/history { History, NoticeHours }
 import ./rules/makeups
+import ./rules/waiting { Choices, Wait }
 
 pub fn add_routes(edit router: http.Router<Text>) {
   router.change("PUT /students/:student_id/makeups/:id/wait", set_wait)
@@ -44,5 +45,21 @@ fn set_wait(student: Student, edit tx: Tx, id: Int, new: NewWait) {
 }
 
 fn delete_wait(student: Student, edit tx: Tx, id: Int) {
-  tx.must_change("delete from {access.waits(student)} where absence_id = {id}")
+  history = records.load(edit tx, student)
+  if not current(edit tx, student, history, Clock.now()).has(id) { fail error.not_found() }
+  end(edit tx, student, [id])
+}
+
+// Returns her waits, by their makeups' ids. A wait ends when its makeup is used, but nothing is
+// written when a class starts. So its row stays, unless a review finds that visit handed back.
+pub fn current(edit tx: Tx, student: Student, history: History, now: Moment) -> Map<Int, Choices> {
+  saved = tx.all<Wait>("select * from {access.waits(student)}")
+  Map.of(
+    saved.filter(wait => not history.has_used(wait.absence_id, now)),
+    wait => (wait.absence_id, copy wait.choices),
+  )
+}
+
+pub fn end(edit tx: Tx, student: Student, makeup_ids: [Int]) {
+  tx.execute("delete from {access.waits(student)} where absence_id = any({makeup_ids})")
 }

@@ -1,5 +1,8 @@
 import server/scenarios
-import ./scenes { Child, add_group, add_school, class_on, go_to, id_of, teacher, with_server }
+import ./scenes {
+  Child, add_group, add_school, cancel, class_on, column, go_to, id_of, reinstate, teacher,
+  with_server,
+}
 
 with scenarios
 
@@ -70,5 +73,62 @@ test "only a makeup of her own that's available can be given a wait" {
     expect (reply.status(), reply.text_at("code")) == (409, "expired")
     expect meera.shown_wait() != "null"
     expect meera.stop_waiting(lapsing).status() == 204
+  })
+}
+
+test "a wait outlasts a booking that's handed back, but not one that's withdrawn" {
+  with_server(() => {
+    school = add_school()
+    meera = school.enroll("Meera")
+    makeup = school.miss(meera, 9)
+    _ = meera.wait_for(makeup, [school.tuesday])
+    _ = id_of(meera.book(makeup, class_on(school.friday, 12)))
+    cancel(class_on(school.friday, 12))
+    second = id_of(meera.book(makeup, class_on(school.friday, 19)))
+    expect meera.shown_wait() != "null"
+    expect meera.parent.delete(meera.path("bookings/{second}")).status() == 204
+    expect meera.shown_wait() == "null"
+  })
+}
+
+test "deleting a wait leaves its booking, and withdrawing its absence ends it" {
+  with_server(() => {
+    school = add_school()
+    meera = school.enroll("Meera")
+    (booked, mistaken) = (school.miss(meera, 9), school.miss(meera, 16))
+    for makeup in [booked, mistaken] { _ = meera.wait_for(makeup, [school.tuesday]) }
+    _ = id_of(meera.book(booked, class_on(school.friday, 12)))
+    expect meera.stop_waiting(booked).status() == 204
+    expect column(meera.get("bookings"), "status") == ["booked"]
+
+    expect meera.parent.delete(meera.path("absences/{mistaken}")).status() == 204
+    _ = school.miss(meera, 16)
+    expect column(meera.get("makeups"), "wait") == ["null", "null"]
+  })
+}
+
+test "a wait ends each time that its makeup becomes used, and no hand-back restores it" {
+  with_server(() => {
+    school = add_school()
+    meera = school.enroll("Meera")
+    (makeup, class) = (school.miss(meera, 9), class_on(school.friday, 12))
+    _ = meera.wait_for(makeup, [school.tuesday])
+    _ = id_of(meera.book(makeup, class))
+    go_to(12, 17)
+    expect meera.shown_wait() == "null"
+    expect meera.stop_waiting(makeup).status() == 404
+    cancel(class)
+    expect meera.shown_wait() == "null"
+
+    // A new wait isn't ended by that visit, until it counts again.
+    expect meera.wait_for(makeup, [school.tuesday]).status() == 204
+    _ = meera.take_break(12, 12)
+    expect column(teacher().get("/waiting-list"), "name") == ["Meera"]
+    expect reinstate(class).status() == 204
+    expect teacher().delete(meera.path("breaks/1")).status() == 204
+    expect meera.shown_wait() == "null"
+    cancel(class)
+    expect meera.shown_wait() == "null"
+    expect column(teacher().get("/waiting-list"), "name").is_empty()
   })
 }

@@ -139,3 +139,7 @@ pub fn History.booking_for(self, absence_id: Int) -> Booking? {
     booking => booking.absence_id == absence_id and @status_of(booking) is :booked
   )
 }
+
+pub fn History.has_used(self, absence_id: Int, now: Moment) -> Bool {
+  @booking_for(absence_id) is some(booking) and booking.class.has_started(now)
+}
