@@ -11,6 +11,7 @@ import ./records
 import ./review
 import ./rules/makeups { Verdict }
 import ./terms
+import ./waiting_list
 
 pub fn add_routes(edit router: http.Router<Text>) {
   router.query("GET /students/:student_id/absences", list_absences)
@@ -56,9 +57,9 @@ fn report_absence(student: Student, edit tx: Tx, new: NewAbsence) -> Created<Add
     values ({student.id}, {new.class_id}, {Clock.now()}, {given.notice_hours}, {given.makeup_days})
     on conflict (student_id, class_id) do nothing returning id
     """)
-  Created(
-    added else fail error.conflict("That absence is already reported.", code: "already_reported")
-  )
+    else fail error.conflict("That absence is already reported.", code: "already_reported")
+  waiting_list.serve(edit tx)
+  Created(added)
 }
 
 data Excuse is Json { is_excused: Bool }

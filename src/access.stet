@@ -189,7 +189,7 @@ pub type Bookings {}
 
 Bookings is tables.Shared {
   name = "booking"
-  fixed = ["student_id", "absence_id", "class_id"]
+  fixed = ["student_id", "absence_id", "class_id", "from_wait"]
 }
 
 pub fn bookings(student: Student) -> sql.Writable<Bookings, sql.Everyone> {

@@ -17,6 +17,7 @@ import ./rules/makeups { Makeup, MakeupStatus }
 import ./rules/offers { Opening, Refusal }
 import ./rules/timetable { Class }
 import ./rules/waiting { Choices }
+import ./waiting_list
 import ./waits
 
 pub fn add_routes(edit router: http.Router<Text>) {
@@ -81,7 +82,14 @@ fn list_offers(student: Student, edit tx: Tx, id: Int) -> Items<Offer> {
 }
 
 type BookingStatus = booked | used | class_canceled | unsuitable
-data BookingView is Json { id: Int, makeup_id: Int, class: ClassView, status: BookingStatus }
+
+data BookingView is Json {
+  id: Int,
+  makeup_id: Int,
+  class: ClassView,
+  status: BookingStatus,
+  from_wait: Bool,
+}
 
 fn list_bookings(student: Student, edit tx: Tx) -> Items<BookingView> {
   (history, now) = (records.load(edit tx, student), Clock.now())
@@ -94,6 +102,7 @@ fn list_bookings(student: Student, edit tx: Tx) -> Items<BookingView> {
       :class_canceled => :class_canceled
       :unsuitable => :unsuitable
     },
+    from_wait: booking.from_wait,
   })
 
   Items { items }
@@ -108,13 +117,19 @@ fn create_booking(student: Student, edit tx: Tx, new: NewBooking) -> Created<Add
     else fail error.not_found("There's no such class.")
   if offers.refusal(history, makeup, opening, Clock.now()) is some(reason) { fail refused(reason) }
 
-  Created(save_booking(edit tx, student, makeup, opening.class))
+  Created(save_booking(edit tx, student, makeup, opening.class, from_wait: false))
 }
 
-fn save_booking(edit tx: Tx, student: Student, makeup: Makeup, class: Class) -> Added {
+pub fn save_booking(
+  edit tx: Tx,
+  student: Student,
+  makeup: Makeup,
+  class: Class,
+  from_wait: Bool,
+) -> Added {
   row.required(tx.execute_one<Added>("""
-    insert into {access.bookings(student)} (student_id, absence_id, class_id, status)
-    values ({student.id}, {makeup.absence.id}, {class.id}, 'booked') returning id
+    insert into {access.bookings(student)} (student_id, absence_id, class_id, status, from_wait)
+    values ({student.id}, {makeup.absence.id}, {class.id}, 'booked', {from_wait}) returning id
     """))
 }
 
@@ -144,4 +159,5 @@ fn delete_booking(student: Student, edit tx: Tx, id: Int) {
   if booking.class.has_started(Clock.now()) { fail refused(:started) }
   tx.must_change("delete from {access.bookings(student)} where id = {id}")
   waits.end(edit tx, student, [booking.absence_id])
+  waiting_list.serve(edit tx)
 }

@@ -317,5 +317,6 @@ pub Migrations is db.Schema {
           foreign key (student_id, absence_id) references absence (student_id, id) on delete cascade)
         """,
     ),
+    db.step("add_from_wait", "alter table booking add from_wait boolean not null default false"),
   ]
 }

@@ -190,6 +190,13 @@ test "a visit that's already handed back at the upgrade only gets days for its n
   })
 }
 
+test "a booking that's already saved wasn't made by the waiting list" {
+  with_upgrade([earlier_visit], () => {
+    expect column(teacher().get("/students/1/bookings"), "from_wait") == ["false"]
+    expect column(teacher().get("/students/1/makeups"), "wait") == ["null"]
+  })
+}
+
 test "a visit that counts at the upgrade gets days when it's handed back" {
   near_misses: Sql = """
     insert into closure values (1, '2027-02-01', '2027-02-08', 'Tour');

@@ -74,11 +74,11 @@ spec fn cannot_spoil_a_booking() -> Bool {
 claim never uses access.bookings except [
   bookings.save_booking,
   bookings.delete_booking,
-  review.one_student,
+  review.hand_back_spoiled,
 ]
 
-// Only this reaches other families' children, and it's the teacher's.
-claim never uses access.students_with_waits except [waiting_list.show_list]
+// Only these reach other families' children. One returns nothing, and the other is the teacher's.
+claim never uses access.students_with_waits except [waiting_list.serve, waiting_list.show_list]
 
 fn add_routes(edit router: http.Router<Text>) {
   families.add_routes(edit router)

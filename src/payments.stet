@@ -14,6 +14,7 @@ import ./records
 import ./review
 import ./rules/calendar
 import ./rules/lessons { BlockSize, Renewal }
+import ./waiting_list
 
 pub fn add_routes(edit router: http.Router<Text>) {
   router.change("POST /students/:student_id/payments", create_payment)
@@ -36,10 +37,12 @@ fn create_payment(
 ) -> Created<Added> {
   student = access.find_student(teacher, edit tx, student_id)
   paid_on: Date = new.paid_on else calendar.today(Clock.now())
-  Created(row.required(tx.execute_one<Added>("""
+  added = row.required(tx.execute_one<Added>("""
     insert into {access.payments_to_edit(teacher, student)} (student_id, lessons, rupees, paid_on)
     values ({student.id}, {new.lessons}, {new.rupees}, {paid_on}) returning id
-    """)))
+    """))
+  waiting_list.serve(edit tx)
+  Created(added)
 }
 
 // This is for a payment that was recorded by mistake.

@@ -1,6 +1,7 @@
 // A change to the timetable or to a student's records can spoil a makeup that's already booked.
 // Each such change ends with a review, which frees the seat and hands the makeup back. If the
 // class has started, the booking stays as it is, and the review only records the hand-back's day.
+// The waiting list is served last, so that it sees those seats and makeups.
 import sql { Row }
 import time { Date }
 import server/db { Tx }
@@ -10,9 +11,15 @@ import ./rules/calendar { Span }
 import ./rules/history { History }
 import ./rules/makeups
 import ./rules/offers
+import ./waiting_list
 import ./waits
 
 pub fn one_student(edit tx: Tx, student: Student) {
+  hand_back_spoiled(edit tx, student)
+  waiting_list.serve(edit tx)
+}
+
+fn hand_back_spoiled(edit tx: Tx, student: Student) {
   (history, now) = (records.load(edit tx, student), Clock.now())
   earned = makeups.earned(history)
   for booking in history.bookings {
@@ -71,6 +78,8 @@ pub fn whole_school(edit tx: Tx, teacher: Teacher, changed: Span?) {
     """)
   for id in ids {
     student = access.find_student(teacher, edit tx, id)
-    one_student(edit tx, student)
+    hand_back_spoiled(edit tx, student)
   }
+
+  waiting_list.serve(edit tx)
 }

@@ -10,6 +10,7 @@ import server/verbs { Verbs }
 import ./access { Teacher }
 import ./api { Day, Items, Seats }
 import ./rules/calendar
+import ./waiting_list
 
 pub fn add_routes(edit router: http.Router<Text>) {
   router.change("PUT /groups/:id/seats", set_group_seats)
@@ -27,12 +28,14 @@ fn set_group_seats(teacher: Teacher, edit tx: Tx, id: Int, new: GroupSeats) {
     update {access.classes_to_edit(teacher)} set seats = {new.seats}
     where group_id = {id} and day >= {from}
     """)
+  waiting_list.serve(edit tx)
 }
 
 data ClassSeats is Json { seats: Seats }
 
 fn set_class_seats(teacher: Teacher, edit tx: Tx, id: Int, new: ClassSeats) {
   tx.must_change("update {access.classes_to_edit(teacher)} set seats = {new.seats} where id = {id}")
+  waiting_list.serve(edit tx)
 }
 
 data Seated is Json, Row { student_id: Int, name: Text, is_makeup: Bool }

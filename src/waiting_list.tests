@@ -1,7 +1,7 @@
 import server/scenarios
 import ./scenes {
-  Child, School, add_school_of_2030, add_student, class_on, column, go_to, id_of, in_2030, teacher,
-  with_server,
+  Child, School, add_school_of_2030, add_student, class_on, column, cancel, go_to, id_of, in_2030,
+  teacher, with_server,
 }
 
 with scenarios
@@ -45,6 +45,19 @@ fn Term.friday(self, month: Int, day: Int) -> Int { class_on(@school.friday, in_
 
 fn waiting_names() -> List<Text> { column(teacher().get("/waiting-list"), "name") }
 
+// Returns the day and the status of each of her bookings.
+fn Waiter.bookings(self) -> List<Text> {
+  listed = @child.get("bookings")
+  List.filled_by(listed.int_at("items.size"), at => {
+    "{listed.text_at("items.{at}.class.day").last_bytes(5)} {listed.text_at("items.{at}.status")}"
+  })
+}
+
+// Returns a field of her makeup.
+fn Waiter.shown(self, field: Str) -> Text { @child.get("makeups").text_at("items.0.{field}") }
+
+fn Waiter.offered_days(self) -> List<Text> { @child.offered_days(@makeup) }
+
 test "the teacher alone sees the list, with the makeup that expires soonest first" {
   with_waits(term => {
     listed = teacher().get("/waiting-list")
@@ -83,5 +96,133 @@ test "a makeup that expires or is no longer earned is off the list, until that's
     expect waiting_names().is_empty()
     _ = scenes.close(in_2030(3, 30), in_2030(3, 30))
     expect waiting_names() == ["Meera", "Anu"]
+  })
+}
+
+test "an absence gives its seat to the first in line, and a withdrawn booking to the next" {
+  with_waits(term => {
+    Term { meera, anu, kavya, .. } = term
+    absence = id_of(kavya.report_absence(term.friday(3, 15)))
+    expect anu.bookings() == ["03-15 booked"]
+    expect column(anu.child.get("bookings"), "from_wait") == ["true"]
+    expect anu.shown("wait") == `{"group_ids":[2],"notice_hours":24}`
+    expect waiting_names() == ["Meera"]
+    expect meera.offered_days().is_empty()
+    expect kavya.parent.delete(kavya.path("absences/{absence}")).status() == 409
+    expect term.ask(anu).text_at("code") == "already_booked"
+
+    expect anu.child.parent.delete(anu.child.path("bookings/1")).status() == 204
+    expect anu.shown("wait") == "null"
+    expect meera.bookings() == ["03-15 booked"]
+  })
+}
+
+test "a makeup whose class is canceled waits again, by its new date" {
+  with_waits(term => {
+    Term { meera, anu, kavya, divya, .. } = term
+    _ = id_of(kavya.report_absence(term.friday(3, 15)))
+    cancel(term.friday(3, 15))
+    expect anu.bookings() == ["03-15 class_canceled"]
+    expect anu.shown("expires_on") == "2030-04-11"
+    expect waiting_names() == ["Meera", "Anu"]
+    expect term.ask(meera, 48).status() == 204
+    expect waiting_names() == ["Meera", "Anu"]
+
+    _ = id_of(divya.report_absence(term.friday(3, 22)))
+    expect meera.bookings() == ["03-22 booked"]
+    expect waiting_names() == ["Anu"]
+  })
+}
+
+test "a seat at short notice is only offered, until a wait asks for no more than that" {
+  with_waits(term => {
+    Term { meera, anu, kavya, .. } = term
+    class = term.friday(3, 15)
+
+    // Requests take time, so this is a second before 18:00. rules/waiting.tests has the instant.
+    go_to(in_2030(3, 14), 18)
+    scenarios.move_clock(-1s)
+    _ = id_of(kavya.report_absence(class))
+    for waiter in [meera, anu] { expect waiter.offered_days() == ["2030-03-15"] }
+    expect term.ask(meera, 23).status() == 204
+    expect meera.bookings() == ["03-15 booked"]
+    expect anu.bookings().is_empty()
+  })
+}
+
+test "a makeup that's handed back after it was used has to ask again" {
+  with_waits(term => {
+    Term { meera, anu, kavya, divya, .. } = term
+    _ = id_of(kavya.report_absence(term.friday(3, 15)))
+    go_to(in_2030(3, 16), 12)
+    expect (anu.shown("status"), anu.shown("wait")) == ("used", "null")
+    cancel(term.friday(3, 15))
+    expect (anu.shown("status"), anu.shown("wait")) == ("available", "null")
+    expect anu.shown("expires_on") == "2030-04-11"
+
+    for child in [kavya, divya] { _ = id_of(child.report_absence(term.friday(3, 22))) }
+    expect meera.bookings() == ["03-22 booked"]
+    expect anu.offered_days() == ["2030-03-22"]
+    expect term.ask(anu).status() == 204
+    expect anu.bookings() == ["03-15 class_canceled", "03-22 booked"]
+  })
+}
+
+test "a closure that extends a makeup to a free seat books it" {
+  with_waits(term => {
+    Term { meera, anu, kavya, .. } = term
+    expect meera.child.stop_waiting(meera.makeup).status() == 204
+    expect meera.child.stop_waiting(meera.makeup).status() == 404
+    _ = id_of(kavya.report_absence(term.friday(4, 5)))
+    expect (meera.bookings() + anu.bookings()).is_empty()
+
+    _ = scenes.close(in_2030(3, 20), in_2030(3, 20))
+    expect anu.shown("expires_on") == "2030-04-05"
+    expect anu.bookings() == ["04-05 booked"]
+  })
+}
+
+test "a makeup that nothing fits holds nobody up, and is booked once something does" {
+  with_waits(term => {
+    Term { school, meera, anu, kavya, divya, .. } = term
+    expect anu.child.place(in_2030(3, 15), school.tuesday, school.senior).status() == 204
+    _ = id_of(kavya.report_absence(term.friday(3, 15)))
+    expect meera.bookings() == ["03-15 booked"]
+    _ = id_of(divya.report_absence(term.friday(3, 22)))
+    expect anu.bookings().is_empty()
+
+    expect teacher().delete(anu.child.path("placements/2030-03-15")).status() == 204
+    expect anu.bookings() == ["03-22 booked"]
+  })
+}
+
+type Chance = payment | class_seats | new_class | reinstated | exams | leaver
+
+test "each other change that leaves a class that fits books it" {
+  chance = each(Chance.all)
+  with_waits(term => {
+    Term { school, anu, kavya, .. } = term
+    (class, day) = (term.friday(3, 8), in_2030(3, 8))
+    match chance {
+      :payment => {
+        expect teacher().delete(anu.child.path("payments/2")).status() == 204
+        _ = id_of(kavya.report_absence(class))
+        _ = anu.child.pay(1)
+      }
+      :class_seats => _ = teacher().put("/classes/{class}/seats", `{"seats":3}`)
+      :new_class => {
+        _ = teacher().put("/groups/{school.friday}/seats", `{"seats":3,"from":"2030-06-01"}`)
+        _ = scenes.add_term(school.friday, ["fri"], day, day, "10:00", "11:00")
+      }
+      :reinstated => {
+        cancel(class)
+        _ = teacher().put("/classes/{class}/seats", `{"seats":3}`)
+        _ = scenes.reinstate(class)
+      }
+      :exams => _ = kavya.take_break(day, day)
+      :leaver => _ = kavya.place(day, none)
+    }
+
+    expect anu.bookings() == ["03-08 booked"]
   })
 }

@@ -10,6 +10,7 @@ import ./records
 import ./rules/history { History, NoticeHours }
 import ./rules/makeups
 import ./rules/waiting { Choices, Wait }
+import ./waiting_list
 
 pub fn add_routes(edit router: http.Router<Text>) {
   router.change("PUT /students/:student_id/makeups/:id/wait", set_wait)
@@ -42,6 +43,7 @@ fn set_wait(student: Student, edit tx: Tx, id: Int, new: NewWait) {
     on conflict (student_id, absence_id)
     do update set group_ids = excluded.group_ids, notice_hours = excluded.notice_hours
     """)
+  waiting_list.serve(edit tx)
 }
 
 fn delete_wait(student: Student, edit tx: Tx, id: Int) {

@@ -27,6 +27,8 @@ pub data Booking {
   absence_id: Int,
   class: Class,
   status: BookingStatus,
+  // Whether the waiting list made it.
+  from_wait: Bool = false,
   // Whether the last review found it handed back after its class had started.
   has_hand_back: Bool = false,
   // The day on which that happened, unless it was before such days were recorded.
