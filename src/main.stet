@@ -40,7 +40,10 @@ claim before bookings.save_booking(_, student, makeup, class) inside db.change {
 // Each change reviews bookings. The library calls `Tx.record` after a handler and before its
 // commit, so this covers any `router.change` that's added later.
 claim before db.Tx.record inside db.change {
-  review.whole_school returned _ or review.one_student returned _ or cannot_spoil_a_booking()
+  review.whole_school returned _
+    or review.one_student returned _
+    or review.moved_student returned _
+    or cannot_spoil_a_booking()
 }
 
 // A change to the timetable can spoil anyone's booking.
@@ -75,7 +78,11 @@ claim never uses access.bookings except [
   bookings.save_booking,
   bookings.delete_booking,
   review.hand_back_spoiled,
+  waiting_list.give_way,
 ]
+
+// Only a change of placement takes a seat from the list.
+claim never uses waiting_list.give_way except [students.set_placement, students.delete_placement]
 
 // Only these reach other families' children. One returns nothing, and the other is the teacher's.
 claim never uses access.students_with_waits except [waiting_list.serve, waiting_list.show_list]

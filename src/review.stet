@@ -19,6 +19,13 @@ pub fn one_student(edit tx: Tx, student: Student) {
   waiting_list.serve(edit tx)
 }
 
+// A group's own students come first, so a change of placement can also take seats from the list.
+pub fn moved_student(edit tx: Tx, teacher: Teacher, student: Student) {
+  hand_back_spoiled(edit tx, student)
+  waiting_list.give_way(edit tx, teacher)
+  waiting_list.serve(edit tx)
+}
+
 fn hand_back_spoiled(edit tx: Tx, student: Student) {
   (history, now) = (records.load(edit tx, student), Clock.now())
   earned = makeups.earned(history)

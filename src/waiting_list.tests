@@ -1,3 +1,4 @@
+import json
 import server/scenarios
 import ./scenes {
   Child, School, add_school_of_2030, add_student, class_on, column, cancel, go_to, id_of, in_2030,
@@ -209,14 +210,14 @@ test "each other change that leaves a class that fits books it" {
         _ = id_of(kavya.report_absence(class))
         _ = anu.child.pay(1)
       }
-      :class_seats => _ = teacher().put("/classes/{class}/seats", `{"seats":3}`)
+      :class_seats => set_seats("/classes/{class}", 3)
       :new_class => {
         _ = teacher().put("/groups/{school.friday}/seats", `{"seats":3,"from":"2030-06-01"}`)
         _ = scenes.add_term(school.friday, ["fri"], day, day, "10:00", "11:00")
       }
       :reinstated => {
         cancel(class)
-        _ = teacher().put("/classes/{class}/seats", `{"seats":3}`)
+        set_seats("/classes/{class}", 3)
         _ = scenes.reinstate(class)
       }
       :exams => _ = kavya.take_break(day, day)
@@ -224,5 +225,87 @@ test "each other change that leaves a class that fits books it" {
     }
 
     expect anu.bookings() == ["03-08 booked"]
+  })
+}
+
+// ## A group's own students come first
+
+fn set_seats(path: Str, seats: Int) {
+  expect teacher().put("{path}/seats", json.object().put("seats", seats).finish()).status() == 204
+}
+
+test "a seat that was added for a new student is handed back to her" {
+  with_waits(term => {
+    Term { school, meera, anu, priya, .. } = term
+    set_seats("/groups/{school.friday}", 3)
+    expect anu.bookings() + meera.bookings() == ["03-08 booked", "03-15 booked"]
+
+    expect priya.place(in_2030(3, 8), school.friday).status() == 204
+    expect anu.bookings() + meera.bookings() == ["03-08 unsuitable", "03-15 unsuitable"]
+    expect (anu.shown("expires_on"), meera.shown("expires_on")) == ("2030-04-04", "2030-04-11")
+    expect waiting_names() == ["Anu", "Meera"]
+  })
+}
+
+// Priya joins the Friday group for March 15 alone.
+fn Term.place_priya(self) -> Int {
+  expect @priya.place(in_2030(3, 16), none).status() == 204
+  @priya.place(in_2030(3, 15), @school.friday).status()
+}
+
+test "the last booking that the list made gives way, and no more than are needed" {
+  keeps_wait = each(true, false)
+  with_waits(term => {
+    Term { meera, anu, .. } = term
+    set_seats("/classes/{term.friday(3, 15)}", 4)
+    expect anu.bookings() + meera.bookings() == ["03-15 booked", "03-15 booked"]
+    if not keeps_wait {
+      expect meera.child.stop_waiting(meera.makeup).status() == 204
+    }
+
+    expect term.place_priya() == 204
+    expect anu.bookings() + meera.bookings() == ["03-15 booked", "03-15 unsuitable"]
+  })
+}
+
+test "bookings that were made by hand never give way" {
+  with_waits(term => {
+    (waiters, class) = ([term.anu, term.meera], term.friday(3, 15))
+    for waiter in waiters {
+      expect waiter.child.stop_waiting(waiter.makeup).status() == 204
+    }
+
+    set_seats("/classes/{class}", 4)
+    for waiter in waiters { _ = id_of(waiter.child.book(waiter.makeup, class)) }
+    expect term.place_priya() == 409
+    expect column(term.meera.child.get("bookings"), "from_wait") == ["false"]
+  })
+}
+
+test "a booking that gives way to a deleted placement is booked in the next class that fits" {
+  with_waits(term => {
+    Term { school, meera, anu, kavya, divya, .. } = term
+    expect meera.child.stop_waiting(meera.makeup).status() == 204
+    _ = (kavya.place(in_2030(3, 9), school.friday), kavya.place(in_2030(3, 8), none))
+    _ = id_of(divya.report_absence(term.friday(3, 22)))
+    expect teacher().delete(kavya.path("placements/2030-03-08")).status() == 204
+    expect anu.bookings() == ["03-08 unsuitable", "03-22 booked"]
+  })
+}
+
+test "nothing gives way if a class would still be overfull, or to any other change" {
+  with_waits(term => {
+    Term { school, anu, priya, .. } = term
+    class = term.friday(3, 8)
+    set_seats("/classes/{class}", 3)
+    expect priya.place(in_2030(3, 8), school.friday).status() == 409
+    expect teacher().put("/classes/{class}/seats", `{"seats":2}`).status() == 409
+    expect anu.bookings() == ["03-08 booked"]
+
+    // Nor does a booking whose class has started.
+    expect priya.place(in_2030(3, 9), none).status() == 204
+    go_to(in_2030(3, 8), 17)
+    expect priya.place(in_2030(3, 8), school.friday).status() == 409
+    expect anu.bookings() == ["03-08 used"]
   })
 }
