@@ -2,7 +2,8 @@
 import json
 import server/scenarios { Reply, move_clock }
 import ./model {
-  Class, Dancer, DaysOff, Group, Level, Missed, Model, Payment, Place, Slot, Visit, day_minutes,
+  Class, Dancer, DaysOff, Group, Level, Missed, Model, Payment, Place, Slot, Visit, Wait,
+  day_minutes, unknown_ids,
 }
 import ./rules/samples { march }
 import ./scenes {
@@ -47,6 +48,8 @@ type Step =
   | book(Who, Few, ClassNumber)
   | book_offer(Who, Few, Few)
   | withdraw_booking(Who, Few, Sender)
+  | ask_to_wait(Who, Few, Group, Group?, Few)
+  | stop_waiting(Who, Few)
   | set_terms(Few, Day)
   | set_class_seats(ClassNumber, FewSeats)
   | set_group_seats(Group, Day?, FewSeats)
@@ -103,6 +106,17 @@ const long_past_steps: List<Step> = [
   :wait(7, :morning),
 ]
 
+// The list books Meera on day 19 and Kavya on day 26. Each has another makeup that's still waiting
+// for a Friday.
+const waiting_steps: List<Step> = [
+  :miss_own(0, 3),
+  :miss_own(1, 2),
+  :ask_to_wait(0, 1, :friday, none, 1),
+  :ask_to_wait(1, 1, :friday, :tuesday, 0),
+  :ask_to_wait(1, 0, :friday, none, 2),
+  :ask_to_wait(0, 2, :friday, :workshop, 1),
+]
+
 test "the server agrees with a plain model" (steps: Steps) {
   set_time_limit(10m)
   play(opening_steps, bookings: 1, steps)
@@ -116,6 +130,11 @@ test "it agrees with the plain model when bookings are easily spoiled" (steps: S
 test "it agrees with the plain model when visits are long past" (steps: Steps) {
   set_time_limit(10m)
   play(opening_steps + long_past_steps, bookings: 0, steps)
+}
+
+test "it agrees with the plain model when makeups are waiting" (steps: Steps) {
+  set_time_limit(10m)
+  play(opening_steps + waiting_steps, bookings: 3, steps)
 }
 
 // `bookings` is how many the opening should leave to come.
@@ -137,6 +156,7 @@ fn play(opening: [Step], bookings: Int, steps: [Step]) {
     for step in steps {
       stage.take_step(edit model, step)
       for who, child in stage.children { compare_summary(child, model, model.dancers[who]) }
+      stage.compare_waits(model)
     }
 
     for who, child in stage.children { compare_records(child, model, model.dancers[who]) }
@@ -181,13 +201,14 @@ fn Stage.take_step(self, edit model: Model, step: Step) {
   var next = copy model
   reply = @send(edit next, step) else {
     model = next
-    return
+    return @serve(edit model)
   }
 
   if next.day_of_overlap() is some(day) { return scenes.expect_overlap(reply, "{march(day)}") }
 
   next.date_hand_backs(model)
   next.hand_back_spoiled_visits()
+  if step is :move(_, _, _, _) | :remove_move(_, _) { next.give_way() }
   if next.breaks_a_rule() {
     expect reply.status() == 409
     return
@@ -195,6 +216,25 @@ fn Stage.take_step(self, edit model: Model, step: Step) {
 
   expect reply.status() is 201 | 204
   model = next
+  @serve(edit model)
+}
+
+// The model does this after every step, even one for which the server has no need to.
+fn Stage.serve(self, edit model: Model) {
+  model.end_used_waits()
+  model.serve()
+  for who, child in @children {
+    visits = model.dancers[who].visits()
+    if visits.all(visit => visit.id < unknown_ids) { continue }
+    listed = child.get("bookings")
+    expect column(listed, "class.id") == visits.map(visit => "{visit.class.id}")
+    for edit missed in model.dancers[who].absences {
+      for edit visit in missed.visits {
+        at = visits.find_where(each => each.id == visit.id) else panic("it's one of hers")
+        visit.id = listed.int_at("items.{at}.id")
+      }
+    }
+  }
 }
 
 // Returns the position that `choice` picks in a list of that size.
@@ -301,6 +341,17 @@ fn Stage.send(self, edit model: Model, step: Step) -> Reply? {
       )
     }
     :withdraw_booking(who, which, sender) => @withdraw_booking(edit model, who, which, sender)
+    :ask_to_wait(who, which, group, other, notice_days) => {
+      absence = try pick(which, model.dancers[who].absences.size)
+      @ask_to_wait(edit model, who, absence, [group, other else group], 24 * notice_days)
+    }
+    :stop_waiting(who, which) => {
+      at = try pick(which, model.dancers[who].absences.size)
+      edit missed = model.dancers[who].absences[at]
+      reply = @children[who].stop_waiting(missed.id)
+      if missed.wait.take() is none { return refused(reply, 404) }
+      reply
+    }
     :set_terms(notice_days, makeup_days) => {
       model.notice_hours = 24 * notice_days
       model.makeup_days = makeup_days
@@ -369,6 +420,25 @@ fn Stage.book(self, edit model: Model, who: Who, absence: Int, class: Class) -> 
   reply
 }
 
+fn Stage.ask_to_wait(
+  self,
+  edit model: Model,
+  who: Who,
+  absence: Int,
+  groups: List<Group>,
+  notice_hours: Int,
+) -> Reply? {
+  dancer = copy model.dancers[who]
+  missed = dancer.absences[absence]
+  reply = @children[who].wait_for(missed.id, groups.map(group => @group_id(group)), notice_hours)
+  if not model.has_earned(dancer, missed) { return refused(reply, 404) }
+  if model.makeup_status(dancer, missed) != "available" { return refused(reply) }
+
+  turn = missed.wait?.turn else model.take_turn()
+  model.dancers[who].absences[absence].wait = Wait { groups, notice_hours, turn }
+  reply
+}
+
 fn Stage.delete(self, sender: Sender, who: Who, rest: Str) -> Reply {
   child = @children[who]
   match sender {
@@ -406,6 +476,7 @@ fn Stage.withdraw_booking(self, edit model: Model, who: Who, which: Few, sender:
   if model.visit_status(model.dancers[who], visit) != "booked" { return refused(reply) }
 
   for edit missed in model.dancers[who].absences {
+    if missed.visits.has(visit) { missed.wait = none }
     missed.visits.retain(each => each.id != visit.id)
   }
 
@@ -433,19 +504,29 @@ fn compare_summary(child: Child, model: Model, dancer: Dancer) {
   shown = child.get("makeups")
   expect column(shown, "id") == earned.map(missed => "{missed.id}")
   for at, missed in earned {
-    last = model.expires_on(dancer, missed)
-    status: Text = match model.spent_on(dancer, missed).first() {
-      some(visit) => model.visit_status(dancer, visit)
-      none => if last < model.today() { "expired" } else { "available" }
-    }
-
-    expect shown.text_at("items.{at}.expires_on") == "{march(last)}"
-    expect shown.text_at("items.{at}.status") == status
+    expect shown.text_at("items.{at}.expires_on") == "{march(model.expires_on(dancer, missed))}"
+    expect shown.text_at("items.{at}.status") == model.makeup_status(dancer, missed)
 
     (offered, offers) = (child.get("makeups/{missed.id}/offers"), model.offers(dancer, missed))
     expect column(offered, "id") == offers.map(class => "{class.id}")
     expect column(offered, "free_seats") == offers.map(class => "{model.free_seats(class)}")
   }
+}
+
+fn Stage.as_json(self, wait: Wait) -> Text {
+  ids = Set.of(wait.groups.map(group => @group_id(group))).keys().sorted()
+  json.object().put("group_ids", ids).put("notice_hours", wait.notice_hours).finish()
+}
+
+fn Stage.compare_waits(self, model: Model) {
+  for who, dancer in model.dancers {
+    earned = absences_in_order(dancer).filter(missed => model.has_earned(dancer, missed))
+    expect column(@children[who].get("makeups"), "wait")
+      == earned.map(missed => missed.wait.map(wait => @as_json(wait)) else "null")
+  }
+
+  expect column(teacher().get("/waiting-list"), "makeup_id")
+    == model.waiting().map(each => "{model.dancers[each.who].absences[each.absence].id}")
 }
 
 fn compare_records(child: Child, model: Model, dancer: Dancer) {
@@ -465,8 +546,9 @@ fn compare_records(child: Child, model: Model, dancer: Dancer) {
 
   expect column(child.get("absences"), "outcome")
     == absences_in_order(dancer).map(missed => model.outcome(dancer, missed))
-  expect column(child.get("bookings"), "status")
-    == dancer.visits().map(visit => model.visit_status(dancer, visit))
+  (bookings, visits) = (child.get("bookings"), dancer.visits())
+  expect column(bookings, "status") == visits.map(visit => model.visit_status(dancer, visit))
+  expect column(bookings, "from_wait") == visits.map(visit => "{visit.listed_as is not none}")
 }
 
 fn Stage.compare_roster(self, model: Model, class: Class) {

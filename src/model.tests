@@ -30,7 +30,16 @@ pub data DaysOff { id: Int, first: Int, last: Int, is_agreed: Bool = true }
 
 // `handed_back` is the status that it was given, if a change spoiled it before its class.
 // `came_back_on` is the day on which it last stopped being used, unless it's used again.
-pub data Visit { id: Int, class: Class, handed_back: Text? = none, came_back_on: Int? = none }
+// `listed_as` is its turn, if the waiting list made it.
+pub data Visit {
+  id: Int,
+  class: Class,
+  handed_back: Text? = none,
+  came_back_on: Int? = none,
+  listed_as: Int? = none,
+}
+
+pub data Wait { groups: List<Group>, notice_hours: Int, turn: Int }
 
 pub data Missed {
   id: Int,
@@ -39,6 +48,7 @@ pub data Missed {
   makeup_days: Int,
   is_excused: Bool = false,
   visits: List<Visit> = [],
+  wait: Wait? = none,
 }
 
 pub data Dancer {
@@ -60,6 +70,8 @@ pub data Model {
   group_seats: Map<Group, Int> =
     Map.of_pairs([(:tuesday, 10), (:friday, 1), (:senior_saturday, 10), (:workshop, 1)]),
   class_seats: Map<Int, Int> = Map(),
+  // Each new wait, and each booking by the list, takes a turn.
+  turns: Int = 0,
 }
 
 pub fn Model.today(self) -> Int { @now / day_minutes }
@@ -185,6 +197,13 @@ pub fn Model.spent_on(self, dancer: Dancer, missed: Missed) -> List<Visit> {
   missed.visits.filter(visit => @visit_status(dancer, visit) is "used" | "booked")
 }
 
+pub fn Model.makeup_status(self, dancer: Dancer, missed: Missed) -> Text {
+  match @spent_on(dancer, missed).first() {
+    some(visit) => @visit_status(dancer, visit)
+    none => if @expires_on(dancer, missed) < @today() { "expired" } else { "available" }
+  }
+}
+
 fn Model.suits(self, dancer: Dancer, missed: Missed, class: Class) -> Bool {
   other_visits = dancer.absences
     .filter(other => other.id != missed.id)
@@ -237,6 +256,79 @@ pub fn Model.hand_back_spoiled_visits(edit self) {
         if visit.handed_back is not none or before.has_started(visit.class) { continue }
         if not is_used and before.suits(dancer, missed, visit.class) { continue }
         visit.handed_back = if before.is_off(visit.class) { "class_canceled" } else { "unsuitable" }
+      }
+    }
+  }
+}
+
+// ## The waiting list
+
+pub fn Model.take_turn(edit self) -> Int {
+  @turns += 1
+  @turns
+}
+
+pub fn Model.end_used_waits(edit self) {
+  used = @used_visits()
+  for edit dancer in @dancers {
+    for edit missed in dancer.absences {
+      if missed.visits.any(visit => used.has(visit.id)) { missed.wait = none }
+    }
+  }
+}
+
+pub data Waiting { who: Int, absence: Int, expires_on: Int, wait: Wait }
+
+pub fn Model.waiting(self) -> List<Waiting> {
+  var found = List<Waiting>()
+  for who, dancer in @dancers {
+    for absence, missed in dancer.absences {
+      wait = missed.wait else continue
+      if @has_earned(dancer, missed) and @makeup_status(dancer, missed) == "available" {
+        found.push(Waiting { who, absence, expires_on: @expires_on(dancer, missed), wait })
+      }
+    }
+  }
+
+  found.sorted_by(each => (each.expires_on, each.wait.turn))
+}
+
+fn Model.first_fit(self, waiting: Waiting) -> Class? {
+  dancer = @dancers[waiting.who]
+  @offers(dancer, dancer.absences[waiting.absence]).first_where(class => {
+    waiting.wait.groups.has(class.group) and class.start() - @now >= waiting.wait.notice_hours * 60
+  })
+}
+
+// Until the server has said what a booking's id is, it's more than this.
+pub const unknown_ids = 1_000_000
+
+// Starts again from the top after each booking, until nothing fits anyone.
+pub fn Model.serve(edit self) {
+  loop {
+    next = @waiting().first_where(each => @first_fit(each) is not none) else return
+    class = @first_fit(next) else panic("it was just found")
+    turn = @take_turn()
+    visit = Visit { id: unknown_ids + turn, class, listed_as: turn }
+    @dancers[next.who].absences[next.absence].visits.push(visit)
+  }
+}
+
+pub fn Model.give_way(edit self) {
+  loop {
+    last = @dancers
+      .flat_map(dancer => dancer.visits())
+      .filter(visit => {
+        visit.handed_back is none and not @has_started(visit.class) and @free_seats(visit.class) < 0
+      })
+      .filter_map(visit => visit.listed_as)
+      .max()
+      else return
+    for edit dancer in @dancers {
+      for edit missed in dancer.absences {
+        for edit visit in missed.visits {
+          if visit.listed_as == last { visit.handed_back = "unsuitable" }
+        }
       }
     }
   }
