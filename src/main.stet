@@ -115,7 +115,9 @@ pub fn main() {
     fail config.invalid("TEACHER_TOKEN", "it's under 16 bytes, so it could be guessed")
   }
 
-  http_config = http.Config { max_body: 65_536, staff_role: Int(Role.teacher) }
+  // Most changes serve the waiting list, which can't pause in their transaction. With hundreds of
+  // makeups to book at once, it needs more than the usual 250 ms.
+  http_config = http.Config { max_body: 65_536, staff_role: Int(Role.teacher), cpu: 3s }
 
   // Check the settings first, since a migration can't be undone.
   http_config.validate(host)

@@ -317,12 +317,14 @@ pub fn Model.serve(edit self) {
 pub fn Model.give_way(edit self) {
   loop {
     last = @dancers
-      .flat_map(dancer => dancer.visits())
-      .filter(visit => {
-        visit.handed_back is none and not @has_started(visit.class) and @free_seats(visit.class) < 0
-      })
-      .filter_map(visit => visit.listed_as)
-      .max()
+        .flat_map(dancer => dancer.visits())
+        .filter(visit => {
+          visit.handed_back is none
+            and not @has_started(visit.class)
+            and @free_seats(visit.class) < 0
+        })
+        .filter_map(visit => visit.listed_as)
+        .max()
       else return
     for edit dancer in @dancers {
       for edit missed in dancer.absences {

@@ -47,6 +47,10 @@ def call(method, path, body=None):
     return reply
 
 
+def run_sql(statements):
+    subprocess.run(["psql", "-qX", os.environ["DATABASE_URL"], "-c", statements], check=True)
+
+
 def wait_until_up(port):
     for _ in range(300):
         try:
@@ -158,6 +162,14 @@ def check_largest_student():
     call("PUT", f"/classes/{offers[-1]['id']}/cancellation")
     assert call("GET", f"{path}/bookings")["items"][0]["status"] == "class_canceled"
 
+    # All of her makeups wait for a new group, so its first term books them in one change.
+    new = call("POST", "/groups", {"name": "A group", "level_id": level, "seats": 1})["id"]
+    run_sql(f"""
+        insert into wait (student_id, absence_id, group_ids, notice_hours)
+        select student_id, id, array[{new}], 24 from absence where student_id = {path.split("/")[2]}""")
+    call("POST", f"/groups/{new}/classes", term | {"starts": "19:00", "ends": "19:45"})
+    assert {makeup["status"] for makeup in call("GET", f"{path}/makeups")["items"]} == {"booked"}
+
 
 def check_late_hand_backs():
     """For 900 days, each of ten students missed her own class and made it up that evening."""
@@ -166,7 +178,7 @@ def check_late_hand_backs():
     paths = [enroll(own)[0] for _ in range(GROUP_SIZE)]
 
     # No route can book a class that has started.
-    subprocess.run(["psql", "-qX", os.environ["DATABASE_URL"], "-c", f"""
+    run_sql(f"""
         insert into absence (student_id, class_id, reported_at, notice_hours, makeup_days)
         select student_id, class.id, '2000-01-01', 24, 30 from placement join class using (group_id)
         where group_id = {own} and day < '{TODAY}';
@@ -174,7 +186,7 @@ def check_late_hand_backs():
         select student_id, absence.id, visited.id, 'booked'
         from absence join class missed on missed.id = class_id join class visited using (day)
         where missed.group_id = {own} and visited.group_id = {other} and day < '{TODAY}';
-        analyze absence, booking"""], check=True)
+        analyze absence, booking""")
 
     def statuses(path):
         return [makeup["status"] for makeup in call("GET", f"{path}/makeups")["items"]]
@@ -193,6 +205,53 @@ def check_late_hand_backs():
         assert statuses(path) == ["used"] * used + ["available"]
 
 
+def check_waiting_list():
+    """150 students fill 15 groups, and 100 of them wait for all 15, with makeups that last a year."""
+    level = call("POST", "/levels", {"name": "Jatiswaram"})["id"]
+    groups = [add_group(level, GROUP_SIZE, [WEEK[n % 7], WEEK[(n + 3) % 7]], 6 + n) for n in range(15)]
+    paths = [enroll(group)[0] for _ in range(GROUP_SIZE) for group in groups]
+    waiters, others = paths[:100], paths[100:]
+
+    # The absence that `enroll` reports would free a seat, so each gets a past one in its place.
+    makeups = {}
+    for at, path in enumerate(paths):
+        call("DELETE", f"{path}/absences/{call('GET', f'{path}/absences')['items'][0]['id']}")
+        missed = classes_from(groups[at % 15], -30)[0]["id"]
+        makeups[path] = call("POST", f"{path}/absences", {"class_id": missed})["id"]
+        call("PUT", f"{path}/absences/{makeups[path]}/excuse", {"is_excused": True})
+    for path in waiters:
+        call("PUT", f"{path}/makeups/{makeups[path]}/wait", {"group_ids": groups})
+
+    def waiting():
+        return [f"/students/{item['student_id']}" for item in call("GET", "/waiting-list")["items"]]
+
+    line = waiting()
+    assert sorted(line) == sorted(waiters)
+
+    def report(at):
+        missed = classes_from(groups[(100 + at) % 15], 7 + 7 * (at // 15))[0]["id"]
+        began = time.monotonic()
+        status, reply = send("POST", f"{others[at]}/absences", {"class_id": missed}, PORTS[at % 2])
+        assert status == 201, reply
+        return time.monotonic() - began
+
+    seconds = sorted(report(at) for at in range(5))[2]
+    print(f"{seconds * 1000:6.0f} ms for an absence, with 100 makeups waiting")
+    assert seconds < 1
+
+    # Twenty more families report at once, through both copies, and each seat goes to someone.
+    with ThreadPoolExecutor(20) as pool:
+        list(pool.map(report, range(5, 25)))
+    assert len(waiting()) == 75 and set(waiting()) >= set(line[40:])
+
+    # A seat that's added for a new student goes to the list first, and then to her.
+    call("PUT", f"/groups/{groups[0]}/seats", {"seats": GROUP_SIZE + 1})
+    assert len(waiting()) < 30
+    path = f"/students/{call('POST', '/students', {'family_id': 1, 'name': 'A student'})['id']}"
+    call("PUT", f"{path}/placements/{day(1)}", {"group_id": groups[0]})
+    assert len(waiting()) == 75
+
+
 servers = []
 try:
     for port in PORTS:
@@ -202,6 +261,7 @@ try:
     check_school()
     check_largest_student()
     check_late_hand_backs()
+    check_waiting_list()
 finally:
     for server in servers:
         server.terminate()
