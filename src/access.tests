@@ -20,16 +20,16 @@ fn set_up_family(name: Str) -> Customer {
   mistake = id_of(child.report_absence(class_on(own, 2)))
   expect child.parent.delete(child.path("absences/{mistake}")).status() == 204
   makeups = [9, 16, 23].map(day => id_of(child.report_absence(class_on(own, day))))
-  _ = id_of(child.book(makeups[1], class_on(other, 19)))
+  _ = id_of(child.book(makeups[0], class_on(other, 12)))
 
   // This leaves a makeup and a seat that suit each other, so that the request can work again.
   makeup = child.get("makeups").int_at("items.2.id")
   withdrawn = id_of(child.book(makeup, child.get("makeups/{makeup}/offers").int_at("items.0.id")))
   expect child.parent.delete(child.path("bookings/{withdrawn}")).status() == 204
-  _ = child.offered_days(makeups[0])
+  _ = child.offered_days(makeups[1])
 
   // No class of her own group can fit, so this books nothing.
-  first = child.get("makeups").int_at("items.0.id")
+  first = child.get("makeups").int_at("items.1.id")
   expect child.wait_for(first, [own], 48).status() == 204
   _ = teacher().put(child.path("absences/{makeups[2]}/excuse"), `{"is_excused":true}`)
   _ = teacher().put("/classes/{class_on(other, 26)}/seats", `{"seats":2}`)
@@ -116,7 +116,7 @@ const teacher_writes: [Str] = [
 // The test above looks for one family's text and ids in another's replies. This one would also
 // notice a number, a date or a refusal that gave something away. Ids are given out in order, so
 // both worlds add the same number of rows.
-test "nothing that a family is sent depends on another child's payments or requests" {
+test "nothing that a family is sent depends on another child's payments, requests or waits" {
   set_time_limit(10m)
   two_worlds.run(with_server, except: teacher_writes, worlds => {
     // The school is tiny, since each id in it is tried in each input of each route.
@@ -133,7 +133,8 @@ test "nothing that a family is sent depends on another child's payments or reque
       () => pay_and_ask_for_break(meera, lessons: 20, day: 30),
     )
 
-    // Meera has only earned her makeup in the second world.
+    // Meera has only earned her makeup in the second world, and so is only waiting there.
+    _ = meera.wait_for(makeups[0], [other])
     for child in [meera, kavya] {
       body = json.object().put("makeup_id", makeups[0]).put("class_id", class_on(other, 12))
       _ = kavya.parent.post(child.path("bookings"), body.finish())

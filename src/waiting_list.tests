@@ -1,4 +1,5 @@
 import json
+import tasks
 import server/scenarios
 import ./scenes {
   Child, School, add_school_of_2030, add_student, class_on, column, cancel, go_to, id_of, in_2030,
@@ -307,5 +308,56 @@ test "nothing gives way if a class would still be overfull, or to any other chan
     go_to(in_2030(3, 8), 17)
     expect priya.place(in_2030(3, 8), school.friday).status() == 409
     expect anu.bookings() == ["03-08 used"]
+  })
+}
+
+// ## Families at the same time
+
+test "a wait and an absence that arrive at once still find each other" {
+  with_waits(term => {
+    Term { meera, anu, kavya, .. } = term
+    for waiter in [meera, anu] {
+      expect waiter.child.stop_waiting(waiter.makeup).status() == 204
+    }
+
+    class = term.friday(3, 15)
+    statuses = simulate(
+      only: [],
+      () => tasks.all(() => term.ask(anu).status(), () => kavya.report_absence(class).status()),
+    )
+    expect statuses == (204, 201)
+    expect anu.bookings() == ["03-15 booked"]
+  })
+}
+
+test "two seats that are freed at once go to the two who are waiting, and not to a third" {
+  with_waits(term => {
+    Term { school, meera, anu, kavya, divya, .. } = term
+    uma = school.enroll("Uma", from: in_2030(3, 1))
+    makeup = school.miss(uma, in_2030(3, 12))
+    (early, late) = (term.friday(3, 15), term.friday(3, 22))
+    statuses = simulate(
+      only: [],
+      () => tasks.all(
+        () => kavya.report_absence(early).status(),
+        () => divya.report_absence(late).status(),
+        () => uma.book(makeup, early).status(),
+      ),
+    )
+    expect statuses == (201, 201, 409)
+    expect (anu.bookings().size, meera.bookings().size) == (1, 1)
+    expect (anu.bookings() + meera.bookings()).sorted() == ["03-15 booked", "03-22 booked"]
+  })
+}
+
+test "a family's replies are the same whoever is given its seat" {
+  is_anu_waiting = each(true, false)
+  with_waits(term => {
+    Term { anu, kavya, .. } = term
+    if not is_anu_waiting { expect anu.child.stop_waiting(anu.makeup).status() == 204 }
+    expect kavya.report_absence(term.friday(3, 15)).json_at("") == `{"id":3}`
+    expect waiting_names().has("Meera") == is_anu_waiting
+    expect kavya.parent.delete(kavya.path("absences/3")).text_at("error")
+      == "That would leave a class with more students than seats."
   })
 }
