@@ -9,7 +9,7 @@ import server/config
 import server/db { Db }
 import server/http
 import ./absences
-import ./access { Role }
+import ./access { Role, Student }
 import ./bookings
 import ./breaks
 import ./classes
@@ -20,19 +20,43 @@ import ./groups
 import ./payments
 import ./records
 import ./review
+import ./rules/makeups { Makeup }
 import ./rules/offers
+import ./rules/timetable
+import ./rules/waiting
 import ./seats
 import ./students
 import ./terms
 import ./waiting_list
 import ./waits
 
-// A booking is only saved for a makeup and a class that `offers.refusal` has accepted, on that
-// student's records as they were loaded in the same transaction.
-claim before bookings.save_booking(_, student, makeup, class) inside db.change {
+// A booking is only saved for a makeup and a class that the rules have accepted, on that student's
+// records as they were loaded in the same transaction.
+claim before bookings.save_booking(_, student, makeup, class, from_wait) inside db.change {
+  if from_wait {
+    was_allotted(student, makeup, class)
+  } else {
+    was_accepted(student, makeup, class)
+  }
+}
+
+spec fn was_accepted(student: Student, makeup: Makeup, class: timetable.Class) -> Bool {
   any records.load(_, loaded_for) returned loaded {
     loaded_for.id == student.id and any offers.refusal(history, asked, opening, _) returned reason {
       reason is none and history == loaded and asked == makeup and opening.class == class
+    }
+  }
+}
+
+// `waiting.allot` claims that each of its seats is one that `offers.refusal` would accept.
+spec fn was_allotted(student: Student, makeup: Makeup, class: timetable.Class) -> Bool {
+  any records.load_all(_, loaded_for) returned loaded {
+    any waiting.allot(histories, line, _, _) returned given {
+      histories == loaded and any seat in given {
+        loaded_for.get(seat.who)?.id == student.id
+          and line.get(seat.place)?.makeup == makeup
+          and seat.opening.class == class
+      }
     }
   }
 }
@@ -54,7 +78,7 @@ claim before db.Tx.record inside db.change {
 }
 
 // These routes need no review. Seats are left to the database's rule, an absence keeps its own
-// terms, and a payment only pays for more.
+// terms, a payment only pays for more, and the waiting list only makes bookings that suit.
 spec fn cannot_spoil_a_booking() -> Bool {
   families.create_family called
     or families.replace_token called
@@ -70,6 +94,23 @@ spec fn cannot_spoil_a_booking() -> Bool {
     or bookings.create_booking called
     or bookings.delete_booking called
     or waits.set_wait called
+    or waits.delete_wait called
+}
+
+// Each change serves the waiting list.
+claim before db.Tx.record inside db.change { waiting_list.serve returned _ or cannot_open_a_seat() }
+
+// These routes can't make a class fit a waiting makeup. A new group has no classes, and the last
+// three only take a seat or end a wait.
+spec fn cannot_open_a_seat() -> Bool {
+  families.create_family called
+    or families.replace_token called
+    or groups.create_level called
+    or groups.create_group called
+    or students.create_student called
+    or terms.set_terms called
+    or absences.withdraw_absence called
+    or bookings.create_booking called
     or waits.delete_wait called
 }
 

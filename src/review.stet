@@ -15,12 +15,17 @@ import ./waiting_list
 import ./waits
 
 pub fn one_student(edit tx: Tx, student: Student) {
+  claim before hand_back_spoiled { not waiting_list.serve called }
+
   hand_back_spoiled(edit tx, student)
   waiting_list.serve(edit tx)
 }
 
 // A group's own students come first, so a change of placement can also take seats from the list.
 pub fn moved_student(edit tx: Tx, teacher: Teacher, student: Student) {
+  claim before hand_back_spoiled { not waiting_list.serve called }
+  claim before waiting_list.give_way { not waiting_list.serve called }
+
   hand_back_spoiled(edit tx, student)
   waiting_list.give_way(edit tx, teacher)
   waiting_list.serve(edit tx)
@@ -76,6 +81,8 @@ fn record_hand_backs(edit tx: Tx, student: Student, history: History, now: Momen
 // `changed` has the days of any classes that the change called off or put back on. Past visits on
 // other days aren't affected, so their students don't have to be loaded.
 pub fn whole_school(edit tx: Tx, teacher: Teacher, changed: Span?) {
+  claim before hand_back_spoiled { not waiting_list.serve called }
+
   ids = tx.all<Int>("""
     select distinct student_id
     from {access.all_bookings(teacher)} join {access.classes()} on class.id = booking.class_id

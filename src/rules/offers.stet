@@ -44,13 +44,13 @@ spec fn stands(history: History, booking: Booking) -> Bool {
 }
 
 // Whether the makeup has been used, or is booked in a class that's still to come.
-spec fn is_spent(history: History, makeup: Makeup) -> Bool {
+pub spec fn is_spent(history: History, makeup: Makeup) -> Bool {
   any booking in history.bookings {
     booking.absence_id == makeup.absence.id and stands(history, booking)
   }
 }
 
-spec fn are_apart(a: Class, b: Class) -> Bool {
+pub spec fn are_apart(a: Class, b: Class) -> Bool {
   a.day != b.day or a.ends <= b.starts or b.ends <= a.starts
 }
 
