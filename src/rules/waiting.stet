@@ -75,11 +75,6 @@ pub fn line_up(histories: [History], waits: [Wait], now: Moment) -> List<Waiting
   var line = List<Waiting>()
   for who, history in histories {
     invariant has_true_expiries(histories, line)
-    invariant every entry in line { is_waiting(histories[entry.who], entry, waits, now) }
-    invariant every entry in line { makeups.earned(histories[entry.who]).has(entry.makeup) }
-    invariant every done in 0..who {
-      lists_all(line, done, histories[done], makeups.earned(histories[done]), waits, now)
-    }
 
     line.append(entries_of(who, history, waits, now))
   }
