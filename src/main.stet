@@ -20,6 +20,7 @@ import ./groups
 import ./payments
 import ./records
 import ./review
+import ./rules/history { History }
 import ./rules/makeups { Makeup }
 import ./rules/offers
 import ./rules/timetable
@@ -52,13 +53,17 @@ spec fn was_accepted(student: Student, makeup: Makeup, class: timetable.Class) -
 spec fn was_allotted(student: Student, makeup: Makeup, class: timetable.Class) -> Bool {
   any records.load_all(_, loaded_for) returned loaded {
     any waiting.allot(histories, line, _, _) returned given {
-      histories == loaded and any seat in given {
+      histories == loaded and was_lined_up(histories, line) and any seat in given {
         loaded_for.get(seat.who)?.id == student.id
           and line.get(seat.place)?.makeup == makeup
           and seat.opening.class == class
       }
     }
   }
+}
+
+spec fn was_lined_up(histories: [History], line: [waiting.Waiting]) -> Bool {
+  any waiting.line_up(shown, _, _) returned in_order { shown == histories and in_order == line }
 }
 
 // Each change reviews bookings. The library calls `Tx.record` after a handler and before its

@@ -19,6 +19,8 @@ import ./rules/waiting { Choices, Wait, Waiting }
 pub fn add_routes(edit router: http.Router<Text>) { router.query("GET /waiting-list", show_list) }
 
 fn line_up(edit tx: Tx, students: [Student], histories: [History], now: Moment) -> List<Waiting> {
+  claim if succeeds { waiting.has_true_expiries(histories, result) }
+
   waits = tx.all<Wait>("select * from {access.records_of(students).waits}")
   waiting.line_up(histories, waits, now)
 }

@@ -16,7 +16,7 @@ pub data Wait is Row { id: Int, absence_id: Int, choices: Choices }
 // `who` is a position in the list of histories.
 pub data Waiting { who: Size, makeup: Makeup, wait: Wait }
 
-spec fn has_true_expiries(histories: [History], line: [Waiting]) -> Bool {
+pub spec fn has_true_expiries(histories: [History], line: [Waiting]) -> Bool {
   every entry in line {
     entry.who < histories.size and has_true_expiry(histories[entry.who], entry.makeup)
   }
