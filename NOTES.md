@@ -1,5 +1,8 @@
 # Notes
 
+## Open questions
+- Should the teacher be able to delete a mistaken class that only the waiting list has booked? The list may book a class as soon as it's added, and it then can't be deleted. For now she can cancel it, which keeps the wait and extends the makeup by a week, or withdraw the booking first, which ends the wait.
+
 ## Rules that must always hold
 1. A class that the teacher cancels never uses up a lesson that I paid for. Nor does a holiday, a tour or an agreed break.
 2. I get exactly the lessons that I paid for, and my renewal date is the day of the first class that they don't cover. No class costs both a lesson and a makeup.
