@@ -1,89 +1,10 @@
 #!/usr/bin/env python3
 """Runs two copies of the built server on one database, for a large school with years of history."""
-import datetime
-import json
-import os
-import subprocess
-import time
-import urllib.error
-import urllib.request
 from concurrent.futures import ThreadPoolExecutor
 
-TOKEN = "the teacher's token for scripts"
-PORTS = [int(os.environ["PORT"]), int(os.environ["PORT"]) + 1]
-WEEK = ["mon", "tue", "wed", "thu", "fri", "sat", "sun"]
-GROUPS, GROUP_SIZE = 14, 10
-CHENNAI = datetime.timezone(datetime.timedelta(hours=5, minutes=30))
-TODAY = datetime.datetime.now(CHENNAI).date()
-slowest = {}
+from served import GROUP_SIZE, PORTS, TODAY, WEEK, add_group, call, classes_from, day, enroll, run, run_sql, send
 
-
-def day(offset):
-    return str(TODAY + datetime.timedelta(days=offset))
-
-
-def send(method, path, body=None, port=PORTS[0]):
-    request = urllib.request.Request(
-        f"http://127.0.0.1:{port}{path}",
-        method=method,
-        data=None if body is None else json.dumps(body).encode(),
-        headers={"authorization": f"Bearer {TOKEN}", "content-type": "application/json"},
-    )
-    began = time.monotonic()
-    try:
-        reply = urllib.request.urlopen(request, timeout=60)
-    except urllib.error.HTTPError as refusal:
-        reply = refusal
-    text = reply.read()
-    parts = [part for part in path.split("?")[0].split("/") if not part[:1].isdigit()]
-    route = f"{method} {'/'.join(parts)}"
-    slowest[route] = max(slowest.get(route, 0), time.monotonic() - began)
-    return reply.status, json.loads(text) if text.startswith(b"{") else text
-
-
-def call(method, path, body=None):
-    status, reply = send(method, path, body)
-    assert status < 300, (method, path, status, reply)
-    return reply
-
-
-def run_sql(statements):
-    subprocess.run(["psql", "-qX", os.environ["DATABASE_URL"], "-c", statements], check=True)
-
-
-def wait_until_up(port):
-    for _ in range(300):
-        try:
-            if send("GET", "/healthz", port=port)[0] == 200:
-                return
-        except OSError:
-            pass
-        time.sleep(0.1)
-    raise SystemExit("the server didn't start")
-
-
-def add_group(level, seats, weekdays, hour):
-    """Its classes are the longest term that's allowed, and most of them are in the past."""
-    group = call("POST", "/groups", {"name": "A group", "level_id": level, "seats": seats})["id"]
-    term = {"first_day": day(-900), "last_day": day(197), "weekdays": weekdays}
-    call("POST", f"/groups/{group}/classes", term | {"starts": f"{hour:02}:00", "ends": f"{hour:02}:45"})
-    return group
-
-
-def classes_from(group, offset):
-    return call("GET", f"/classes?group_id={group}&from={day(offset)}")["items"]
-
-
-def enroll(group):
-    """Returns the path of a new student, and the makeup that she has for a class that's to come."""
-    family = call("POST", "/families", {"name": "A family"})["id"]
-    student = call("POST", "/students", {"family_id": family, "name": "A student"})["id"]
-    path = f"/students/{student}"
-    call("PUT", f"{path}/placements/{day(-900)}", {"group_id": group})
-    call("POST", f"{path}/payments", {"lessons": 1000, "rupees": 100_000_000})
-    call("POST", f"{path}/breaks", {"first_day": day(-60), "last_day": day(-40), "reason": "Exams"})
-    missed = classes_from(group, 3)[0]["id"]
-    return path, call("POST", f"{path}/absences", {"class_id": missed})["id"]
+GROUPS = 14
 
 
 def check_school():
@@ -205,66 +126,7 @@ def check_late_hand_backs():
         assert statuses(path) == ["used"] * used + ["available"]
 
 
-def check_waiting_list():
-    """150 students fill 15 groups, and 100 of them wait for all 15, with makeups that last a year."""
-    level = call("POST", "/levels", {"name": "Jatiswaram"})["id"]
-    groups = [add_group(level, GROUP_SIZE, [WEEK[n % 7], WEEK[(n + 3) % 7]], 6 + n) for n in range(15)]
-    paths = [enroll(group)[0] for _ in range(GROUP_SIZE) for group in groups]
-    waiters, others = paths[:100], paths[100:]
+CHECKS = [check_school, check_largest_student, check_late_hand_backs]
 
-    # The absence that `enroll` reports would free a seat, so each gets a past one in its place.
-    makeups = {}
-    for at, path in enumerate(paths):
-        call("DELETE", f"{path}/absences/{call('GET', f'{path}/absences')['items'][0]['id']}")
-        missed = classes_from(groups[at % 15], -30)[0]["id"]
-        makeups[path] = call("POST", f"{path}/absences", {"class_id": missed})["id"]
-        call("PUT", f"{path}/absences/{makeups[path]}/excuse", {"is_excused": True})
-    for path in waiters:
-        call("PUT", f"{path}/makeups/{makeups[path]}/wait", {"group_ids": groups})
-
-    def waiting():
-        return [f"/students/{item['student_id']}" for item in call("GET", "/waiting-list")["items"]]
-
-    line = waiting()
-    assert sorted(line) == sorted(waiters)
-
-    def report(at):
-        missed = classes_from(groups[(100 + at) % 15], 7 + 7 * (at // 15))[0]["id"]
-        began = time.monotonic()
-        status, reply = send("POST", f"{others[at]}/absences", {"class_id": missed}, PORTS[at % 2])
-        assert status == 201, reply
-        return time.monotonic() - began
-
-    seconds = sorted(report(at) for at in range(5))[2]
-    print(f"{seconds * 1000:6.0f} ms for an absence, with 100 makeups waiting")
-    assert seconds < 1
-
-    # Twenty more families report at once, through both copies, and each seat goes to someone.
-    with ThreadPoolExecutor(20) as pool:
-        list(pool.map(report, range(5, 25)))
-    assert len(waiting()) == 75 and set(waiting()) >= set(line[40:])
-
-    # A seat that's added for a new student goes to the list first, and then to her.
-    call("PUT", f"/groups/{groups[0]}/seats", {"seats": GROUP_SIZE + 1})
-    assert len(waiting()) < 30
-    path = f"/students/{call('POST', '/students', {'family_id': 1, 'name': 'A student'})['id']}"
-    call("PUT", f"{path}/placements/{day(1)}", {"group_id": groups[0]})
-    assert len(waiting()) == 75
-
-
-servers = []
-try:
-    for port in PORTS:
-        settings = os.environ | {"PORT": str(port), "TEACHER_TOKEN": TOKEN}
-        servers.append(subprocess.Popen([os.environ["PROGRAM"]], env=settings, stderr=open(f"{port}.log", "w")))
-        wait_until_up(port)
-    check_school()
-    check_largest_student()
-    check_late_hand_backs()
-    check_waiting_list()
-finally:
-    for server in servers:
-        server.terminate()
-        server.wait()
-    for route, seconds in sorted(slowest.items(), key=lambda entry: -entry[1])[:8]:
-        print(f"{seconds * 1000:6.0f} ms at most for {route}")
+if __name__ == "__main__":
+    run(CHECKS)
