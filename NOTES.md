@@ -1,7 +1,8 @@
 # Notes
 
 ## Open questions
-- Should the teacher be able to delete a mistaken class that only the waiting list has booked? The list may book a class as soon as it's added, and it then can't be deleted. For now she can cancel it, which keeps the wait and extends the makeup by a week, or withdraw the booking first, which ends the wait.
+- Should a visitor stay booked in a moved class that she couldn't have booked at its new time? The ticket says that visitors stay, but rules 2 and 4 rule that out if her makeup has expired by then, or she's at another level or in that group. For now she also gets her makeup back if the class is in her break, overlaps her own or is no longer after the one that she missed, as after any other change.
+- Should a term that's sent again skip the time that a class was moved from? For now it adds a new class there, as it does for a deleted one, and that's charged as well as the moved one.
 
 ## Rules that must always hold
 1. A class that the teacher cancels never uses up a lesson that I paid for. Nor does a holiday, a tour or an agreed break.
@@ -14,6 +15,8 @@
 8. No change gives a group two classes at overlapping times, unless one is canceled.
 9. No seat stays free while it fits my waiting makeup, and the list never gives it to one that's behind mine.
 10. The list only books a class that I could have booked myself, in a group that I chose, with the warning that I asked for.
+11. A moved class is still one class, and never costs me two lessons.
+12. A move never makes my absence late if I reported it in time.
 
 ## Other rules
 Lessons and payments
@@ -22,7 +25,7 @@ Lessons and payments
 - A block of lessons doesn't lapse by date. It lasts until its last lesson is used, so an interruption moves the renewal date later.
 - The renewal date is in the past if lessons are owed, and is null if the timetable ends before her lessons do.
 - A placement lasts until her next one. Its level is the group's, unless the teacher gives another. With no group she isn't charged, and with no level she's offered no makeups.
-- A group's level and a class's day and time never change. A class can't be deleted while an absence or a booking names it.
+- A group's level never changes. A class can't be deleted while an absence or a booking names it, even one that the waiting list made. The teacher can move or cancel it.
 
 Classes
 - A request that would add a class overlapping one of the same group gets 409 `overlap`, which names the earliest such day, and adds nothing. One class may start when another ends, and different groups may overlap.
@@ -30,15 +33,23 @@ Classes
 - A canceled class blocks nothing, but reinstating it gets the same 409 if it would overlap. A class in a closure still blocks.
 - Overlapping classes that are already saved stay, are both charged, and block no other change.
 
+Moving a class
+- A moved class keeps its id, group, level, seats, absences and visitors. It's charged as a class of its new day, and a makeup for missing it counts its days from there. A move pauses no makeup.
+- After 400 and 404, a move gets 409 `started` if the class has started or its new start isn't in the future, and then `class_off` if it's canceled or its new day is in a closure. Otherwise, sending the day and times that it has gets 204.
+- A move gets 409 `overlap` if the class would overlap another of its group, and 409 if it would have more students than seats on its new day. It can take the very day and start of a canceled class.
+- A class that's moved out of a closure is held. Bookings that the closure handed back stay handed back.
+- A move hands back, as `unsuitable`, any booking that it spoils, in that class or another. If a visitor's only trouble is that it now overlaps another of her makeups that's to come, she stays in the moved class and gets the other back.
+- A booking that the list made stays, even if the move leaves less warning than its wait asked for.
+
 Breaks and absences
 - A break only counts while it's agreed. One that the teacher enters is agreed at once, and she can change her answer later.
 - A family can withdraw an agreed break before its first day, and an absence before its class starts. The teacher can do either at any time. Nobody can withdraw an absence whose makeup is booked or has ever been used, even if it was handed back afterward, so the family keeps the makeup of a mistaken absence until it expires. Bookings that were handed back before their class are deleted with it.
-- An absence earns a makeup if it's reported 24 hours before the class, or the teacher excuses it. A makeup lasts 30 days. The teacher can change both numbers, and an absence keeps those that stood when it was reported.
+- An absence earns a makeup if it's reported 24 hours before the class, or the teacher excuses it. A makeup lasts 30 days. The teacher can change both numbers, and an absence keeps those that stood when it was reported. Its notice goes by the start that its class had then, so a move leaves it in time, or late, as it was.
 - An absence from an unpaid class earns its makeup once the class is paid for. If its class is later canceled, closed or put in a break, she gets the lesson back in place of the makeup.
 
 Makeups
 - A makeup's days are counted from the day after the missed class, and it can be used through its last day. A pause that begins after that doesn't revive it.
-- A canceled class of her own extends a makeup by its one day. If the class that a makeup was booked in is canceled or closed, that makeup is extended by the week that starts on its day, so that a weekly class comes round again.
+- A canceled class of her own extends a makeup by its one day. If the class that a makeup was booked in is canceled or closed, that makeup is extended by the week that starts on its day, so that a weekly class comes round again. That week stays where it is if the class is moved afterward.
 - It's for a class that starts after the missed one, and doesn't overlap her own class or another of her makeups.
 - It's used when its class starts, whether or not she comes. Until then the booking can be withdrawn.
 - If a change spoils a booking for a class that's to come, the makeup is handed back, and undoing the change doesn't book it again, unless it's waiting and that class fits.
