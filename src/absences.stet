@@ -46,15 +46,15 @@ data NewAbsence is Json { class_id: Int }
 
 fn report_absence(student: Student, edit tx: Tx, new: NewAbsence) -> Created<Added> {
   own = records.load(edit tx, student).lessons()
-  if not own.any(lesson => lesson.class.id == new.class_id and lesson.is_due()) {
-    fail error.conflict("The student isn't expected at that class.", code: "not_expected")
-  }
+  missed = own.first_where(lesson => lesson.class.id == new.class_id and lesson.is_due())
+    else fail error.conflict("The student isn't expected at that class.", code: "not_expected")
 
   given = terms.current(edit tx)
   added = tx.execute_one<Added>("""
     insert into {access.absences(student)}
-      (student_id, class_id, reported_at, notice_hours, makeup_days)
-    values ({student.id}, {new.class_id}, {Clock.now()}, {given.notice_hours}, {given.makeup_days})
+      (student_id, class_id, reported_at, reported_for, notice_hours, makeup_days)
+    values ({student.id}, {new.class_id}, {Clock.now()}, {missed.class.starts_at()},
+      {given.notice_hours}, {given.makeup_days})
     on conflict (student_id, class_id) do nothing returning id
     """)
     else fail error.conflict("That absence is already reported.", code: "already_reported")

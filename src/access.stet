@@ -178,7 +178,7 @@ pub type Absences {}
 
 Absences is tables.Shared {
   name = "absence"
-  fixed = ["student_id", "class_id", "reported_at", "notice_hours", "makeup_days"]
+  fixed = ["student_id", "class_id", "reported_at", "reported_for", "notice_hours", "makeup_days"]
 }
 
 pub fn absences(student: Student) -> sql.Writable<Absences, sql.Everyone> {

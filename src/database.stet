@@ -318,5 +318,15 @@ pub Migrations is db.Schema {
         """,
     ),
     db.step("add_from_wait", "alter table booking add from_wait boolean not null default false"),
+    // No class has been moved yet, so each still has the start that its absences were reported for.
+    db.step(
+      "add_reported_for",
+      """
+        alter table absence add reported_for timestamptz;
+        update absence set reported_for = (day + starts) at time zone 'Asia/Kolkata'
+        from class where class.id = absence.class_id
+        """,
+    ).block_rollback(),
+    db.step("require_reported_for", "alter table absence alter reported_for set not null"),
   ]
 }

@@ -39,8 +39,8 @@ pub fn load_all(edit tx: Tx, students: [Student]) -> List<History> {
   }
 
   absences = tx.all<Hers<Absence>>("""
-    select student_id, absence.id as absence_id, reported_at, notice_hours, makeup_days, is_excused,
-      class.*
+    select student_id, absence.id as absence_id, reported_at, reported_for, notice_hours,
+      makeup_days, is_excused, class.*
     from {of.absences} join {access.classes()} on class.id = absence.class_id
     order by day, starts, absence.id
     """)

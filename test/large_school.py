@@ -100,8 +100,9 @@ def check_late_hand_backs():
 
     # No route can book a class that has started.
     run_sql(f"""
-        insert into absence (student_id, class_id, reported_at, notice_hours, makeup_days)
-        select student_id, class.id, '2000-01-01', 24, 30 from placement join class using (group_id)
+        insert into absence (student_id, class_id, reported_at, reported_for, notice_hours, makeup_days)
+        select student_id, class.id, '2000-01-01', (day + starts) at time zone 'Asia/Kolkata', 24, 30
+        from placement join class using (group_id)
         where group_id = {own} and day < '{TODAY}';
         insert into booking (student_id, absence_id, class_id, status)
         select student_id, absence.id, visited.id, 'booked'

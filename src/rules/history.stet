@@ -13,7 +13,16 @@ import ./timetable { Class }
 pub type NoticeHours = Int where 0 <= it <= 30 * 24
 pub data Terms is Json, Row { notice_hours: NoticeHours, makeup_days: MakeupDays }
 
-pub data Absence { id: Int, class: Class, reported_at: Moment, terms: Terms, is_excused: Bool }
+pub data Absence {
+  id: Int,
+  class: Class,
+  reported_at: Moment,
+  // The start that the class had then. It may have been moved since.
+  reported_for: Moment,
+  terms: Terms,
+  is_excused: Bool,
+}
+
 pub Absence is Row { id as "absence_id" }
 
 // Only `booked` holds a seat and spends the makeup. The others say why it was handed back. What's

@@ -11,7 +11,7 @@ pub type Verdict = earned_makeup | not_charged | unpaid | reported_late
 pub Verdict is Json
 
 spec fn has_notice(absence: Absence) -> Bool {
-  notice = absence.class.starts_at().micros() - absence.reported_at.micros()
+  notice = absence.reported_for.micros() - absence.reported_at.micros()
   absence.is_excused or notice >= absence.terms.notice_hours * 3_600_000_000
 }
 
@@ -31,7 +31,7 @@ pub fn verdict(absence: Absence, lessons: [Lesson]) -> Verdict {
   }
 
   lesson = lessons.first_where(each => each.class.id == absence.class.id) else return :not_charged
-  deadline = absence.class.starts_at() - 1h * absence.terms.notice_hours
+  deadline = absence.reported_for - 1h * absence.terms.notice_hours
   match lesson.charge {
     :canceled | :closed | :on_break => :not_charged
     :unpaid => :unpaid

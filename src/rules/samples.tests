@@ -51,6 +51,7 @@ pub fn absent(day: Int) -> Absence {
     id: day,
     class: class(day),
     reported_at: at_hour(-9, 0),
+    reported_for: class(day).starts_at(),
     terms: Terms { notice_hours: 24, makeup_days: 10 },
     is_excused: false,
   }
