@@ -70,7 +70,7 @@ pub type Classes {}
 
 Classes is tables.Shared {
   name = "class"
-  fixed = ["group_id", "level_id", "day", "starts", "ends"]
+  fixed = ["group_id", "level_id"]
 }
 
 pub fn classes() -> sql.Rows<Classes> { Classes.rows().read_only() }

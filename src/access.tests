@@ -33,6 +33,7 @@ fn set_up_family(name: Str) -> Customer {
   expect child.wait_for(first, [own], 48).status() == 204
   _ = teacher().put(child.path("absences/{makeups[2]}/excuse"), `{"is_excused":true}`)
   _ = teacher().put("/classes/{class_on(other, 26)}/seats", `{"seats":2}`)
+  expect scenes.move_class(class_on(other, 26), 26, "18:00", "19:00").status() == 204
   _ = teacher().delete("/classes/{class_on(other, 5)}")
   Customer {
     people: [child.parent],
@@ -98,6 +99,7 @@ const teacher_writes: [Str] = [
   "POST /groups/:id/classes",
   "PUT /groups/:id/seats",
   "PUT /classes/:id/seats",
+  "PUT /classes/:id/time",
   "DELETE /classes/:id",
   "PUT /classes/:id/cancellation",
   "DELETE /classes/:id/cancellation",

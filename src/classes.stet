@@ -19,6 +19,7 @@ pub fn add_routes(edit router: http.Router<Text>) {
   router.query("GET /classes", list_classes)
   router.change("POST /groups/:id/classes", create_classes)
   router.change("DELETE /classes/:id", delete_class)
+  router.change("PUT /classes/:id/time", move_class)
   router.change("PUT /classes/:id/cancellation", cancel_class)
   router.change("DELETE /classes/:id/cancellation", reinstate_class)
 }
@@ -82,7 +83,7 @@ data AddedClasses is Json { added: Int }
 // A day on which the group already has a class with that start is skipped, so terms may share days.
 fn create_classes(teacher: Teacher, edit tx: Tx, id: Int, term: Term) -> Created<AddedClasses> {
   Term { first_day, last_day, weekdays, starts, ends } = term
-  error.check(starts < ends, "A class has to end after it starts.")
+  check_times(starts, ends)
   error.check(
     0 <= time.days_between(first_day, last_day) < longest_term_days,
     "last_day has to be within the three years from first_day.",
@@ -113,12 +114,23 @@ fn create_classes(teacher: Teacher, edit tx: Tx, id: Int, term: Term) -> Created
   Created(AddedClasses { added })
 }
 
+fn check_times(starts: TimeOfDay, ends: TimeOfDay) {
+  error.check(starts < ends, "A class has to end after it starts.")
+}
+
 // Fails if the group has a class that isn't canceled between those times, on any of the days.
-fn refuse_overlap(edit tx: Tx, group_id: Int, days: [Date], starts: TimeOfDay, ends: TimeOfDay) {
+fn refuse_overlap(
+  edit tx: Tx,
+  group_id: Int,
+  days: [Date],
+  starts: TimeOfDay,
+  ends: TimeOfDay,
+  except_id: Int? = none,
+) {
   earliest = tx.one<Date>("""
     select day from {access.classes()}
     where group_id = {group_id} and day = any({days}::date[]) and not is_canceled
-      and starts < {ends} and {starts} < ends
+      and starts < {ends} and {starts} < ends and id is distinct from {except_id}
     order by day limit 1
     """)
     else return
@@ -136,6 +148,35 @@ fn as_sentence(date: Date) -> error.Sentence {
 // This is for a class that was added by mistake.
 fn delete_class(teacher: Teacher, edit tx: Tx, id: Int) {
   tx.must_change("delete from {access.classes_to_edit(teacher)} where id = {id}")
+  review.whole_school(edit tx, teacher, changed: none)
+}
+
+data NewTime is Json { day: Day, starts: TimeOfDay, ends: TimeOfDay }
+
+// It's the same row, so its absences and bookings go with it.
+fn move_class(teacher: Teacher, edit tx: Tx, id: Int, new: NewTime) {
+  NewTime { day, starts, ends } = new
+  check_times(starts, ends)
+
+  classes = access.classes_to_edit(teacher)
+  class = error.found(tx.find<Class>(classes, id))
+  (moved, now) = (Class { ..class, day, starts, ends }, Clock.now())
+  if class.has_started(now) or moved.has_started(now) {
+    fail error.conflict("That class has started, or its new start has passed.", code: "started")
+  }
+
+  if moved.status(records.load_closures(edit tx)) is not :held {
+    fail error.conflict("That class is canceled, or its new day is closed.", code: "class_off")
+  }
+
+  // An overlap that's already saved can stay.
+  if moved != class {
+    refuse_overlap(edit tx, class.group_id, [moved.day], starts, ends, except_id: id)
+    tx.must_change(
+      "update {classes} set day = {day}, starts = {starts}, ends = {ends} where id = {id}"
+    )
+  }
+
   review.whole_school(edit tx, teacher, changed: none)
 }
 

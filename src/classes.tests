@@ -117,6 +117,8 @@ test "overlapping classes that are already saved stay, and block no other change
     expect teacher().put("/classes/2/seats", `{"seats":6}`).status() == 204
     expect teacher().delete("/closures/{close(2, 2)}").status() == 204
     expect reinstate(2).status() == 204
+    expect scenes.move_class(1, 2).status() == 204
+    expect_overlap(scenes.move_class(1, 2, "16:45", "17:45"), "2027-03-02")
     expect column(listed_on(1, 2), "status") == ["held", "held", "held"]
 
     cancel(2)

@@ -328,5 +328,15 @@ pub Migrations is db.Schema {
         """,
     ).block_rollback(),
     db.step("require_reported_for", "alter table absence alter reported_for set not null"),
+    // Moving it would undo a lesson or a visit that's been had. The minute is as in
+    // `visit_is_kept`.
+    db_rules.on_update(
+      "started_class_stays",
+      "class",
+      """
+        (old.day, old.starts, old.ends) = (new.day, new.starts, new.ends)
+        or (old.day + old.starts) at time zone 'Asia/Kolkata' > now() - interval '1 minute'
+        """,
+    ),
   ]
 }

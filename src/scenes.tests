@@ -108,6 +108,14 @@ pub fn cancel(class: Int) {
 
 pub fn reinstate(class: Int) -> Reply { teacher().delete("/classes/{class}/cancellation") }
 
+pub fn new_time(day: Int, starts: Str = "17:00", ends: Str = "18:00") -> Text {
+  json.object().put("day", march(day)).put("starts", starts).put("ends", ends).finish()
+}
+
+pub fn move_class(class: Int, day: Int, starts: Str = "17:00", ends: Str = "18:00") -> Reply {
+  teacher().put("/classes/{class}/time", new_time(day, starts, ends))
+}
+
 pub fn days_off(first: Int, last: Int) -> Text { days(first, last).put("reason", "Away").finish() }
 
 pub fn close(first: Int, last: Int) -> Int {

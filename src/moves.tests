@@ -1,0 +1,267 @@
+// Moving a class to another day or time.
+import error
+import server/db
+import server/scenarios { Reply }
+import server/test_db
+import ./rules/samples { march }
+import ./scenes {
+  Child, School, add_school_of_2030, cancel, class_on, close, column, expect_overlap, go_to, id_of,
+  in_2030, move_class, new_time, teacher, with_server,
+}
+
+with scenarios
+
+// `visited` is the class of March 15. `makeup` is Meera's, and `booking` is its booking there.
+data Term {
+  school: School,
+  meera: Child,
+  kavya: Child,
+  divya: Child,
+  visited: Int,
+  makeup: Int,
+  booking: Int,
+}
+
+// It's noon on March 4, 2030, and Kavya and Divya fill the Friday group. Meera will miss Tuesday,
+// March 12, and has booked the seat that Kavya's absence leaves on March 15.
+fn with_term(scene: fn(Term)) {
+  with_server(() => {
+    school = add_school_of_2030(friday_seats: 2)
+    go_to(in_2030(3, 4), 12)
+    [meera, kavya, divya] = ["Meera", "Kavya", "Divya"].map(
+      name => school.enroll(name, 4, in_2030(3, 1))
+    ) else panic("there are three")
+    for child in [kavya, divya] {
+      expect child.place(in_2030(3, 1), school.friday).status() == 204
+    }
+
+    visited = class_on(school.friday, in_2030(3, 15))
+    makeup = school.miss(meera, in_2030(3, 12))
+    _ = id_of(kavya.report_absence(visited))
+    booking = id_of(meera.book(makeup, visited))
+    scene(Term { school, meera, kavya, divya, visited, makeup, booking })
+  })
+}
+
+// These take a day of March.
+fn Term.tuesday(self, day: Int) -> Int { class_on(@school.tuesday, in_2030(3, day)) }
+fn Term.friday(self, day: Int) -> Int { class_on(@school.friday, in_2030(3, day)) }
+
+fn listed_on(day: Int) -> Reply { teacher().get("/classes?from={march(day)}&to={march(day)}") }
+
+fn timetable() -> Text { teacher().get("/classes?from=2030-01-01").json_at("items") }
+
+fn roster(class: Int) -> List<Text> { column(teacher().get("/classes/{class}/roster"), "name") }
+
+fn expiries(child: Child) -> List<Text> { column(child.get("makeups"), "expires_on") }
+
+fn outcomes(child: Child) -> List<Text> { column(child.get("absences"), "outcome") }
+
+fn booking_statuses(child: Child) -> List<Text> { column(child.get("bookings"), "status") }
+
+fn expect_conflict(reply: Reply, code: Str) {
+  expect reply.status() == 409
+  expect reply.text_at("code") == code
+}
+
+test "a moved class keeps its id, its seats, its absences and its visitors" {
+  with_term(term => {
+    for _ in 0..2 {
+      expect move_class(term.visited, in_2030(3, 16), "10:00", "11:30").status() == 204
+      expect column(listed_on(in_2030(3, 16)), "id") == ["{term.visited}"]
+      expect column(listed_on(in_2030(3, 16)), "seats") == ["2"]
+      expect listed_on(in_2030(3, 15)).int_at("items.size") == 0
+      expect roster(term.visited) == ["Divya", "Meera"]
+
+      bookings = term.meera.get("bookings")
+      expect column(bookings, "id") == ["{term.booking}"]
+      expect column(bookings, "status") == ["booked"]
+      expect ["day", "starts", "ends"].map(field => bookings.text_at("items.0.class.{field}"))
+        == ["2030-03-16", "10:00:00", "11:30:00"]
+      expect expiries(term.meera) == ["2030-04-11"]
+      expect expiries(term.kavya) == ["2030-04-15"]
+    }
+
+    expect move_class(term.visited, in_2030(3, 15)).status() == 204
+    expect booking_statuses(term.meera) == ["booked"]
+    expect expiries(term.kavya) == ["2030-04-14"]
+  })
+}
+
+test "a moved class is charged once, as a class of its new day" {
+  with_term(term => {
+    expect term.meera.renews_on() == "2030-04-02"
+    expect move_class(term.tuesday(26), in_2030(4, 4)).status() == 204
+    expect term.meera.get("payments").json_at("items.0.covers")
+      == `["2030-03-05","2030-03-12","2030-03-19","2030-04-02"]`
+
+    renewal = term.meera.get("renewal")
+    expect renewal.int_at("lessons_left") == 4
+    expect renewal.text_at("paid_through") == "2030-04-02"
+    expect renewal.text_at("renews_on") == "2030-04-04"
+  })
+}
+
+test "an absence stays in time when its class is moved earlier, and a new one goes by the new start" {
+  with_term(term => {
+    class = term.friday(22)
+    go_to(in_2030(3, 21), 16)
+    _ = id_of(term.divya.report_absence(class))
+    expect move_class(class, in_2030(3, 22), "09:00", "10:00").status() == 204
+    expect outcomes(term.divya) == ["earned_makeup"]
+    expect expiries(term.divya) == ["2030-04-21"]
+
+    _ = id_of(term.kavya.report_absence(class))
+    expect outcomes(term.kavya) == ["earned_makeup", "reported_late"]
+
+    expect move_class(class, in_2030(3, 22)).status() == 204
+    expect outcomes(term.divya) == ["earned_makeup"]
+    expect outcomes(term.kavya) == ["earned_makeup", "reported_late"]
+  })
+}
+
+test "an absence stays late when its class is moved later" {
+  with_term(term => {
+    class = term.friday(22)
+    go_to(in_2030(3, 21), 18)
+    absence = id_of(term.divya.report_absence(class))
+    expect outcomes(term.divya) == ["reported_late"]
+    expect move_class(class, in_2030(3, 24)).status() == 204
+    expect outcomes(term.divya) == ["reported_late"]
+
+    path = term.divya.path("absences/{absence}/excuse")
+    expect teacher().put(path, `{"is_excused":true}`).status() == 204
+    expect expiries(term.divya) == ["2030-04-23"]
+  })
+}
+
+test "a class can be moved out of a closure, but not into one" {
+  with_term(term => {
+    class = term.tuesday(19)
+    _ = close(in_2030(3, 19), in_2030(3, 19))
+    expect term.meera.renews_on() == "2030-04-09"
+    expect expiries(term.meera) == ["2030-04-12"]
+
+    expect move_class(class, in_2030(3, 20)).status() == 204
+    expect term.meera.renews_on() == "2030-04-02"
+    expect expiries(term.meera) == ["2030-04-12"]
+    expect_conflict(move_class(class, in_2030(3, 19)), "class_off")
+    expect column(listed_on(in_2030(3, 20)), "status") == ["held"]
+  })
+}
+
+test "a move books a waiting makeup that the class now fits" {
+  with_term(term => {
+    meera = term.meera
+    expect meera.parent.delete(meera.path("bookings/{term.booking}")).status() == 204
+    expect meera.wait_for(term.makeup, [term.school.friday], 288).status() == 204
+    expect booking_statuses(meera).is_empty()
+
+    expect move_class(term.visited, in_2030(3, 17)).status() == 204
+    expect column(meera.get("bookings"), "class.id") == ["{term.visited}"]
+    expect column(meera.get("bookings"), "from_wait") == ["true"]
+
+    // Once she's booked, she stays like any other visitor.
+    expect move_class(term.visited, in_2030(3, 15)).status() == 204
+    expect booking_statuses(meera) == ["booked"]
+  })
+}
+
+test "a refused move changes nothing" {
+  with_term(term => {
+    (class, day, before) = (term.friday(8), in_2030(3, 9), timetable())
+    expect_conflict(move_class(term.friday(1), day), "started")
+    expect_conflict(move_class(class, in_2030(3, 4), "11:00", "13:00"), "started")
+    expect_conflict(move_class(class, in_2030(3, 4), "12:00", "13:00"), "started")
+    expect term.divya.parent.put("/classes/{class}/time", new_time(day)).status() == 403
+    expect move_class(class, day, "17:00", "17:00").status() == 400
+    too_far = `{"day":"3000-01-01","starts":"17:00","ends":"18:00"}`
+    expect teacher().put("/classes/{class}/time", too_far).status() == 400
+    expect move_class(9999, day).status() == 404
+    expect timetable() == before
+
+    cancel(class)
+    expect_conflict(move_class(class, day), "class_off")
+    expect_conflict(move_class(class, in_2030(3, 3)), "started")
+    expect term.friday(8) == class
+  })
+}
+
+test "the database refuses to move a class that has started, even if a handler doesn't" {
+  with_term(term => {
+    class = term.friday(1)
+    with db.Pool = db.new_pool(), db.Db = test_db.of_scene() {
+      expect db.execute(
+        "update class set day = '2030-03-09' where id = {class}"
+      ) fails error.Error { status: 500, .. }
+    }
+  })
+}
+
+test "a moved class can't overlap another of its group, but may overlap its own old time" {
+  with_term(term => {
+    (class, before) = (term.friday(8), timetable())
+    expect_overlap(move_class(class, in_2030(3, 22)), "2030-03-22")
+    expect_overlap(move_class(class, in_2030(3, 22), "16:00", "17:01"), "2030-03-22")
+    expect timetable() == before
+
+    expect move_class(class, in_2030(3, 8), "17:30", "18:30").status() == 204
+    expect move_class(class, in_2030(3, 22), "16:00", "17:00").status() == 204
+    expect move_class(class, in_2030(3, 19)).status() == 204
+  })
+}
+
+test "a move is refused if the class would be overfull on its new day" {
+  with_term(term => {
+    // Priya takes Kavya's place from March 16, and hasn't reported an absence.
+    expect term.kavya.place(in_2030(3, 16), none).status() == 204
+    expect scenes.add_student("Priya").place(in_2030(3, 16), term.school.friday).status() == 204
+    expect move_class(term.visited, in_2030(3, 16)).status() == 409
+    expect term.friday(15) == term.visited
+
+    expect teacher().put("/classes/{term.visited}/seats", `{"seats":3}`).status() == 204
+    expect move_class(term.visited, in_2030(3, 16)).status() == 204
+    expect roster(term.visited) == ["Divya", "Priya", "Meera"]
+  })
+}
+
+type Spoiler =
+  | past_expiry
+  | other_level
+  | own_group
+  | in_break
+  | before_missed_class
+  | onto_own_class
+  | missed_class_later
+  | own_class_onto_it
+
+test "a move hands back a booking that it spoils" {
+  spoiler = each(Spoiler.all)
+  with_term(term => {
+    Term { school, meera, visited, .. } = term
+    saturday = in_2030(3, 16)
+    match spoiler {
+      :other_level => _ = meera.place(saturday, school.tuesday, school.senior)
+      :own_group => _ = (term.divya.place(saturday, none), meera.place(saturday, school.friday))
+      :in_break => _ = meera.take_break(saturday, saturday)
+      else => {}
+    }
+
+    expect booking_statuses(meera) == ["booked"]
+    (class, day, expires_on) = match spoiler {
+      :past_expiry => (visited, in_2030(4, 13), "2030-04-11")
+      :other_level | :own_group => (visited, saturday, "2030-04-11")
+      :in_break => (visited, saturday, "2030-04-12")
+      :before_missed_class => (visited, in_2030(3, 11), "2030-04-11")
+      :onto_own_class => (visited, in_2030(3, 19), "2030-04-11")
+      :missed_class_later => (term.tuesday(12), saturday, "2030-04-15")
+      :own_class_onto_it => (term.tuesday(19), in_2030(3, 15), "2030-04-11")
+    }
+
+    expect move_class(class, day).status() == 204
+    expect booking_statuses(meera) == ["unsuitable"]
+    expect column(meera.get("makeups"), "status") == ["available"]
+    expect expiries(meera) == ["{expires_on}"]
+    expect roster(visited).has("Meera") == (spoiler is :own_group)
+  })
+}
