@@ -338,5 +338,17 @@ pub Migrations is db.Schema {
         or (old.day + old.starts) at time zone 'Asia/Kolkata' > now() - interval '1 minute'
         """,
     ),
+    db.step(
+      "add_called_off_day",
+      """
+        alter table booking add called_off_day date;
+        update booking set called_off_day = day
+        from class where class.id = booking.class_id and status = 'class_canceled'
+        """,
+    ),
+    db.step(
+      "require_called_off_day",
+      "alter table booking add check ((status = 'class_canceled') = (called_off_day is not null))",
+    ),
   ]
 }

@@ -1,12 +1,13 @@
 // Moving a class to another day or time.
 import error
+import sql
 import server/db
 import server/scenarios { Reply }
 import server/test_db
 import ./rules/samples { march }
 import ./scenes {
   Child, School, add_school_of_2030, cancel, class_on, close, column, expect_overlap, go_to, id_of,
-  in_2030, move_class, new_time, teacher, with_server,
+  in_2030, move_class, new_time, teacher, with_server, with_upgrade,
 }
 
 with scenarios
@@ -263,5 +264,47 @@ test "a move hands back a booking that it spoils" {
     expect column(meera.get("makeups"), "status") == ["available"]
     expect expiries(meera) == ["{expires_on}"]
     expect roster(visited).has("Meera") == (spoiler is :own_group)
+  })
+}
+
+test "moving a class that was called off doesn't move the week that its visitor was given" {
+  was_canceled = each(false, true)
+  with_term(term => {
+    if was_canceled {
+      cancel(term.visited)
+      expect scenes.reinstate(term.visited).status() == 204
+    } else {
+      _ = close(in_2030(3, 15), in_2030(3, 15))
+    }
+
+    expect expiries(term.meera) == ["2030-04-18"]
+    for day in [in_2030(3, 16), in_2030(3, 6), in_2030(5, 1)] {
+      expect move_class(term.visited, day).status() == 204
+      expect booking_statuses(term.meera) == ["class_canceled"]
+      expect expiries(term.meera) == ["2030-04-18"]
+    }
+  })
+}
+
+// A closure has handed back Meera's booking on March 5.
+const earlier_closure: Sql = """
+  insert into family (name) values ('Iyer');
+  insert into level (name) values ('Adavus');
+  insert into class_group (name, level_id, seats) values ('Tuesday', 1, 10), ('Friday', 1, 10);
+  insert into class (group_id, level_id, day, starts, ends, seats)
+  values (1, 1, '2027-03-02', '17:00', '18:00', 10), (2, 1, '2027-03-05', '17:00', '18:00', 10);
+  insert into closure values (1, '2027-03-05', '2027-03-05', 'Tour');
+  insert into student (family_id, name) values (1, 'Meera');
+  insert into placement values (1, '2027-02-01', 1, 1);
+  insert into payment (student_id, lessons, rupees, paid_on) values (1, 8, 2400, '2027-02-01');
+  insert into absence (student_id, class_id, reported_at, notice_hours, makeup_days)
+  values (1, 1, '2027-02-01', 24, 10);
+  insert into booking (student_id, absence_id, class_id, status) values (1, 1, 2, 'class_canceled')
+  """
+
+test "nor does it move a week that was given before the upgrade" {
+  with_upgrade([earlier_closure], () => {
+    expect move_class(2, 6).status() == 204
+    expect column(teacher().get("/students/1/makeups"), "expires_on") == ["2027-03-19"]
   })
 }

@@ -38,9 +38,11 @@ fn hand_back_spoiled(edit tx: Tx, student: Student) {
     if booking.status is not :booked or booking.class.has_started(now) { continue }
     status = offers.reviewed(history, earned, booking)
     if status is :booked { continue }
-    tx.must_change(
-      "update {access.bookings(student)} set status = {status} where id = {booking.id}"
-    )
+    called_off_day = if status is :class_canceled { booking.class.day } else { none }
+    tx.must_change("""
+      update {access.bookings(student)} set status = {status}, called_off_day = {called_off_day}
+      where id = {booking.id}
+      """)
   }
 
   // This can come last, since no booking stands beside a visit that was used until now, or is

@@ -36,6 +36,8 @@ pub data Booking {
   absence_id: Int,
   class: Class,
   status: BookingStatus,
+  // The day that its class had when `class_canceled` was stored.
+  called_off_day: Date? = none,
   // Whether the waiting list made it.
   from_wait: Bool = false,
   // Whether the last review found it handed back after its class had started.

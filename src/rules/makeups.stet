@@ -78,7 +78,7 @@ spec fn is_in_lost_week(history: History, absence: Absence, day: Int) -> Bool {
   any booking in history.bookings {
     booking.absence_id == absence.id
       and was_called_off(history, booking)
-      and 0 <= day - booking.class.day.day_number() < 7
+      and 0 <= day - (booking.called_off_day else booking.class.day).day_number() < 7
   }
 }
 
@@ -182,6 +182,7 @@ fn student_pauses(history: History, own: [Lesson]) -> List<Span> {
 }
 
 // If the class that a makeup was booked in is called off, it's a week until that group meets again.
+// Moving the class afterward doesn't move that week.
 fn lost_weeks(history: History, absence: Absence) -> List<Span> {
   claim every day: Int {
     is_paused(result, day) == is_in_lost_week(history, absence, day)
@@ -191,9 +192,10 @@ fn lost_weeks(history: History, absence: Absence) -> List<Span> {
     .filter(
       booking => booking.absence_id == absence.id and history.status_of(booking) is :class_canceled
     )
-    .map(booking => Span {
-      first_day: booking.class.day,
-      last_day: booking.class.day.plus_days(6) else panic("no class is after the year 2999"),
+    .map(booking => {
+      first_day = booking.called_off_day else booking.class.day
+      last_day = first_day.plus_days(6) else panic("no class is after the year 2999")
+      Span { first_day, last_day }
     })
 }
 
