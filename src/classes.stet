@@ -108,8 +108,7 @@ fn create_classes(teacher: Teacher, edit tx: Tx, id: Int, term: Term) -> Created
     seats: group.seats,
   })
 
-  classes = access.classes_to_edit(teacher)
-  added = tx.insert_all_new_and_count(classes, "group_id, day, starts", new)
+  added = tx.insert_all(access.classes_to_edit(teacher), new)
   review.whole_school(edit tx, teacher, changed: none)
   Created(AddedClasses { added })
 }

@@ -147,6 +147,18 @@ test "of two changes at once that would overlap, one is made" {
   })
 }
 
+test "a term that's sent twice at once is added once" {
+  with_server(() => {
+    group = add_group(add_level("Adavus"))
+    replies = simulate(
+      only: [],
+      () => tasks.all(() => add_term(group, ["tue"], 2, 9), () => add_term(group, ["tue"], 2, 9)),
+    )
+    expect replies.0.int_at("added") + replies.1.int_at("added") == 2
+    expect column(teacher().get("/classes"), "day") == ["2027-03-02", "2027-03-09"]
+  })
+}
+
 type Overlap = added | reinstated | lengthened
 
 test "the database refuses an overlap, even if a handler doesn't" {

@@ -350,5 +350,14 @@ pub Migrations is db.Schema {
       "require_called_off_day",
       "alter table booking add check ((status = 'class_canceled') = (called_off_day is not null))",
     ),
+    // A class can be moved to the very time of a canceled one. The rules on overlaps cover the
+    // rest.
+    db.step(
+      "allow_sharing_a_start",
+      """
+        alter table class drop constraint class_group_id_day_starts_key;
+        create index class_by_group on class (group_id, day, starts)
+        """,
+    ),
   ]
 }

@@ -212,6 +212,19 @@ test "a moved class can't overlap another of its group, but may overlap its own 
   })
 }
 
+test "a class can take the very time of a canceled one, which then can't be reinstated" {
+  with_term(term => {
+    (class, canceled, day) = (term.tuesday(19), term.tuesday(26), in_2030(3, 26))
+    cancel(canceled)
+    expect move_class(class, day).status() == 204
+    expect scenes.add_term(term.school.tuesday, ["tue"], day, day).int_at("added") == 0
+    expect column(listed_on(day), "status") == ["held", "canceled"]
+    expect term.meera.get("payments").json_at("items.0.covers")
+      == `["2030-03-05","2030-03-12","2030-03-26","2030-04-02"]`
+    expect_overlap(scenes.reinstate(canceled), "2030-03-26")
+  })
+}
+
 test "a move is refused if the class would be overfull on its new day" {
   with_term(term => {
     // Priya takes Kavya's place from March 16, and hasn't reported an absence.
