@@ -176,7 +176,7 @@ fn move_class(teacher: Teacher, edit tx: Tx, id: Int, new: NewTime) {
     )
   }
 
-  review.whole_school(edit tx, teacher, changed: none)
+  review.moved_class(edit tx, teacher, id)
 }
 
 fn cancel_class(teacher: Teacher, edit tx: Tx, id: Int) { set_canceled(teacher, edit tx, id, true) }

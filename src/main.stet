@@ -124,6 +124,7 @@ claim never uses access.bookings except [
   bookings.save_booking,
   bookings.delete_booking,
   review.hand_back_spoiled,
+  review.moved_class,
   waiting_list.give_way,
 ]
 

@@ -280,6 +280,38 @@ test "a move hands back a booking that it spoils" {
   })
 }
 
+// Books Meera's makeup for missing March 5, which expires on April 4, in a workshop on March 9.
+fn Term.book_workshop(self) -> Int {
+  (group, day) = (scenes.add_group(@school.junior), in_2030(3, 9))
+  _ = scenes.add_term(group, ["sat"], day, day)
+  _ = id_of(@meera.book(@school.miss(@meera, in_2030(3, 5)), class_on(group, day)))
+  class_on(group, day)
+}
+
+test "a visitor stays in a class that's moved onto her other makeup, and gets that one back" {
+  with_term(term => {
+    expect move_class(term.book_workshop(), in_2030(3, 15), "17:30", "18:30").status() == 204
+    expect booking_statuses(term.meera) == ["unsuitable", "booked"]
+  })
+}
+
+test "she keeps her other makeup if she can't stay in the moved class anyway" {
+  with_term(term => {
+    expect move_class(term.visited, in_2030(4, 6)).status() == 204
+    expect move_class(term.book_workshop(), in_2030(4, 6)).status() == 204
+    expect booking_statuses(term.meera) == ["booked", "unsuitable"]
+  })
+}
+
+test "she also keeps it if its class has started" {
+  with_term(term => {
+    _ = term.book_workshop()
+    go_to(in_2030(3, 9), 17)
+    expect move_class(term.visited, in_2030(3, 9), "17:30", "18:30").status() == 204
+    expect booking_statuses(term.meera) == ["unsuitable", "used"]
+  })
+}
+
 test "moving a class that was called off doesn't move the week that its visitor was given" {
   was_canceled = each(false, true)
   with_term(term => {

@@ -8,7 +8,7 @@ import server/db { Tx }
 import ./access { Student, Teacher }
 import ./records
 import ./rules/calendar { Span }
-import ./rules/history { History }
+import ./rules/history { Booking, BookingStatus, History }
 import ./rules/makeups
 import ./rules/offers
 import ./waiting_list
@@ -31,23 +31,48 @@ pub fn moved_student(edit tx: Tx, teacher: Teacher, student: Student) {
   waiting_list.serve(edit tx)
 }
 
+// A visitor whose makeups now overlap each other can still keep one, so that's settled first.
+pub fn moved_class(edit tx: Tx, teacher: Teacher, class_id: Int) {
+  claim before offers.displaced { not waiting_list.serve called }
+
+  visitors = tx.all<Int>("""
+    select student_id from {access.all_bookings(teacher)}
+    where class_id = {class_id} and status = 'booked' order by student_id
+    """)
+  for id in visitors {
+    student = access.find_student(teacher, edit tx, id)
+    history = records.load(edit tx, student)
+    visit = history.bookings.first_where(
+      each => each.class.id == class_id and each.status is :booked
+    ) else panic("she was just found among its visitors")
+    for booking in offers.displaced(history, visit, Clock.now()) {
+      hand_back(edit tx, student, booking, :unsuitable)
+    }
+  }
+
+  whole_school(edit tx, teacher, changed: none)
+}
+
 fn hand_back_spoiled(edit tx: Tx, student: Student) {
   (history, now) = (records.load(edit tx, student), Clock.now())
   earned = makeups.earned(history)
   for booking in history.bookings {
     if booking.status is not :booked or booking.class.has_started(now) { continue }
     status = offers.reviewed(history, earned, booking)
-    if status is :booked { continue }
-    called_off_day = if status is :class_canceled { booking.class.day } else { none }
-    tx.must_change("""
-      update {access.bookings(student)} set status = {status}, called_off_day = {called_off_day}
-      where id = {booking.id}
-      """)
+    if status is not :booked { hand_back(edit tx, student, booking, status) }
   }
 
   // This can come last, since no booking stands beside a visit that was used until now, or is
   // again.
   record_hand_backs(edit tx, student, history, now)
+}
+
+fn hand_back(edit tx: Tx, student: Student, booking: Booking, status: BookingStatus) {
+  called_off_day = if status is :class_canceled { booking.class.day } else { none }
+  tx.must_change("""
+    update {access.bookings(student)} set status = {status}, called_off_day = {called_off_day}
+    where id = {booking.id}
+    """)
 }
 
 data HandBack is Row { student_id: Int, booking_id: Int, handed_back_on: Date }

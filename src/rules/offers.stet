@@ -149,6 +149,22 @@ fn is_spent_elsewhere(history: History, booking: Booking) -> Bool {
   })
 }
 
+// Moving the class of `visit` can put it on top of her other makeups, and a review would then hand
+// them all back. Returns those that have to go, which is the visit only if it's spoiled anyway.
+pub fn displaced(history: History, visit: Booking, now: Moment) -> List<Booking> {
+  rivals = history.bookings.filter(other => {
+    other.id != visit.id
+      and other.class.overlaps(visit.class)
+      and other.status is :booked
+      and not other.class.has_started(now)
+  })
+
+  if rivals.is_empty() { return [] }
+
+  alone = History { ..history, bookings: history.bookings.filter(each => not rivals.has(each)) }
+  if reviewed(alone, makeups.earned(alone), visit) is :booked { rivals } else { [visit] }
+}
+
 // The refusals that would also end a booking that's already been made.
 fn misfit(history: History, makeup: Makeup, class: Class) -> Refusal? {
   proved require has_true_expiry(history, makeup)
