@@ -34,6 +34,9 @@ type Step =
   | remove_payment(Who, Few)
   | add_class(Group, ClassNumber, Slot)
   | remove_class(ClassNumber)
+  | move_class(ClassNumber, Day, Slot)
+  | move_missed_class(Who, Few, Day, Slot)
+  | move_visited_class(Who, Few, ClassNumber, Slot)
   | set_canceled(ClassNumber, Bool)
   | close(Day, Few)
   | reopen
@@ -117,6 +120,17 @@ const waiting_steps: List<Step> = [
   :ask_to_wait(0, 2, :friday, :workshop, 1),
 ]
 
+// Meera's class on day 12 is closed and moved out of the closure, and she books it again. Moving
+// the workshop on top of it hands that back too, and Kavya takes the seat.
+const moving_steps: List<Step> = [
+  :book(0, 1, 9),
+  :close(12, 0),
+  :move_class(4, 20, :usual),
+  :book(0, 0, 9),
+  :move_visited_class(0, 1, 9, :late),
+  :book(1, 0, 8),
+]
+
 test "the server agrees with a plain model" (steps: Steps) {
   set_time_limit(10m)
   play(opening_steps, bookings: 1, steps)
@@ -135,6 +149,11 @@ test "it agrees with the plain model when visits are long past" (steps: Steps) {
 test "it agrees with the plain model when makeups are waiting" (steps: Steps) {
   set_time_limit(10m)
   play(opening_steps + waiting_steps, bookings: 3, steps)
+}
+
+test "it agrees with the plain model when classes have been moved" (steps: Steps) {
+  set_time_limit(10m)
+  play(opening_steps + moving_steps, bookings: 2, steps)
 }
 
 // `bookings` is how many the opening should leave to come.
@@ -286,6 +305,15 @@ fn Stage.send(self, edit model: Model, step: Step) -> Reply? {
       model.classes.remove(number)
       reply
     }
+    :move_class(number, day, slot) => move_class(edit model, copy model.classes[number], day, slot)
+    :move_missed_class(who, which, day, slot) => {
+      absences = copy model.dancers[who].absences
+      move_class(edit model, absences[try pick(which, absences.size)].class, day, slot)
+    }
+    :move_visited_class(who, which, beside, slot) => {
+      (visits, day) = (model.dancers[who].visits(), model.classes[beside].day)
+      move_class(edit model, visits[try pick(which, visits.size)].class, day, slot)
+    }
     :set_canceled(number, is_canceled) => {
       id = model.classes[number].id
       if is_canceled { model.canceled.add(id) } else { model.canceled.swap_remove(id) }
@@ -393,6 +421,17 @@ fn Stage.add_class(self, edit model: Model, group: Group, day: Int, slot: Slot) 
   at = column(listed, "starts").find("{slot.starts}:00")
   id = at.map(found => listed.int_at("items.{found}.id")) else 0
   model.add_class(Class { id, group, day, slot })
+  reply
+}
+
+fn move_class(edit model: Model, class: Class, day: Int, slot: Slot) -> Reply? {
+  reply = scenes.move_class(class.id, day, slot.starts, slot.ends)
+  moved = Class { ..class, day, slot }
+  if model.has_started(class) or model.has_started(moved) or model.is_off(moved) {
+    return refused(reply)
+  }
+
+  model.move_class(moved)
   reply
 }
 

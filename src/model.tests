@@ -29,12 +29,14 @@ pub data Payment { id: Int, lessons: Int }
 pub data DaysOff { id: Int, first: Int, last: Int, is_agreed: Bool = true }
 
 // `handed_back` is the status that it was given, if a change spoiled it before its class.
+// `lost_day` is the day that its class was on when that happened.
 // `came_back_on` is the day on which it last stopped being used, unless it's used again.
 // `listed_as` is its turn, if the waiting list made it.
 pub data Visit {
   id: Int,
   class: Class,
   handed_back: Text? = none,
+  lost_day: Int? = none,
   came_back_on: Int? = none,
   listed_as: Int? = none,
 }
@@ -122,7 +124,7 @@ fn Dancer.is_on_break(self, day: Int) -> Bool { is_among(@breaks, day) }
 
 pub fn Dancer.paid(self) -> Int { @payments.sum(payment => payment.lessons) }
 
-fn Model.is_off(self, class: Class) -> Bool {
+pub fn Model.is_off(self, class: Class) -> Bool {
   @canceled.has(class.id) or is_among(@closures, class.day)
 }
 
@@ -168,14 +170,16 @@ pub fn Model.has_earned(self, dancer: Dancer, missed: Missed) -> Bool {
 
 pub fn Model.expires_on(self, dancer: Dancer, missed: Missed) -> Int {
   canceled = @own_classes(dancer).filter(class => @canceled.has(class.id))
-  lost = missed.visits.filter(visit => @visit_status(dancer, visit) == "class_canceled")
+  lost = missed.visits
+    .filter(visit => @visit_status(dancer, visit) == "class_canceled")
+    .map(visit => visit.lost_day else visit.class.day)
   var day = missed.class.day, left = missed.makeup_days
   while left > 0 {
     day += 1
     is_paused = is_among(@closures, day)
       or dancer.is_on_break(day)
       or canceled.any(class => class.day == day)
-      or lost.any(visit => visit.class.day <= day < visit.class.day + 7)
+      or lost.any(first => first <= day < first + 7)
       or missed.visits.any(
         visit => visit.came_back_on is some(back) and visit.class.day <= day <= back
       )
@@ -256,7 +260,54 @@ pub fn Model.hand_back_spoiled_visits(edit self) {
         if visit.handed_back is not none or before.has_started(visit.class) { continue }
         if not is_used and before.suits(dancer, missed, visit.class) { continue }
         visit.handed_back = if before.is_off(visit.class) { "class_canceled" } else { "unsuitable" }
+        visit.lost_day = visit.class.day
       }
+    }
+  }
+}
+
+// ## Moving a class
+
+pub fn Model.move_class(edit self, moved: Class) {
+  for edit class in @classes {
+    if class.id == moved.id { class = moved }
+  }
+
+  @classes.sort_by(each => (each.start(), each.id))
+  for edit dancer in @dancers {
+    for edit missed in dancer.absences {
+      if missed.class.id == moved.id { missed.class = moved }
+      for edit visit in missed.visits {
+        if visit.class.id == moved.id { visit.class = moved }
+      }
+    }
+  }
+
+  for who in 0..@dancers.size { @keep_visitor(who, moved) }
+}
+
+// She stays if the class would suit her without her other makeups at that time.
+fn Model.keep_visitor(edit self, who: Int, moved: Class) {
+  var dancer = copy @dancers[who]
+  missed = dancer.absences.first_where(
+    each => @spent_on(dancer, each).any(visit => visit.class == moved)
+  ) else return
+  dancer.give_up(
+    class => class != moved
+      and not @has_started(class)
+      and (class.start() - moved.start()).abs() < 60
+  )
+  if @suits(dancer, missed, moved) {
+    @dancers[who] = dancer
+  } else {
+    @dancers[who].give_up(class => class == moved)
+  }
+}
+
+fn Dancer.give_up(edit self, is_given_up: fn(Class) -> Bool) {
+  for edit missed in @absences {
+    for edit visit in missed.visits {
+      if visit.handed_back is none and is_given_up(visit.class) { visit.handed_back = "unsuitable" }
     }
   }
 }
