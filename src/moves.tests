@@ -1,6 +1,7 @@
 // Moving a class to another day or time.
 import error
 import sql
+import tasks
 import server/db
 import server/scenarios { Reply }
 import server/test_db
@@ -351,5 +352,36 @@ test "nor does it move a week that was given before the upgrade" {
   with_upgrade([earlier_closure], () => {
     expect move_class(2, 6).status() == 204
     expect column(teacher().get("/students/1/makeups"), "expires_on") == ["2027-03-19"]
+  })
+}
+
+// ## Races
+
+test "of two classes that are moved to one time at once, one is moved" {
+  with_term(term => {
+    (first, second, day) = (term.tuesday(19), term.tuesday(26), in_2030(3, 20))
+    replies = simulate(
+      only: [],
+      () => tasks.all(() => move_class(first, day), () => move_class(second, day)),
+    )
+    expect_overlap(if replies.0.status() == 204 { replies.1 } else { replies.0 }, "2030-03-20")
+    expect listed_on(day).int_at("items.size") == 1
+  })
+}
+
+test "a makeup that's booked as its class is moved past its expiry doesn't stay booked" {
+  with_term(term => {
+    (kavya, class) = (term.kavya, term.tuesday(19))
+    makeup = kavya.get("makeups").int_at("items.0.id")
+    (moved, booked) = simulate(
+      only: [],
+      () => tasks.all(() => move_class(class, in_2030(5, 1)), () => kavya.book(makeup, class)),
+    )
+    expect moved.status() == 204
+    if booked.status() == 201 {
+      expect booking_statuses(kavya) == ["unsuitable"]
+    } else {
+      expect_conflict(booked, "expired")
+    }
   })
 }

@@ -91,6 +91,17 @@ def check_largest_student():
     call("POST", f"/groups/{new}/classes", term | {"starts": "19:00", "ends": "19:45"})
     assert {makeup["status"] for makeup in call("GET", f"{path}/makeups")["items"]} == {"booked"}
 
+    # She takes one to a workshop, which is then moved onto another. The list books that one again.
+    workshop = call("POST", "/groups", {"name": "A group", "level_id": level, "seats": 1})["id"]
+    call("POST", f"/groups/{workshop}/classes", term | {"starts": "21:00", "ends": "21:45"})
+    moved = classes_from(workshop, 30)[0]["id"]
+    first, second = call("GET", f"{path}/bookings")["items"][1:3]
+    call("DELETE", f"{path}/bookings/{first['id']}")
+    call("POST", f"{path}/bookings", {"makeup_id": first["makeup_id"], "class_id": moved})
+    call("PUT", f"/classes/{moved}/time", {"day": second["class"]["day"], "starts": "19:30", "ends": "20:15"})
+    statuses = [booking["status"] for booking in call("GET", f"{path}/bookings")["items"]]
+    assert statuses == ["class_canceled", "unsuitable"] + ["booked"] * 732
+
 
 def check_late_hand_backs():
     """For 900 days, each of ten students missed her own class and made it up that evening."""

@@ -1,0 +1,37 @@
+#!/usr/bin/env python3
+"""Moves a class on the built server, with as many visitors as a class can seat."""
+from served import add_group, call, classes_from, day, run, run_sql
+
+SEATS = 1000
+
+
+def check_move():
+    level = call("POST", "/levels", {"name": "Adavus"})["id"]
+    own, other = (add_group(level, SEATS, ["tue"], hour) for hour in [17, 19])
+    missed, visited = classes_from(own, 3)[0]["id"], classes_from(other, 10)[0]["id"]
+    family = call("POST", "/families", {"name": "A family"})["id"]
+
+    # The routes would take minutes to add these.
+    run_sql(f"""
+        insert into student (family_id, name) select {family}, 'A student' from generate_series(1, {SEATS});
+        insert into placement select id, '{day(0)}', {own}, {level} from student;
+        insert into payment (student_id, lessons, rupees, paid_on) select id, 100, 0, '{day(0)}' from student;
+        insert into absence (student_id, class_id, reported_at, reported_for, notice_hours, makeup_days)
+        select student.id, class.id, now(), (day + starts) at time zone 'Asia/Kolkata', 24, 30
+        from student, class where class.id = {missed};
+        insert into booking (student_id, absence_id, class_id, status)
+        select student_id, id, {visited}, 'booked' from absence;
+        analyze student, placement, payment, absence, booking""")
+
+    def seated_after_move(offset):
+        call("PUT", f"/classes/{visited}/time", {"day": day(offset), "starts": "10:00", "ends": "11:30"})
+        return len(call("GET", f"/classes/{visited}/roster")["items"])
+
+    assert seated_after_move(20) == SEATS
+
+    # By this day, all of their makeups have expired.
+    assert seated_after_move(60) == 0
+
+
+if __name__ == "__main__":
+    run([check_move])
