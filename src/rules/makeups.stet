@@ -5,6 +5,7 @@ import ./calendar { Span }
 import ./expiry { is_paused }
 import ./history { Absence, Booking, History }
 import ./lessons { Lesson }
+import ./timetable { Class }
 
 // `not_charged` means that the class cost no lesson, so there's nothing to make up.
 pub type Verdict = earned_makeup | not_charged | unpaid | reported_late
@@ -31,13 +32,22 @@ pub fn verdict(absence: Absence, lessons: [Lesson]) -> Verdict {
   }
 
   lesson = lessons.first_where(each => each.class.id == absence.class.id) else return :not_charged
-  deadline = absence.reported_for - 1h * absence.terms.notice_hours
+  is_in_time = absence.reported_for - absence.reported_at >= 1h * absence.terms.notice_hours
   match lesson.charge {
     :canceled | :closed | :on_break => :not_charged
     :unpaid => :unpaid
-    :paid(_) if absence.is_excused or absence.reported_at <= deadline => :earned_makeup
+    :paid(_) if absence.is_excused or is_in_time => :earned_makeup
     :paid(_) => :reported_late
   }
+}
+
+// Wherever its class is moved, and whatever that does to her lessons, an absence that earned a
+// makeup doesn't become late, and a late one doesn't earn one.
+pub proof fn move_keeps_notice(absence: Absence, moved: Class, before: [Lesson], after: [Lesson]) {
+  spec was = verdict(absence, before)
+  spec becomes = verdict(Absence { ..absence, class: moved }, after)
+  claim if was is :earned_makeup { becomes is not :reported_late }
+  claim if was is :reported_late { becomes is not :earned_makeup }
 }
 
 // Only `earned` can make one.

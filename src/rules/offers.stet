@@ -152,6 +152,20 @@ fn is_spent_elsewhere(history: History, booking: Booking) -> Bool {
 // Moving the class of `visit` can put it on top of her other makeups, and a review would then hand
 // them all back. Returns those that have to go, which is the visit only if it's spoiled anyway.
 pub fn displaced(history: History, visit: Booking, now: Moment) -> List<Booking> {
+  // She doesn't lose the visit as well as another, or any that has started or is at another time.
+  claim result == [visit] or every other in result {
+    other.id != visit.id
+      and not are_apart(other.class, visit.class)
+      and other.class.starts_at() > now
+  }
+
+  // Nor is she left with two at once that are still to come.
+  claim result == [visit] or every other in history.bookings {
+    if other.id != visit.id and stands(history, other) and other.class.starts_at() > now {
+      are_apart(other.class, visit.class) or result.has(other)
+    }
+  }
+
   rivals = history.bookings.filter(other => {
     other.id != visit.id
       and other.class.overlaps(visit.class)
