@@ -167,5 +167,5 @@ type FewSeeds = u8 where it < 4
 
 test "no run of requests gets a 500" (seed: FewSeeds) {
   set_time_limit(10m)
-  request_search.run(with_distinct_ids, seed, set_up_family, requests: 300)
+  request_search.run(with_distinct_ids, seed, set_up_family, requests: 400)
 }
