@@ -22,3 +22,33 @@ Each has the groups and students of the ticket for moving a class, in 2030: Meer
 4. **Moving a missed class can take away its makeup, and the seat that was booked with it.** Meera has 4 lessons paid, misses March 26 with notice, and books April 12. The class of March 26 is moved to April 4, as in the ticket's case 2. It's now her fifth lesson, so her absence is `unpaid`, she has no makeup, and her booking is `unsuitable`. By NOTES.md, renewing brings back the makeup but not the seat. Likewise, if she misses March 12 and books March 15, moving March 12 to March 16 hands that booking back. Should such bookings stand?
 
 5. **A move can spend a makeup with no warning.** Meera waits for the Friday group with 72 hours of notice, and the list books March 15. On March 10 the class is moved to start a few seconds later, and her makeup is then `used`. The booking can't be withdrawn, and the class can't be moved back. No message is sent, so any move to an earlier day can do this to a family that has already checked its bookings. Should a move hand back a booking when it leaves less warning than the wait asked for?
+
+## 2027-01-08, a second look at the same code (6510ce0)
+**One small bug,** in replacing a family's token. None was found in lessons, makeups or seats. Four more cases follow NOTES.md, and are below for the owner to decide.
+
+### What was tried
+All of it was over HTTP, on the built program and the real clock, and chosen because the review above didn't try it.
+- Upgrades from three earlier builds (12dfd7d, f430265 and 8cb6f07), each with used, handed-back and called-off bookings, and with two new copies starting at once. About 290 replies each were the same afterward, and the old classes could be moved. A dump and restore changed none either. An old copy that's left running gets 500 for an absence, as README.md warns.
+- 1,800 changes on two copies, with six kills and four attempts to cut busy database connections, retrying by idempotency key. Nothing was lost or doubled, no class was overfull, and no seat stayed free while it fit a waiting makeup.
+- 120 cancellations, moves, breaks and withdrawals, sent within 12 ms of the start of their class.
+- Each route that changes something, repeated with its key after later changes. Also a sibling's makeup, another child's ids under one's own path, a replaced token, and the hourly limit.
+- Pages of 1, 2 and 7 over tied rows, and a break and a closure that last until 2999.
+- Correcting a mistaken payment, closure, break and absence while makeups were waiting.
+- Eight years of a school, with 960 students, 20,921 classes and 9,779 waits, nearly all of them expired. The upgrade, and each of five kinds of change, took under half a second.
+
+### The bug
+1. **A request for a token is carried out again, though it has the same `Idempotency-Key`.**
+   - Input: as the teacher, send `POST /families/1/token` twice, with `Idempotency-Key: k1` both times. Then `GET /students` with the token from the first reply.
+   - Right answer: 200. README.md says that a change that's sent again with the same key "is only made once", and neither it nor NOTES.md makes an exception.
+   - What it did: the repeat got 201 with a different token, and the first token then got 401. So a repeat that arrives late locks out a family that has been given the first token. A comment in the code shows that this is deliberate, but a user isn't told. Every other route kept the promise.
+
+### For the owner to decide, worst first
+The first three have the ticket's groups and students, in 2030, with 12 lessons paid. Anu and Priya are also in the Tuesday group, where a case names them.
+
+1. **Adding a seat doesn't let a student back into her own class while others are waiting.** Meera, Anu and Priya miss March 12, and wait for the Friday group. Kavya reports her absence from March 15 by mistake, Meera is booked at once, and withdrawing the absence gets 409. NOTES.md says that "the teacher can add seats", but the third seat goes to Anu, and it's 409 again. The teacher withdraws Meera's booking, which ends her wait, and that seat goes to Priya. It's still 409. A mistaken break gets the same 409, whether it's deleted or declined. Should the list's bookings give way when the teacher undoes an absence or a break, as they do for a placement?
+
+2. **Correcting a mistake can give away a seat that was booked by hand.** Meera misses March 12 and books March 15, which Kavya will miss. Anu misses March 5, and waits for the Friday group. The amount of Meera's payment is wrong, so the teacher deletes it and enters it again. Meera's booking is now `unsuitable`, Anu has the seat, and neither reply says so. Entering a closure for March 15 and deleting it also gives Anu the seat. Should a payment be editable, or should the teacher be told which bookings a change handed back?
+
+3. **How long a makeup lasts depends on the order in which classes are canceled.** The Friday group has 3 seats. Meera misses March 12 and waits, and the list books March 15. The teacher cancels the five Fridays from March 15 to April 12. Going earliest first, the list books each in turn, so the makeup lasts until May 16 and is booked on April 19. Going latest first, it expires on April 18, a day before that group meets again. Should a waiting makeup get the same days either way?
+
+4. **A payment that's recorded late can earn a makeup that has already expired.** Meera has 4 lessons paid for Tuesdays from November 3, 2026, and is excused from December 1, so that absence is `unpaid`. On January 8 the teacher records her next payment, with `paid_on` November 30. The makeup first appears then, as `expired` on December 31. The family paid in time, and never had a day on which it could book. Should the days before the payment was recorded count against it, when those before a late hand-back don't?
