@@ -7,8 +7,9 @@ import server/scenarios { Reply }
 import server/test_db
 import ./rules/samples { march }
 import ./scenes {
-  Child, School, add_school_of_2030, cancel, class_on, close, column, expect_overlap, go_to, id_of,
-  in_2030, move_class, new_time, teacher, with_server, with_upgrade,
+  Child, Pupils, School, add_school_of_2030, add_term, cancel, class_on, close, column,
+  expect_overlap, go_to, id_of, in_2030, move_class, new_time, teacher, with_pupils, with_server,
+  with_upgrade,
 }
 
 with scenarios
@@ -218,7 +219,7 @@ test "a class can take the very time of a canceled one, which then can't be rein
     (class, canceled, day) = (term.tuesday(19), term.tuesday(26), in_2030(3, 26))
     cancel(canceled)
     expect move_class(class, day).status() == 204
-    expect scenes.add_term(term.school.tuesday, ["tue"], day, day).int_at("added") == 0
+    expect add_term(term.school.tuesday, ["tue"], day, day).int_at("added") == 0
     expect column(listed_on(day), "status") == ["held", "canceled"]
     expect term.meera.get("payments").json_at("items.0.covers")
       == `["2030-03-05","2030-03-12","2030-03-26","2030-04-02"]`
@@ -284,7 +285,7 @@ test "a move hands back a booking that it spoils" {
 // Books Meera's makeup for missing March 5, which expires on April 4, in a workshop on March 9.
 fn Term.book_workshop(self) -> Int {
   (group, day) = (scenes.add_group(@school.junior), in_2030(3, 9))
-  _ = scenes.add_term(group, ["sat"], day, day)
+  _ = add_term(group, ["sat"], day, day)
   _ = id_of(@meera.book(@school.miss(@meera, in_2030(3, 5)), class_on(group, day)))
   class_on(group, day)
 }
@@ -352,6 +353,59 @@ test "nor does it move a week that was given before the upgrade" {
   with_upgrade([earlier_closure], () => {
     expect move_class(2, 6).status() == 204
     expect column(teacher().get("/students/1/makeups"), "expires_on") == ["2027-03-19"]
+  })
+}
+
+// ## Sending a term again
+
+// Sends the Friday term through June, and returns how many classes that added.
+fn extend_term(pupils: Pupils) -> Int {
+  reply = add_term(pupils.school.friday, ["fri"], in_2030(3, 1), in_2030(6, 30))
+  expect reply.status() == 201
+  reply.int_at("added")
+}
+
+test "a term skips the time at which a moved class was first added, until it's deleted" {
+  with_pupils(pupils => {
+    (class, saturday) = (pupils.friday(3, 15), in_2030(3, 16))
+    for day in [saturday, in_2030(3, 17)] { expect move_class(class, day).status() == 204 }
+    expect extend_term(pupils) == 4
+    expect listed_on(in_2030(3, 15)).int_at("items.size") == 0
+    expect pupils.kavya.renews_on() == "2030-05-24"
+    expect add_term(pupils.school.friday, ["sat"], saturday, saturday).int_at("added") == 1
+
+    expect teacher().delete("/classes/{class}").status() == 204
+    expect extend_term(pupils) == 1
+    expect listed_on(in_2030(3, 15)).int_at("items.size") == 1
+  })
+}
+
+test "that time isn't an overlap, and another class can be moved to it" {
+  with_pupils(pupils => {
+    class = pupils.friday(3, 15)
+    expect move_class(class, in_2030(3, 15), "17:30", "18:30").status() == 204
+    expect extend_term(pupils) == 4
+    cancel(class)
+    expect extend_term(pupils) == 0
+    expect move_class(pupils.friday(3, 22), in_2030(3, 15)).status() == 204
+  })
+}
+
+test "only that group's terms skip it, and only those with that start" {
+  with_pupils(pupils => {
+    (school, day) = (pupils.school, in_2030(3, 15))
+    expect move_class(pupils.friday(3, 15), in_2030(3, 16)).status() == 204
+    expect add_term(school.friday, ["fri"], day, day, "17:00", "19:00").int_at("added") == 0
+    expect add_term(school.friday, ["fri"], day, day, "17:30", "18:30").int_at("added") == 1
+    expect add_term(school.tuesday, ["fri"], day, day).int_at("added") == 1
+  })
+}
+
+test "a saved class's day and start at the upgrade count as its first" {
+  with_upgrade([earlier_closure], () => {
+    expect move_class(1, 3, "10:00", "11:00").status() == 204
+    expect add_term(1, ["tue"], 1, 9).int_at("added") == 1
+    expect listed_on(2).int_at("items.size") == 0
   })
 }
 

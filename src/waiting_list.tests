@@ -2,8 +2,8 @@ import json
 import tasks
 import server/scenarios
 import ./scenes {
-  Child, School, add_school_of_2030, add_student, class_on, column, cancel, go_to, id_of, in_2030,
-  teacher, with_server,
+  Child, Pupils, School, add_student, class_on, column, cancel, go_to, id_of, in_2030, teacher,
+  with_pupils,
 }
 
 with scenarios
@@ -12,19 +12,11 @@ data Waiter { child: Child, makeup: Int }
 
 data Term { school: School, meera: Waiter, anu: Waiter, kavya: Child, divya: Child, priya: Child }
 
-// It's noon on March 4, 2030, and Kavya and Divya fill the Friday group. Meera, and then Anu, have
-// asked to wait for it. Meera's makeup expires on April 11, and Anu's on April 4.
+// Meera, and then Anu, have asked to wait for the full Friday group. Meera's makeup expires on
+// April 11, and Anu's on April 4.
 fn with_waits(scene: fn(Term)) {
-  with_server(() => {
-    school = add_school_of_2030(friday_seats: 2)
-    go_to(in_2030(3, 4), 12)
-    [meera, anu, kavya, divya] = ["Meera", "Anu", "Kavya", "Divya"].map(
-      name => school.enroll(name, 12, in_2030(3, 1))
-    ) else panic("there are four")
-    for child in [kavya, divya] {
-      expect child.place(in_2030(3, 1), school.friday).status() == 204
-    }
-
+  with_pupils(pupils => {
+    Pupils { school, meera, anu, kavya, divya } = pupils
     term = Term {
       school,
       meera: Waiter { child: meera, makeup: school.miss(meera, in_2030(3, 12)) },
