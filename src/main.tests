@@ -33,6 +33,7 @@ type Step =
   | pay(Who, Few)
   | remove_payment(Who, Few)
   | add_class(Group, ClassNumber, Slot)
+  | add_class_again(ClassNumber)
   | remove_class(ClassNumber)
   | move_class(ClassNumber, Day, Slot)
   | move_missed_class(Who, Few, Day, Slot)
@@ -298,6 +299,10 @@ fn Stage.send(self, edit model: Model, step: Step) -> Reply? {
     }
     :add_class(group, beside, slot) =>
       @add_class(edit model, group, model.classes[beside].day, slot)
+    :add_class_again(number) => {
+      Class { group, day, slot, .. } = model.originals[model.classes[number].id]
+      @add_class(edit model, group, day, slot)
+    }
     :remove_class(number) => {
       id = model.classes[number].id
       reply = teacher().delete("/classes/{id}")
@@ -411,7 +416,7 @@ fn Stage.send(self, edit model: Model, step: Step) -> Reply? {
 fn Stage.add_class(self, edit model: Model, group: Group, day: Int, slot: Slot) -> Reply {
   every_day: List<Text> = ["mon", "tue", "wed", "thu", "fri", "sat", "sun"]
   reply = add_term(@group_id(group), every_day, day, day, slot.starts, slot.ends)
-  if model.classes.any(class => (class.group, class.day, class.slot) == (group, day, slot)) {
+  if model.skips(group, day, slot) {
     expect reply.int_at("added") == 0
     return reply
   }

@@ -72,6 +72,8 @@ pub data Model {
   group_seats: Map<Group, Int> =
     Map.of_pairs([(:tuesday, 10), (:friday, 1), (:senior_saturday, 10), (:workshop, 1)]),
   class_seats: Map<Int, Int> = Map(),
+  // Each class as it was first added, by its id.
+  originals: Map<Int, Class> = Map(),
   // Each new wait, and each booking by the list, takes a turn.
   turns: Int = 0,
 }
@@ -82,8 +84,16 @@ pub fn Model.has_started(self, class: Class) -> Bool { class.start() <= @now }
 
 pub fn Model.add_class(edit self, take class: Class) {
   @class_seats[class.id] = @group_seats[class.group]
+  @originals[class.id] = class
   @classes.push(class)
   @classes.sort_by(each => (each.start(), each.id))
+}
+
+// Whether a term skips that time, since a class of the group is there or was first added there.
+pub fn Model.skips(self, group: Group, day: Int, slot: Slot) -> Bool {
+  @classes
+    .flat_map(class => [class, @originals[class.id]])
+    .any(class => (class.group, class.day, class.slot) == (group, day, slot))
 }
 
 // Returns a day on which a group has two classes at once, and neither is canceled.

@@ -5,6 +5,7 @@ import tasks
 import server/db
 import server/scenarios { Reply }
 import server/test_db
+import ./model { Slot }
 import ./rules/samples { march }
 import ./scenes {
   Child, Pupils, School, add_school_of_2030, add_term, cancel, class_on, close, column,
@@ -406,6 +407,34 @@ test "a saved class's day and start at the upgrade count as its first" {
     expect move_class(1, 3, "10:00", "11:00").status() == 204
     expect add_term(1, ["tue"], 1, 9).int_at("added") == 1
     expect listed_on(2).int_at("items.size") == 0
+  })
+}
+
+// These are few, so that classes often land on each other's days.
+type Week = Int where 0 <= it < 4
+type Offset = Int where -7 <= it <= 7
+type Edit = moved(Week, Offset, Slot) | canceled(Week) | reinstated(Week) | closed(Week)
+type Edits = List<Edit> where it.size <= 8
+
+test "whatever has become of its classes, sending a term again changes nobody's lessons" (
+  edits: Edits,
+) {
+  with_pupils(pupils => {
+    days = List.filled_by(4, week => in_2030(3, 15) + 7 * week)
+    classes = days.map(day => class_on(pupils.school.friday, day))
+    for each_edit in edits {
+      match each_edit {
+        :moved(week, offset, slot) =>
+          _ = move_class(classes[week], days[week] + offset, slot.starts, slot.ends)
+        :canceled(week) => cancel(classes[week])
+        :reinstated(week) => _ = scenes.reinstate(classes[week])
+        :closed(week) => _ = close(days[week], days[week])
+      }
+
+      before = pupils.kavya.get("lessons").json_at("items")
+      expect add_term(pupils.school.friday, ["fri"], in_2030(3, 1), in_2030(5, 31)).status() == 201
+      expect pupils.kavya.get("lessons").json_at("items") == before
+    }
   })
 }
 
