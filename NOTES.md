@@ -2,7 +2,6 @@
 
 ## Open questions
 - Should a visitor stay booked in a moved class that she couldn't have booked at its new time? The ticket says that visitors stay, but rules 2 and 4 rule that out if her makeup has expired by then, or she's at another level or in that group. For now she also gets her makeup back if the class is in her break, overlaps her own or is no longer after the one that she missed, as after any other change.
-- Should a term that's sent again skip the time that a class was moved from? For now it adds a new class there, as it does for a deleted one, and that's charged as well as the moved one.
 
 ## Rules that must always hold
 1. A class that the teacher cancels never uses up a lesson that I paid for. Nor does a holiday, a tour or an agreed break.
@@ -15,7 +14,7 @@
 8. No change gives a group two classes at overlapping times, unless one is canceled.
 9. No seat stays free while it fits my waiting makeup, and the list never gives it to one that's behind mine.
 10. The list only books a class that I could have booked myself, in a group that I chose, with the warning that I asked for.
-11. A moved class is still one class, and never costs me two lessons.
+11. A moved class is still one class, and never costs me two lessons, even if its term is sent again.
 12. A move never makes my absence late if I reported it in time.
 
 ## Other rules
@@ -29,7 +28,7 @@ Lessons and payments
 
 Classes
 - A request that would add a class overlapping one of the same group gets 409 `overlap`, which names the earliest such day, and adds nothing. One class may start when another ends, and different groups may overlap.
-- A class with the same day and start as one that the group has, even a canceled one, is skipped and isn't an overlap.
+- A class with the same day and start as one that the group has, even a canceled one, is skipped and isn't an overlap. Nor is one that's skipped because a class was first added at its time, and another class can be moved to that time.
 - A canceled class blocks nothing, but reinstating it gets the same 409 if it would overlap. A class in a closure still blocks.
 - Overlapping classes that are already saved stay, are both charged, and block no other change.
 

@@ -70,7 +70,7 @@ pub type Classes {}
 
 Classes is tables.Shared {
   name = "class"
-  fixed = ["group_id", "level_id"]
+  fixed = ["group_id", "level_id", "original_day", "original_starts"]
 }
 
 pub fn classes() -> sql.Rows<Classes> { Classes.rows().read_only() }

@@ -76,11 +76,14 @@ data NewClass is Row {
   starts: TimeOfDay,
   ends: TimeOfDay,
   seats: Int,
+  original_day: Date,
+  original_starts: TimeOfDay,
 }
 
 data AddedClasses is Json { added: Int }
 
-// A day on which the group already has a class with that start is skipped, so terms may share days.
+// A day is skipped if one of the group's classes has that day and start, or was first added with
+// them. So terms may share days, and a class that's been moved isn't added again.
 fn create_classes(teacher: Teacher, edit tx: Tx, id: Int, term: Term) -> Created<AddedClasses> {
   Term { first_day, last_day, weekdays, starts, ends } = term
   check_times(starts, ends)
@@ -93,6 +96,10 @@ fn create_classes(teacher: Teacher, edit tx: Tx, id: Int, term: Term) -> Created
   skipped = Set.of(tx.all<Date>("""
     select day from {access.classes()}
     where group_id = {id} and day between {first_day} and {last_day} and starts = {starts}
+    union
+    select original_day from {access.classes()}
+    where group_id = {id} and original_day between {first_day} and {last_day}
+      and original_starts = {starts}
     """))
   days = first_day.through(last_day)
     .filter(day => weekdays.any(weekday => Int(weekday) + 1 == day.weekday()))
@@ -106,6 +113,8 @@ fn create_classes(teacher: Teacher, edit tx: Tx, id: Int, term: Term) -> Created
     starts,
     ends,
     seats: group.seats,
+    original_day: day,
+    original_starts: starts,
   })
 
   added = tx.insert_all(access.classes_to_edit(teacher), new)

@@ -180,8 +180,8 @@ test "the database refuses an overlap, even if a handler doesn't" {
 fn write_overlap(overlap: Overlap) {
   _ = match overlap {
     :added => db.execute("""
-      insert into class (group_id, level_id, day, starts, ends, seats)
-      values (1, 1, '2027-03-02', '18:59', '20:00', 10)
+      insert into class (group_id, level_id, day, starts, ends, seats, original_day, original_starts)
+      values (1, 1, '2027-03-02', '18:59', '20:00', 10, '2027-03-02', '18:59')
       """)
     :reinstated => db.execute("update class set is_canceled = false where id = 1")
     :lengthened => db.execute("update class set ends = '18:31' where id = 2")

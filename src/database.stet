@@ -359,5 +359,18 @@ pub Migrations is db.Schema {
         create index class_by_group on class (group_id, day, starts)
         """,
     ),
+    // The day and start with which a class was first added. For one that's already saved, only
+    // those that it has now are known.
+    db.step(
+      "add_original_time",
+      """
+        alter table class add original_day date, add original_starts time;
+        update class set original_day = day, original_starts = starts
+        """,
+    ).block_rollback(),
+    db.step(
+      "require_original_time",
+      "alter table class alter original_day set not null, alter original_starts set not null",
+    ),
   ]
 }
