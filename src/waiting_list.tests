@@ -13,14 +13,14 @@ data Waiter { child: Child, makeup: Int }
 data Term { school: School, meera: Waiter, anu: Waiter, kavya: Child, divya: Child, priya: Child }
 
 // Meera, and then Anu, have asked to wait for the full Friday group. Meera's makeup expires on
-// April 11, and Anu's on April 4.
-fn with_waits(scene: fn(Term)) {
+// April 11. Anu's does on April 4, unless she misses another day of March.
+fn with_waits(anu_misses: Int = 5, scene: fn(Term)) {
   with_pupils(pupils => {
     Pupils { school, meera, anu, kavya, divya } = pupils
     term = Term {
       school,
       meera: Waiter { child: meera, makeup: school.miss(meera, in_2030(3, 12)) },
-      anu: Waiter { child: anu, makeup: school.miss(anu, in_2030(3, 5)) },
+      anu: Waiter { child: anu, makeup: school.miss(anu, in_2030(3, anu_misses)) },
       kavya,
       divya,
       priya: add_student("Priya"),
@@ -303,7 +303,119 @@ test "nothing gives way if a class would still be overfull, or to any other chan
   })
 }
 
+fn Term.booked(self) -> List<Text> { @meera.bookings() + @anu.bookings() }
+
+test "the list gives way when the teacher withdraws an absence or lowers a class's seats" {
+  with_waits(anu_misses: 12, term => {
+    Term { meera, anu, kavya, .. } = term
+    class = term.friday(3, 15)
+    absence = kavya.path("absences/{id_of(kavya.report_absence(class))}")
+    set_seats("/classes/{class}", 3)
+    expect kavya.parent.delete(absence).status() == 409
+    expect term.booked() == ["03-15 booked", "03-15 booked"]
+
+    expect teacher().delete(absence).status() == 204
+    expect term.booked() == ["03-15 booked", "03-15 unsuitable"]
+    expect column(teacher().get("/classes/{class}/roster"), "name") == ["Kavya", "Divya", "Meera"]
+
+    expect teacher().put("/classes/{class}/seats", `{"seats":1}`).status() == 409
+    expect meera.bookings() == ["03-15 booked"]
+    set_seats("/classes/{class}", 2)
+    expect meera.bookings() == ["03-15 unsuitable"]
+    expect (meera.shown("expires_on"), anu.shown("expires_on")) == ("2030-04-11", "2030-04-11")
+    expect waiting_names() == ["Meera", "Anu"]
+  })
+}
+
+test "it gives way in each class when a group's seats are lowered" {
+  with_waits(term => {
+    for seats in [3, 2] { set_seats("/groups/{term.school.friday}", seats) }
+    expect term.booked() == ["03-15 unsuitable", "03-08 unsuitable"]
+  })
+}
+
+type Obstacle = nothing | booked_by_hand | visit_started
+
+test "it gives way when the teacher undoes a break, unless a class would still be overfull" {
+  (is_declined, obstacle) = (each(true, false), each(Obstacle.all))
+  with_waits(anu_misses: 12, term => {
+    Term { anu, kavya, .. } = term
+    if obstacle is :booked_by_hand { expect anu.child.stop_waiting(anu.makeup).status() == 204 }
+    away = scenes.days_off(in_2030(3, 15), in_2030(3, 22))
+    id = id_of(teacher().post(kavya.path("breaks"), away))
+    if obstacle is :booked_by_hand { _ = id_of(anu.child.book(anu.makeup, term.friday(3, 22))) }
+    if obstacle is :visit_started { go_to(in_2030(3, 16), 12) }
+
+    path = kavya.path("breaks/{id}")
+    expect kavya.parent.delete(path).status() == 409
+    reply = if is_declined { kavya.decide(id, false) } else { teacher().delete(path) }
+    expect reply.status() == if obstacle is :nothing { 204 } else { 409 }
+    expect term.booked() == match obstacle {
+      :nothing => ["03-15 unsuitable", "03-22 unsuitable"]
+      :booked_by_hand => ["03-15 booked", "03-22 booked"]
+      :visit_started => ["03-15 used", "03-22 booked"]
+    }
+  })
+}
+
+test "a booking that gives way to a withdrawn absence is booked in the next class that fits" {
+  with_waits(term => {
+    Term { meera, anu, kavya, .. } = term
+    expect meera.child.stop_waiting(meera.makeup).status() == 204
+    absences = [15, 22].map(day => id_of(kavya.report_absence(term.friday(3, day))))
+    expect teacher().delete(kavya.path("absences/{absences[0]}")).status() == 204
+    expect anu.bookings() == ["03-15 unsuitable", "03-22 booked"]
+  })
+}
+
+type Withdrawal = by_teacher | by_family | after_her_class | booked_by_hand
+
+test "the list's booking of an absence's own makeup doesn't keep her out of a class to come" {
+  withdrawal = each(Withdrawal.all)
+  with_waits(term => {
+    Term { meera, anu, kavya, .. } = term
+    if withdrawal is :booked_by_hand { expect anu.child.stop_waiting(anu.makeup).status() == 204 }
+    _ = id_of(kavya.report_absence(term.friday(3, 8)))
+    if withdrawal is :booked_by_hand { _ = id_of(anu.child.book(anu.makeup, term.friday(3, 8))) }
+    if withdrawal is :after_her_class { go_to(in_2030(3, 5), 17) }
+
+    // Meera's makeup is for March 12, so only one for an earlier class can take over that seat.
+    second = term.school.miss(meera.child, in_2030(3, 5))
+    _ = meera.child.wait_for(second, [term.school.friday])
+
+    sender = if withdrawal is :by_family { anu.child.parent } else { teacher() }
+    reply = sender.delete(anu.child.path("absences/{anu.makeup}"))
+    if withdrawal is :by_teacher {
+      expect reply.status() == 204
+      expect term.booked() == ["03-08 booked"]
+      expect anu.child.get("makeups").int_at("items.size") == 0
+    } else {
+      expect reply.text_at("code") == "already_booked"
+      expect (meera.bookings().size, anu.bookings()) == (0, ["03-08 booked"])
+    }
+  })
+}
+
 // ## Families at the same time
+
+test "a seat that the teacher restores as a makeup asks for it goes to its own student" {
+  with_waits(term => {
+    Term { meera, anu, kavya, .. } = term
+    for waiter in [meera, anu] {
+      expect waiter.child.stop_waiting(waiter.makeup).status() == 204
+    }
+
+    class = term.friday(3, 15)
+    absence = kavya.path("absences/{id_of(kavya.report_absence(class))}")
+    statuses = simulate(
+      only: [],
+      () => tasks.all(() => term.ask(anu).status(), () => teacher().delete(absence).status()),
+    )
+    expect statuses == (204, 204)
+    expect column(teacher().get("/classes/{class}/roster"), "name") == ["Kavya", "Divya"]
+    expect waiting_names() == ["Anu"]
+  })
+}
 
 test "a wait and an absence that arrive at once still find each other" {
   with_waits(term => {
