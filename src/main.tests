@@ -132,6 +132,18 @@ const moving_steps: List<Step> = [
   :book(1, 0, 8),
 ]
 
+// Kavya joins the Friday group from day 13. The list gives Meera the seats that her absence frees
+// on day 19 and her break on day 26.
+const displacing_steps: List<Step> = [
+  :pay(1, 7),
+  :move(1, 13, :friday, none),
+  :miss_own(0, 3),
+  :ask_to_wait(0, 1, :friday, none, 1),
+  :ask_to_wait(0, 2, :friday, none, 1),
+  :miss_own(1, 2),
+  :take_break(1, 26, 0),
+]
+
 test "the server agrees with a plain model" (steps: Steps) {
   set_time_limit(10m)
   play(opening_steps, bookings: 1, steps)
@@ -155,6 +167,11 @@ test "it agrees with the plain model when makeups are waiting" (steps: Steps) {
 test "it agrees with the plain model when classes have been moved" (steps: Steps) {
   set_time_limit(10m)
   play(opening_steps + moving_steps, bookings: 2, steps)
+}
+
+test "it agrees with the plain model when the list has a student's own seats" (steps: Steps) {
+  set_time_limit(10m)
+  play(opening_steps + displacing_steps, bookings: 3, steps)
 }
 
 // `bookings` is how many the opening should leave to come.
@@ -228,7 +245,7 @@ fn Stage.take_step(self, edit model: Model, step: Step) {
 
   next.date_hand_backs(model)
   next.hand_back_spoiled_visits()
-  if step is :move(_, _, _, _) | :remove_move(_, _) { next.give_way() }
+  if step.takes_seats_back() { next.give_way() }
   if next.breaks_a_rule() {
     expect reply.status() == 409
     return
@@ -237,6 +254,16 @@ fn Stage.take_step(self, edit model: Model, step: Step) {
   expect reply.status() is 201 | 204
   model = next
   @serve(edit model)
+}
+
+fn Step.takes_seats_back(self) -> Bool {
+  match self {
+    :move(_, _, _, _) | :remove_move(_, _) => true
+    :withdraw_absence(_, _, sender) | :withdraw_break(_, _, sender) => sender is :teacher
+    :decide(_, _, is_agreed) => not is_agreed
+    :set_class_seats(_, _) | :set_group_seats(_, _, _) => true
+    else => false
+  }
 }
 
 // The model does this after every step, even one for which the server has no need to.
@@ -507,7 +534,11 @@ fn Stage.withdraw_absence(self, edit model: Model, who: Who, which: Few, sender:
   missed = dancer.absences[at]
   reply = @delete(sender, who, "absences/{missed.id}")
   if sender is :family and model.has_started(missed.class) { return refused(reply) }
-  if missed.visits.any(visit => visit.handed_back is none) { return refused(reply) }
+  restores_seat = sender is :teacher and not model.has_started(missed.class)
+  for visit in missed.visits {
+    gives_way = restores_seat and visit.listed_as is not none
+    if visit.handed_back is none and not gives_way { return refused(reply) }
+  }
 
   model.dancers[who].absences.remove(at)
   reply

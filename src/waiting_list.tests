@@ -396,6 +396,73 @@ test "the list's booking of an absence's own makeup doesn't keep her out of a cl
   })
 }
 
+// Each frees or adds seats in the Friday group, in the weeks from March 8. With an absence, the
+// Bool says whether its makeup then waits, and with a break, whether it's undone by declining it.
+type Week = Int where 0 <= it < 3
+type Regular = kavya | divya
+
+type Mistake =
+  | absence(Regular, Week, Bool)
+  | away(Regular, Week, Week, Bool)
+  | class_seats(Week)
+  | group_seats
+
+type Mistakes = List<Mistake> where it.size <= 6
+
+// The request that undoes a mistake.
+data Undoing { method: Text, path: Text, body: Text = "" }
+
+fn Term.regular(self, who: Regular) -> Child {
+  if who is :kavya { @kavya } else { @divya }
+}
+
+// Returns none if it was refused, as a second absence from one class is.
+fn Term.make(self, mistake: Mistake) -> Undoing? {
+  friday = in_2030(3, 8)
+  match mistake {
+    :absence(who, week, does_wait) => {
+      child = @regular(who)
+      reply = child.report_absence(class_on(@school.friday, friday + 7 * week))
+      if reply.status() == 409 { return none }
+      if does_wait { _ = child.wait_for(id_of(reply), [@school.tuesday]) }
+      Undoing { method: "DELETE", path: child.path("absences/{id_of(reply)}") }
+    }
+    :away(who, week, more, is_declined) => {
+      child = @regular(who)
+      path = child.path("breaks/{child.take_break(friday + 7 * week, friday + 7 * (week + more))}")
+      if not is_declined { return Undoing { method: "DELETE", path } }
+      Undoing { method: "PUT", path: "{path}/decision", body: `{"is_agreed":false}` }
+    }
+    :class_seats(week) => add_seat("/classes/{class_on(@school.friday, friday + 7 * week)}")
+    :group_seats => add_seat("/groups/{@school.friday}")
+  }
+}
+
+fn add_seat(path: Str) -> Undoing {
+  set_seats(path, 3)
+  Undoing { method: "PUT", path: "{path}/seats", body: `{"seats":2}` }
+}
+
+test "whatever the list has booked, the teacher can undo each mistake that freed a seat" (
+  mistakes: Mistakes,
+  is_last_first: Bool,
+) {
+  with_waits(term => {
+    var undoings = mistakes.filter_map(mistake => term.make(mistake))
+    if is_last_first { undoings.reverse() }
+    for undoing in undoings {
+      expect teacher().call(undoing.method, undoing.path, undoing.body).status() == 204
+    }
+
+    for day in [8, 15, 22] {
+      roster = teacher().get("/classes/{term.friday(3, day)}/roster")
+      expect column(roster, "name") == ["Kavya", "Divya"]
+    }
+
+    expect waiting_names() == ["Anu", "Meera"]
+  })
+}
+
 // ## Families at the same time
 
 test "a seat that the teacher restores as a makeup asks for it goes to its own student" {
