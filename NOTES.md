@@ -2,6 +2,8 @@
 
 ## Open questions
 - Should a visitor stay booked in a moved class that she couldn't have booked at its new time? The ticket says that visitors stay, but rules 2 and 4 rule that out if her makeup has expired by then, or she's at another level or in that group. For now she also gets her makeup back if the class is in her break, overlaps her own or is no longer after the one that she missed, as after any other change.
+- May the teacher withdraw an absence whose own makeup the list has booked? Withdrawing has always been refused while its makeup is booked, but that would let the list keep a student out of her class, against rule 13. For now she may if the missed class hasn't started, and that booking is deleted with the absence. Otherwise she has to withdraw the booking first.
+- Should the list give way to a move? A class that's moved into a student's break frees her seat, and if the list books it, moving the class back gets 409. The ticket doesn't list moves among the changes that take a seat back, so for now the teacher has to end that visitor's booking, and any that the list makes in its place.
 
 ## Rules that must always hold
 1. A class that the teacher cancels never uses up a lesson that I paid for. Nor does a holiday, a tour or an agreed break.
@@ -16,6 +18,7 @@
 10. The list only books a class that I could have booked myself, in a group that I chose, with the warning that I asked for.
 11. A moved class is still one class, and never costs me two lessons, even if its term is sent again.
 12. A move never makes my absence late if I reported it in time.
+13. The list's bookings never stop the teacher from restoring my child's seat in a future class.
 
 ## Other rules
 Lessons and payments
@@ -42,7 +45,7 @@ Moving a class
 
 Breaks and absences
 - A break only counts while it's agreed. One that the teacher enters is agreed at once, and she can change her answer later.
-- A family can withdraw an agreed break before its first day, and an absence before its class starts. The teacher can do either at any time. Nobody can withdraw an absence whose makeup is booked or has ever been used, even if it was handed back afterward, so the family keeps the makeup of a mistaken absence until it expires. Bookings that were handed back before their class are deleted with it.
+- A family can withdraw an agreed break before its first day, and an absence before its class starts. The teacher can do either at any time. Nobody can withdraw an absence whose makeup is booked or has ever been used, even if it was handed back afterward, so the family keeps the makeup of a mistaken absence until it expires. Bookings that were handed back before their class are deleted with it. So is one that the list made, which doesn't stop the teacher if the missed class hasn't started.
 - An absence earns a makeup if it's reported 24 hours before the class, or the teacher excuses it. A makeup lasts 30 days. The teacher can change both numbers, and an absence keeps those that stood when it was reported. Its notice goes by the start that its class had then, so a move leaves it in time, or late, as it was.
 - An absence from an unpaid class earns its makeup once the class is paid for. If its class is later canceled, closed or put in a break, she gets the lesson back in place of the makeup.
 
@@ -66,11 +69,12 @@ Waiting for a seat
 - The makeup that expires soonest, as the change leaves it, goes first, and on a tie the wait that began first. Each takes the earliest class that fits, and then the lowest id. One that nothing fits holds nobody up.
 - A wait ends when it's deleted, when its absence or any booking of its makeup is withdrawn, or when the makeup is used. A late hand-back doesn't restore it. Deleting it leaves any booking.
 - Otherwise it stays, and keeps its age while its makeup is booked, expired or no longer earned. It can be deleted in any of those states.
-- If setting or deleting a placement would overfill a class that hasn't started, the bookings that the list made there are handed back as `unsuitable`, the last made first, and only as many as needed. That includes one whose wait has been deleted. Bookings made by hand never give way, and no other change takes a seat in this way.
+- The list gives way when the teacher sets or deletes a placement, withdraws an absence, withdraws or declines a break, or lowers a group's or a class's seats. If that would overfill a class that hasn't started, the bookings that the list made there are handed back as `unsuitable`, the last made first, and only as many as needed. That includes one whose wait has been deleted. If any class would still be overfull, it's 409 and nothing changes.
+- Bookings made by hand never give way. No other change takes a seat back, so neither a move nor a family's own withdrawal does.
 
 Seats
 - A student only takes one seat in a class, even if she visited it and was then moved into its group.
-- An absence or an agreed break frees a seat for a makeup. Any change that would overfill a class, past or future, gets 409, even if it only withdraws that absence, unless it's a placement and the list's bookings can give way. The teacher can add seats.
+- An absence or an agreed break frees a seat for a makeup. Any change that would overfill a class, past or future, gets 409, even if it only withdraws that absence, unless the list's bookings give way to it. The teacher can add seats.
 - A group's new seat count applies to every class that's added afterward, even one on a day before its `from`.
 
 Limits

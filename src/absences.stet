@@ -76,7 +76,8 @@ fn excuse(teacher: Teacher, edit tx: Tx, student_id: Int, id: Int, given: Excuse
 fn withdraw_absence(student: Student, edit tx: Tx, id: Int) {
   history = records.load(edit tx, student)
   absence = history.absences.first_where(each => each.id == id) else fail error.not_found()
-  if absence.class.has_started(Clock.now()) and not student.is_for_teacher {
+  has_started = absence.class.has_started(Clock.now())
+  if has_started and student.teacher is none {
     fail error.conflict(
       "Only the teacher can withdraw an absence once its class has started.",
       code: "started",
@@ -84,7 +85,11 @@ fn withdraw_absence(student: Student, edit tx: Tx, id: Int) {
   }
 
   // This includes a visit that a late change has handed back, since that change can be undone.
-  if history.bookings.any(booking => booking.absence_id == id and booking.status is :booked) {
+  spent = history.bookings.filter(booking => booking.absence_id == id and booking.status is :booked)
+
+  // The list's booking can't keep her out of a class to come, so it's deleted with the absence.
+  restores_seat = student.teacher is not none and not has_started
+  if not spent.all(booking => restores_seat and booking.from_wait) {
     fail error.conflict(
       "Its makeup is booked, or was booked in a class that has started.",
       code: "already_booked",
@@ -92,4 +97,5 @@ fn withdraw_absence(student: Student, edit tx: Tx, id: Int) {
   }
 
   tx.must_change("delete from {access.absences(student)} where id = {id}")
+  if student.teacher is some(teacher) { review.overfull_classes(edit tx, teacher) }
 }

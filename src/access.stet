@@ -107,8 +107,8 @@ pub fn students(user: MaybeStaff<Text>) -> sql.Rows<Students> {
 pub fn students_to_edit(_: Teacher) -> sql.Writable<Students, sql.Everyone> { Students.rows() }
 
 // A student whose records the caller may reach. As a handler's first parameter, it's the student in
-// the path, and another family gets 404.
-pub check Student { pub id: Int, pub is_for_teacher: Bool }
+// the path, and another family gets 404. `teacher` is the caller, if it's the teacher.
+pub check Student { pub id: Int, pub teacher: Teacher? }
 
 // Each change may store a reply for its idempotency key, so a family can't make them without end.
 const family_changes = rate.Rate { name: "family changes", n: 200, per: 1h }
@@ -124,12 +124,12 @@ pub Student is verbs.Caller<Text> {
 
   fn admit(take by: MaybeStaff<Text>, given: InPath, edit tx: Tx) -> Student {
     id = student_among(students(by), edit tx, given.student_id)
-    Student { id, is_for_teacher: by.staff is not none }
+    Student { id, teacher: by.staff }
   }
 }
 
-pub fn find_student(_: Teacher, edit tx: Tx, id: Int) -> Student {
-  Student { id: student_among(Students.rows().read_only(), edit tx, id), is_for_teacher: true }
+pub fn find_student(teacher: Teacher, edit tx: Tx, id: Int) -> Student {
+  Student { id: student_among(Students.rows().read_only(), edit tx, id), teacher }
 }
 
 fn student_among(rows: sql.Rows<Students>, edit tx: Tx, id: Int) -> Int {
@@ -257,7 +257,7 @@ pub fn students_with_waits(edit tx: Tx) -> List<Student> {
           where hand_back.student_id = booking.student_id and hand_back.booking_id = booking.id))
     order by student_id
     """)
-  ids.map(id => Student { id, is_for_teacher: false })
+  ids.map(id => Student { id, teacher: none })
 }
 
 // ## Seats

@@ -48,7 +48,7 @@ data Requested is Json, Row { id: Int, status: Status }
 // A break that the teacher enters is agreed at once.
 fn request_break(student: Student, edit tx: Tx, new: DaysOff) -> Created<Requested> {
   breaks = access.breaks(student)
-  status: Status = if student.is_for_teacher { :agreed } else { :requested }
+  status: Status = if student.teacher is none { :requested } else { :agreed }
   waiting = row.required(tx.one<Int>("select count(*) from {breaks} where status = 'requested'"))
   if status is :requested and waiting >= max_waiting_requests {
     fail error.conflict("Too many requests are waiting for an answer.", code: "too_many_requests")
@@ -70,16 +70,23 @@ fn decide(teacher: Teacher, edit tx: Tx, student_id: Int, id: Int, decision: Dec
   student = access.find_student(teacher, edit tx, student_id)
   status: Status = if decision.is_agreed { :agreed } else { :declined }
   tx.must_change("update {access.breaks(student)} set status = {status} where id = {id}")
-  review.one_student(edit tx, student)
+  if decision.is_agreed {
+    review.one_student(edit tx, student)
+  } else {
+    review.seated_student(edit tx, teacher, student)
+  }
 }
 
 fn withdraw_break(student: Student, edit tx: Tx, id: Int) {
   found = error.found(tx.find<Break>(access.breaks(student), id))
   has_begun = found.status is :agreed and found.first_day <= calendar.today(Clock.now())
-  if has_begun and not student.is_for_teacher {
+  if has_begun and student.teacher is none {
     fail error.conflict("Only the teacher can withdraw a break that has begun.", code: "started")
   }
 
   tx.delete(access.breaks(student), found)
-  review.one_student(edit tx, student)
+  match student.teacher {
+    some(teacher) => review.seated_student(edit tx, teacher, student)
+    none => review.one_student(edit tx, student)
+  }
 }

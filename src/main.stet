@@ -71,7 +71,7 @@ spec fn was_lined_up(histories: [History], line: [waiting.Waiting]) -> Bool {
 claim before db.Tx.record inside db.change {
   review.whole_school returned _
     or review.one_student returned _
-    or review.moved_student returned _
+    or review.seated_student returned _
     or cannot_spoil_a_booking()
 }
 
@@ -114,7 +114,7 @@ spec fn cannot_open_a_seat() -> Bool {
     or groups.create_group called
     or students.create_student called
     or terms.set_terms called
-    or absences.withdraw_absence called
+    or any absences.withdraw_absence(student, _, _) returned _ { student.teacher is none }
     or bookings.create_booking called
     or waits.delete_wait called
 }
@@ -128,8 +128,16 @@ claim never uses access.bookings except [
   waiting_list.give_way,
 ]
 
-// Only a change of placement takes a seat from the list.
-claim never uses waiting_list.give_way except [students.set_placement, students.delete_placement]
+// Only these take a seat from the list, and only if they have a `Teacher` to pass.
+claim never uses waiting_list.give_way except [
+  students.set_placement,
+  students.delete_placement,
+  absences.withdraw_absence,
+  breaks.decide,
+  breaks.withdraw_break,
+  seats.set_group_seats,
+  seats.set_class_seats,
+]
 
 // Only these reach other families' children. One returns nothing, and the other is the teacher's.
 claim never uses access.students_with_waits except [waiting_list.serve, waiting_list.show_list]

@@ -21,12 +21,19 @@ pub fn one_student(edit tx: Tx, student: Student) {
   waiting_list.serve(edit tx)
 }
 
-// A group's own students come first, so a change of placement can also take seats from the list.
-pub fn moved_student(edit tx: Tx, teacher: Teacher, student: Student) {
+// A group's own students come first, so a change by which the teacher seats her in a class can also
+// take seats from the list.
+pub fn seated_student(edit tx: Tx, teacher: Teacher, student: Student) {
   claim before hand_back_spoiled { not waiting_list.serve called }
-  claim before waiting_list.give_way { not waiting_list.serve called }
 
   hand_back_spoiled(edit tx, student)
+  overfull_classes(edit tx, teacher)
+}
+
+// A makeup that gives way is back in line before any seat is given out.
+pub fn overfull_classes(edit tx: Tx, teacher: Teacher) {
+  claim before waiting_list.give_way { not waiting_list.serve called }
+
   waiting_list.give_way(edit tx, teacher)
   waiting_list.serve(edit tx)
 }

@@ -1,5 +1,5 @@
 // How many seats classes have, and who has them. A rule in the database refuses any change that
-// would overfill a class.
+// would overfill a class, once the waiting list's bookings have given way.
 import error
 import json { Json }
 import sql { Row }
@@ -9,8 +9,8 @@ import server/http
 import server/verbs { Verbs }
 import ./access { Teacher }
 import ./api { Day, Items, Seats }
+import ./review
 import ./rules/calendar
-import ./waiting_list
 
 pub fn add_routes(edit router: http.Router<Text>) {
   router.change("PUT /groups/:id/seats", set_group_seats)
@@ -28,14 +28,14 @@ fn set_group_seats(teacher: Teacher, edit tx: Tx, id: Int, new: GroupSeats) {
     update {access.classes_to_edit(teacher)} set seats = {new.seats}
     where group_id = {id} and day >= {from}
     """)
-  waiting_list.serve(edit tx)
+  review.overfull_classes(edit tx, teacher)
 }
 
 data ClassSeats is Json { seats: Seats }
 
 fn set_class_seats(teacher: Teacher, edit tx: Tx, id: Int, new: ClassSeats) {
   tx.must_change("update {access.classes_to_edit(teacher)} set seats = {new.seats} where id = {id}")
-  waiting_list.serve(edit tx)
+  review.overfull_classes(edit tx, teacher)
 }
 
 data Seated is Json, Row { student_id: Int, name: Text, is_makeup: Bool }

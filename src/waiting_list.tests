@@ -286,14 +286,20 @@ test "a booking that gives way to a deleted placement is booked in the next clas
   })
 }
 
-test "nothing gives way if a class would still be overfull, or to any other change" {
+test "nothing gives way if a class would still be overfull, or to a move" {
   with_waits(term => {
     Term { school, anu, priya, .. } = term
     class = term.friday(3, 8)
     set_seats("/classes/{class}", 3)
     expect priya.place(in_2030(3, 8), school.friday).status() == 409
-    expect teacher().put("/classes/{class}/seats", `{"seats":2}`).status() == 409
+    expect teacher().put("/classes/{class}/seats", `{"seats":1}`).status() == 409
     expect anu.bookings() == ["03-08 booked"]
+
+    // Uma is only in the group on the day that the class would be moved to.
+    uma = add_student("Uma")
+    expect uma.place(in_2030(3, 11), none).status() == 204
+    expect uma.place(in_2030(3, 10), school.friday).status() == 204
+    expect scenes.move_class(class, in_2030(3, 10)).status() == 409
 
     // Nor does a booking whose class has started.
     expect priya.place(in_2030(3, 9), none).status() == 204
