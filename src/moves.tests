@@ -252,7 +252,7 @@ type Spoiler =
   | missed_class_later
   | own_class_onto_it
 
-test "a move hands back a booking that it spoils" {
+test "a move hands back a booking that it spoils, with a week if it was in that class" {
   spoiler = each(Spoiler.all)
   with_term(term => {
     Term { school, meera, visited, .. } = term
@@ -266,11 +266,10 @@ test "a move hands back a booking that it spoils" {
 
     expect booking_statuses(meera) == ["booked"]
     (class, day, expires_on) = match spoiler {
-      :past_expiry => (visited, in_2030(4, 13), "2030-04-11")
-      :other_level | :own_group => (visited, saturday, "2030-04-11")
-      :in_break => (visited, saturday, "2030-04-12")
-      :before_missed_class => (visited, in_2030(3, 11), "2030-04-11")
-      :onto_own_class => (visited, in_2030(3, 19), "2030-04-11")
+      :past_expiry => (visited, in_2030(4, 13), "2030-04-18")
+      :other_level | :own_group | :in_break => (visited, saturday, "2030-04-18")
+      :before_missed_class => (visited, in_2030(3, 11), "2030-04-18")
+      :onto_own_class => (visited, in_2030(3, 19), "2030-04-18")
       :missed_class_later => (term.tuesday(12), saturday, "2030-04-15")
       :own_class_onto_it => (term.tuesday(19), in_2030(3, 15), "2030-04-11")
     }
@@ -280,6 +279,58 @@ test "a move hands back a booking that it spoils" {
     expect column(meera.get("makeups"), "status") == ["available"]
     expect expiries(meera) == ["{expires_on}"]
     expect roster(visited).has("Meera") == (spoiler is :own_group)
+  })
+}
+
+test "a visitor whose class is moved past her last day gets a week, and can book it there" {
+  is_waiting = each(false, true)
+  with_pupils(pupils => {
+    Pupils { school, meera, kavya, .. } = pupils
+    (makeup, class) = (school.miss(meera, in_2030(3, 12)), pupils.friday(4, 12))
+    _ = close(in_2030(3, 20), in_2030(3, 20))
+    expect expiries(meera) == ["2030-04-12"]
+    _ = id_of(kavya.report_absence(class))
+    if is_waiting {
+      expect meera.wait_for(makeup, [school.friday]).status() == 204
+    } else {
+      _ = id_of(meera.book(makeup, class))
+    }
+
+    expect move_class(class, in_2030(4, 13)).status() == 204
+    expect expiries(meera) == ["2030-04-19"]
+    if is_waiting {
+      expect booking_statuses(meera) == ["unsuitable", "booked"]
+      expect meera.get("bookings").text_at("items.1.class.day") == "2030-04-13"
+      expect column(meera.get("bookings"), "from_wait") == ["true", "true"]
+      return
+    }
+
+    expect booking_statuses(meera) == ["unsuitable"]
+    expect meera.offered_days(makeup) == ["2030-04-13"]
+    expect move_class(class, in_2030(4, 12)).status() == 204
+    expect column(meera.get("makeups"), "status") == ["available"]
+    expect expiries(meera) == ["2030-04-19"]
+  })
+}
+
+test "the week is from the day that the class last left, whatever happens to the class afterward" {
+  with_term(term => {
+    Term { meera, visited, .. } = term
+    expect move_class(visited, in_2030(4, 10)).status() == 204
+    expect expiries(meera) == ["2030-04-11"]
+
+    // The week from April 10 has this closure in it, and the week from March 15 wouldn't.
+    _ = close(in_2030(4, 11), in_2030(4, 11))
+    expect move_class(visited, in_2030(5, 1)).status() == 204
+    expect expiries(meera) == ["2030-04-18"]
+    for day in [in_2030(3, 20), in_2030(3, 11)] {
+      expect move_class(visited, day).status() == 204
+      expect expiries(meera) == ["2030-04-18"]
+    }
+
+    cancel(visited)
+    expect booking_statuses(meera) == ["unsuitable"]
+    expect expiries(meera) == ["2030-04-18"]
   })
 }
 
@@ -295,6 +346,7 @@ test "a visitor stays in a class that's moved onto her other makeup, and gets th
   with_term(term => {
     expect move_class(term.book_workshop(), in_2030(3, 15), "17:30", "18:30").status() == 204
     expect booking_statuses(term.meera) == ["unsuitable", "booked"]
+    expect expiries(term.meera) == ["2030-04-04", "2030-04-11"]
   })
 }
 
@@ -303,6 +355,7 @@ test "she keeps her other makeup if she can't stay in the moved class anyway" {
     expect move_class(term.visited, in_2030(4, 6)).status() == 204
     expect move_class(term.book_workshop(), in_2030(4, 6)).status() == 204
     expect booking_statuses(term.meera) == ["booked", "unsuitable"]
+    expect expiries(term.meera) == ["2030-04-11", "2030-04-11"]
   })
 }
 
@@ -312,6 +365,7 @@ test "she also keeps it if its class has started" {
     go_to(in_2030(3, 9), 17)
     expect move_class(term.visited, in_2030(3, 9), "17:30", "18:30").status() == 204
     expect booking_statuses(term.meera) == ["unsuitable", "used"]
+    expect expiries(term.meera) == ["2030-04-04", "2030-04-18"]
   })
 }
 
