@@ -245,6 +245,7 @@ fn Stage.take_step(self, edit model: Model, step: Step) {
 
   next.date_hand_backs(model)
   next.hand_back_spoiled_visits()
+  next.give_weeks_for_move(model)
   if step.takes_seats_back() { next.give_way() }
   if next.breaks_a_rule() {
     expect reply.status() == 409
@@ -441,8 +442,7 @@ fn Stage.send(self, edit model: Model, step: Step) -> Reply? {
 }
 
 fn Stage.add_class(self, edit model: Model, group: Group, day: Int, slot: Slot) -> Reply {
-  every_day: List<Text> = ["mon", "tue", "wed", "thu", "fri", "sat", "sun"]
-  reply = add_term(@group_id(group), every_day, day, day, slot.starts, slot.ends)
+  reply = add_term(@group_id(group), scenes.every_day, day, day, slot.starts, slot.ends)
   if model.skips(group, day, slot) {
     expect reply.int_at("added") == 0
     return reply

@@ -30,6 +30,7 @@ pub data DaysOff { id: Int, first: Int, last: Int, is_agreed: Bool = true }
 
 // `handed_back` is the status that it was given, if a change spoiled it before its class.
 // `lost_day` is the day that its class was on when that happened.
+// `moved_from` is the day that its class left, if it was that move which handed it back.
 // `came_back_on` is the day on which it last stopped being used, unless it's used again.
 // `listed_as` is its turn, if the waiting list made it.
 pub data Visit {
@@ -37,6 +38,7 @@ pub data Visit {
   class: Class,
   handed_back: Text? = none,
   lost_day: Int? = none,
+  moved_from: Int? = none,
   came_back_on: Int? = none,
   listed_as: Int? = none,
 }
@@ -181,8 +183,9 @@ pub fn Model.has_earned(self, dancer: Dancer, missed: Missed) -> Bool {
 pub fn Model.expires_on(self, dancer: Dancer, missed: Missed) -> Int {
   canceled = @own_classes(dancer).filter(class => @canceled.has(class.id))
   lost = missed.visits
-    .filter(visit => @visit_status(dancer, visit) == "class_canceled")
-    .map(visit => visit.lost_day else visit.class.day)
+      .filter(visit => @visit_status(dancer, visit) == "class_canceled")
+      .map(visit => visit.lost_day else visit.class.day)
+    + missed.visits.filter_map(visit => visit.moved_from)
   var day = missed.class.day, left = missed.makeup_days
   while left > 0 {
     day += 1
@@ -311,6 +314,22 @@ fn Model.keep_visitor(edit self, who: Int, moved: Class) {
     @dancers[who] = dancer
   } else {
     @dancers[who].give_up(class => class == moved)
+  }
+}
+
+// `earlier` is the school as it was before the latest change.
+pub fn Model.give_weeks_for_move(edit self, earlier: Model) {
+  stood =
+    earlier.dancers.flat_map(dancer => dancer.visits()).filter(each => each.handed_back is none)
+  for edit dancer in @dancers {
+    for edit missed in dancer.absences {
+      for edit visit in missed.visits {
+        was = stood.first_where(each => each.id == visit.id) else continue
+        if visit.handed_back is not none and visit.class != was.class {
+          visit.moved_from = was.class.day
+        }
+      }
+    }
   }
 }
 

@@ -334,6 +334,41 @@ test "the week is from the day that the class last left, whatever happens to the
   })
 }
 
+// Days after March 12. A makeup for that day lasts for 30.
+type Visited = Int where 1 <= it <= 30
+type Later = Int where -6 <= it <= 45
+
+test "a move leaves a visitor either her seat, or the days that canceling would have" (
+  visited: Visited,
+  moved_to: Later,
+  slot: Slot,
+  closed: Later,
+  away: Later,
+) {
+  with_pupils(pupils => {
+    Pupils { school, meera, anu, .. } = pupils
+    missed = in_2030(3, 12)
+    makeups = [meera, anu].map(child => school.miss(child, missed))
+
+    // The two are alike, and each visits a workshop of her own.
+    var classes = List<Int>()
+    for at, child in [meera, anu] {
+      group = scenes.add_group(school.junior)
+      _ = add_term(group, scenes.every_day, missed + visited, missed + visited, "10:00", "11:00")
+      classes.push(class_on(group, missed + visited))
+      _ = id_of(child.book(makeups[at], classes[at]))
+    }
+
+    _ = close(missed + closed, missed + closed)
+    for child in [meera, anu] { _ = child.take_break(missed + away, missed + away) }
+    before = expiries(meera)
+    _ = move_class(classes[0], missed + moved_to, slot.starts, slot.ends)
+    cancel(classes[1])
+    expect expiries(meera)
+      == if booking_statuses(meera) == ["booked"] { before } else { expiries(anu) }
+  })
+}
+
 // Books Meera's makeup for missing March 5, which expires on April 4, in a workshop on March 9.
 fn Term.book_workshop(self) -> Int {
   (group, day) = (scenes.add_group(@school.junior), in_2030(3, 9))

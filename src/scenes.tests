@@ -80,6 +80,8 @@ fn days(first: Int, last: Int) -> json.Writer {
   json.object().put("first_day", march(first)).put("last_day", march(last))
 }
 
+pub const every_day: List<Text> = ["mon", "tue", "wed", "thu", "fri", "sat", "sun"]
+
 pub fn add_term(
   group: Int,
   weekdays: List<Text>,
