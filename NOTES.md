@@ -1,7 +1,6 @@
 # Notes
 
 ## Open questions
-- Should a visitor stay booked in a moved class that she couldn't have booked at its new time? The ticket says that visitors stay, but rules 2 and 4 rule that out if her makeup has expired by then, or she's at another level or in that group. For now she also gets her makeup back if the class is in her break, overlaps her own or is no longer after the one that she missed, as after any other change.
 - May the teacher withdraw an absence whose own makeup the list has booked? Withdrawing has always been refused while its makeup is booked, but that would let the list keep a student out of her class, against rule 13. For now she may if the missed class hasn't started, and that booking is deleted with the absence. Otherwise she has to withdraw the booking first.
 - Should the list give way to a move? A class that's moved into a student's break frees her seat, and if the list books it, moving the class back gets 409. The ticket doesn't list moves among the changes that take a seat back, so for now the teacher has to end that visitor's booking, and any that the list makes in its place.
 
@@ -36,11 +35,14 @@ Classes
 - Overlapping classes that are already saved stay, are both charged, and block no other change.
 
 Moving a class
-- A moved class keeps its id, group, level, seats, absences and visitors. It's charged as a class of its new day, and a makeup for missing it counts its days from there. A move pauses no makeup.
+- A moved class keeps its id, group, level, seats, absences and visitors. It's charged as a class of its new day, and a makeup for missing it counts its days from there. A move pauses no makeup, except as below.
 - After 400 and 404, a move gets 409 `started` if the class has started or its new start isn't in the future, and then `class_off` if it's canceled or its new day is in a closure. Otherwise, sending the day and times that it has gets 204.
 - A move gets 409 `overlap` if the class would overlap another of its group, and 409 if it would have more students than seats on its new day. It can take the very day and start of a canceled class.
 - A class that's moved out of a closure is held. Bookings that the closure handed back stay handed back.
 - A move hands back, as `unsuitable`, any booking that it spoils, in that class or another. If a visitor's only trouble is that it now overlaps another of her makeups that's to come, she stays in the moved class and gets the other back.
+- A visitor can't stay if her makeup has expired by the new day, she's at another level, in that group or on a break then, or the class overlaps her own or is no longer after the one that she missed.
+- If a move hands back a booking in the moved class, its makeup gains the week that starts on the day that the class left. The hand-back is decided without that week, so the class may then be offered to her, or booked by the list. The week stays whatever happens to the class afterward.
+- A visitor who stays gets no week. Nor does a booking in another class, or one that was already handed back.
 - A booking that the list made stays, even if the move leaves less warning than its wait asked for.
 
 Breaks and absences

@@ -185,7 +185,7 @@ fn move_class(teacher: Teacher, edit tx: Tx, id: Int, new: NewTime) {
     )
   }
 
-  review.moved_class(edit tx, teacher, id)
+  review.moved_class(edit tx, teacher, id, moved_from: class.day)
 }
 
 fn cancel_class(teacher: Teacher, edit tx: Tx, id: Int) { set_canceled(teacher, edit tx, id, true) }

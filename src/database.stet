@@ -372,5 +372,14 @@ pub Migrations is db.Schema {
       "require_original_time",
       "alter table class alter original_day set not null, alter original_starts set not null",
     ),
+    // A booking that's handed back by its own class's move is `unsuitable`, and has a day too.
+    db.step(
+      "allow_moved_off_day",
+      """
+        alter table booking drop constraint booking_check;
+        alter table booking add constraint booking_check
+          check (status = 'unsuitable' or (status = 'class_canceled') = (called_off_day is not null))
+        """,
+    ).block_rollback(),
   ]
 }

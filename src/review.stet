@@ -38,8 +38,9 @@ pub fn overfull_classes(edit tx: Tx, teacher: Teacher) {
   waiting_list.serve(edit tx)
 }
 
-// A visitor whose makeups now overlap each other can still keep one, so that's settled first.
-pub fn moved_class(edit tx: Tx, teacher: Teacher, class_id: Int) {
+// The class's own visitors are settled first. One whose makeups now overlap each other can still
+// keep one, and one who can't stay gets the week from `moved_from`.
+pub fn moved_class(edit tx: Tx, teacher: Teacher, class_id: Int, moved_from: Date) {
   claim before offers.displaced { not waiting_list.serve called }
 
   visitors = tx.all<Int>("""
@@ -53,7 +54,8 @@ pub fn moved_class(edit tx: Tx, teacher: Teacher, class_id: Int) {
       each => each.class.id == class_id and each.status is :booked
     ) else panic("she was just found among its visitors")
     for booking in offers.displaced(history, visit, Clock.now()) {
-      hand_back(edit tx, student, booking, :unsuitable)
+      called_off_day = if booking.id == visit.id { moved_from } else { none }
+      hand_back(edit tx, student, booking, :unsuitable, called_off_day)
     }
   }
 
@@ -66,7 +68,9 @@ fn hand_back_spoiled(edit tx: Tx, student: Student) {
   for booking in history.bookings {
     if booking.status is not :booked or booking.class.has_started(now) { continue }
     status = offers.reviewed(history, earned, booking)
-    if status is not :booked { hand_back(edit tx, student, booking, status) }
+    if status is :booked { continue }
+    called_off_day = if status is :class_canceled { booking.class.day } else { none }
+    hand_back(edit tx, student, booking, status, called_off_day)
   }
 
   // This can come last, since no booking stands beside a visit that was used until now, or is
@@ -74,8 +78,13 @@ fn hand_back_spoiled(edit tx: Tx, student: Student) {
   record_hand_backs(edit tx, student, history, now)
 }
 
-fn hand_back(edit tx: Tx, student: Student, booking: Booking, status: BookingStatus) {
-  called_off_day = if status is :class_canceled { booking.class.day } else { none }
+fn hand_back(
+  edit tx: Tx,
+  student: Student,
+  booking: Booking,
+  status: BookingStatus,
+  called_off_day: Date?,
+) {
   tx.must_change("""
     update {access.bookings(student)} set status = {status}, called_off_day = {called_off_day}
     where id = {booking.id}

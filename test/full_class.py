@@ -1,5 +1,7 @@
 #!/usr/bin/env python3
 """Moves a class on the built server, with as many visitors as a class can seat."""
+from datetime import date
+
 from served import add_group, call, classes_from, day, run, run_sql
 
 SEATS = 1000
@@ -31,6 +33,11 @@ def check_move():
 
     # By this day, all of their makeups have expired.
     assert seated_after_move(60) == 0
+
+    # Each has gained a week.
+    for student in [1, SEATS]:
+        makeup = call("GET", f"/students/{student}/makeups")["items"][0]
+        assert (date.fromisoformat(makeup["expires_on"]) - date.fromisoformat(makeup["missed"]["day"])).days == 37
 
 
 if __name__ == "__main__":

@@ -36,7 +36,8 @@ pub data Booking {
   absence_id: Int,
   class: Class,
   status: BookingStatus,
-  // The day that its class had when `class_canceled` was stored.
+  // The day that its class had when `class_canceled` was stored. An `unsuitable` one only has it if
+  // a move of its own class handed it back, and it's then the day that the class left.
   called_off_day: Date? = none,
   // Whether the waiting list made it.
   from_wait: Bool = false,

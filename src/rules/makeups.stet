@@ -73,6 +73,11 @@ pub spec fn was_called_off(history: History, booking: Booking) -> Bool {
   }
 }
 
+// Whether it was handed back because the teacher moved its class.
+spec fn was_moved_off(booking: Booking) -> Bool {
+  booking.status is :unsuitable and booking.called_off_day is not none
+}
+
 // Whether a closure, a break or a canceled class of her own falls on this day.
 spec fn is_day_off(history: History, day: Int) -> Bool {
   is_paused(history.closures, day)
@@ -87,7 +92,7 @@ spec fn is_day_off(history: History, day: Int) -> Bool {
 spec fn is_in_lost_week(history: History, absence: Absence, day: Int) -> Bool {
   any booking in history.bookings {
     booking.absence_id == absence.id
-      and was_called_off(history, booking)
+      and (was_called_off(history, booking) or was_moved_off(booking))
       and 0 <= day - (booking.called_off_day else booking.class.day).day_number() < 7
   }
 }
@@ -191,17 +196,19 @@ fn student_pauses(history: History, own: [Lesson]) -> List<Span> {
   history.closures + history.agreed_breaks + canceled
 }
 
-// If the class that a makeup was booked in is called off, it's a week until that group meets again.
-// Moving the class afterward doesn't move that week.
+// If the class that a makeup was booked in is called off, or moved to where she can't come, it's a
+// week until that group meets again. Moving the class afterward doesn't move that week.
 fn lost_weeks(history: History, absence: Absence) -> List<Span> {
   claim every day: Int {
     is_paused(result, day) == is_in_lost_week(history, absence, day)
   }
 
   history.bookings
-    .filter(
-      booking => booking.absence_id == absence.id and history.status_of(booking) is :class_canceled
-    )
+    .filter(booking => {
+      is_moved_off = booking.status is :unsuitable and booking.called_off_day is not none
+      booking.absence_id == absence.id
+        and (is_moved_off or history.status_of(booking) is :class_canceled)
+    })
     .map(booking => {
       first_day = booking.called_off_day else booking.class.day
       last_day = first_day.plus_days(6) else panic("no class is after the year 2999")

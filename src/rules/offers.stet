@@ -149,8 +149,8 @@ fn is_spent_elsewhere(history: History, booking: Booking) -> Bool {
   })
 }
 
-// Moving the class of `visit` can put it on top of her other makeups, and a review would then hand
-// them all back. Returns those that have to go, which is the visit only if it's spoiled anyway.
+// Returns the bookings that have to go, now that the class of `visit` has been moved. That's the
+// visit if it's spoiled anyway, and otherwise any of her other makeups that it's now on top of.
 pub fn displaced(history: History, visit: Booking, now: Moment) -> List<Booking> {
   // She doesn't lose the visit as well as another, or any that has started or is at another time.
   claim result == [visit] or every other in result {
@@ -172,8 +172,6 @@ pub fn displaced(history: History, visit: Booking, now: Moment) -> List<Booking>
       and other.status is :booked
       and not other.class.has_started(now)
   })
-
-  if rivals.is_empty() { return [] }
 
   alone = History { ..history, bookings: history.bookings.filter(each => not rivals.has(each)) }
   if reviewed(alone, makeups.earned(alone), visit) is :booked { rivals } else { [visit] }
