@@ -136,6 +136,49 @@ test "a booking that's handed back before its class gets no days from a later re
   })
 }
 
+test "a change that hands a visit back and removes a pause still leaves it a day" {
+  scenes.with_pupils(pupils => {
+    (school, meera) = (pupils.school, pupils.meera)
+    expect teacher().put("/groups/{school.friday}/seats", `{"seats":3}`).status() == 204
+    (makeup, class) = (school.miss(meera, in_2030(3, 5)), pupils.friday(4, 5))
+    cancel(class_on(school.tuesday, in_2030(3, 19)))
+    _ = id_of(meera.book(makeup, class))
+
+    visit = Visit { school, meera, makeup, class }
+    go_to(in_2030(4, 8), 12)
+    expect meera.place(in_2030(3, 15), school.friday).status() == 204
+    expect visit.shown() == "available 2030-04-09"
+    expect meera.offered_days(makeup) == ["2030-04-09"]
+    _ = close(in_2030(4, 9), in_2030(4, 10))
+    expect visit.shown() == "available 2030-04-11"
+
+    expect teacher().delete(meera.path("placements/2030-03-15")).status() == 204
+    expect visit.shown() == "used 2030-04-05"
+  })
+}
+
+test "removing a pause later leaves that day too, and a booking on it stands" {
+  with_server(() => {
+    school = add_school_of_2030()
+    meera = school.enroll("Meera", from: in_2030(3, 1))
+    (makeup, class) = (school.miss(meera, in_2030(3, 5)), class_on(school.friday, in_2030(4, 5)))
+    tour = close(in_2030(3, 20), in_2030(3, 23))
+    _ = id_of(meera.book(makeup, class))
+
+    visit = Visit { school, meera, makeup, class }
+    go_to(in_2030(4, 18), 12)
+    cancel(class)
+    expect visit.shown() == "available 2030-04-22"
+    _ = id_of(meera.book(makeup, class_on(school.friday, in_2030(4, 19))))
+    expect teacher().delete("/closures/{tour}").status() == 204
+    expect visit.shown() == "booked 2030-04-19"
+
+    // Like any other last day, it's put off by a week if that class is canceled.
+    cancel(class_on(school.friday, in_2030(4, 19)))
+    expect visit.shown() == "available 2030-04-26"
+  })
+}
+
 test "two changes that hand a visit back at once are both made, and give its days once" {
   with_visit(visit => {
     go_to(in_2030(4, 16), 9)
@@ -188,6 +231,27 @@ test "a visit that's already handed back at the upgrade only gets days for its n
     cancel(2)
     expect saved_expiry() == "2027-04-03"
   })
+}
+
+// How many migrations the first build had that recorded hand-backs.
+const with_hand_backs = 22
+
+test "a saved hand-back leaves a day if its own day was recorded" {
+  is_recorded = each(true, false)
+  no_days_left: Sql = """
+    update absence set makeup_days = 10;
+    insert into placement values (1, '2027-02-26', 2, 1);
+    insert into hand_back values (1, 1, null)
+    """
+  recorded: Sql = "update hand_back set handed_back_on = '2027-03-01'"
+  saved: List<Sql> = [earlier_visit, no_days_left, recorded]
+  scenes.with_migrations(
+    with_hand_backs,
+    saved.first_items(if is_recorded { 3 } else { 2 }),
+    () => {
+      expect saved_expiry() == if is_recorded { "2027-03-02" } else { "2027-02-19" }
+    },
+  )
 }
 
 test "a booking that's already saved wasn't made by the waiting list" {

@@ -28,7 +28,7 @@ pub fn with_upgrade(inserts: [Sql], scene: fn()) {
   with_migrations(earlier_migrations, inserts, scene)
 }
 
-fn with_migrations(count: Size, inserts: [Sql], scene: fn()) {
+pub fn with_migrations(count: Size, inserts: [Sql], scene: fn()) {
   test_db.run(
     main.main,
     database.Migrations.steps[..count],

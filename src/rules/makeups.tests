@@ -69,8 +69,8 @@ test "a makeup comes back with the days that it had on the morning of its class"
   expect earned(handed_back(12, 12))[0].expires_on == march(13)
   expect earned(handed_back(12, 300_000))[0].expires_on == march(300_001)
 
-  // It has none if the pause that let it last until that class has since been removed.
-  expect earned(handed_back(13, 20))[0].expires_on == march(12)
+  // It has one if the pause that let it last until that class has since been removed.
+  expect earned(handed_back(13, 20))[0].expires_on == march(21)
 }
 
 test "a visit on the day of the missed class is handed back with all of the makeup's days" {
