@@ -144,6 +144,15 @@ const displacing_steps: List<Step> = [
   :take_break(1, 26, 0),
 ]
 
+// These follow `precarious_steps`. Kavya uses her first makeup on day 26, and a closure hands it
+// back on day 28. Declining her break then takes away the days that let it last until that class.
+const overdue_steps: List<Step> = [
+  :wait(7, :evening),
+  :wait(2, :morning),
+  :close(26, 0),
+  :decide(1, 0, false),
+]
+
 test "the server agrees with a plain model" (steps: Steps) {
   set_time_limit(10m)
   play(opening_steps, bookings: 1, steps)
@@ -172,6 +181,11 @@ test "it agrees with the plain model when classes have been moved" (steps: Steps
 test "it agrees with the plain model when the list has a student's own seats" (steps: Steps) {
   set_time_limit(10m)
   play(opening_steps + displacing_steps, bookings: 3, steps)
+}
+
+test "it agrees with the plain model when a makeup comes back with no days left" (steps: Steps) {
+  set_time_limit(10m)
+  play(opening_steps + precarious_steps + overdue_steps, bookings: 0, steps)
 }
 
 // `bookings` is how many the opening should leave to come.

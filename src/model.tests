@@ -187,7 +187,11 @@ pub fn Model.expires_on(self, dancer: Dancer, missed: Missed) -> Int {
       .map(visit => visit.lost_day else visit.class.day)
     + missed.visits.filter_map(visit => visit.moved_from)
   var day = missed.class.day, left = missed.makeup_days
-  while left > 0 {
+
+  // It goes on until a day has counted since each hand-back.
+  var last_counted = day
+  came_back = missed.visits.filter_map(visit => visit.came_back_on)
+  while left > 0 or came_back.any(back => back >= last_counted) {
     day += 1
     is_paused = is_among(@closures, day)
       or dancer.is_on_break(day)
@@ -196,7 +200,9 @@ pub fn Model.expires_on(self, dancer: Dancer, missed: Missed) -> Int {
       or missed.visits.any(
         visit => visit.came_back_on is some(back) and visit.class.day <= day <= back
       )
-    if not is_paused { left -= 1 }
+    if is_paused { continue }
+    left -= 1
+    last_counted = day
   }
 
   day

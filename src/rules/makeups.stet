@@ -150,14 +150,13 @@ pub fn earned(history: History) -> List<Makeup> {
 
   claim every makeup in result { has_true_expiry(history, makeup) }
 
-  // A makeup that was still good on the day of its class never comes back expired, or on its last
-  // day.
+  // A used makeup never comes back expired. It lasts to a later day, and one that isn't paused.
   claim every makeup in result {
     every booking in history.bookings {
       if was_handed_back_late(history, makeup.absence, booking)
-          and booking.handed_back_on is some(back)
-          and booking.class.day <= makeup.expires_on {
+          and booking.handed_back_on is some(back) {
         back < makeup.expires_on
+          and counts_against(history, makeup.absence, makeup.expires_on.day_number())
       }
     }
   }
