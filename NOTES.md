@@ -18,6 +18,7 @@
 11. A moved class is still one class, and never costs me two lessons, even if its term is sent again.
 12. A move never makes my absence late if I reported it in time.
 13. The list's bookings never stop the teacher from restoring my child's seat in a future class.
+14. My used makeup never comes back expired.
 
 ## Other rules
 Lessons and payments
@@ -59,8 +60,8 @@ Makeups
 - If a change spoils a booking for a class that's to come, the makeup is handed back, and undoing the change doesn't book it again, unless it's waiting and that class fits.
 - A used makeup is only handed back if its class is afterward canceled, closed or put in an agreed break, or if she's moved into its group from that day or earlier, so that it's charged as a lesson. Undoing that makes it used again, and hands back any booking that has been made with it since. The student keeps her seat in the first class meanwhile.
 - The days from that class's day through the day of the hand-back, in Chennai, don't count against that makeup. That's the day on which the visit last went from used to handed back, whatever other reasons come and go. If the visit counts again, those days go too.
-- So it comes back with the days that it had on the morning of that class. It has none if the pause that let it last until then has since been removed.
-- A visit that was already handed back before those days were recorded gets none for that hand-back. Nor does a booking that's handed back before its class starts.
+- So it comes back with the days that it had on the morning of that class. Whichever pauses are removed, then or later, it lasts at least through the first day after the hand-back that isn't paused for it. That holds for each hand-back with a recorded day, until its visit counts again.
+- A visit that was already handed back before those days were recorded gets no days for that hand-back. Nor does a booking that's handed back before its class starts.
 - If the makeup has been used again, undoing the change that handed it back gets 409, since one makeup would have given two classes. To go ahead, the teacher first enters a break for that student over one of the two days.
 - If a backdated change means that a used makeup was never earned, the family keeps the class that it had, and isn't charged for it.
 

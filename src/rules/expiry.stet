@@ -32,6 +32,9 @@ pub fn last_day(missed: Date, days: MakeupDays, pauses: [Span]) -> Date {
   proved require is_in_order(pauses)
   claim running_days(pauses, missed.day_number(), result.day_number()) == days
   claim not is_paused(pauses, result.day_number())
+  claim if days == 1 {
+    every day in missed.day_number() + 1..result.day_number() { is_paused(pauses, day) }
+  }
 
   start = missed.day_number()
   var day: Int = start, left: Int = days

@@ -129,15 +129,26 @@ spec fn days_used(history: History, absence: Absence, through: Int) -> Int {
     + if counts_against(history, absence, through) { 1 } else { 0 }
 }
 
-// Whether the absence's makeup has any of its days left when `day` begins.
-pub spec fn has_days_left(history: History, absence: Absence, day: Date) -> Bool {
-  days_used(history, absence, day.day_number() - 1) < absence.terms.makeup_days
+// Whether the makeup was used and handed back, and no day since then has counted when `day` begins.
+spec fn is_owed_a_day(history: History, absence: Absence, day: Int) -> Bool {
+  any booking in history.bookings {
+    was_handed_back_late(history, absence, booking)
+      and booking.handed_back_on is some(back)
+      and every since in back.day_number() + 1..day { not counts_against(history, absence, since) }
+  }
+}
+
+// Whether the absence's makeup has any days left when `day` begins.
+pub spec fn has_days_left(history: History, absence: Absence, day: Int) -> Bool {
+  days_used(history, absence, day - 1) < absence.terms.makeup_days
+    or is_owed_a_day(history, absence, day)
 }
 
 // Whether `expires_on` is the very day on which the makeup uses up the last of its days.
 pub spec fn has_true_expiry(history: History, makeup: Makeup) -> Bool {
   last = makeup.expires_on.day_number()
-  days_used(history, makeup.absence, last) == makeup.absence.terms.makeup_days
+  has_days_left(history, makeup.absence, last)
+    and not has_days_left(history, makeup.absence, last + 1)
     and counts_against(history, makeup.absence, last)
 }
 
@@ -175,9 +186,17 @@ fn makeup_for(history: History, absence: Absence, shared_pauses: [Span]) -> Make
   pauses = (copy shared_pauses + lost_weeks(history, absence) + waits(history, absence)).sorted_by(
     pause => pause.first_day.day_number()
   )
-  expires_on = expiry.last_day(absence.class.day, absence.terms.makeup_days, pauses)
-  proof counts_agree(history, absence, pauses, expires_on.day_number())
-  Makeup { absence, expires_on }
+  runs_out_on = expiry.last_day(absence.class.day, absence.terms.makeup_days, pauses)
+  proof counts_agree(history, absence, pauses, runs_out_on.day_number())
+
+  // If a pause has been removed, its days can run out before it was handed back. It then gets one.
+  if last_hand_back(history, absence) is some(back) and back >= runs_out_on {
+    expires_on = expiry.last_day(back, 1, pauses)
+    proof days_used_grows(history, absence, runs_out_on.day_number(), expires_on.day_number())
+    return Makeup { absence, expires_on }
+  }
+
+  Makeup { absence, expires_on: runs_out_on }
 }
 
 // These extend all of her makeups.
@@ -219,22 +238,43 @@ fn lost_weeks(history: History, absence: Absence) -> List<Span> {
 fn waits(history: History, absence: Absence) -> List<Span> {
   claim every day: Int { is_paused(result, day) == is_in_wait(history, absence, day) }
 
-  history.bookings
-    .filter(booking => {
-      booking.absence_id == absence.id
-        and booking.status is :booked
-        and history.status_of(booking) is not :booked
-    })
-    .filter_map(booking => Span {
-      first_day: booking.class.day,
-      last_day: try booking.handed_back_on,
-    })
+  late_hand_backs(history, absence).filter_map(booking => Span {
+    first_day: booking.class.day,
+    last_day: try booking.handed_back_on,
+  })
+}
+
+// Returns the latest day on which the makeup came back from a visit that's still handed back.
+fn last_hand_back(history: History, absence: Absence) -> Date? {
+  claim if result is some(latest) {
+    any booking in history.bookings {
+      was_handed_back_late(history, absence, booking) and booking.handed_back_on == latest
+    }
+  }
+
+  claim every booking in history.bookings {
+    if was_handed_back_late(history, absence, booking) and booking.handed_back_on is some(back) {
+      result is some(latest) and back <= latest
+    }
+  }
+
+  late_hand_backs(history, absence)
+    .filter_map(booking => booking.handed_back_on)
+    .max_by(day => day.day_number())
+}
+
+fn late_hand_backs(history: History, absence: Absence) -> List<Booking> {
+  history.bookings.filter(booking => {
+    booking.absence_id == absence.id
+      and booking.status is :booked
+      and history.status_of(booking) is not :booked
+  })
 }
 
 // Up to its expiration date a makeup has a day left each morning, and after that it has none.
 pub proof fn lasts_through_expiry(history: History, makeup: Makeup, day: Date) {
   require has_true_expiry(history, makeup)
-  claim (day <= makeup.expires_on) == has_days_left(history, makeup.absence, day)
+  claim (day <= makeup.expires_on) == has_days_left(history, makeup.absence, day.day_number())
 
   last = makeup.expires_on.day_number()
   if day <= makeup.expires_on {

@@ -73,6 +73,17 @@ test "a makeup comes back with the days that it had on the morning of its class"
   expect earned(handed_back(13, 20))[0].expires_on == march(21)
 }
 
+test "that day is the first that isn't paused, after the latest of its hand-backs" {
+  var history = handed_back(13, 20)
+  history.closures = [span(24, 25), span(21, 22)]
+  expect earned(history)[0].expires_on == march(23)
+
+  again = handed_back(23, 23)
+  history.agreed_breaks += again.agreed_breaks
+  history.bookings = again.bookings + history.bookings
+  expect earned(history)[0].expires_on == march(26)
+}
+
 test "a visit on the day of the missed class is handed back with all of the makeup's days" {
   var history = History { ..handed_back(2, 20), agreed_breaks: [] }
   history.bookings[0].class = Class { ..class(2, group: 2, hour: 18), is_canceled: true }

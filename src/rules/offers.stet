@@ -70,7 +70,7 @@ spec fn suits(history: History, makeup: Makeup, class: Class) -> Bool {
     and current.level_id == class.level_id
     and takes_place(history, class)
     and class.starts_at() > makeup.absence.class.starts_at()
-    and has_days_left(history, makeup.absence, class.day)
+    and has_days_left(history, makeup.absence, class.day.day_number())
     and is_free_for(history, makeup, class)
 }
 
