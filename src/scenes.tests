@@ -38,7 +38,7 @@ pub fn with_migrations(count: Size, inserts: [Sql], scene: fn()) {
   )
 }
 
-fn with_token(name: Str, token: Str) -> TestClient {
+pub fn with_token(name: Str, token: Str) -> TestClient {
   as_user(name).with_header("authorization", "Bearer {token}")
 }
 
