@@ -8,6 +8,7 @@ import system
 import server/config
 import server/db { Db }
 import server/http
+import server/verbs
 import ./absences
 import ./access { Role, Student }
 import ./bookings
@@ -143,6 +144,10 @@ claim never uses waiting_list.give_way except [
 claim never uses access.students_with_waits except [waiting_list.serve, waiting_list.show_list]
 
 fn add_routes(edit router: http.Router<Text>) {
+  // Every change goes by its idempotency key, so that a retry isn't made twice.
+  claim before verbs.Verbs.change(_, _, _, key) { key is not :ignored }
+  claim http.Router.ignore_idempotency_keys never called
+
   families.add_routes(edit router)
   groups.add_routes(edit router)
   classes.add_routes(edit router)
