@@ -13,8 +13,8 @@ pub fn add_routes(edit router: http.Router<Text>) {
   router.read("GET /families", list_families)
   router.change("POST /families", create_family)
 
-  // A token is never stored, so a retry can't be sent the same one. It gets a new one.
-  router.change("POST /families/:id/token", replace_token, key: :ignored)
+  // The library keeps no reply that has a token, so a repeat gets 409 `already_done`.
+  router.change("POST /families/:id/token", replace_token)
 }
 
 data Family is Json, Row { id: Int, name: Text }
