@@ -1,5 +1,5 @@
 #!/usr/bin/env python3
-"""Moves a class on the built server, with as many visitors as a class can seat."""
+"""Moves a class on the built server, and takes seats back in it, with as many visitors as it can seat."""
 from datetime import date
 
 from served import add_group, call, classes_from, day, run, run_sql
@@ -38,6 +38,28 @@ def check_move():
     for student in [1, SEATS]:
         makeup = call("GET", f"/students/{student}/makeups")["items"][0]
         assert (date.fromisoformat(makeup["expires_on"]) - date.fromisoformat(makeup["missed"]["day"])).days == 37
+
+    # They all wait, and the list books them when the class is moved back. It's their group's only class with room.
+    call("PUT", f"/groups/{other}/seats", {"seats": 1})
+    regular = f"/students/{call('POST', '/students', {'family_id': family, 'name': 'A regular'})['id']}"
+    call("PUT", f"{regular}/placements/{day(0)}", {"group_id": other})
+    call("PUT", f"/classes/{visited}/seats", {"seats": SEATS})
+    absence = call("POST", f"{regular}/absences", {"class_id": visited})["id"]
+    run_sql(f"""
+        insert into wait (student_id, absence_id, group_ids, notice_hours)
+        select student_id, id, array[{other}], 24 from absence where class_id = {missed};
+        analyze wait""")
+    assert seated_after_move(20) == SEATS
+
+    def visitors():
+        return sum(seated["is_makeup"] for seated in call("GET", f"/classes/{visited}/roster")["items"])
+
+    call("DELETE", f"{regular}/absences/{absence}")
+    assert visitors() == SEATS - 1
+    call("PUT", f"/classes/{visited}/seats", {"seats": SEATS // 2})
+    assert visitors() == SEATS // 2 - 1
+    call("PUT", f"/groups/{other}/seats", {"seats": 1})
+    assert visitors() == 0
 
 
 if __name__ == "__main__":

@@ -53,6 +53,12 @@ def check_waiting_list():
     call("PUT", f"{path}/placements/{day(1)}", {"group_id": groups[0]})
     assert len(waiting()) == 75
 
+    # So do the seats that a mistaken break frees, once it's withdrawn.
+    away = call("POST", f"{path}/breaks", {"first_day": day(1), "last_day": "2999-12-31", "reason": "Exams"})["id"]
+    assert len(waiting()) < 30
+    call("DELETE", f"{path}/breaks/{away}")
+    assert len(waiting()) == 75
+
 
 if __name__ == "__main__":
     run([check_waiting_list])
