@@ -201,6 +201,8 @@ pub fn allot(
   var given = List<Seat>()
   for place, entry in line {
     invariant every seat in given { seat.place < place }
+
+    // The seats that have been given so far meet the claims above.
     invariant every seat in given { seat.is_fitting(histories, line, openings, now) }
     invariant every seat in given { not is_gone_by(seat.place, seat.who, seat.opening, given) }
     invariant every done in 0..place {
