@@ -31,7 +31,7 @@ Lessons and payments
 
 Classes
 - A request that would add a class overlapping one of the same group gets 409 `overlap`, which names the earliest such day, and adds nothing. One class may start when another ends, and different groups may overlap.
-- A class with the same day and start as one that the group has, even a canceled one, is skipped and isn't an overlap. Nor is one that's skipped because a class was first added at its time, and another class can be moved to that time.
+- A class with the same day and start as one that the group has, even a canceled one, is skipped and isn't an overlap. So is one with the day and start that any of its classes was first added with, though a class can still be moved to that time.
 - A canceled class blocks nothing, but reinstating it gets the same 409 if it would overlap. A class in a closure still blocks.
 - Overlapping classes that are already saved stay, are both charged, and block no other change.
 
@@ -48,7 +48,8 @@ Moving a class
 
 Breaks and absences
 - A break only counts while it's agreed. One that the teacher enters is agreed at once, and she can change her answer later.
-- A family can withdraw an agreed break before its first day, and an absence before its class starts. The teacher can do either at any time. Nobody can withdraw an absence whose makeup is booked or has ever been used, even if it was handed back afterward, so the family keeps the makeup of a mistaken absence until it expires. Bookings that were handed back before their class are deleted with it. So is one that the list made, which doesn't stop the teacher if the missed class hasn't started.
+- A family can withdraw an agreed break before its first day, and an absence before its class starts. The teacher can do either at any time. An absence can't be withdrawn if its makeup is booked or has ever been used, even if it was handed back afterward, so the family keeps the makeup of a mistaken absence until it expires. Bookings that were handed back before their class are deleted with it.
+- The exception is a booking that the list made. Until the missed class starts, the teacher can withdraw the absence, and that booking is deleted with it.
 - An absence earns a makeup if it's reported 24 hours before the class, or the teacher excuses it. A makeup lasts 30 days. The teacher can change both numbers, and an absence keeps those that stood when it was reported. Its notice goes by the start that its class had then, so a move leaves it in time, or late, as it was.
 - An absence from an unpaid class earns its makeup once the class is paid for. If its class is later canceled, closed or put in a break, she gets the lesson back in place of the makeup.
 
