@@ -1,9 +1,5 @@
 # Notes
 
-## Open questions
-- May the teacher withdraw an absence whose own makeup the list has booked? Withdrawing has always been refused while its makeup is booked, but that would let the list keep a student out of her class, against rule 13. For now she may if the missed class hasn't started, and that booking is deleted with the absence. Otherwise she has to withdraw the booking first.
-- Should the list give way to a move? A class that's moved into a student's break frees her seat, and if the list books it, moving the class back gets 409. The ticket doesn't list moves among the changes that take a seat back, so for now the teacher has to end that visitor's booking, and any that the list makes in its place.
-
 ## Rules that must always hold
 1. A class that the teacher cancels never uses up a lesson that I paid for. Nor does a holiday, a tour or an agreed break.
 2. I get exactly the lessons that I paid for, and my renewal date is the day of the first class that they don't cover. No class costs both a lesson and a makeup.
@@ -17,7 +13,7 @@
 10. The list only books a class that I could have booked myself, in a group that I chose, with the warning that I asked for.
 11. A moved class is still one class, and never costs me two lessons, even if its term is sent again.
 12. A move never makes my absence late if I reported it in time.
-13. The list's bookings never stop the teacher from restoring my child's seat in a future class.
+13. The list's bookings never stop the teacher from restoring my child's seat in a future class, when she does so by changing a placement or by undoing an absence or a break.
 14. My used makeup never comes back expired.
 
 ## Other rules
