@@ -106,6 +106,39 @@ test "a moved class is charged once, as a class of its new day" {
   })
 }
 
+test "moving a missed class past her last paid lesson takes away its makeup, until she pays" {
+  with_pupils(lessons: 4, pupils => {
+    Pupils { school, meera, .. } = pupils
+    expect teacher().put("/groups/{school.friday}/seats", `{"seats":3}`).status() == 204
+    _ = id_of(meera.book(school.miss(meera, in_2030(3, 26)), pupils.friday(4, 12)))
+    expect move_class(class_on(school.tuesday, in_2030(3, 26)), in_2030(4, 4)).status() == 204
+    expect outcomes(meera) == ["unpaid"]
+    expect expiries(meera).is_empty()
+    expect booking_statuses(meera) == ["unsuitable"]
+
+    _ = meera.pay(4)
+    expect column(meera.get("makeups"), "status") == ["available"]
+    expect expiries(meera) == ["2030-05-04"]
+    expect booking_statuses(meera) == ["unsuitable"]
+  })
+}
+
+test "a moved class is listed at its new time, and a page can end between two that start together" {
+  with_pupils(pupils => {
+    school = pupils.school
+    expect move_class(pupils.friday(3, 8), in_2030(3, 12)).status() == 204
+    path = "/classes?from=2030-03-01&to=2030-03-15&limit=3"
+    first = teacher().get(path)
+    expect column(first, "day") == ["2030-03-01", "2030-03-05", "2030-03-12"]
+    expect first.int_at("items.2.group_id") == school.tuesday
+
+    second = teacher().get("{path}&after={first.text_at("next")}")
+    expect column(second, "day") == ["2030-03-12", "2030-03-15"]
+    expect second.int_at("items.0.group_id") == school.friday
+    expect not second.body.contains(`"next":"`)
+  })
+}
+
 test "an absence stays in time when its class is moved earlier, and a new one goes by the new start" {
   with_term(term => {
     class = term.friday(22)

@@ -1,6 +1,7 @@
 import server/scenarios
 import ./scenes {
-  Child, add_school, add_student, cancel, class_on, close, column, go_to, teacher, with_server,
+  Child, Pupils, add_school, add_student, cancel, class_on, close, column, go_to, id_of, in_2030,
+  teacher, with_pupils, with_server,
 }
 
 with scenarios
@@ -54,6 +55,41 @@ test "a late payment covers the lessons that are owed first" {
     expect meera.parent.delete(meera.path("payments/{second}")).status() == 403
     expect teacher().delete(meera.path("payments/{second}")).status() == 204
     expect renews_on(meera) == "2027-03-09"
+  })
+}
+
+test "a payment that's recorded late can earn a makeup that has expired, whatever its date" {
+  with_pupils(lessons: 4, pupils => {
+    Pupils { school, meera, .. } = pupils
+    _ = school.miss(meera, in_2030(4, 2))
+    go_to(in_2030(5, 10), 12)
+    expect column(meera.get("absences"), "outcome") == ["unpaid"]
+
+    body = `{"lessons":8,"rupees":2400,"paid_on":"2030-04-01"}`
+    _ = id_of(teacher().post(meera.path("payments"), body))
+    expect column(meera.get("absences"), "outcome") == ["earned_makeup"]
+    expect column(meera.get("makeups"), "status") == ["expired"]
+    expect column(meera.get("makeups"), "expires_on") == ["2030-05-02"]
+    expect meera.renews_on() == "2030-05-28"
+  })
+}
+
+test "a payment buys 1 to 1,000 lessons, for 0 to 100,000,000 rupees" {
+  with_pupils(pupils => {
+    meera = pupils.meera
+    out_of_range = [
+      `{"lessons":0,"rupees":300}`,
+      `{"lessons":1001,"rupees":300}`,
+      `{"lessons":1,"rupees":-1}`,
+      `{"lessons":1,"rupees":100000000.01}`,
+    ]
+    for body in out_of_range {
+      expect teacher().post(meera.path("payments"), body).status() == 400
+    }
+
+    _ = id_of(teacher().post(meera.path("payments"), `{"lessons":1000,"rupees":100000000}`))
+    expect meera.get("renewal").body
+      == `{"renews_on":null,"paid_through":"2030-05-28","lessons_left":1012,"lessons_owed":0}`
   })
 }
 

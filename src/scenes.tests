@@ -211,13 +211,13 @@ pub fn School.enroll(self, name: Str, lessons: Int = 8, from: Int = 1) -> Child 
 pub data Pupils { school: School, meera: Child, anu: Child, kavya: Child, divya: Child }
 
 // It's noon on March 4, 2030. Meera and Anu are in the Tuesday group, and Kavya and Divya fill the
-// Friday group. Each has paid for 12 lessons.
-pub fn with_pupils(scene: fn(Pupils)) {
+// Friday group. Each has paid for that many lessons.
+pub fn with_pupils(lessons: Int = 12, scene: fn(Pupils)) {
   with_server(() => {
     school = add_school_of_2030(friday_seats: 2)
     go_to(in_2030(3, 4), 12)
     [meera, anu, kavya, divya] = ["Meera", "Anu", "Kavya", "Divya"].map(
-      name => school.enroll(name, 12, in_2030(3, 1))
+      name => school.enroll(name, lessons, in_2030(3, 1))
     ) else panic("there are four")
     for child in [kavya, divya] {
       expect child.place(in_2030(3, 1), school.friday).status() == 204

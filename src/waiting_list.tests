@@ -469,6 +469,85 @@ test "whatever the list has booked, the teacher can undo each mistake that freed
   })
 }
 
+// ## The advice that README.md gives the teacher
+
+test "a corrected payment only keeps her booking if it's entered before the wrong one is deleted" {
+  is_entered_first = each(true, false)
+  with_pupils(pupils => {
+    Pupils { school, kavya, .. } = pupils
+    class = pupils.friday(3, 15)
+    meera = Waiter { child: pupils.meera, makeup: school.miss(pupils.meera, in_2030(3, 12)) }
+    _ = id_of(kavya.report_absence(class))
+    booking = meera.child.path("bookings/{id_of(meera.child.book(meera.makeup, class))}")
+    anu = Waiter { child: pupils.anu, makeup: school.miss(pupils.anu, in_2030(3, 5)) }
+    expect anu.child.wait_for(anu.makeup, [school.friday]).status() == 204
+
+    if is_entered_first { _ = meera.child.pay(12) }
+    expect teacher().delete(meera.child.path("payments/1")).status() == 204
+    if is_entered_first {
+      expect meera.bookings() == ["03-15 booked"]
+      expect waiting_names() == ["Anu"]
+      return
+    }
+
+    _ = meera.child.pay(12)
+    expect meera.bookings() == ["03-15 unsuitable"]
+    expect (meera.shown("status"), meera.shown("expires_on")) == ("available", "2030-04-11")
+    expect anu.bookings() == ["03-15 booked"]
+    reply = meera.child.parent.delete(booking)
+    expect (reply.status(), reply.text_at("code")) == (409, "handed_back")
+  })
+}
+
+type CallingOff = earliest_first | latest_first | one_closure
+
+test "a waiting makeup outlasts a run of canceled classes, unless they're canceled latest first" {
+  calling_off = each(CallingOff.all)
+  with_pupils(pupils => {
+    school = pupils.school
+    set_seats("/groups/{school.friday}", 3)
+    meera = Waiter { child: pupils.meera, makeup: school.miss(pupils.meera, in_2030(3, 12)) }
+    expect meera.child.wait_for(meera.makeup, [school.friday]).status() == 204
+    expect meera.bookings() == ["03-15 booked"]
+
+    fridays = List.filled_by(5, week => class_on(school.friday, in_2030(3, 15) + 7 * week))
+    match calling_off {
+      :earliest_first => for class in fridays { cancel(class) }
+      :latest_first => for class in reverse fridays { cancel(class) }
+      :one_closure => _ = scenes.close(in_2030(3, 15), in_2030(4, 12))
+    }
+
+    expect "{meera.shown("status")} {meera.shown("expires_on")}" == match calling_off {
+      :earliest_first => "booked 2030-05-16"
+      :latest_first => "available 2030-04-18"
+      :one_closure => "booked 2030-05-10"
+    }
+
+    expect meera.bookings().has("04-19 booked") == (calling_off is not :latest_first)
+  })
+}
+
+test "a class can be moved back out of a break while that break is declined" {
+  with_pupils(pupils => {
+    Pupils { school, kavya, .. } = pupils
+    meera = Waiter { child: pupils.meera, makeup: school.miss(pupils.meera, in_2030(3, 12)) }
+    expect meera.child.wait_for(meera.makeup, [school.friday]).status() == 204
+    (class, friday, saturday) = (pupils.friday(3, 15), in_2030(3, 15), in_2030(3, 16))
+    away = id_of(teacher().post(kavya.path("breaks"), scenes.days_off(saturday, saturday)))
+    expect scenes.move_class(class, saturday).status() == 204
+    expect scenes.move_class(class, friday).status() == 409
+    expect meera.bookings() == ["03-16 booked"]
+
+    expect kavya.decide(away, false).status() == 204
+    expect scenes.move_class(class, friday).status() == 204
+    expect kavya.decide(away, true).status() == 204
+    expect column(teacher().get("/classes/{class}/roster"), "name") == ["Kavya", "Divya"]
+    expect meera.bookings() == ["03-15 unsuitable"]
+    expect waiting_names() == ["Meera"]
+    expect meera.shown("expires_on") == "2030-04-11"
+  })
+}
+
 // ## Families at the same time
 
 test "a seat that the teacher restores as a makeup asks for it goes to its own student" {
