@@ -70,7 +70,7 @@ fn excuse(teacher: Teacher, edit tx: Tx, student_id: Int, id: Int, given: Excuse
   tx.must_change(
     "update {access.absences(student)} set is_excused = {given.is_excused} where id = {id}"
   )
-  review.one_student(edit tx, student)
+  review.after(edit tx, :excuse_set(student))
 }
 
 fn withdraw_absence(student: Student, edit tx: Tx, id: Int) {
@@ -97,5 +97,5 @@ fn withdraw_absence(student: Student, edit tx: Tx, id: Int) {
   }
 
   tx.must_change("delete from {access.absences(student)} where id = {id}")
-  if student.teacher is some(teacher) { review.overfull_classes(edit tx, teacher) }
+  review.after(edit tx, :absence_withdrawn(student))
 }

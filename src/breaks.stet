@@ -59,7 +59,7 @@ fn request_break(student: Student, edit tx: Tx, new: DaysOff) -> Created<Request
     values ({student.id}, {new.first_day}, {new.last_day}, {new.reason}, {status})
     returning id, status
     """))
-  review.one_student(edit tx, student)
+  review.after(edit tx, :break_added(student))
   Created(added)
 }
 
@@ -70,11 +70,7 @@ fn decide(teacher: Teacher, edit tx: Tx, student_id: Int, id: Int, decision: Dec
   student = access.find_student(teacher, edit tx, student_id)
   status: Status = if decision.is_agreed { :agreed } else { :declined }
   tx.must_change("update {access.breaks(student)} set status = {status} where id = {id}")
-  if decision.is_agreed {
-    review.one_student(edit tx, student)
-  } else {
-    review.seated_student(edit tx, teacher, student)
-  }
+  review.after(edit tx, :break_decided(student, decision.is_agreed))
 }
 
 fn withdraw_break(student: Student, edit tx: Tx, id: Int) {
@@ -85,8 +81,5 @@ fn withdraw_break(student: Student, edit tx: Tx, id: Int) {
   }
 
   tx.delete(access.breaks(student), found)
-  match student.teacher {
-    some(teacher) => review.seated_student(edit tx, teacher, student)
-    none => review.one_student(edit tx, student)
-  }
+  review.after(edit tx, :break_withdrawn(student))
 }

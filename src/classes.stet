@@ -118,7 +118,7 @@ fn create_classes(teacher: Teacher, edit tx: Tx, id: Int, term: Term) -> Created
   })
 
   added = tx.insert_all(access.classes_to_edit(teacher), new)
-  review.whole_school(edit tx, teacher, changed: none)
+  review.after(edit tx, :classes_added_or_deleted(teacher))
   Created(AddedClasses { added })
 }
 
@@ -156,7 +156,7 @@ fn as_sentence(date: Date) -> error.Sentence {
 // This is for a class that was added by mistake.
 fn delete_class(teacher: Teacher, edit tx: Tx, id: Int) {
   tx.must_change("delete from {access.classes_to_edit(teacher)} where id = {id}")
-  review.whole_school(edit tx, teacher, changed: none)
+  review.after(edit tx, :classes_added_or_deleted(teacher))
 }
 
 data NewTime is Json { day: Day, starts: TimeOfDay, ends: TimeOfDay }
@@ -185,7 +185,7 @@ fn move_class(teacher: Teacher, edit tx: Tx, id: Int, new: NewTime) {
     )
   }
 
-  review.moved_class(edit tx, teacher, id, moved_from: class.day)
+  review.after(edit tx, :class_moved(teacher, id, from: class.day))
 }
 
 fn cancel_class(teacher: Teacher, edit tx: Tx, id: Int) { set_canceled(teacher, edit tx, id, true) }
@@ -202,5 +202,6 @@ fn set_canceled(teacher: Teacher, edit tx: Tx, id: Int, is_canceled: Bool) {
   }
 
   tx.must_change("update {classes} set is_canceled = {is_canceled} where id = {id}")
-  review.whole_school(edit tx, teacher, Span { first_day: class.day, last_day: class.day })
+  its_day = Span { first_day: class.day, last_day: class.day }
+  review.after(edit tx, :classes_off_or_on(teacher, its_day))
 }

@@ -29,12 +29,13 @@ fn create_closure(teacher: Teacher, edit tx: Tx, new: DaysOff) -> Created<Added>
     insert into {access.closures_to_edit(teacher)} (first_day, last_day, reason)
     values ({new.first_day}, {new.last_day}, {new.reason}) returning id
     """))
-  review.whole_school(edit tx, teacher, Span { first_day: new.first_day, last_day: new.last_day })
+  closed = Span { first_day: new.first_day, last_day: new.last_day }
+  review.after(edit tx, :classes_off_or_on(teacher, closed))
   Created(added)
 }
 
 fn delete_closure(teacher: Teacher, edit tx: Tx, id: Int) {
   closures = access.closures_to_edit(teacher)
   reopened = error.found(tx.execute_one<Span>("delete from {closures} where id = {id} returning *"))
-  review.whole_school(edit tx, teacher, reopened)
+  review.after(edit tx, :classes_off_or_on(teacher, reopened))
 }

@@ -67,24 +67,23 @@ spec fn was_lined_up(histories: [History], line: [waiting.Waiting]) -> Bool {
   any waiting.line_up(shown, _, _) returned in_order { shown == histories and in_order == line }
 }
 
-// Each change reviews bookings. The library calls `Tx.record` after a handler and before its
-// commit, so this covers any `router.change` that's added later.
+// Each change looks for bookings that it has spoiled. The library calls `Tx.record` after a handler
+// and before its commit, so this covers any `router.change` that's added later.
 claim before db.Tx.record inside db.change {
-  review.whole_school returned _
-    or review.one_student returned _
-    or review.seated_student returned _
-    or cannot_spoil_a_booking()
+  review.review_school returned _ or review.hand_back_spoiled returned _ or cannot_spoil_a_booking()
 }
 
 // A change to the timetable can spoil anyone's booking.
 claim before db.Tx.record inside db.change {
-  review.whole_school returned _
+  review.review_school returned _
     or (not access.classes_to_edit called and not access.closures_to_edit called)
     or cannot_spoil_a_booking()
 }
 
-// These routes need no review. Seats are left to the database's rule, an absence keeps its own
-// terms, a payment only pays for more, and the waiting list only makes bookings that suit.
+// These routes leave every booking suiting its makeup. An absence keeps its own terms, a payment
+// only pays for more, and the waiting list only makes bookings that suit. Setting seats or
+// withdrawing an absence can only overfill a class, so those three routes call `review.after` just
+// for the list to give way and be served. The database refuses a class that's still overfull.
 spec fn cannot_spoil_a_booking() -> Bool {
   families.create_family called
     or families.replace_token called
@@ -101,6 +100,21 @@ spec fn cannot_spoil_a_booking() -> Bool {
     or bookings.delete_booking called
     or waits.set_wait called
     or waits.delete_wait called
+}
+
+// Only these routes take a seat from the list, and only if they have a `Teacher` to pass. The first
+// claim rules out doing so outside a change, where the second wouldn't see it.
+claim before review.give_way inside db.change { true }
+
+claim before db.Tx.record inside db.change {
+  not review.give_way called
+    or students.set_placement called
+    or students.delete_placement called
+    or absences.withdraw_absence called
+    or breaks.decide called
+    or breaks.withdraw_break called
+    or seats.set_group_seats called
+    or seats.set_class_seats called
 }
 
 // Each change serves the waiting list.
@@ -125,19 +139,8 @@ claim never uses access.bookings except [
   bookings.save_booking,
   bookings.delete_booking,
   review.hand_back_spoiled,
-  review.moved_class,
-  waiting_list.give_way,
-]
-
-// Only these take a seat from the list, and only if they have a `Teacher` to pass.
-claim never uses waiting_list.give_way except [
-  students.set_placement,
-  students.delete_placement,
-  absences.withdraw_absence,
-  breaks.decide,
-  breaks.withdraw_break,
-  seats.set_group_seats,
-  seats.set_class_seats,
+  review.settle_visitors,
+  review.give_way,
 ]
 
 // Only these reach other families' children. One returns nothing, and the other is the teacher's.

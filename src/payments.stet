@@ -49,7 +49,7 @@ fn create_payment(
 fn delete_payment(teacher: Teacher, edit tx: Tx, student_id: Int, id: Int) {
   student = access.find_student(teacher, edit tx, student_id)
   tx.must_change("delete from {access.payments_to_edit(teacher, student)} where id = {id}")
-  review.one_student(edit tx, student)
+  review.after(edit tx, :payment_deleted(student))
 }
 
 data Payment is Json, Row { id: Int, lessons: Int, rupees: Money, paid_on: Date }

@@ -1,48 +1,96 @@
-// A change to the timetable or to a student's records can spoil a makeup that's already booked.
-// Each such change ends with a review, which frees the seat and hands the makeup back. If the
-// class has started, the booking stays as it is, and the review only records the hand-back's day.
-// The waiting list is served last, so that it sees those seats and makeups.
+// A change to the timetable or to a student's records can spoil a makeup that's already booked, or
+// need a seat that the waiting list gave out. So its route ends by telling `after` what it changed,
+// and this module decides what follows from that.
 import sql { Row }
 import time { Date }
 import server/db { Tx }
 import ./access { Student, Teacher }
 import ./records
 import ./rules/calendar { Span }
-import ./rules/history { Booking, BookingStatus, History }
+import ./rules/history { BookingStatus, History }
 import ./rules/makeups
-import ./rules/offers
+import ./rules/offers { Opening }
 import ./waiting_list
 import ./waits
 
-pub fn one_student(edit tx: Tx, student: Student) {
-  claim before hand_back_spoiled { not waiting_list.serve called }
+pub type Change =
+  | payment_deleted(Student)
+  | excuse_set(Student)
+  | absence_withdrawn(Student)
+  | break_added(Student)
+  | break_decided(student: Student, is_agreed: Bool)
+  | break_withdrawn(Student)
+  | placements_changed(Student)
+  | seats_set(Teacher)
+  | classes_added_or_deleted(Teacher)
+  // Classes on those days were called off, or put back on.
+  | classes_off_or_on(teacher: Teacher, days: Span)
+  | class_moved(teacher: Teacher, class_id: Int, from: Date)
 
-  hand_back_spoiled(edit tx, student)
-  waiting_list.serve(edit tx)
-}
-
-// A group's own students come first, so a change by which the teacher seats her in a class can also
-// take seats from the list.
-pub fn seated_student(edit tx: Tx, teacher: Teacher, student: Student) {
-  claim before hand_back_spoiled { not waiting_list.serve called }
-
-  hand_back_spoiled(edit tx, student)
-  overfull_classes(edit tx, teacher)
-}
-
-// A makeup that gives way is back in line before any seat is given out.
-pub fn overfull_classes(edit tx: Tx, teacher: Teacher) {
-  claim before waiting_list.give_way { not waiting_list.serve called }
-
-  waiting_list.give_way(edit tx, teacher)
-  waiting_list.serve(edit tx)
-}
-
-// The class's own visitors are settled first. One whose makeups now overlap each other can still
-// keep one, and one who can't stay gets the week from `moved_from`.
-pub fn moved_class(edit tx: Tx, teacher: Teacher, class_id: Int, moved_from: Date) {
+pub fn after(edit tx: Tx, change: Change) {
+  // Every makeup is back in line, and every seat is free, before the list gives any out.
   claim before offers.displaced { not waiting_list.serve called }
+  claim before hand_back_spoiled { not waiting_list.serve called }
+  claim before give_way { not waiting_list.serve called }
 
+  // main.stet needs this, to prove which routes can take a seat from the list.
+  claim if change.takes_seats_back() is none { give_way never called }
+
+  match change {
+    :payment_deleted(student)
+      | :excuse_set(student)
+      | :break_added(student)
+      | :break_decided(student, _)
+      | :break_withdrawn(student)
+      | :placements_changed(student) => hand_back_spoiled(edit tx, student)
+    :classes_added_or_deleted(teacher) => review_school(edit tx, teacher, changed: none)
+    :classes_off_or_on(teacher, days) => review_school(edit tx, teacher, days)
+    :class_moved(teacher, class_id, from) => {
+      settle_visitors(edit tx, teacher, class_id, from)
+      review_school(edit tx, teacher, changed: none)
+    }
+    // These two spoil no booking, and a family's own withdrawal can't free a seat either.
+    :seats_set(_) => {}
+    :absence_withdrawn(student) => if student.teacher is none { return }
+  }
+
+  if change.takes_seats_back() is some(teacher) { give_way(edit tx, teacher) }
+  waiting_list.serve(edit tx)
+}
+
+// Returns the teacher, if she made the change and it's one that the list's bookings give way to.
+fn Change.takes_seats_back(self) -> Teacher? {
+  match self {
+    :seats_set(teacher) => teacher
+    :placements_changed(student) | :absence_withdrawn(student) | :break_withdrawn(student) =>
+      student.teacher
+    :break_decided(student, is_agreed) => if is_agreed { none } else { student.teacher }
+    :payment_deleted(_) | :excuse_set(_) | :break_added(_) => none
+    :classes_added_or_deleted(_) | :classes_off_or_on(_, _) | :class_moved(_, _, _) => none
+  }
+}
+
+// ## Spoiled bookings
+
+// `changed` has the days of any classes that the change called off or put back on. Past visits on
+// other days aren't affected, so their students don't have to be loaded.
+fn review_school(edit tx: Tx, teacher: Teacher, changed: Span?) {
+  ids = tx.all<Int>("""
+    select distinct student_id
+    from {access.all_bookings(teacher)} join {access.classes()} on class.id = booking.class_id
+    where status = 'booked' and (day >= {calendar.today(Clock.now())}
+      or day between {changed?.first_day} and {changed?.last_day})
+    order by student_id
+    """)
+  for id in ids {
+    student = access.find_student(teacher, edit tx, id)
+    hand_back_spoiled(edit tx, student)
+  }
+}
+
+// A moved class's own visitors are settled first. One whose makeups now overlap each other can
+// still keep one, and one who can't stay gets the week from `moved_from`.
+fn settle_visitors(edit tx: Tx, teacher: Teacher, class_id: Int, moved_from: Date) {
   visitors = tx.all<Int>("""
     select student_id from {access.all_bookings(teacher)}
     where class_id = {class_id} and status = 'booked' order by student_id
@@ -55,11 +103,9 @@ pub fn moved_class(edit tx: Tx, teacher: Teacher, class_id: Int, moved_from: Dat
     ) else panic("she was just found among its visitors")
     for booking in offers.displaced(history, visit, Clock.now()) {
       called_off_day = if booking.id == visit.id { moved_from } else { none }
-      hand_back(edit tx, student, booking, :unsuitable, called_off_day)
+      hand_back(edit tx, student, booking.id, :unsuitable, called_off_day)
     }
   }
-
-  whole_school(edit tx, teacher, changed: none)
 }
 
 fn hand_back_spoiled(edit tx: Tx, student: Student) {
@@ -70,7 +116,7 @@ fn hand_back_spoiled(edit tx: Tx, student: Student) {
     status = offers.reviewed(history, earned, booking)
     if status is :booked { continue }
     called_off_day = if status is :class_canceled { booking.class.day } else { none }
-    hand_back(edit tx, student, booking, status, called_off_day)
+    hand_back(edit tx, student, booking.id, status, called_off_day)
   }
 
   // This can come last, since no booking stands beside a visit that was used until now, or is
@@ -81,15 +127,18 @@ fn hand_back_spoiled(edit tx: Tx, student: Student) {
 fn hand_back(
   edit tx: Tx,
   student: Student,
-  booking: Booking,
+  booking_id: Int,
   status: BookingStatus,
   called_off_day: Date?,
 ) {
   tx.must_change("""
     update {access.bookings(student)} set status = {status}, called_off_day = {called_off_day}
-    where id = {booking.id}
+    where id = {booking_id}
     """)
 }
+
+// ## Visits that have started
+// The booking stays as it is, and only the day of its hand-back is recorded.
 
 data HandBack is Row { student_id: Int, booking_id: Int, handed_back_on: Date }
 
@@ -121,22 +170,26 @@ fn record_hand_backs(edit tx: Tx, student: Student, history: History, now: Momen
   }
 }
 
-// `changed` has the days of any classes that the change called off or put back on. Past visits on
-// other days aren't affected, so their students don't have to be loaded.
-pub fn whole_school(edit tx: Tx, teacher: Teacher, changed: Span?) {
-  claim before hand_back_spoiled { not waiting_list.serve called }
+// ## Overfull classes
 
-  ids = tx.all<Int>("""
-    select distinct student_id
-    from {access.all_bookings(teacher)} join {access.classes()} on class.id = booking.class_id
-    where status = 'booked' and (day >= {calendar.today(Clock.now())}
-      or day between {changed?.first_day} and {changed?.last_day})
-    order by student_id
+data ListBooking is Row { booking_id: Int, student_id: Int, opening: Opening }
+
+// Hands back the list's bookings in classes that are overfull and still to come, the last made
+// first. If that's not enough, the database's rule refuses the whole change.
+fn give_way(edit tx: Tx, teacher: Teacher) {
+  now = Clock.now()
+  upcoming = tx.all<ListBooking>("""
+    select booking.id as booking_id, student_id, opening.*
+    from {access.all_bookings(teacher)} join {access.openings()} opening on opening.id = class_id
+    where from_wait and status = 'booked' and day >= {calendar.today(now)}
+    order by booking.id desc
     """)
-  for id in ids {
-    student = access.find_student(teacher, edit tx, id)
-    hand_back_spoiled(edit tx, student)
+  var freed = Map<Int, Int>()
+  for row in upcoming {
+    Opening { class, free_seats } = row.opening
+    if class.has_started(now) or free_seats + (freed.get(class.id) else 0) >= 0 { continue }
+    student = access.find_student(teacher, edit tx, row.student_id)
+    hand_back(edit tx, student, row.booking_id, :unsuitable, called_off_day: none)
+    freed.increment(class.id)
   }
-
-  waiting_list.serve(edit tx)
 }

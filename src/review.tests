@@ -7,7 +7,7 @@ import ./scenes {
 
 with scenarios
 
-type Change =
+type Spoiler =
   | class_canceled
   | tour
   | missed_class_canceled
@@ -18,13 +18,13 @@ type Change =
   | refund
 
 test "a booking that no longer suits is handed back, and frees its seat" {
-  change = each(Change.all)
+  spoiler = each(Spoiler.all)
   with_server(() => {
     school = add_school()
     meera = school.enroll("Meera")
     class = class_on(school.friday, 12)
     _ = id_of(meera.book(school.miss(meera, 9), class))
-    match change {
+    match spoiler {
       :class_canceled => cancel(class)
       :tour => _ = close(12, 14)
       :missed_class_canceled => cancel(class_on(school.tuesday, 9))
@@ -35,7 +35,7 @@ test "a booking that no longer suits is handed back, and frees its seat" {
       :refund => _ = teacher().delete(meera.path("payments/1"))
     }
 
-    status = if change is :class_canceled | :tour { "class_canceled" } else { "unsuitable" }
+    status = if spoiler is :class_canceled | :tour { "class_canceled" } else { "unsuitable" }
     expect column(meera.get("bookings"), "status") == [status]
     expect not column(teacher().get("/classes/{class}/roster"), "is_makeup").has("true")
   })

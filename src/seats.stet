@@ -28,14 +28,14 @@ fn set_group_seats(teacher: Teacher, edit tx: Tx, id: Int, new: GroupSeats) {
     update {access.classes_to_edit(teacher)} set seats = {new.seats}
     where group_id = {id} and day >= {from}
     """)
-  review.overfull_classes(edit tx, teacher)
+  review.after(edit tx, :seats_set(teacher))
 }
 
 data ClassSeats is Json { seats: Seats }
 
 fn set_class_seats(teacher: Teacher, edit tx: Tx, id: Int, new: ClassSeats) {
   tx.must_change("update {access.classes_to_edit(teacher)} set seats = {new.seats} where id = {id}")
-  review.overfull_classes(edit tx, teacher)
+  review.after(edit tx, :seats_set(teacher))
 }
 
 data Seated is Json, Row { student_id: Int, name: Text, is_makeup: Bool }

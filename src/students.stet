@@ -64,12 +64,12 @@ fn set_placement(
     on conflict (student_id, starts_on)
     do update set group_id = excluded.group_id, level_id = excluded.level_id
     """)
-  review.seated_student(edit tx, teacher, student)
+  review.after(edit tx, :placements_changed(student))
 }
 
 fn delete_placement(teacher: Teacher, edit tx: Tx, student_id: Int, starts_on: Day) {
   student = access.find_student(teacher, edit tx, student_id)
   placements = access.placements_to_edit(teacher, student)
   tx.must_change("delete from {placements} where starts_on = {starts_on}")
-  review.seated_student(edit tx, teacher, student)
+  review.after(edit tx, :placements_changed(student))
 }

@@ -45,30 +45,6 @@ pub fn serve(edit tx: Tx) {
   }
 }
 
-data ListBooking is Row { booking_id: Int, student_id: Int, opening: Opening }
-
-// Hands back the list's bookings in classes that are overfull and still to come, the last made
-// first. If that's not enough, the database's rule refuses the whole change.
-pub fn give_way(edit tx: Tx, teacher: Teacher) {
-  now = Clock.now()
-  upcoming = tx.all<ListBooking>("""
-    select booking.id as booking_id, student_id, opening.*
-    from {access.all_bookings(teacher)} join {access.openings()} opening on opening.id = class_id
-    where from_wait and status = 'booked' and day >= {calendar.today(now)}
-    order by booking.id desc
-    """)
-  var freed = Map<Int, Int>()
-  for row in upcoming {
-    Opening { class, free_seats } = row.opening
-    if class.has_started(now) or free_seats + (freed.get(class.id) else 0) >= 0 { continue }
-    student = access.find_student(teacher, edit tx, row.student_id)
-    tx.must_change(
-      "update {access.bookings(student)} set status = 'unsuitable' where id = {row.booking_id}"
-    )
-    freed.increment(class.id)
-  }
-}
-
 data StudentName is Row { id: Int, name: Text }
 
 data Listed is Json {
