@@ -20,7 +20,7 @@
 Lessons and payments
 - A student is charged for each class of her group that's held outside her agreed breaks, whether or not she comes. A lesson counts as used when its class starts.
 - Payments are spent in the order that they were recorded, on the oldest unpaid classes first, whatever their `paid_on`.
-- A block of lessons doesn't lapse by date. It lasts until its last lesson is used, so an interruption moves the renewal date later.
+- A block of lessons doesn't lapse by date. It lasts until its last lesson is used, so an interruption puts off the renewal date.
 - The renewal date is in the past if lessons are owed, and is null if the timetable ends before her lessons do.
 - A placement lasts until her next one. Its level is the group's, unless the teacher gives another. With no group she isn't charged, and with no level she's offered no makeups.
 - A group's level never changes. A class can't be deleted while an absence or a booking names it, even one that the waiting list made. The teacher can move or cancel it.
@@ -55,7 +55,7 @@ Makeups
 - It's for a class that starts after the missed one, and doesn't overlap her own class or another of her makeups.
 - It's used when its class starts, whether or not she comes. Until then the booking can be withdrawn.
 - If a change spoils a booking for a class that's to come, the makeup is handed back, and undoing the change doesn't book it again, unless it's waiting and that class fits.
-- A used makeup is only handed back if its class is afterward canceled, closed or put in an agreed break, or if she's moved into its group from that day or earlier, so that it's charged as a lesson. Undoing that makes it used again, and hands back any booking that has been made with it since. The student keeps her seat in the first class meanwhile.
+- A used makeup is only handed back if its class is afterward canceled, closed or put in an agreed break, or if she's placed in its group from that day or earlier, so that it's charged as a lesson. Undoing that makes it used again, and hands back any booking that has been made with it since. The student keeps her seat in the first class meanwhile.
 - The days from that class's day through the day of the hand-back, in Chennai, don't count against that makeup. That's the day on which the visit last went from used to handed back, whatever other reasons come and go. If the visit counts again, those days go too.
 - So it comes back with the days that it had on the morning of that class. Whichever pauses are removed, then or later, it lasts at least through the first day after the hand-back that isn't paused for it. That holds for each hand-back with a recorded day, until its visit counts again.
 - A visit that was already handed back before those days were recorded gets no days for that hand-back. Nor does a booking that's handed back before its class starts.
@@ -73,7 +73,7 @@ Waiting for a seat
 - Bookings made by hand never give way. No other change takes a seat back, so neither a move nor a family's own withdrawal does.
 
 Seats
-- A student only takes one seat in a class, even if she visited it and was then moved into its group.
+- A student only takes one seat in a class, even if she visited it and was then placed in its group.
 - An absence or an agreed break frees a seat for a makeup. Any change that would overfill a class, past or future, gets 409, even if it only withdraws that absence, unless the list's bookings give way to it. The teacher can add seats.
 - A group's new seat count applies to every class that's added afterward, even one on a day before its `from`.
 

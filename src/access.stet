@@ -198,15 +198,15 @@ pub fn bookings(student: Student) -> sql.Writable<Bookings, sql.Everyone> {
 
 pub fn all_bookings(_: Teacher) -> sql.Rows<Bookings> { Bookings.rows().read_only() }
 
-pub type HandBacks {}
+pub type LateHandBacks {}
 
-HandBacks is tables.Shared {
+LateHandBacks is tables.Shared {
   name = "hand_back"
   fixed = ["student_id", "booking_id", "handed_back_on"]
 }
 
-pub fn hand_backs(student: Student) -> sql.Writable<HandBacks, sql.Everyone> {
-  HandBacks.rows().restrict_to("student_id = {student.id}")
+pub fn late_hand_backs(student: Student) -> sql.Writable<LateHandBacks, sql.Everyone> {
+  LateHandBacks.rows().restrict_to("student_id = {student.id}")
 }
 
 pub type Waits {}
@@ -228,7 +228,7 @@ pub data Records {
   payments: sql.Rows<Payments>,
   absences: sql.Rows<Absences>,
   bookings: sql.Rows<Bookings>,
-  hand_backs: sql.Rows<HandBacks>,
+  late_hand_backs: sql.Rows<LateHandBacks>,
   waits: sql.Rows<Waits>,
 }
 
@@ -240,7 +240,7 @@ pub fn records_of(students: [Student]) -> Records {
     payments: Payments.rows().where("student_id = any({ids})").read_only(),
     absences: Absences.rows().where("student_id = any({ids})").read_only(),
     bookings: Bookings.rows().where("student_id = any({ids})").read_only(),
-    hand_backs: HandBacks.rows().where("student_id = any({ids})").read_only(),
+    late_hand_backs: LateHandBacks.rows().where("student_id = any({ids})").read_only(),
     waits: Waits.rows().where("student_id = any({ids})").read_only(),
   }
 }
@@ -253,7 +253,7 @@ pub fn students_with_waits(edit tx: Tx) -> List<Student> {
       select 1 from {Bookings.rows()}
       where booking.student_id = wait.student_id and booking.absence_id = wait.absence_id
         and booking.status = 'booked' and not exists (
-          select 1 from {HandBacks.rows()}
+          select 1 from {LateHandBacks.rows()}
           where hand_back.student_id = booking.student_id and hand_back.booking_id = booking.id))
     order by student_id
     """)
@@ -274,7 +274,7 @@ fn attendees() -> sql.Rows<Attendee> {
 }
 
 // The group's students who aren't absent or on a break, and those who have booked a makeup. A
-// student is both if she was moved into the group after her visit.
+// student is both if she was placed in the group after her visit.
 fn expected() -> sql.Rows<Attendee> {
   """
     select class.id as class_id, placement.student_id, false as is_makeup

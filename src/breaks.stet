@@ -41,7 +41,7 @@ fn list_breaks(student: Student, edit tx: Tx, paging: Paging) -> Page<Break> {
   tx.page<Break>(access.breaks(student), "first_day, id", paging.page())
 }
 
-const max_waiting_requests = 50
+const max_unanswered_requests = 50
 
 data Requested is Json, Row { id: Int, status: Status }
 
@@ -49,8 +49,8 @@ data Requested is Json, Row { id: Int, status: Status }
 fn request_break(student: Student, edit tx: Tx, new: DaysOff) -> Created<Requested> {
   breaks = access.breaks(student)
   status: Status = if student.teacher is none { :requested } else { :agreed }
-  waiting = row.required(tx.one<Int>("select count(*) from {breaks} where status = 'requested'"))
-  if status is :requested and waiting >= max_waiting_requests {
+  unanswered = row.required(tx.one<Int>("select count(*) from {breaks} where status = 'requested'"))
+  if status is :requested and unanswered >= max_unanswered_requests {
     fail error.conflict("Too many requests are waiting for an answer.", code: "too_many_requests")
   }
 

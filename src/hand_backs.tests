@@ -29,7 +29,7 @@ fn Visit.shown(self) -> Text {
   "{listed.text_at("items.0.status")} {listed.text_at("items.0.expires_on")}"
 }
 
-test "a late move gives the makeup its days back, and undoing the move takes them away" {
+test "a late placement gives the makeup its days back, and deleting it takes them away" {
   with_visit(visit => {
     Visit { school, meera, makeup, .. } = visit
     expect meera.renews_on() == "2030-04-30"
@@ -84,7 +84,7 @@ test "days that are in the week from a canceled class aren't given twice" {
   })
 }
 
-test "the day of a hand-back only moves if the visit has counted again in between" {
+test "the day of a hand-back only changes if the visit has counted again in between" {
   with_visit(visit => {
     go_to(in_2030(4, 16), 9)
     cancel(visit.class)
@@ -213,7 +213,7 @@ table Earlier | saved: Sql                                         | undo: Str  
   canceled    | "update class set is_canceled = true where id = 2" | "/classes/2/cancellation"               | "2027-03-18"
   closed      | "insert into closure values (1, '2027-02-26', '2027-02-26', 'Tour')" | "/closures/1"         | "2027-03-18"
   on_break    | "insert into student_break values (9, 1, '2027-02-26', '2027-02-26', 'Exams', 'agreed')" | "/students/1/breaks/9" | "2027-03-12"
-  moved       | "insert into placement values (1, '2027-02-26', 2, 1)" | "/students/1/placements/2027-02-26" | "2027-03-11"
+  placed      | "insert into placement values (1, '2027-02-26', 2, 1)" | "/students/1/placements/2027-02-26" | "2027-03-11"
 }
 
 fn saved_expiry() -> Text {

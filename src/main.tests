@@ -28,8 +28,8 @@ table Hour   | o_clock: Int {
 }
 
 type Step =
-  | move(Who, Day, Group?, Level?)
-  | remove_move(Who, Few)
+  | place(Who, Day, Group?, Level?)
+  | remove_placement(Who, Few)
   | pay(Who, Few)
   | remove_payment(Who, Few)
   | add_class(Group, ClassNumber, Slot)
@@ -57,7 +57,7 @@ type Step =
   | set_terms(Few, Day)
   | set_class_seats(ClassNumber, FewSeats)
   | set_group_seats(Group, Day?, FewSeats)
-  | wait(Few, Hour)
+  | pass_time(Few, Hour)
 
 type Steps = List<Step> where it.size <= 14
 
@@ -66,11 +66,11 @@ data Stage { school: School, workshop: Int, children: List<Child> }
 // Both begin with makeups, and Meera has booked the one seat on day 12. Days 16 and 19 have two
 // classes each.
 const opening_steps: List<Step> = [
-  :wait(0, :evening),
+  :pass_time(0, :evening),
   :add_class(:workshop, 7, :late),
   :add_class(:tuesday, 6, :early),
-  :move(0, 1, :tuesday, none),
-  :move(1, 1, :tuesday, none),
+  :place(0, 1, :tuesday, none),
+  :place(1, 1, :tuesday, none),
   :pay(0, 3),
   :pay(1, 1),
   :pay(1, 0),
@@ -82,8 +82,8 @@ const opening_steps: List<Step> = [
 
 // These go on to the morning of day 19, and leave three bookings that little would spoil.
 const precarious_steps: List<Step> = [
-  :wait(7, :evening),
-  :wait(7, :evening),
+  :pass_time(7, :evening),
+  :pass_time(7, :evening),
   // A break hands back the makeup that Meera used on day 12, and she books it for day 19.
   :take_break(0, 12, 0),
   :book(0, 0, 8),
@@ -95,7 +95,7 @@ const precarious_steps: List<Step> = [
   :miss(1, 6),
   :excuse(1, 1, true),
   :book(1, 1, 9),
-  :wait(4, :morning),
+  :pass_time(4, :morning),
 ]
 
 // These go on to day 29. Meera's visits on days 12 and 19 still count, and a break has handed back
@@ -103,11 +103,11 @@ const precarious_steps: List<Step> = [
 const long_past_steps: List<Step> = [
   :book(0, 1, 9),
   :book(1, 0, 8),
-  :wait(7, :evening),
-  :wait(7, :evening),
-  :wait(7, :evening),
+  :pass_time(7, :evening),
+  :pass_time(7, :evening),
+  :pass_time(7, :evening),
   :take_break(1, 19, 0),
-  :wait(7, :morning),
+  :pass_time(7, :morning),
 ]
 
 // The list books Meera on day 19 and Kavya on day 26. Each has another makeup that's still waiting
@@ -136,7 +136,7 @@ const moving_steps: List<Step> = [
 // on day 19 and her break on day 26.
 const displacing_steps: List<Step> = [
   :pay(1, 7),
-  :move(1, 13, :friday, none),
+  :place(1, 13, :friday, none),
   :miss_own(0, 3),
   :ask_to_wait(0, 1, :friday, none, 1),
   :ask_to_wait(0, 2, :friday, none, 1),
@@ -147,8 +147,8 @@ const displacing_steps: List<Step> = [
 // These follow `precarious_steps`. Kavya uses her first makeup on day 26, and a closure hands it
 // back on day 28. Declining her break then takes away the days that let it last until that class.
 const overdue_steps: List<Step> = [
-  :wait(7, :evening),
-  :wait(2, :morning),
+  :pass_time(7, :evening),
+  :pass_time(2, :morning),
   :close(26, 0),
   :decide(1, 0, false),
 ]
@@ -257,7 +257,7 @@ fn Stage.take_step(self, edit model: Model, step: Step) {
 
   if next.day_of_overlap() is some(day) { return scenes.expect_overlap(reply, "{march(day)}") }
 
-  next.date_hand_backs(model)
+  next.date_late_hand_backs(model)
   next.hand_back_spoiled_visits()
   next.give_weeks_for_move(model)
   if step.takes_seats_back() { next.give_way() }
@@ -273,7 +273,7 @@ fn Stage.take_step(self, edit model: Model, step: Step) {
 
 fn Step.takes_seats_back(self) -> Bool {
   match self {
-    :move(_, _, _, _) | :remove_move(_, _) => true
+    :place(_, _, _, _) | :remove_placement(_, _) => true
     :withdraw_absence(_, _, sender) | :withdraw_break(_, _, sender) => sender is :teacher
     :decide(_, _, is_agreed) => not is_agreed
     :set_class_seats(_, _) | :set_group_seats(_, _, _) => true
@@ -312,18 +312,18 @@ fn refused(reply: Reply, status: Int = 409) -> Reply? {
 // Returns the reply to a change that only an overlap or the database's rules could stop.
 fn Stage.send(self, edit model: Model, step: Step) -> Reply? {
   match step {
-    :move(who, day, group, level) => {
-      model.dancers[who].moves[day] = Place { group, level: level else group?.level }
+    :place(who, day, group, level) => {
+      model.dancers[who].placements[day] = Place { group, level: level else group?.level }
       @children[who].place(
         day,
         group.map(each => @group_id(each)),
         level.map(each => @level_id(each)),
       )
     }
-    :remove_move(who, which) => {
-      days = model.dancers[who].moves.keys()
+    :remove_placement(who, which) => {
+      days = model.dancers[who].placements.keys()
       day = days[try pick(which, days.size)]
-      model.dancers[who].moves.swap_remove(day)
+      model.dancers[who].placements.swap_remove(day)
       @delete(:teacher, who, "placements/{march(day)}")
     }
     :pay(who, more) => {
@@ -443,7 +443,7 @@ fn Stage.send(self, edit model: Model, step: Step) -> Reply? {
       body = json.object().put("seats", seats).put("from", from.map(day => march(day)))
       teacher().put("/groups/{@group_id(group)}/seats", body.finish())
     }
-    :wait(days, hour) => {
+    :pass_time(days, hour) => {
       // It's a minute past the hour, so that the time which requests take never matters.
       later = (model.today() + days) * day_minutes + hour.o_clock * 60 + 1
       if later <= model.now { return none }

@@ -56,7 +56,7 @@ pub data Missed {
 }
 
 pub data Dancer {
-  moves: Map<Int, Place> = Map(),
+  placements: Map<Int, Place> = Map(),
   payments: List<Payment> = [],
   breaks: List<DaysOff> = [],
   absences: List<Missed> = [],
@@ -124,7 +124,7 @@ fn is_among(spans: [DaysOff], day: Int) -> Bool {
 
 fn Dancer.place(self, day: Int) -> Place {
   for earlier in reverse 1..=day {
-    if @moves.get(earlier) is some(place) { return place }
+    if @placements.get(earlier) is some(place) { return place }
   }
 
   Place { group: none, level: none }
@@ -247,7 +247,7 @@ pub fn Model.offers(self, dancer: Dancer, missed: Missed) -> List<Class> {
 }
 
 // `earlier` is the school as it was before the latest change.
-pub fn Model.date_hand_backs(edit self, earlier: Model) {
+pub fn Model.date_late_hand_backs(edit self, earlier: Model) {
   were_used = earlier.used_visits()
   are_used = @used_visits()
   today = @today()

@@ -437,7 +437,7 @@ test "she also keeps it if its class has started" {
   })
 }
 
-test "moving a class that was called off doesn't move the week that its visitor was given" {
+test "moving a class that was called off doesn't change the week that its visitor was given" {
   was_canceled = each(false, true)
   with_term(term => {
     if was_canceled {
@@ -472,7 +472,7 @@ const earlier_closure: Sql = """
   insert into booking (student_id, absence_id, class_id, status) values (1, 1, 2, 'class_canceled')
   """
 
-test "nor does it move a week that was given before the upgrade" {
+test "nor does it change a week that was given before the upgrade" {
   with_upgrade([earlier_closure], () => {
     expect move_class(2, 6).status() == 204
     expect column(teacher().get("/students/1/makeups"), "expires_on") == ["2027-03-19"]

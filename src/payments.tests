@@ -8,7 +8,7 @@ with scenarios
 
 fn renews_on(child: Child) -> Text { child.get("renewal").text_at("renews_on") }
 
-test "a cancellation, a tour and an agreed break each move the renewal date" {
+test "a cancellation, a tour and an agreed break each put off the renewal date" {
   with_server(() => {
     school = add_school()
     meera = school.enroll("Meera", lessons: 4)

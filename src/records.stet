@@ -48,9 +48,9 @@ pub fn load_all(edit tx: Tx, students: [Student]) -> List<History> {
 
   bookings = tx.all<Hers<Booking>>("""
     select booking.student_id, booking.id as booking_id, absence_id, status, called_off_day,
-      from_wait, class.*, hand_back.booking_id is not null as has_hand_back, handed_back_on
+      from_wait, class.*, hand_back.booking_id is not null as has_late_hand_back, handed_back_on
     from {of.bookings} join {access.classes()} on class.id = booking.class_id
-      left join {of.hand_backs} on hand_back.booking_id = booking.id
+      left join {of.late_hand_backs} on hand_back.booking_id = booking.id
     order by booking.id
     """)
   for row in bookings { found[row.student_id].bookings.push(row.record) }

@@ -102,8 +102,8 @@ fn settle_visitors(edit tx: Tx, teacher: Teacher, class_id: Int, moved_from: Dat
       each => each.class.id == class_id and each.status is :booked
     ) else panic("she was just found among its visitors")
     for booking in offers.displaced(history, visit, Clock.now()) {
-      called_off_day = if booking.id == visit.id { moved_from } else { none }
-      hand_back(edit tx, student, booking.id, :unsuitable, called_off_day)
+      lost_week_from = if booking.id == visit.id { moved_from } else { none }
+      hand_back_before_class(edit tx, student, booking.id, :unsuitable, lost_week_from)
     }
   }
 }
@@ -115,43 +115,43 @@ fn hand_back_spoiled(edit tx: Tx, student: Student) {
     if booking.status is not :booked or booking.class.has_started(now) { continue }
     status = offers.reviewed(history, earned, booking)
     if status is :booked { continue }
-    called_off_day = if status is :class_canceled { booking.class.day } else { none }
-    hand_back(edit tx, student, booking.id, status, called_off_day)
+    lost_week_from = if status is :class_canceled { booking.class.day } else { none }
+    hand_back_before_class(edit tx, student, booking.id, status, lost_week_from)
   }
 
   // This can come last, since no booking stands beside a visit that was used until now, or is
   // again.
-  record_hand_backs(edit tx, student, history, now)
+  record_late_hand_backs(edit tx, student, history, now)
 }
 
-fn hand_back(
+fn hand_back_before_class(
   edit tx: Tx,
   student: Student,
   booking_id: Int,
   status: BookingStatus,
-  called_off_day: Date?,
+  lost_week_from: Date?,
 ) {
   tx.must_change("""
-    update {access.bookings(student)} set status = {status}, called_off_day = {called_off_day}
+    update {access.bookings(student)} set status = {status}, called_off_day = {lost_week_from}
     where id = {booking_id}
     """)
 }
 
-// ## Visits that have started
-// The booking stays as it is, and only the day of its hand-back is recorded.
+// ## Late hand-backs
+// Once its class has started, a booking stays as it is, and only the hand-back's day is recorded.
 
-data HandBack is Row { student_id: Int, booking_id: Int, handed_back_on: Date }
+data LateHandBack is Row { student_id: Int, booking_id: Int, handed_back_on: Date }
 
 // A hand-back keeps its first day, whatever its reasons become, until the visit counts again.
-fn record_hand_backs(edit tx: Tx, student: Student, history: History, now: Moment) {
-  var new = List<HandBack>(), undone = List<Int>(), were_used = List<Int>()
+fn record_late_hand_backs(edit tx: Tx, student: Student, history: History, now: Moment) {
+  var new = List<LateHandBack>(), undone = List<Int>(), were_used = List<Int>()
   for booking in history.bookings {
     if booking.status is not :booked { continue }
     if history.status_of(booking) is :booked {
-      if booking.has_hand_back { undone.push(booking.id) }
-    } else if booking.class.has_started(now) and not booking.has_hand_back {
+      if booking.has_late_hand_back { undone.push(booking.id) }
+    } else if booking.class.has_started(now) and not booking.has_late_hand_back {
       were_used.push(booking.absence_id)
-      new.push(HandBack {
+      new.push(LateHandBack {
         student_id: student.id,
         booking_id: booking.id,
         handed_back_on: calendar.today(now),
@@ -159,7 +159,7 @@ fn record_hand_backs(edit tx: Tx, student: Student, history: History, now: Momen
     }
   }
 
-  rows = access.hand_backs(student)
+  rows = access.late_hand_backs(student)
   if not new.is_empty() {
     _ = tx.insert_all(rows, new)
     waits.end(edit tx, student, were_used)
@@ -189,7 +189,7 @@ fn give_way(edit tx: Tx, teacher: Teacher) {
     Opening { class, free_seats } = row.opening
     if class.has_started(now) or free_seats + (freed.get(class.id) else 0) >= 0 { continue }
     student = access.find_student(teacher, edit tx, row.student_id)
-    hand_back(edit tx, student, row.booking_id, :unsuitable, called_off_day: none)
+    hand_back_before_class(edit tx, student, row.booking_id, :unsuitable, lost_week_from: none)
     freed.increment(class.id)
   }
 }

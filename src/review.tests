@@ -124,7 +124,7 @@ test "a visit that becomes a class of her own costs a lesson, and hands the make
   })
 }
 
-type Interruption = cancellation | tour | exams | move
+type Interruption = cancellation | tour | exams | placement
 
 // Meera uses her makeup on day 12. That class is then interrupted after the fact, and she books the
 // makeup again for day 19. Returns the path whose deletion undoes the interruption.
@@ -139,7 +139,7 @@ fn book_again_after(interruption: Interruption, school: School, meera: Child) ->
     }
     :tour => "/closures/{close(12, 12)}"
     :exams => meera.path("breaks/{meera.take_break(12, 12)}")
-    :move => {
+    :placement => {
       _ = (meera.place(12, school.friday), meera.place(13, school.tuesday))
       meera.path("placements/2027-03-12")
     }
@@ -169,7 +169,7 @@ test "no change can leave a makeup with two classes that were taken" {
     path = book_again_after(interruption, school, meera)
     go_to(19, 17)
     expect teacher().delete(path).status() == 409
-    handed_back = if interruption is :exams | :move { "unsuitable" } else { "class_canceled" }
+    handed_back = if interruption is :exams | :placement { "unsuitable" } else { "class_canceled" }
     expect column(meera.get("bookings"), "status") == [handed_back, "used"]
 
     // She can still correct the record, by saying which class Meera wasn't at.
@@ -202,7 +202,7 @@ test "a visit counts again if a later placement takes her out of that group befo
   with_server(() => {
     school = add_school()
     meera = school.enroll("Meera")
-    _ = book_again_after(:move, school, meera)
+    _ = book_again_after(:placement, school, meera)
     expect meera.place(10, school.friday).status() == 204
     expect teacher().delete(meera.path("placements/2027-03-12")).status() == 204
     go_to(19, 17)

@@ -1,4 +1,4 @@
-// Students, and their moves between groups and levels.
+// Students, and their placements in groups and levels.
 import error
 import json { Json }
 import sql { Row }

@@ -25,8 +25,9 @@ pub data Absence {
 
 pub Absence is Row { id as "absence_id" }
 
-// Only `booked` holds a seat and spends the makeup. The others say why it was handed back. What's
-// stored never changes once the class has started, so ask `History.status_of`.
+// Only `booked` holds a seat and spends the makeup. The others say why it was handed back. A
+// hand-back is late if the class has started. That leaves the stored status as `booked`, so ask
+// `History.status_of`.
 pub type BookingStatus = booked | class_canceled | unsuitable
 pub BookingStatus is Row
 
@@ -36,18 +37,21 @@ pub data Booking {
   absence_id: Int,
   class: Class,
   status: BookingStatus,
-  // The day that its class had when `class_canceled` was stored. An `unsuitable` one only has it if
-  // a move of its own class handed it back, and it's then the day that the class left.
-  called_off_day: Date? = none,
+  // If a hand-back before its class gave the makeup a week, this is that week's first day. It's the
+  // day that the class was on when it was called off, or the day that it was moved from.
+  lost_week_from: Date? = none,
   // Whether the waiting list made it.
   from_wait: Bool = false,
   // Whether the last review found it handed back after its class had started.
-  has_hand_back: Bool = false,
+  has_late_hand_back: Bool = false,
   // The day on which that happened, unless it was before such days were recorded.
   handed_back_on: Date? = none,
 }
 
-pub Booking is Row { id as "booking_id" }
+pub Booking is Row {
+  id as "booking_id"
+  lost_week_from as "called_off_day"
+}
 
 pub data History {
   // These may include classes that her groups had while she wasn't in them.
@@ -132,8 +136,8 @@ pub fn History.is_member_for(self, class: Class) -> Bool {
   placement.on(@placements, class.day)?.group_id == class.group_id
 }
 
-// A cancellation, a break or a move into that class's group hands a makeup back, even if it's only
-// recorded after the class.
+// A cancellation, a break or a placement in that class's group hands a makeup back, even if it's
+// only recorded after the class.
 pub fn History.status_of(self, booking: Booking) -> BookingStatus {
   if booking.status is not :booked { return booking.status }
   if booking.class.status(@closures) is not :held { return :class_canceled }

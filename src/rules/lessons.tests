@@ -17,7 +17,7 @@ test "an interrupted class costs nothing, however many reasons it has" {
   expect charges(lessons) == [:canceled, :closed, :on_break, :paid(0), :paid(0), :unpaid]
 }
 
-test "a student's classes follow her moves" {
+test "a student's classes follow her placements" {
   classes = [
     class(12, group: 2),
     class(2),

@@ -75,7 +75,7 @@ pub spec fn was_called_off(history: History, booking: Booking) -> Bool {
 
 // Whether it was handed back because the teacher moved its class.
 spec fn was_moved_off(booking: Booking) -> Bool {
-  booking.status is :unsuitable and booking.called_off_day is not none
+  booking.status is :unsuitable and booking.lost_week_from is not none
 }
 
 // Whether a closure, a break or a canceled class of her own falls on this day.
@@ -93,7 +93,7 @@ spec fn is_in_lost_week(history: History, absence: Absence, day: Int) -> Bool {
   any booking in history.bookings {
     booking.absence_id == absence.id
       and (was_called_off(history, booking) or was_moved_off(booking))
-      and 0 <= day - (booking.called_off_day else booking.class.day).day_number() < 7
+      and 0 <= day - (booking.lost_week_from else booking.class.day).day_number() < 7
   }
 }
 
@@ -106,7 +106,7 @@ spec fn was_handed_back_late(history: History, absence: Absence, booking: Bookin
 }
 
 // Whether the day is between such a booking's class and its hand-back, including both.
-spec fn is_in_wait(history: History, absence: Absence, day: Int) -> Bool {
+spec fn counted_as_used(history: History, absence: Absence, day: Int) -> Bool {
   any booking in history.bookings {
     was_handed_back_late(history, absence, booking)
       and booking.handed_back_on is some(back)
@@ -117,7 +117,7 @@ spec fn is_in_wait(history: History, absence: Absence, day: Int) -> Bool {
 spec fn counts_against(history: History, absence: Absence, day: Int) -> Bool {
   not is_day_off(history, day)
     and not is_in_lost_week(history, absence, day)
-    and not is_in_wait(history, absence, day)
+    and not counted_as_used(history, absence, day)
 }
 
 // How many of its days the absence's makeup has used up, by the end of `through`.
@@ -183,14 +183,13 @@ fn makeup_for(history: History, absence: Absence, shared_pauses: [Span]) -> Make
   proved require every day: Int { is_paused(shared_pauses, day) == is_day_off(history, day) }
   claim result.absence == absence and has_true_expiry(history, result)
 
-  pauses = (copy shared_pauses + lost_weeks(history, absence) + waits(history, absence)).sorted_by(
-    pause => pause.first_day.day_number()
-  )
+  own_pauses = lost_weeks(history, absence) + spans_as_used(history, absence)
+  pauses = (copy shared_pauses + own_pauses).sorted_by(pause => pause.first_day.day_number())
   runs_out_on = expiry.last_day(absence.class.day, absence.terms.makeup_days, pauses)
   proof counts_agree(history, absence, pauses, runs_out_on.day_number())
 
   // If a pause has been removed, its days can run out before it was handed back. It then gets one.
-  if last_hand_back(history, absence) is some(back) and back >= runs_out_on {
+  if last_late_hand_back(history, absence) is some(back) and back >= runs_out_on {
     expires_on = expiry.last_day(back, 1, pauses)
     proof days_used_grows(history, absence, runs_out_on.day_number(), expires_on.day_number())
     return Makeup { absence, expires_on }
@@ -215,7 +214,7 @@ fn student_pauses(history: History, own: [Lesson]) -> List<Span> {
 }
 
 // If the class that a makeup was booked in is called off, or moved to where she can't come, it's a
-// week until that group meets again. Moving the class afterward doesn't move that week.
+// week until that group meets again. Moving the class afterward doesn't change that week.
 fn lost_weeks(history: History, absence: Absence) -> List<Span> {
   claim every day: Int {
     is_paused(result, day) == is_in_lost_week(history, absence, day)
@@ -223,20 +222,22 @@ fn lost_weeks(history: History, absence: Absence) -> List<Span> {
 
   history.bookings
     .filter(booking => {
-      is_moved_off = booking.status is :unsuitable and booking.called_off_day is not none
+      is_moved_off = booking.status is :unsuitable and booking.lost_week_from is not none
       booking.absence_id == absence.id
         and (is_moved_off or history.status_of(booking) is :class_canceled)
     })
     .map(booking => {
-      first_day = booking.called_off_day else booking.class.day
+      first_day = booking.lost_week_from else booking.class.day
       last_day = first_day.plus_days(6) else panic("no class is after the year 2999")
       Span { first_day, last_day }
     })
 }
 
 // While a makeup counted as used, she couldn't book it.
-fn waits(history: History, absence: Absence) -> List<Span> {
-  claim every day: Int { is_paused(result, day) == is_in_wait(history, absence, day) }
+fn spans_as_used(history: History, absence: Absence) -> List<Span> {
+  claim every day: Int {
+    is_paused(result, day) == counted_as_used(history, absence, day)
+  }
 
   late_hand_backs(history, absence).filter_map(booking => Span {
     first_day: booking.class.day,
@@ -245,7 +246,7 @@ fn waits(history: History, absence: Absence) -> List<Span> {
 }
 
 // Returns the latest day on which the makeup came back from a visit that's still handed back.
-fn last_hand_back(history: History, absence: Absence) -> Date? {
+fn last_late_hand_back(history: History, absence: Absence) -> Date? {
   claim if result is some(latest) {
     any booking in history.bookings {
       was_handed_back_late(history, absence, booking) and booking.handed_back_on == latest

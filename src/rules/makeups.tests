@@ -59,7 +59,7 @@ fn handed_back(visited: Int, back: Int) -> History {
     ..tuesday_student(),
     absences: [absent(2)],
     agreed_breaks: [span(visited, visited)],
-    bookings: [Booking { ..visit, has_hand_back: true, handed_back_on: march(back) }],
+    bookings: [Booking { ..visit, has_late_hand_back: true, handed_back_on: march(back) }],
   }
 }
 
