@@ -5,17 +5,16 @@ import json { Json }
 import time { Date }
 import server/db { Tx }
 import server/http { Created }
-import server/row
 import server/verbs { Verbs }
 import ./access { Student }
 import ./api { Added, Items }
 import ./classes { ClassView }
 import ./records
+import ./refusals
 import ./rules/calendar
 import ./rules/history { History }
 import ./rules/makeups { Makeup, MakeupStatus }
 import ./rules/offers { Opening, Refusal }
-import ./rules/timetable { Class }
 import ./rules/waiting { Choices }
 import ./waiting_list
 import ./waits
@@ -28,7 +27,6 @@ pub fn add_routes(edit router: http.Router<Text>) {
   router.change("DELETE /students/:student_id/bookings/:id", delete_booking)
 }
 
-// A makeup has the id of the absence that earned it.
 data MakeupView {
   id: Int,
   missed: ClassView,
@@ -53,20 +51,11 @@ fn list_makeups(student: Student, edit tx: Tx) -> Items<MakeupView> {
   Items { items }
 }
 
-pub fn find_makeup(history: History, id: Int) -> Makeup {
-  claim if succeeds {
-    result.absence.id == id and makeups.has_true_expiry(history, result)
-  }
-
-  makeups.earned(history).first_where(makeup => makeup.absence.id == id)
-    else fail error.not_found("There's no such makeup.")
-}
-
 data Offer is Json { class: Flat<ClassView>, free_seats: Int }
 
 fn list_offers(student: Student, edit tx: Tx, id: Int) -> Items<Offer> {
   (history, now) = (records.load(edit tx, student), Clock.now())
-  makeup = find_makeup(history, id)
+  makeup = makeups.find(history, id) else fail refusals.no_such_makeup()
   openings = tx.all<Opening>("""
     select * from {access.openings()} opening
     where day between {calendar.today(now)} and {makeup.expires_on}
@@ -112,41 +101,15 @@ data NewBooking is Json { makeup_id: Int, class_id: Int }
 
 fn create_booking(student: Student, edit tx: Tx, new: NewBooking) -> Created<Added> {
   history = records.load(edit tx, student)
-  makeup = find_makeup(history, new.makeup_id)
+  makeup = makeups.find(history, new.makeup_id) else fail refusals.no_such_makeup()
   opening = tx.find<Opening>(access.openings(), new.class_id)
     else fail error.not_found("There's no such class.")
-  if offers.refusal(history, makeup, opening, Clock.now()) is some(reason) { fail refused(reason) }
-
-  Created(save_booking(edit tx, student, makeup, opening.class, from_wait: false))
-}
-
-pub fn save_booking(
-  edit tx: Tx,
-  student: Student,
-  makeup: Makeup,
-  class: Class,
-  from_wait: Bool,
-) -> Added {
-  row.required(tx.execute_one<Added>("""
-    insert into {access.bookings(student)} (student_id, absence_id, class_id, status, from_wait)
-    values ({student.id}, {makeup.absence.id}, {class.id}, 'booked', {from_wait}) returning id
-    """))
-}
-
-pub fn refused(reason: Refusal) -> error.Error {
-  match reason {
-    :already_booked => error.conflict("That makeup is booked or used.", code: "already_booked")
-    :started => error.conflict("That class has started.", code: "started")
-    :class_off => error.conflict("That class isn't being held.", code: "class_off")
-    :before_absence =>
-      error.conflict("That class isn't after the missed one.", code: "before_absence")
-    :expired => error.conflict("The makeup expires before that class.", code: "expired")
-    :on_break => error.conflict("The student is on a break that day.", code: "on_break")
-    :wrong_level =>
-      error.conflict("That isn't the student's level on that day.", code: "wrong_level")
-    :clash => error.conflict("The student has a class at that time.", code: "clash")
-    :full => error.conflict("That class is full.", code: "full")
+  if offers.refusal(history, makeup, opening, Clock.now()) is some(reason) {
+    fail refusals.conflict(reason)
   }
+
+  id = records.save_booking(edit tx, student, makeup, opening.class, from_wait: false)
+  Created(Added { id })
 }
 
 fn delete_booking(student: Student, edit tx: Tx, id: Int) {
@@ -156,7 +119,7 @@ fn delete_booking(student: Student, edit tx: Tx, id: Int) {
     fail error.conflict("That makeup has already been handed back.", code: "handed_back")
   }
 
-  if booking.class.has_started(Clock.now()) { fail refused(:started) }
+  if booking.class.has_started(Clock.now()) { fail refusals.conflict(:started) }
   tx.must_change("delete from {access.bookings(student)} where id = {id}")
   waits.end(edit tx, student, [booking.absence_id])
   waiting_list.serve(edit tx)

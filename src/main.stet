@@ -34,7 +34,7 @@ import ./waits
 
 // A booking is only saved for a makeup and a class that the rules have accepted, on that student's
 // records as they were loaded in the same transaction.
-claim before bookings.save_booking(_, student, makeup, class, from_wait) inside db.change {
+claim before records.save_booking(_, student, makeup, class, from_wait) inside db.change {
   if from_wait {
     was_allotted(student, makeup, class)
   } else {
@@ -136,7 +136,7 @@ spec fn cannot_open_a_seat() -> Bool {
 
 // Only these are given the bookings in a form that they could write to.
 claim never uses access.bookings except [
-  bookings.save_booking,
+  records.save_booking,
   bookings.delete_booking,
   review.hand_back_spoiled,
   review.settle_visitors,

@@ -1,10 +1,13 @@
-// Reads students' histories from the database, for the rules to work on.
+// Reads students' histories from the database, for the rules to work on, and saves the bookings
+// that they accept.
 import sql { Row }
 import server/db { Tx }
+import server/row
 import ./access { Student }
 import ./rules/calendar { Span }
 import ./rules/history { Absence, Booking, History }
 import ./rules/lessons { Block }
+import ./rules/makeups { Makeup }
 import ./rules/placement { Placement }
 import ./rules/timetable { Class }
 
@@ -64,4 +67,18 @@ pub fn load_all(edit tx: Tx, students: [Student]) -> List<History> {
 
 pub fn load_closures(edit tx: Tx) -> List<Span> {
   tx.all<Span>("select first_day, last_day from {access.closures()}")
+}
+
+// Returns its id. main.stet claims that the rules have accepted each booking that's saved.
+pub fn save_booking(
+  edit tx: Tx,
+  student: Student,
+  makeup: Makeup,
+  class: Class,
+  from_wait: Bool,
+) -> Int {
+  row.required(tx.execute_one<Int>("""
+    insert into {access.bookings(student)} (student_id, absence_id, class_id, status, from_wait)
+    values ({student.id}, {makeup.absence.id}, {class.id}, 'booked', {from_wait}) returning id
+    """))
 }

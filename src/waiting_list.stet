@@ -9,7 +9,6 @@ import server/http
 import server/verbs { Verbs }
 import ./access { Student, Teacher }
 import ./api { Items }
-import ./bookings
 import ./records
 import ./rules/calendar
 import ./rules/history { History }
@@ -41,7 +40,7 @@ pub fn serve(edit tx: Tx) {
     """)
   for seat in waiting.allot(histories, line, openings, now) {
     (student, makeup) = (students[seat.who], line[seat.place].makeup)
-    _ = bookings.save_booking(edit tx, student, makeup, seat.opening.class, from_wait: true)
+    _ = records.save_booking(edit tx, student, makeup, seat.opening.class, from_wait: true)
   }
 }
 

@@ -5,8 +5,8 @@ import server/db { Tx }
 import server/http
 import server/verbs { Verbs }
 import ./access { Student }
-import ./bookings
 import ./records
+import ./refusals
 import ./rules/history { History, NoticeHours }
 import ./rules/makeups
 import ./rules/waiting { Choices, Wait }
@@ -25,13 +25,13 @@ const usual_notice_hours = 24
 
 fn set_wait(student: Student, edit tx: Tx, id: Int, new: NewWait) {
   history = records.load(edit tx, student)
-  makeup = bookings.find_makeup(history, id)
+  makeup = makeups.find(history, id) else fail refusals.no_such_makeup()
   group_ids =
     tx.all<Int>("select id from {access.groups()} where id = any({new.group_ids}) order by id")
   if group_ids.size < Set.of(new.group_ids).size { fail error.not_found("There's no such group.") }
   match makeup.status(history, Clock.now()) {
     :available => {}
-    :booked | :used => fail bookings.refused(:already_booked)
+    :booked | :used => fail refusals.conflict(:already_booked)
     :expired => fail error.conflict("That makeup has expired.", code: "expired")
   }
 

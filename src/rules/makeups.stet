@@ -179,6 +179,13 @@ pub fn earned(history: History) -> List<Makeup> {
     .map(absence => makeup_for(history, absence, shared_pauses))
 }
 
+// A makeup has the id of the absence that earned it.
+pub fn find(history: History, id: Int) -> Makeup? {
+  claim if result is some(makeup) { makeup.absence.id == id and has_true_expiry(history, makeup) }
+
+  earned(history).first_where(makeup => makeup.absence.id == id)
+}
+
 fn makeup_for(history: History, absence: Absence, shared_pauses: [Span]) -> Makeup {
   proved require every day: Int { is_paused(shared_pauses, day) == is_day_off(history, day) }
   claim result.absence == absence and has_true_expiry(history, result)
