@@ -12,7 +12,7 @@ import ./classes { ClassView }
 import ./records
 import ./refusals
 import ./rules/calendar
-import ./rules/history { History }
+import ./rules/history { Progress }
 import ./rules/makeups { Makeup, MakeupStatus }
 import ./rules/offers { Opening, Refusal }
 import ./rules/waiting { Choices }
@@ -70,13 +70,11 @@ fn list_offers(student: Student, edit tx: Tx, id: Int) -> Items<Offer> {
   Items { items }
 }
 
-type BookingStatus = booked | used | class_canceled | unsuitable
-
 data BookingView is Json {
   id: Int,
   makeup_id: Int,
   class: ClassView,
-  status: BookingStatus,
+  status: Progress,
   from_wait: Bool,
 }
 
@@ -86,11 +84,7 @@ fn list_bookings(student: Student, edit tx: Tx) -> Items<BookingView> {
     id: booking.id,
     makeup_id: booking.absence_id,
     class: classes.view(booking.class),
-    status: match history.status_of(booking) {
-      :booked => if booking.class.has_started(now) { :used } else { :booked }
-      :class_canceled => :class_canceled
-      :unsuitable => :unsuitable
-    },
+    status: history.progress_of(booking, now),
     from_wait: booking.from_wait,
   })
 
@@ -115,11 +109,13 @@ fn create_booking(student: Student, edit tx: Tx, new: NewBooking) -> Created<Add
 fn delete_booking(student: Student, edit tx: Tx, id: Int) {
   history = records.load(edit tx, student)
   booking = history.bookings.first_where(each => each.id == id) else fail error.not_found()
-  if history.status_of(booking) is not :booked {
-    fail error.conflict("That makeup has already been handed back.", code: "handed_back")
+  match history.progress_of(booking, Clock.now()) {
+    :booked => {}
+    :used => fail refusals.conflict(:started)
+    :class_canceled | :unsuitable =>
+      fail error.conflict("That makeup has already been handed back.", code: "handed_back")
   }
 
-  if booking.class.has_started(Clock.now()) { fail refusals.conflict(:started) }
   tx.must_change("delete from {access.bookings(student)} where id = {id}")
   waits.end(edit tx, student, [booking.absence_id])
   waiting_list.serve(edit tx)

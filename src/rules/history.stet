@@ -31,6 +31,11 @@ pub Absence is Row { id as "absence_id" }
 pub type BookingStatus = booked | class_canceled | unsuitable
 pub BookingStatus is Row
 
+// What has become of a booking by some time. It's never stored, since nothing is written when a
+// class starts.
+pub type Progress = booked | used | class_canceled | unsuitable
+pub Progress is Json
+
 // The use of an absence's makeup in another class.
 pub data Booking {
   id: Int,
@@ -148,6 +153,15 @@ pub fn History.status_of(self, booking: Booking) -> BookingStatus {
   }
 }
 
+// A booking that stands is used once its class starts, whether or not she comes.
+pub fn History.progress_of(self, booking: Booking, now: Moment) -> Progress {
+  match @status_of(booking) {
+    :booked => if booking.class.has_started(now) { :used } else { :booked }
+    :class_canceled => :class_canceled
+    :unsuitable => :unsuitable
+  }
+}
+
 // Returns the booking that has spent this absence's makeup.
 pub fn History.booking_for(self, absence_id: Int) -> Booking? {
   // No class costs her both a makeup and a lesson.
@@ -159,5 +173,5 @@ pub fn History.booking_for(self, absence_id: Int) -> Booking? {
 }
 
 pub fn History.has_used(self, absence_id: Int, now: Moment) -> Bool {
-  @booking_for(absence_id) is some(booking) and booking.class.has_started(now)
+  @booking_for(absence_id) is some(booking) and @progress_of(booking, now) is :used
 }

@@ -58,7 +58,7 @@ pub MakeupStatus is Json
 
 pub fn Makeup.status(self, history: History, now: Moment) -> MakeupStatus {
   match history.booking_for(@absence.id) {
-    some(booking) => if booking.class.has_started(now) { :used } else { :booked }
+    some(booking) => if history.progress_of(booking, now) is :used { :used } else { :booked }
     none => if calendar.today(now) > @expires_on { :expired } else { :available }
   }
 }
