@@ -32,6 +32,10 @@ pub fn last_day(missed: Date, days: MakeupDays, pauses: [Span]) -> Date {
   proved require is_in_order(pauses)
   claim running_days(pauses, missed.day_number(), result.day_number()) == days
   claim not is_paused(pauses, result.day_number())
+
+  // A makeup that's handed back with no days left is given one, counted from the hand-back.
+  // `makeups.makeup_for` needs to know that it's the very first that isn't paused, which the prover
+  // can't tell from the count above.
   claim if days == 1 {
     every day in missed.day_number() + 1..result.day_number() { is_paused(pauses, day) }
   }

@@ -32,7 +32,6 @@ pub spec fn is_own(class: Class, placements: [Placement]) -> Bool {
 // Returns the classes of whichever group the student is in on each day, earliest first.
 pub fn own_classes(classes: [Class], placements: [Placement]) -> List<Class> {
   claim is_permutation(result, classes.filter(class => is_own(class, placements)))
-  claim every at in 1..result.size { result[at - 1].day <= result[at].day }
   claim every at, class in result {
     every before in 0..at { result[before].starts_at() <= class.starts_at() }
   }
@@ -92,8 +91,6 @@ pub spec fn covers_all_it_can(lessons: [Lesson], blocks: [Block]) -> Bool {
 
 // Spends the blocks on the classes, taking both in the order given.
 pub fn charge(classes: [Class], closures: [Span], breaks: [Span], blocks: [Block]) -> List<Lesson> {
-  claim result.size == classes.size
-  claim every at, lesson in result { lesson.class == classes[at] }
   claim result.map(lesson => lesson.class) == classes
 
   // A class that's canceled, closed or in a break costs nothing, and every other costs one lesson.

@@ -301,8 +301,8 @@ proof fn days_used_grows(history: History, absence: Absence, early: Int, late: I
   if early < late { days_used_grows(history, absence, early, late - 1) }
 }
 
+// `expiry` counts a makeup's days from a list of pauses, and `days_used` from her records.
 proof fn counts_agree(history: History, absence: Absence, pauses: [Span], through: Int) {
-  require through <= 3_000_000
   require every day: Int {
     is_paused(pauses, day) != counts_against(history, absence, day)
   }
