@@ -1,4 +1,20 @@
 // The tables. The tests check every statement in the program against them.
+//
+// A step that has run can't change, so the list below still has rules that later steps dropped.
+// These are the rules in force, with their numbers in NOTES.md. Keep this up to date.
+// - `makeup_gives_one_visit` (5): A makeup has at most one booking that stands, past or future, in
+//   a class that's held outside the student's breaks and isn't her own.
+// - `visit_is_kept` and `visit_is_final` (5): A booking that stood when its class started is never
+//   deleted or changed, from a minute after that.
+// - `started_class_stays` (5, 11): A class is never moved, from a minute after it has started.
+// - `class_has_seats` (6): No class has more students than seats.
+// - `new_class_has_no_overlap` and `class_gains_no_overlap` (8): A class that's added, moved or
+//   reinstated overlaps no other of its group, unless one is canceled.
+//
+// `class_has_room`, `makeup_gives_one_class` and the index `makeup_used_once` have been dropped.
+// The tables' keys and checks stand as they were first written, except that a class's group, day
+// and start need no longer be unique, and that `allow_moved_off_day` has the current check on
+// `called_off_day`.
 import server/db
 import server/db_rules
 import server/idempotency_sql
