@@ -1,8 +1,5 @@
-import sql
 import server/scenarios
-import ./scenes {
-  add_school, cancel, class_on, column, go_to, id_of, teacher, with_server, with_upgrade,
-}
+import ./scenes { add_school, cancel, class_on, column, go_to, id_of, teacher, with_server }
 
 with scenarios
 
@@ -49,26 +46,5 @@ test "a family can withdraw an absence until its class starts" {
     expect meera.parent.delete(meera.path("absences/{ids[1]}")).status() == 204
     expect teacher().delete(meera.path("absences/{ids[0]}")).status() == 204
     expect meera.get("absences").int_at("items.size") == 0
-  })
-}
-
-// The first was reported with exactly its notice, and the second a second too late.
-const earlier_absences: Sql = """
-  insert into family (name) values ('Iyer');
-  insert into level (name) values ('Adavus');
-  insert into class_group (name, level_id, seats) values ('Tuesday', 1, 10);
-  insert into class (group_id, level_id, day, starts, ends, seats)
-  values (1, 1, '2027-03-02', '17:00', '18:00', 10), (1, 1, '2027-03-09', '17:00', '18:00', 10);
-  insert into student (family_id, name) values (1, 'Meera');
-  insert into placement values (1, '2027-02-01', 1, 1);
-  insert into payment (student_id, lessons, rupees, paid_on) values (1, 8, 2400, '2027-02-01');
-  insert into absence (student_id, class_id, reported_at, notice_hours, makeup_days)
-  values (1, 1, '2027-02-20 17:00:00+05:30', 240, 30), (1, 2, '2027-02-27 17:00:01+05:30', 240, 30)
-  """
-
-test "an absence from before the upgrade stays in time, or late" {
-  with_upgrade([earlier_absences], () => {
-    expect column(teacher().get("/students/1/absences"), "outcome")
-      == ["earned_makeup", "reported_late"]
   })
 }

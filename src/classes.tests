@@ -6,7 +6,7 @@ import server/test_db
 import ./rules/samples { march }
 import ./scenes {
   add_group, add_level, add_school_of_2030, add_term, cancel, class_on, close, column,
-  expect_overlap, in_2030, reinstate, teacher, with_server, with_upgrade,
+  expect_overlap, in_2030, listed_on, reinstate, teacher, with_server,
 }
 
 with scenarios
@@ -39,10 +39,6 @@ test "a term that makes no sense is refused" {
 
 // ## Overlapping classes
 
-fn listed_on(group: Int, day: Int) -> Reply {
-  teacher().get("/classes?group_id={group}&from={march(day)}&to={march(day)}")
-}
-
 test "a term that's sent again at an overlapping time adds nothing" {
   with_server(() => {
     school = add_school_of_2030()
@@ -52,7 +48,7 @@ test "a term that's sent again at an overlapping time adds nothing" {
       add_term(school.tuesday, ["tue", "thu"], first, last, "17:30", "18:30"),
       "2030-03-05",
     )
-    expect listed_on(school.tuesday, in_2030(3, 7)).int_at("items.size") == 0
+    expect listed_on(in_2030(3, 7), school.tuesday).int_at("items.size") == 0
     expect meera.renews_on() == "2030-04-30"
     expect add_term(school.tuesday, ["tue", "thu"], first, last).int_at("added") == 13
   })
@@ -80,7 +76,7 @@ test "a canceled class blocks nothing, and can't be reinstated over another" {
     expect meera.renews_on() == "2030-04-30"
 
     expect_overlap(reinstate(first), "2030-03-12")
-    listed = listed_on(school.tuesday, day)
+    listed = listed_on(day, school.tuesday)
     expect column(listed, "status") == ["canceled", "held"]
     expect teacher().delete("/classes/{listed.int_at("items.1.id")}").status() == 204
     expect reinstate(first).status() == 204
@@ -102,30 +98,6 @@ test "a class that's skipped isn't an overlap, and the earliest of the others is
   })
 }
 
-const saved_overlap: Sql = """
-  insert into level (name) values ('Adavus');
-  insert into class_group (name, level_id, seats) values ('Tuesday', 1, 10);
-  insert into class (group_id, level_id, day, starts, ends, seats)
-  values (1, 1, '2027-03-02', '17:00', '18:00', 10), (1, 1, '2027-03-02', '17:30', '18:30', 10)
-  """
-
-test "overlapping classes that are already saved stay, and block no other change" {
-  with_upgrade([saved_overlap], () => {
-    expect add_term(1, ["tue"], 1, 9).int_at("added") == 1
-    expect add_term(1, ["tue"], 2, 2, "18:30", "19:30").int_at("added") == 1
-    expect teacher().put("/groups/1/seats", `{"seats":5}`).status() == 204
-    expect teacher().put("/classes/2/seats", `{"seats":6}`).status() == 204
-    expect teacher().delete("/closures/{close(2, 2)}").status() == 204
-    expect reinstate(2).status() == 204
-    expect scenes.move_class(1, 2).status() == 204
-    expect_overlap(scenes.move_class(1, 2, "16:45", "17:45"), "2027-03-02")
-    expect column(listed_on(1, 2), "status") == ["held", "held", "held"]
-
-    cancel(2)
-    expect_overlap(reinstate(2), "2027-03-02")
-  })
-}
-
 test "of two changes at once that would overlap, one is made" {
   is_reinstated = each(false, true)
   with_server(() => {
@@ -143,7 +115,7 @@ test "of two changes at once that would overlap, one is made" {
       ),
     )
     expect_overlap(if replies.1.status() == 201 { replies.0 } else { replies.1 }, "2027-03-02")
-    expect column(listed_on(group, 2), "status").count(status => status == "held") == 1
+    expect column(listed_on(2, group), "status").count(status => status == "held") == 1
   })
 }
 

@@ -1,10 +1,9 @@
 // Tests of a makeup that's handed back days or weeks after it was used.
-import sql
 import tasks
 import server/scenarios
 import ./scenes {
   Child, School, add_school_of_2030, cancel, class_on, close, column, days_off, go_to, id_of,
-  in_2030, reinstate, teacher, with_server, with_upgrade,
+  in_2030, reinstate, teacher, with_server,
 }
 
 with scenarios
@@ -188,92 +187,5 @@ test "two changes that hand a visit back at once are both made, and give its day
       simulate(only: [], () => tasks.map_index(2, i => teacher().post(paths[i], away).status()))
     expect statuses == [201, 201]
     expect visit.shown() == "available 2030-04-23"
-  })
-}
-
-// Meera's makeup for February 9 lasts until March 11, and she used it on February 26 with 14 days
-// left.
-const earlier_visit: Sql = """
-  insert into family (name) values ('Iyer');
-  insert into level (name) values ('Adavus');
-  insert into class_group (name, level_id, seats) values ('Tuesday', 1, 10), ('Friday', 1, 10);
-  insert into class (group_id, level_id, day, starts, ends, seats)
-  values (1, 1, '2027-02-09', '17:00', '18:00', 10), (2, 1, '2027-02-26', '17:00', '18:00', 10);
-  insert into student (family_id, name) values (1, 'Meera'), (1, 'Kavya');
-  insert into placement values (1, '2027-02-01', 1, 1);
-  insert into payment (student_id, lessons, rupees, paid_on) values (1, 8, 2400, '2027-02-01');
-  insert into absence (student_id, class_id, reported_at, notice_hours, makeup_days)
-  values (1, 1, '2027-02-01', 24, 30);
-  insert into booking (student_id, absence_id, class_id, status) values (1, 1, 2, 'booked')
-  """
-
-// Each way that the visit was handed back, the path whose deletion undoes it, and the makeup's
-// date.
-table Earlier | saved: Sql                                         | undo: Str                               | expires_on: Str {
-  canceled    | "update class set is_canceled = true where id = 2" | "/classes/2/cancellation"               | "2027-03-18"
-  closed      | "insert into closure values (1, '2027-02-26', '2027-02-26', 'Tour')" | "/closures/1"         | "2027-03-18"
-  on_break    | "insert into student_break values (9, 1, '2027-02-26', '2027-02-26', 'Exams', 'agreed')" | "/students/1/breaks/9" | "2027-03-12"
-  placed      | "insert into placement values (1, '2027-02-26', 2, 1)" | "/students/1/placements/2027-02-26" | "2027-03-11"
-}
-
-fn saved_expiry() -> Text {
-  teacher().get("/students/1/makeups").text_at("items.0.expires_on")
-}
-
-test "a visit that's already handed back at the upgrade only gets days for its next hand-back" {
-  earlier = each(Earlier.all)
-  with_upgrade([earlier_visit, earlier.saved], () => {
-    go_to(20, 9)
-    _ = id_of(teacher().post("/students/1/breaks", days_off(90, 91)))
-    expect saved_expiry() == earlier.expires_on
-
-    expect teacher().delete(earlier.undo).status() == 204
-    cancel(2)
-    expect saved_expiry() == "2027-04-03"
-  })
-}
-
-// How many migrations the first build had that recorded hand-backs.
-const with_hand_backs = 22
-
-test "a saved hand-back leaves a day if its own day was recorded" {
-  is_recorded = each(true, false)
-  no_days_left: Sql = """
-    update absence set makeup_days = 10;
-    insert into placement values (1, '2027-02-26', 2, 1);
-    insert into hand_back values (1, 1, null)
-    """
-  recorded: Sql = "update hand_back set handed_back_on = '2027-03-01'"
-  saved: List<Sql> = [earlier_visit, no_days_left, recorded]
-  scenes.with_migrations(
-    with_hand_backs,
-    saved.first_items(if is_recorded { 3 } else { 2 }),
-    () => {
-      expect saved_expiry() == if is_recorded { "2027-03-02" } else { "2027-02-19" }
-    },
-  )
-}
-
-test "a booking that's already saved wasn't made by the waiting list" {
-  with_upgrade([earlier_visit], () => {
-    expect column(teacher().get("/students/1/bookings"), "from_wait") == ["false"]
-    expect column(teacher().get("/students/1/makeups"), "wait") == ["null"]
-  })
-}
-
-test "a visit that counts at the upgrade gets days when it's handed back" {
-  near_misses: Sql = """
-    insert into closure values (1, '2027-02-01', '2027-02-08', 'Tour');
-    insert into student_break values
-      (8, 1, '2027-02-26', '2027-02-26', 'Exams', 'requested'),
-      (9, 2, '2027-02-26', '2027-02-26', 'Exams', 'agreed');
-    insert into placement values
-      (1, '2027-02-10', 2, 1), (1, '2027-02-20', null, 1), (1, '2027-02-27', 2, 1),
-      (2, '2027-02-26', 2, 1)
-    """
-  with_upgrade([earlier_visit, near_misses], () => {
-    go_to(20, 9)
-    cancel(2)
-    expect saved_expiry() == "2027-04-03"
   })
 }

@@ -7,7 +7,8 @@ import ./model {
 }
 import ./rules/samples { march }
 import ./scenes {
-  Child, School, add_school, add_term, column, days_off, go_to, id_of, teacher, with_server,
+  Child, School, add_school, add_term, column, days_off, go_to, id_of, listed_on, teacher,
+  with_server,
 }
 
 with scenarios
@@ -463,7 +464,7 @@ fn Stage.add_class(self, edit model: Model, group: Group, day: Int, slot: Slot) 
   }
 
   // If the class was refused it has no id, and the model is about to be thrown away.
-  listed = teacher().get("/classes?group_id={@group_id(group)}&from={march(day)}&to={march(day)}")
+  listed = listed_on(day, @group_id(group))
   at = column(listed, "starts").find("{slot.starts}:00")
   id = at.map(found => listed.int_at("items.{found}.id")) else 0
   model.add_class(Class { id, group, day, slot })

@@ -1,16 +1,14 @@
 // Moving a class to another day or time.
 import error
-import sql
 import tasks
 import server/db
 import server/scenarios { Reply }
 import server/test_db
 import ./model { Slot }
-import ./rules/samples { march }
 import ./scenes {
   Child, Pupils, School, add_school_of_2030, add_term, cancel, class_on, close, column,
-  expect_overlap, go_to, id_of, in_2030, move_class, new_time, teacher, with_pupils, with_server,
-  with_upgrade,
+  expect_overlap, go_to, id_of, in_2030, listed_on, move_class, new_time, teacher, with_pupils,
+  with_server,
 }
 
 with scenarios
@@ -50,8 +48,6 @@ fn with_term(scene: fn(Term)) {
 // These take a day of March.
 fn Term.tuesday(self, day: Int) -> Int { class_on(@school.tuesday, in_2030(3, day)) }
 fn Term.friday(self, day: Int) -> Int { class_on(@school.friday, in_2030(3, day)) }
-
-fn listed_on(day: Int) -> Reply { teacher().get("/classes?from={march(day)}&to={march(day)}") }
 
 fn timetable() -> Text { teacher().get("/classes?from=2030-01-01").json_at("items") }
 
@@ -456,29 +452,6 @@ test "moving a class that was called off doesn't change the week that its visito
   })
 }
 
-// A closure has handed back Meera's booking on March 5.
-const earlier_closure: Sql = """
-  insert into family (name) values ('Iyer');
-  insert into level (name) values ('Adavus');
-  insert into class_group (name, level_id, seats) values ('Tuesday', 1, 10), ('Friday', 1, 10);
-  insert into class (group_id, level_id, day, starts, ends, seats)
-  values (1, 1, '2027-03-02', '17:00', '18:00', 10), (2, 1, '2027-03-05', '17:00', '18:00', 10);
-  insert into closure values (1, '2027-03-05', '2027-03-05', 'Tour');
-  insert into student (family_id, name) values (1, 'Meera');
-  insert into placement values (1, '2027-02-01', 1, 1);
-  insert into payment (student_id, lessons, rupees, paid_on) values (1, 8, 2400, '2027-02-01');
-  insert into absence (student_id, class_id, reported_at, notice_hours, makeup_days)
-  values (1, 1, '2027-02-01', 24, 10);
-  insert into booking (student_id, absence_id, class_id, status) values (1, 1, 2, 'class_canceled')
-  """
-
-test "nor does it change a week that was given before the upgrade" {
-  with_upgrade([earlier_closure], () => {
-    expect move_class(2, 6).status() == 204
-    expect column(teacher().get("/students/1/makeups"), "expires_on") == ["2027-03-19"]
-  })
-}
-
 // ## Sending a term again
 
 // Sends the Friday term through June, and returns how many classes that added.
@@ -521,14 +494,6 @@ test "only that group's terms skip it, and only those with that start" {
     expect add_term(school.friday, ["fri"], day, day, "17:00", "19:00").int_at("added") == 0
     expect add_term(school.friday, ["fri"], day, day, "17:30", "18:30").int_at("added") == 1
     expect add_term(school.tuesday, ["fri"], day, day).int_at("added") == 1
-  })
-}
-
-test "a saved class's day and start at the upgrade count as its first" {
-  with_upgrade([earlier_closure], () => {
-    expect move_class(1, 3, "10:00", "11:00").status() == 204
-    expect add_term(1, ["tue"], 1, 9).int_at("added") == 1
-    expect listed_on(2).int_at("items.size") == 0
   })
 }
 

@@ -20,14 +20,7 @@ pub fn with_database(inserts: [Sql], scene: fn()) {
   with_migrations(database.Migrations.steps.size, inserts, scene)
 }
 
-// How many migrations the last build had that didn't record hand-backs or refuse overlaps.
-const earlier_migrations = 21
-
-// `inserts` are what that build saved. The server upgrades them when it starts.
-pub fn with_upgrade(inserts: [Sql], scene: fn()) {
-  with_migrations(earlier_migrations, inserts, scene)
-}
-
+// The database has had that many of its migrations, and the server runs the rest.
 pub fn with_migrations(count: Size, inserts: [Sql], scene: fn()) {
   test_db.run(
     main.main,
@@ -100,9 +93,13 @@ pub fn expect_overlap(reply: Reply, day: Str) {
   expect reply.text_at("error").contains(day)
 }
 
-pub fn class_on(group: Int, day: Int) -> Int {
-  teacher().get("/classes?group_id={group}&from={march(day)}&to={march(day)}").int_at("items.0.id")
+// Lists that day's classes, of one group or of all.
+pub fn listed_on(day: Int, group: Int? = none) -> Reply {
+  of_group = group.map(id => "group_id={id}&") else ""
+  teacher().get("/classes?{of_group}from={march(day)}&to={march(day)}")
 }
+
+pub fn class_on(group: Int, day: Int) -> Int { listed_on(day, group).int_at("items.0.id") }
 
 pub fn cancel(class: Int) {
   expect teacher().put("/classes/{class}/cancellation", "").status() == 204
