@@ -1,5 +1,5 @@
 import server/scenarios
-import ./scenes { add_school, cancel, class_on, column, go_to, id_of, teacher, with_server }
+import ./scenes { add_school, cancel, class_on, go_to, id_of, teacher, with_server }
 
 with scenarios
 
@@ -9,14 +9,13 @@ test "a late report earns no makeup until the teacher excuses it" {
     meera = school.enroll("Meera", lessons: 2)
     go_to(1, 18)
     ids = [2, 9, 16].map(day => id_of(meera.report_absence(class_on(school.tuesday, day))))
-    expect column(meera.get("absences"), "outcome") == ["reported_late", "earned_makeup", "unpaid"]
+    expect meera.outcomes() == ["reported_late", "earned_makeup", "unpaid"]
 
     path = meera.path("absences/{ids[0]}/excuse")
     expect meera.parent.put(path, `{"is_excused":true}`).status() == 403
     expect teacher().put(path, `{"is_excused":true}`).status() == 204
     cancel(class_on(school.tuesday, 9))
-    expect column(meera.get("absences"), "outcome")
-      == ["earned_makeup", "not_charged", "earned_makeup"]
+    expect meera.outcomes() == ["earned_makeup", "not_charged", "earned_makeup"]
   })
 }
 

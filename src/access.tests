@@ -4,7 +4,9 @@ import server/request_search
 import server/scenarios { Reply }
 import server/test_db
 import server/two_worlds
-import ./scenes { Child, add_group, add_student, add_term, class_on, id_of, teacher, with_server }
+import ./scenes {
+  Child, add_group, add_student, add_term, class_on, id_of, set_class_seats, teacher, with_server,
+}
 
 with scenarios
 
@@ -32,7 +34,7 @@ fn set_up_family(name: Str) -> Customer {
   first = child.get("makeups").int_at("items.1.id")
   expect child.wait_for(first, [own], 48).status() == 204
   _ = teacher().put(child.path("absences/{makeups[2]}/excuse"), `{"is_excused":true}`)
-  _ = teacher().put("/classes/{class_on(other, 26)}/seats", `{"seats":2}`)
+  _ = set_class_seats(class_on(other, 26), 2)
   expect scenes.move_class(class_on(other, 26), 26, "18:00", "19:00").status() == 204
   _ = teacher().delete("/classes/{class_on(other, 5)}")
   Customer {

@@ -3,7 +3,7 @@ import tasks
 import server/db
 import server/scenarios
 import server/test_db
-import ./scenes { add_school, cancel, class_on, column, go_to, id_of, teacher, with_server }
+import ./scenes { add_school, cancel, class_on, go_to, id_of, teacher, with_server }
 
 with scenarios
 
@@ -23,9 +23,9 @@ test "a makeup is offered, booked and used once" {
     expect meera.parent.delete(meera.path("bookings/{first}")).status() == 204
 
     second = id_of(meera.book(makeup, class_on(school.friday, 12)))
-    expect column(meera.get("makeups"), "status") == ["booked"]
+    expect meera.makeup_statuses() == ["booked"]
     go_to(12, 17)
-    expect column(meera.get("makeups"), "status") == ["used"]
+    expect meera.makeup_statuses() == ["used"]
     expect meera.parent.delete(meera.path("bookings/{second}")).text_at("code") == "started"
     expect teacher().delete(meera.path("absences/{makeup}")).text_at("code") == "already_booked"
     expect meera.book(makeup, class_on(school.friday, 19)).text_at("code") == "already_booked"
@@ -38,9 +38,9 @@ test "a makeup expires at the end of its last day in Chennai" {
     meera = school.enroll("Meera")
     _ = school.miss(meera, 9)
     go_to(19, 23)
-    expect column(meera.get("makeups"), "status") == ["available"]
+    expect meera.makeup_statuses() == ["available"]
     go_to(20, 0)
-    expect column(meera.get("makeups"), "status") == ["expired"]
+    expect meera.makeup_statuses() == ["expired"]
   })
 }
 
@@ -54,7 +54,7 @@ test "a cancellation that's recorded afterward hands the makeup back, with a wee
     cancel(class_on(school.friday, 19))
     expect meera.offered_days(makeup) == ["2027-03-26"]
     _ = id_of(meera.book(makeup, class_on(school.friday, 26)))
-    expect column(meera.get("bookings"), "status") == ["class_canceled", "booked"]
+    expect meera.booking_statuses() == ["class_canceled", "booked"]
   })
 }
 
@@ -115,7 +115,7 @@ test "the database keeps a visit once its class has started, even if a handler d
       }
     }
 
-    expect column(meera.get("bookings"), "status").has("used") == has_started
+    expect meera.booking_statuses().has("used") == has_started
   })
 }
 

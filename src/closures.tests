@@ -1,6 +1,6 @@
 import server/scenarios
 import ./scenes {
-  add_group, add_level, add_term, cancel, class_on, close, column, teacher, with_server,
+  add_group, add_level, add_term, cancel, class_on, close, column, reinstate, teacher, with_server,
 }
 
 with scenarios
@@ -16,7 +16,7 @@ test "a class is off while it's canceled, or any closure covers its day" {
     expect statuses() == ["held", "closed", "closed", "canceled"]
 
     expect teacher().delete("/closures/{tour}").status() == 204
-    expect teacher().delete("/classes/{class_on(group, 23)}/cancellation").status() == 204
+    expect reinstate(class_on(group, 23)).status() == 204
     expect statuses() == ["held", "closed", "held", "held"]
     expect column(teacher().get("/closures"), "id") == ["{holiday}"]
   })

@@ -1,6 +1,6 @@
 import tasks
 import server/scenarios { Reply, anonymous }
-import ./scenes { add_family, teacher, with_server, with_token }
+import ./scenes { add_family, expect_conflict, teacher, with_server, with_token }
 
 with scenarios
 
@@ -23,8 +23,7 @@ fn ask_for_token(family: Int, key: Str) -> Reply {
 fn status_with(token: Str) -> Int { with_token("parent", token).get("/students").status() }
 
 fn expect_already_done(reply: Reply, token: Str) {
-  expect reply.status() == 409
-  expect reply.text_at("code") == "already_done"
+  expect_conflict(reply, "already_done")
   expect not reply.contains(token) and not reply.contains(`"token"`)
 }
 

@@ -2,8 +2,8 @@
 import tasks
 import server/scenarios
 import ./scenes {
-  Child, School, add_school_of_2030, cancel, class_on, close, column, days_off, go_to, id_of,
-  in_2030, reinstate, teacher, with_server,
+  Child, School, add_school_of_2030, cancel, class_on, close, days_off, go_to, id_of, in_2030,
+  reinstate, set_group_seats, teacher, with_server,
 }
 
 with scenarios
@@ -41,7 +41,7 @@ test "a late placement gives the makeup its days back, and deleting it takes the
     _ = id_of(meera.book(makeup, class_on(school.tuesday, in_2030(4, 9))))
     go_to(in_2030(4, 6), 9)
     expect teacher().delete(meera.path("placements/2030-03-29")).status() == 204
-    expect column(meera.get("bookings"), "status") == ["used", "unsuitable"]
+    expect meera.booking_statuses() == ["used", "unsuitable"]
     expect visit.shown() == "used 2030-04-04"
   })
 }
@@ -106,7 +106,7 @@ test "a late break only gives the extra days to the makeup that it hands back" {
     _ = visit.school.miss(visit.meera, in_2030(3, 12))
     go_to(in_2030(4, 10), 9)
     _ = id_of(teacher().post(visit.meera.path("breaks"), days_off(in_2030(3, 25), in_2030(3, 31))))
-    expect column(visit.meera.get("makeups"), "expires_on") == ["2030-04-21", "2030-04-18"]
+    expect visit.meera.expiries() == ["2030-04-21", "2030-04-18"]
   })
 }
 
@@ -138,7 +138,7 @@ test "a booking that's handed back before its class gets no days from a later re
 test "a change that hands a visit back and removes a pause still leaves it a day" {
   scenes.with_pupils(pupils => {
     (school, meera) = (pupils.school, pupils.meera)
-    expect teacher().put("/groups/{school.friday}/seats", `{"seats":3}`).status() == 204
+    expect set_group_seats(school.friday, 3).status() == 204
     (makeup, class) = (school.miss(meera, in_2030(3, 5)), pupils.friday(4, 5))
     cancel(class_on(school.tuesday, in_2030(3, 19)))
     _ = id_of(meera.book(makeup, class))

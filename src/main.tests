@@ -7,8 +7,8 @@ import ./model {
 }
 import ./rules/samples { march }
 import ./scenes {
-  Child, School, add_school, add_term, column, days_off, go_to, id_of, listed_on, teacher,
-  with_server,
+  Child, School, add_school, add_term, column, days_off, go_to, id_of, listed_on, roster,
+  set_class_seats, set_group_seats, teacher, with_server,
 }
 
 with scenarios
@@ -201,9 +201,8 @@ fn play(opening: [Step], bookings: Int, steps: [Step]) {
 
     var model = stage.first_model()
     for step in opening { stage.take_step(edit model, step) }
-    expect stage.children.sum(
-      child => column(child.get("bookings"), "status").count(status => status == "booked")
-    ) == bookings
+    expect stage.children.sum(child => child.booking_statuses().count(status => status == "booked"))
+      == bookings
 
     for step in steps {
       stage.take_step(edit model, step)
@@ -437,12 +436,11 @@ fn Stage.send(self, edit model: Model, step: Step) -> Reply? {
     :set_class_seats(number, seats) => {
       id = model.classes[number].id
       model.class_seats[id] = seats
-      teacher().put("/classes/{id}/seats", json.object().put("seats", seats).finish())
+      set_class_seats(id, seats)
     }
     :set_group_seats(group, from, seats) => {
       model.set_group_seats(group, from else model.today(), seats)
-      body = json.object().put("seats", seats).put("from", from.map(day => march(day)))
-      teacher().put("/groups/{@group_id(group)}/seats", body.finish())
+      set_group_seats(@group_id(group), seats, from)
     }
     :pass_time(days, hour) => {
       // It's a minute past the hour, so that the time which requests take never matters.
@@ -634,8 +632,7 @@ fn compare_records(child: Child, model: Model, dancer: Dancer) {
       == json.encode(covered.map(class => march(class.day)))
   }
 
-  expect column(child.get("absences"), "outcome")
-    == absences_in_order(dancer).map(missed => model.outcome(dancer, missed))
+  expect child.outcomes() == absences_in_order(dancer).map(missed => model.outcome(dancer, missed))
   (bookings, visits) = (child.get("bookings"), dancer.visits())
   expect column(bookings, "status") == visits.map(visit => model.visit_status(dancer, visit))
   expect column(bookings, "from_wait") == visits.map(visit => "{visit.listed_as is not none}")
@@ -651,5 +648,5 @@ fn Stage.compare_roster(self, model: Model, class: Class) {
     }
   }
 
-  expect column(teacher().get("/classes/{class.id}/roster"), "student_id") == regulars + visitors
+  expect roster(class.id, "student_id") == regulars + visitors
 }

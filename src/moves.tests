@@ -7,8 +7,8 @@ import server/test_db
 import ./model { Slot }
 import ./scenes {
   Child, Pupils, School, add_school_of_2030, add_term, cancel, class_on, close, column,
-  expect_overlap, go_to, id_of, in_2030, listed_on, move_class, new_time, teacher, with_pupils,
-  with_server,
+  expect_conflict, expect_overlap, go_to, id_of, in_2030, listed_on, move_class, new_time, roster,
+  set_class_seats, set_group_seats, teacher, with_pupils, with_server,
 }
 
 with scenarios
@@ -51,19 +51,6 @@ fn Term.friday(self, day: Int) -> Int { class_on(@school.friday, in_2030(3, day)
 
 fn timetable() -> Text { teacher().get("/classes?from=2030-01-01").json_at("items") }
 
-fn roster(class: Int) -> List<Text> { column(teacher().get("/classes/{class}/roster"), "name") }
-
-fn expiries(child: Child) -> List<Text> { column(child.get("makeups"), "expires_on") }
-
-fn outcomes(child: Child) -> List<Text> { column(child.get("absences"), "outcome") }
-
-fn booking_statuses(child: Child) -> List<Text> { column(child.get("bookings"), "status") }
-
-fn expect_conflict(reply: Reply, code: Str) {
-  expect reply.status() == 409
-  expect reply.text_at("code") == code
-}
-
 test "a moved class keeps its id, its seats, its absences and its visitors" {
   with_term(term => {
     for _ in 0..2 {
@@ -78,13 +65,13 @@ test "a moved class keeps its id, its seats, its absences and its visitors" {
       expect column(bookings, "status") == ["booked"]
       expect ["day", "starts", "ends"].map(field => bookings.text_at("items.0.class.{field}"))
         == ["2030-03-16", "10:00:00", "11:30:00"]
-      expect expiries(term.meera) == ["2030-04-11"]
-      expect expiries(term.kavya) == ["2030-04-15"]
+      expect term.meera.expiries() == ["2030-04-11"]
+      expect term.kavya.expiries() == ["2030-04-15"]
     }
 
     expect move_class(term.visited, in_2030(3, 15)).status() == 204
-    expect booking_statuses(term.meera) == ["booked"]
-    expect expiries(term.kavya) == ["2030-04-14"]
+    expect term.meera.booking_statuses() == ["booked"]
+    expect term.kavya.expiries() == ["2030-04-14"]
   })
 }
 
@@ -105,17 +92,17 @@ test "a moved class is charged once, as a class of its new day" {
 test "moving a missed class past her last paid lesson takes away its makeup, until she pays" {
   with_pupils(lessons: 4, pupils => {
     Pupils { school, meera, .. } = pupils
-    expect teacher().put("/groups/{school.friday}/seats", `{"seats":3}`).status() == 204
+    expect set_group_seats(school.friday, 3).status() == 204
     _ = id_of(meera.book(school.miss(meera, in_2030(3, 26)), pupils.friday(4, 12)))
     expect move_class(class_on(school.tuesday, in_2030(3, 26)), in_2030(4, 4)).status() == 204
-    expect outcomes(meera) == ["unpaid"]
-    expect expiries(meera).is_empty()
-    expect booking_statuses(meera) == ["unsuitable"]
+    expect meera.outcomes() == ["unpaid"]
+    expect meera.expiries().is_empty()
+    expect meera.booking_statuses() == ["unsuitable"]
 
     _ = meera.pay(4)
-    expect column(meera.get("makeups"), "status") == ["available"]
-    expect expiries(meera) == ["2030-05-04"]
-    expect booking_statuses(meera) == ["unsuitable"]
+    expect meera.makeup_statuses() == ["available"]
+    expect meera.expiries() == ["2030-05-04"]
+    expect meera.booking_statuses() == ["unsuitable"]
   })
 }
 
@@ -141,15 +128,15 @@ test "an absence stays in time when its class is moved earlier, and a new one go
     go_to(in_2030(3, 21), 16)
     _ = id_of(term.divya.report_absence(class))
     expect move_class(class, in_2030(3, 22), "09:00", "10:00").status() == 204
-    expect outcomes(term.divya) == ["earned_makeup"]
-    expect expiries(term.divya) == ["2030-04-21"]
+    expect term.divya.outcomes() == ["earned_makeup"]
+    expect term.divya.expiries() == ["2030-04-21"]
 
     _ = id_of(term.kavya.report_absence(class))
-    expect outcomes(term.kavya) == ["earned_makeup", "reported_late"]
+    expect term.kavya.outcomes() == ["earned_makeup", "reported_late"]
 
     expect move_class(class, in_2030(3, 22)).status() == 204
-    expect outcomes(term.divya) == ["earned_makeup"]
-    expect outcomes(term.kavya) == ["earned_makeup", "reported_late"]
+    expect term.divya.outcomes() == ["earned_makeup"]
+    expect term.kavya.outcomes() == ["earned_makeup", "reported_late"]
   })
 }
 
@@ -158,13 +145,13 @@ test "an absence stays late when its class is moved later" {
     class = term.friday(22)
     go_to(in_2030(3, 21), 18)
     absence = id_of(term.divya.report_absence(class))
-    expect outcomes(term.divya) == ["reported_late"]
+    expect term.divya.outcomes() == ["reported_late"]
     expect move_class(class, in_2030(3, 24)).status() == 204
-    expect outcomes(term.divya) == ["reported_late"]
+    expect term.divya.outcomes() == ["reported_late"]
 
     path = term.divya.path("absences/{absence}/excuse")
     expect teacher().put(path, `{"is_excused":true}`).status() == 204
-    expect expiries(term.divya) == ["2030-04-23"]
+    expect term.divya.expiries() == ["2030-04-23"]
   })
 }
 
@@ -173,11 +160,11 @@ test "a class can be moved out of a closure, but not into one" {
     class = term.tuesday(19)
     _ = close(in_2030(3, 19), in_2030(3, 19))
     expect term.meera.renews_on() == "2030-04-09"
-    expect expiries(term.meera) == ["2030-04-12"]
+    expect term.meera.expiries() == ["2030-04-12"]
 
     expect move_class(class, in_2030(3, 20)).status() == 204
     expect term.meera.renews_on() == "2030-04-02"
-    expect expiries(term.meera) == ["2030-04-12"]
+    expect term.meera.expiries() == ["2030-04-12"]
     expect_conflict(move_class(class, in_2030(3, 19)), "class_off")
     expect column(listed_on(in_2030(3, 20)), "status") == ["held"]
   })
@@ -188,7 +175,7 @@ test "a move books a waiting makeup that the class now fits" {
     meera = term.meera
     expect meera.parent.delete(meera.path("bookings/{term.booking}")).status() == 204
     expect meera.wait_for(term.makeup, [term.school.friday], 288).status() == 204
-    expect booking_statuses(meera).is_empty()
+    expect meera.booking_statuses().is_empty()
 
     expect move_class(term.visited, in_2030(3, 17)).status() == 204
     expect column(meera.get("bookings"), "class.id") == ["{term.visited}"]
@@ -196,7 +183,7 @@ test "a move books a waiting makeup that the class now fits" {
 
     // Once she's booked, she stays like any other visitor.
     expect move_class(term.visited, in_2030(3, 15)).status() == 204
-    expect booking_statuses(meera) == ["booked"]
+    expect meera.booking_statuses() == ["booked"]
   })
 }
 
@@ -265,7 +252,7 @@ test "a move is refused if the class would be overfull on its new day" {
     expect move_class(term.visited, in_2030(3, 16)).status() == 409
     expect term.friday(15) == term.visited
 
-    expect teacher().put("/classes/{term.visited}/seats", `{"seats":3}`).status() == 204
+    expect set_class_seats(term.visited, 3).status() == 204
     expect move_class(term.visited, in_2030(3, 16)).status() == 204
     expect roster(term.visited) == ["Divya", "Priya", "Meera"]
   })
@@ -293,7 +280,7 @@ test "a move hands back a booking that it spoils, with a week if it was in that 
       else => {}
     }
 
-    expect booking_statuses(meera) == ["booked"]
+    expect meera.booking_statuses() == ["booked"]
     (class, day, expires_on) = match spoiler {
       :past_expiry => (visited, in_2030(4, 13), "2030-04-18")
       :other_level | :own_group | :in_break => (visited, saturday, "2030-04-18")
@@ -304,9 +291,9 @@ test "a move hands back a booking that it spoils, with a week if it was in that 
     }
 
     expect move_class(class, day).status() == 204
-    expect booking_statuses(meera) == ["unsuitable"]
-    expect column(meera.get("makeups"), "status") == ["available"]
-    expect expiries(meera) == ["{expires_on}"]
+    expect meera.booking_statuses() == ["unsuitable"]
+    expect meera.makeup_statuses() == ["available"]
+    expect meera.expiries() == ["{expires_on}"]
     expect roster(visited).has("Meera") == (spoiler is :own_group)
   })
 }
@@ -317,7 +304,7 @@ test "a visitor whose class is moved past her last day gets a week, and can book
     Pupils { school, meera, kavya, .. } = pupils
     (makeup, class) = (school.miss(meera, in_2030(3, 12)), pupils.friday(4, 12))
     _ = close(in_2030(3, 20), in_2030(3, 20))
-    expect expiries(meera) == ["2030-04-12"]
+    expect meera.expiries() == ["2030-04-12"]
     _ = id_of(kavya.report_absence(class))
     if is_waiting {
       expect meera.wait_for(makeup, [school.friday]).status() == 204
@@ -326,19 +313,19 @@ test "a visitor whose class is moved past her last day gets a week, and can book
     }
 
     expect move_class(class, in_2030(4, 13)).status() == 204
-    expect expiries(meera) == ["2030-04-19"]
+    expect meera.expiries() == ["2030-04-19"]
     if is_waiting {
-      expect booking_statuses(meera) == ["unsuitable", "booked"]
+      expect meera.booking_statuses() == ["unsuitable", "booked"]
       expect meera.get("bookings").text_at("items.1.class.day") == "2030-04-13"
       expect column(meera.get("bookings"), "from_wait") == ["true", "true"]
       return
     }
 
-    expect booking_statuses(meera) == ["unsuitable"]
+    expect meera.booking_statuses() == ["unsuitable"]
     expect meera.offered_days(makeup) == ["2030-04-13"]
     expect move_class(class, in_2030(4, 12)).status() == 204
-    expect column(meera.get("makeups"), "status") == ["available"]
-    expect expiries(meera) == ["2030-04-19"]
+    expect meera.makeup_statuses() == ["available"]
+    expect meera.expiries() == ["2030-04-19"]
   })
 }
 
@@ -346,20 +333,20 @@ test "the week is from the day that the class last left, whatever happens to the
   with_term(term => {
     Term { meera, visited, .. } = term
     expect move_class(visited, in_2030(4, 10)).status() == 204
-    expect expiries(meera) == ["2030-04-11"]
+    expect meera.expiries() == ["2030-04-11"]
 
     // The week from April 10 has this closure in it, and the week from March 15 wouldn't.
     _ = close(in_2030(4, 11), in_2030(4, 11))
     expect move_class(visited, in_2030(5, 1)).status() == 204
-    expect expiries(meera) == ["2030-04-18"]
+    expect meera.expiries() == ["2030-04-18"]
     for day in [in_2030(3, 20), in_2030(3, 11)] {
       expect move_class(visited, day).status() == 204
-      expect expiries(meera) == ["2030-04-18"]
+      expect meera.expiries() == ["2030-04-18"]
     }
 
     cancel(visited)
-    expect booking_statuses(meera) == ["unsuitable"]
-    expect expiries(meera) == ["2030-04-18"]
+    expect meera.booking_statuses() == ["unsuitable"]
+    expect meera.expiries() == ["2030-04-18"]
   })
 }
 
@@ -390,11 +377,11 @@ test "a move leaves a visitor either her seat, or the days that canceling would 
 
     _ = close(missed + closed, missed + closed)
     for child in [meera, anu] { _ = child.take_break(missed + away, missed + away) }
-    before = expiries(meera)
+    before = meera.expiries()
     _ = move_class(classes[0], missed + moved_to, slot.starts, slot.ends)
     cancel(classes[1])
-    expect expiries(meera)
-      == if booking_statuses(meera) == ["booked"] { before } else { expiries(anu) }
+    expect meera.expiries()
+      == if meera.booking_statuses() == ["booked"] { before } else { anu.expiries() }
   })
 }
 
@@ -409,8 +396,8 @@ fn Term.book_workshop(self) -> Int {
 test "a visitor stays in a class that's moved onto her other makeup, and gets that one back" {
   with_term(term => {
     expect move_class(term.book_workshop(), in_2030(3, 15), "17:30", "18:30").status() == 204
-    expect booking_statuses(term.meera) == ["unsuitable", "booked"]
-    expect expiries(term.meera) == ["2030-04-04", "2030-04-11"]
+    expect term.meera.booking_statuses() == ["unsuitable", "booked"]
+    expect term.meera.expiries() == ["2030-04-04", "2030-04-11"]
   })
 }
 
@@ -418,8 +405,8 @@ test "she keeps her other makeup if she can't stay in the moved class anyway" {
   with_term(term => {
     expect move_class(term.visited, in_2030(4, 6)).status() == 204
     expect move_class(term.book_workshop(), in_2030(4, 6)).status() == 204
-    expect booking_statuses(term.meera) == ["booked", "unsuitable"]
-    expect expiries(term.meera) == ["2030-04-11", "2030-04-11"]
+    expect term.meera.booking_statuses() == ["booked", "unsuitable"]
+    expect term.meera.expiries() == ["2030-04-11", "2030-04-11"]
   })
 }
 
@@ -428,8 +415,8 @@ test "she also keeps it if its class has started" {
     _ = term.book_workshop()
     go_to(in_2030(3, 9), 17)
     expect move_class(term.visited, in_2030(3, 9), "17:30", "18:30").status() == 204
-    expect booking_statuses(term.meera) == ["unsuitable", "used"]
-    expect expiries(term.meera) == ["2030-04-04", "2030-04-18"]
+    expect term.meera.booking_statuses() == ["unsuitable", "used"]
+    expect term.meera.expiries() == ["2030-04-04", "2030-04-18"]
   })
 }
 
@@ -443,11 +430,11 @@ test "moving a class that was called off doesn't change the week that its visito
       _ = close(in_2030(3, 15), in_2030(3, 15))
     }
 
-    expect expiries(term.meera) == ["2030-04-18"]
+    expect term.meera.expiries() == ["2030-04-18"]
     for day in [in_2030(3, 16), in_2030(3, 6), in_2030(5, 1)] {
       expect move_class(term.visited, day).status() == 204
-      expect booking_statuses(term.meera) == ["class_canceled"]
-      expect expiries(term.meera) == ["2030-04-18"]
+      expect term.meera.booking_statuses() == ["class_canceled"]
+      expect term.meera.expiries() == ["2030-04-18"]
     }
   })
 }
@@ -549,7 +536,7 @@ test "a makeup that's booked as its class is moved past its expiry doesn't stay 
     )
     expect moved.status() == 204
     if booked.status() == 201 {
-      expect booking_statuses(kavya) == ["unsuitable"]
+      expect kavya.booking_statuses() == ["unsuitable"]
     } else {
       expect_conflict(booked, "expired")
     }

@@ -1,27 +1,25 @@
 import server/scenarios
 import ./scenes {
-  Child, Pupils, add_school, add_student, cancel, class_on, close, column, go_to, id_of, in_2030,
-  teacher, with_pupils, with_server,
+  Pupils, add_school, add_student, cancel, class_on, close, column, go_to, id_of, in_2030, teacher,
+  with_pupils, with_server,
 }
 
 with scenarios
-
-fn renews_on(child: Child) -> Text { child.get("renewal").text_at("renews_on") }
 
 test "a cancellation, a tour and an agreed break each put off the renewal date" {
   with_server(() => {
     school = add_school()
     meera = school.enroll("Meera", lessons: 4)
-    expect renews_on(meera) == "2027-03-30"
+    expect meera.renews_on() == "2027-03-30"
 
     cancel(class_on(school.tuesday, 9))
-    expect renews_on(meera) == "2027-04-06"
+    expect meera.renews_on() == "2027-04-06"
     _ = close(8, 17)
-    expect renews_on(meera) == "2027-04-13"
+    expect meera.renews_on() == "2027-04-13"
     exams = meera.ask_for_break(15, 24)
-    expect renews_on(meera) == "2027-04-13"
+    expect meera.renews_on() == "2027-04-13"
     _ = meera.decide(exams, true)
-    expect renews_on(meera) == "2027-04-20"
+    expect meera.renews_on() == "2027-04-20"
 
     expect column(meera.get("lessons"), "status")[..8]
       == ["paid", "canceled", "closed", "on_break", "paid", "paid", "paid", "unpaid"]
@@ -35,7 +33,7 @@ test "a payment follows a student into another group" {
     _ = meera.place(10, school.friday)
     expect meera.get("payments").json_at("items.0.covers")
       == `["2027-03-02","2027-03-09","2027-03-12"]`
-    expect renews_on(meera) == "2027-03-19"
+    expect meera.renews_on() == "2027-03-19"
   })
 }
 
@@ -54,7 +52,7 @@ test "a late payment covers the lessons that are owed first" {
 
     expect meera.parent.delete(meera.path("payments/{second}")).status() == 403
     expect teacher().delete(meera.path("payments/{second}")).status() == 204
-    expect renews_on(meera) == "2027-03-09"
+    expect meera.renews_on() == "2027-03-09"
   })
 }
 
@@ -63,13 +61,13 @@ test "a payment that's recorded late can earn a makeup that has expired, whateve
     Pupils { school, meera, .. } = pupils
     _ = school.miss(meera, in_2030(4, 2))
     go_to(in_2030(5, 10), 12)
-    expect column(meera.get("absences"), "outcome") == ["unpaid"]
+    expect meera.outcomes() == ["unpaid"]
 
     body = `{"lessons":8,"rupees":2400,"paid_on":"2030-04-01"}`
     _ = id_of(teacher().post(meera.path("payments"), body))
-    expect column(meera.get("absences"), "outcome") == ["earned_makeup"]
-    expect column(meera.get("makeups"), "status") == ["expired"]
-    expect column(meera.get("makeups"), "expires_on") == ["2030-05-02"]
+    expect meera.outcomes() == ["earned_makeup"]
+    expect meera.makeup_statuses() == ["expired"]
+    expect meera.expiries() == ["2030-05-02"]
     expect meera.renews_on() == "2030-05-28"
   })
 }

@@ -1,8 +1,8 @@
 import tasks
 import server/scenarios
 import ./scenes {
-  Child, School, add_school, add_term, cancel, class_on, close, column, go_to, id_of, teacher,
-  with_server,
+  Child, School, add_school, add_term, cancel, class_on, close, go_to, id_of, reinstate, roster,
+  teacher, with_server,
 }
 
 with scenarios
@@ -36,8 +36,8 @@ test "a booking that no longer suits is handed back, and frees its seat" {
     }
 
     status = if spoiler is :class_canceled | :tour { "class_canceled" } else { "unsuitable" }
-    expect column(meera.get("bookings"), "status") == [status]
-    expect not column(teacher().get("/classes/{class}/roster"), "is_makeup").has("true")
+    expect meera.booking_statuses() == [status]
+    expect not roster(class, "is_makeup").has("true")
   })
 }
 
@@ -58,12 +58,12 @@ test "undoing a pause takes back its extension" {
       :tour_removed => (teacher().delete("/closures/{tour}"), "2027-03-25")
       :break_withdrawn => (teacher().delete(meera.path("breaks/{exams}")), "2027-03-20")
       :break_declined => (meera.decide(exams, false), "2027-03-20")
-      :class_reinstated => (teacher().delete("/classes/{class}/cancellation"), "2027-03-25")
+      :class_reinstated => (reinstate(class), "2027-03-25")
       :class_removed => (teacher().delete("/classes/{class}"), "2027-03-25")
     }
 
     expect reply.status() == 204
-    expect column(meera.get("bookings"), "status") == ["unsuitable"]
+    expect meera.booking_statuses() == ["unsuitable"]
     expect meera.get("makeups").text_at("items.0.expires_on") == expires_on
   })
 }
@@ -78,7 +78,7 @@ test "taking back an excuse hands back its booking" {
     expect teacher().put(path, `{"is_excused":true}`).status() == 204
     _ = id_of(meera.book(makeup, class_on(school.friday, 12)))
     expect teacher().put(path, `{"is_excused":false}`).status() == 204
-    expect column(meera.get("bookings"), "status") == ["unsuitable"]
+    expect meera.booking_statuses() == ["unsuitable"]
   })
 }
 
@@ -91,8 +91,8 @@ test "a class later today is offered, and reinstating it doesn't book it again" 
     expect meera.offered_days(makeup) == ["2027-03-12", "2027-03-19"]
     _ = id_of(meera.book(makeup, class))
     cancel(class)
-    expect teacher().delete("/classes/{class}/cancellation").status() == 204
-    expect column(meera.get("bookings"), "status") == ["class_canceled"]
+    expect reinstate(class).status() == 204
+    expect meera.booking_statuses() == ["class_canceled"]
   })
 }
 
@@ -103,7 +103,7 @@ test "a backdated promotion doesn't hand back a makeup that was used" {
     _ = id_of(meera.book(school.miss(meera, 9), class_on(school.friday, 12)))
     go_to(13, 9)
     _ = meera.place(10, school.senior_saturday)
-    expect column(meera.get("makeups"), "status") == ["used"]
+    expect meera.makeup_statuses() == ["used"]
   })
 }
 
@@ -117,10 +117,10 @@ test "a visit that becomes a class of her own costs a lesson, and hands the make
     expect meera.place(12, school.friday).status() == 204
     expect meera.get("payments").json_at("items.0.covers")
       == `["2027-03-02","2027-03-09","2027-03-12"]`
-    expect column(meera.get("makeups"), "status") == ["available"]
+    expect meera.makeup_statuses() == ["available"]
 
     _ = id_of(meera.book(makeup, class_on(school.tuesday, 16)))
-    expect column(meera.get("bookings"), "status") == ["unsuitable", "booked"]
+    expect meera.booking_statuses() == ["unsuitable", "booked"]
   })
 }
 
@@ -155,9 +155,9 @@ test "a makeup that counts as used again loses its second booking" {
     school = add_school()
     meera = school.enroll("Meera")
     expect teacher().delete(book_again_after(interruption, school, meera)).status() == 204
-    expect column(meera.get("bookings"), "status") == ["used", "unsuitable"]
-    expect column(meera.get("makeups"), "status") == ["used"]
-    expect column(teacher().get("/classes/{class_on(school.friday, 19)}/roster"), "name").is_empty()
+    expect meera.booking_statuses() == ["used", "unsuitable"]
+    expect meera.makeup_statuses() == ["used"]
+    expect roster(class_on(school.friday, 19)).is_empty()
   })
 }
 
@@ -170,12 +170,12 @@ test "no change can leave a makeup with two classes that were taken" {
     go_to(19, 17)
     expect teacher().delete(path).status() == 409
     handed_back = if interruption is :exams | :placement { "unsuitable" } else { "class_canceled" }
-    expect column(meera.get("bookings"), "status") == [handed_back, "used"]
+    expect meera.booking_statuses() == [handed_back, "used"]
 
     // She can still correct the record, by saying which class Meera wasn't at.
     _ = meera.take_break(19, 19)
     expect teacher().delete(path).status() == 204
-    expect column(meera.get("bookings"), "status") == ["used", "unsuitable"]
+    expect meera.booking_statuses() == ["used", "unsuitable"]
   })
 }
 
@@ -194,7 +194,7 @@ test "a visit that may count again can't be erased by withdrawing its absence" {
 
     expect teacher().delete(path).status() == 204
     expect meera.report_absence(class_on(school.tuesday, 9)).text_at("code") == "already_reported"
-    expect column(meera.get("makeups"), "status") == ["used"]
+    expect meera.makeup_statuses() == ["used"]
   })
 }
 
@@ -221,13 +221,10 @@ test "a makeup that's booked again while its class is reinstated gives one class
     cancel(visited)
     statuses = simulate(
       only: [],
-      () => tasks.all(
-        () => meera.book(makeup, wanted).status(),
-        () => teacher().delete("/classes/{visited}/cancellation").status(),
-      ),
+      () => tasks.all(() => meera.book(makeup, wanted).status(), () => reinstate(visited).status()),
     )
     expect statuses is (201 | 409, 204)
-    expect column(meera.get("bookings"), "status")
+    expect meera.booking_statuses()
       == if statuses.0 == 201 { ["used", "unsuitable"] } else { ["used"] }
   })
 }

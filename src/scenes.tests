@@ -11,6 +11,8 @@ import ./database
 import ./main
 import ./rules/samples { at_hour, march }
 
+// ## The server
+
 const teacher_token: Str = "the teacher's token for tests"
 
 pub fn with_server(scene: fn()) { with_database([], scene) }
@@ -42,6 +44,8 @@ pub fn go_to(day: Int, hour: Int) {
   move_clock(at_hour(day, hour) - Moment.from_ms(checkpoint().at))
 }
 
+// ## Replies
+
 pub fn id_of(reply: Reply) -> Int {
   expect reply.status() == 201
   reply.int_at("id")
@@ -52,13 +56,17 @@ pub fn column(reply: Reply, field: Str) -> List<Text> {
   List.filled_by(reply.int_at("items.size"), at => reply.text_at("items.{at}.{field}"))
 }
 
-pub data Family { id: Int, client: TestClient }
-
-pub fn add_family(name: Str) -> Family {
-  id = id_of(teacher().post("/families", json.object().put("name", name).finish()))
-  token = teacher().post("/families/{id}/token", "").text_at("token")
-  Family { id, client: with_token(name, token) }
+pub fn expect_conflict(reply: Reply, code: Str) {
+  expect reply.status() == 409
+  expect reply.text_at("code") == code
 }
+
+pub fn expect_overlap(reply: Reply, day: Str) {
+  expect_conflict(reply, "overlap")
+  expect reply.text_at("error").contains(day)
+}
+
+// ## The timetable
 
 pub fn add_level(name: Str) -> Int {
   id_of(teacher().post("/levels", json.object().put("name", name).finish()))
@@ -87,12 +95,6 @@ pub fn add_term(
   teacher().post("/groups/{group}/classes", body.finish())
 }
 
-pub fn expect_overlap(reply: Reply, day: Str) {
-  expect reply.status() == 409
-  expect reply.text_at("code") == "overlap"
-  expect reply.text_at("error").contains(day)
-}
-
 // Lists that day's classes, of one group or of all.
 pub fn listed_on(day: Int, group: Int? = none) -> Reply {
   of_group = group.map(id => "group_id={id}&") else ""
@@ -119,6 +121,34 @@ pub fn days_off(first: Int, last: Int) -> Text { days(first, last).put("reason",
 
 pub fn close(first: Int, last: Int) -> Int {
   id_of(teacher().post("/closures", days_off(first, last)))
+}
+
+// ## Seats
+
+pub fn set_class_seats(class: Int, seats: Int) -> Reply {
+  teacher().put("/classes/{class}/seats", json.object().put("seats", seats).finish())
+}
+
+pub fn set_group_seats(group: Int, seats: Int, from: Int? = none) -> Reply {
+  body = json.object().put("seats", seats).put("from", from.map(day => march(day)))
+  teacher().put("/groups/{group}/seats", body.finish())
+}
+
+// Returns one field of each student who has a seat.
+pub fn roster(class: Int, field: Str = "name") -> List<Text> {
+  column(teacher().get("/classes/{class}/roster"), field)
+}
+
+pub fn waiting_names() -> List<Text> { column(teacher().get("/waiting-list"), "name") }
+
+// ## Families and their children
+
+pub data Family { id: Int, client: TestClient }
+
+pub fn add_family(name: Str) -> Family {
+  id = id_of(teacher().post("/families", json.object().put("name", name).finish()))
+  token = teacher().post("/families/{id}/token", "").text_at("token")
+  Family { id, client: with_token(name, token) }
 }
 
 pub data Child { id: Int, parent: TestClient }
@@ -159,7 +189,39 @@ pub fn Child.pay(self, lessons: Int) -> Int {
   id_of(teacher().post(@path("payments"), body.finish()))
 }
 
+pub fn Child.report_absence(self, class: Int) -> Reply {
+  @parent.post(@path("absences"), json.object().put("class_id", class).finish())
+}
+
+pub fn Child.offered_days(self, makeup: Int) -> List<Text> {
+  column(@get("makeups/{makeup}/offers"), "day")
+}
+
+pub fn Child.book(self, makeup: Int, class: Int) -> Reply {
+  body = json.object().put("makeup_id", makeup).put("class_id", class).finish()
+  @parent.post(@path("bookings"), body)
+}
+
+pub fn Child.wait_for(self, makeup: Int, groups: List<Int>, notice_hours: Int? = none) -> Reply {
+  body = json.object().put("group_ids", groups).put("notice_hours", notice_hours).finish()
+  @parent.put(@path("makeups/{makeup}/wait"), body)
+}
+
+pub fn Child.stop_waiting(self, makeup: Int) -> Reply {
+  @parent.delete(@path("makeups/{makeup}/wait"))
+}
+
+pub fn Child.outcomes(self) -> List<Text> { column(@get("absences"), "outcome") }
+
+pub fn Child.expiries(self) -> List<Text> { column(@get("makeups"), "expires_on") }
+
+pub fn Child.makeup_statuses(self) -> List<Text> { column(@get("makeups"), "status") }
+
+pub fn Child.booking_statuses(self) -> List<Text> { column(@get("bookings"), "status") }
+
 pub fn Child.renews_on(self) -> Text { @get("renewal").text_at("renews_on") }
+
+// ## Schools to start from
 
 // Three groups that meet each week for ten weeks, on days 2, 5 and 6 at first. A makeup lasts ten
 // days.
@@ -205,6 +267,11 @@ pub fn School.enroll(self, name: Str, lessons: Int = 8, from: Int = 1) -> Child 
   child
 }
 
+// Reports an absence from that day's Tuesday class, and returns its id.
+pub fn School.miss(self, child: Child, day: Int) -> Int {
+  id_of(child.report_absence(class_on(@tuesday, day)))
+}
+
 pub data Pupils { school: School, meera: Child, anu: Child, kavya: Child, divya: Child }
 
 // It's noon on March 4, 2030. Meera and Anu are in the Tuesday group, and Kavya and Divya fill the
@@ -226,31 +293,4 @@ pub fn with_pupils(lessons: Int = 12, scene: fn(Pupils)) {
 
 pub fn Pupils.friday(self, month: Int, day: Int) -> Int {
   class_on(@school.friday, in_2030(month, day))
-}
-
-pub fn Child.report_absence(self, class: Int) -> Reply {
-  @parent.post(@path("absences"), json.object().put("class_id", class).finish())
-}
-
-// Reports an absence from that day's Tuesday class, and returns its id.
-pub fn School.miss(self, child: Child, day: Int) -> Int {
-  id_of(child.report_absence(class_on(@tuesday, day)))
-}
-
-pub fn Child.offered_days(self, makeup: Int) -> List<Text> {
-  column(@get("makeups/{makeup}/offers"), "day")
-}
-
-pub fn Child.book(self, makeup: Int, class: Int) -> Reply {
-  body = json.object().put("makeup_id", makeup).put("class_id", class).finish()
-  @parent.post(@path("bookings"), body)
-}
-
-pub fn Child.wait_for(self, makeup: Int, groups: List<Int>, notice_hours: Int? = none) -> Reply {
-  body = json.object().put("group_ids", groups).put("notice_hours", notice_hours).finish()
-  @parent.put(@path("makeups/{makeup}/wait"), body)
-}
-
-pub fn Child.stop_waiting(self, makeup: Int) -> Reply {
-  @parent.delete(@path("makeups/{makeup}/wait"))
 }

@@ -1,7 +1,7 @@
 import tasks
 import server/scenarios
 import ./scenes {
-  School, add_school, add_student, class_on, column, go_to, id_of, teacher, with_server,
+  School, add_school, add_student, class_on, go_to, id_of, roster, teacher, with_server,
 }
 
 with scenarios
@@ -24,11 +24,10 @@ test "an absence or a break frees a seat, and can't be withdrawn once a makeup h
     expect kavya.parent.delete(kavya.path("breaks/{exams}")).status() == 409
     expect kavya.decide(exams, false).status() == 409
 
-    expect teacher().put("/classes/{early}/seats", `{"seats":2}`).status() == 204
+    expect scenes.set_class_seats(early, 2).status() == 204
     expect kavya.parent.delete(kavya.path("absences/{absence}")).status() == 204
-    roster = teacher().get("/classes/{early}/roster")
-    expect column(roster, "name") == ["Kavya", "Meera"]
-    expect column(roster, "is_makeup") == ["false", "true"]
+    expect roster(early) == ["Kavya", "Meera"]
+    expect roster(early, "is_makeup") == ["false", "true"]
   })
 }
 
@@ -42,10 +41,9 @@ test "a student can only join a group from a day when it has room" {
     expect teacher().delete(meera.path("placements/2027-03-19")).status() == 409
     expect meera.place(19, school.friday).status() == 409
 
-    path = "/groups/{school.friday}/seats"
-    expect teacher().put(path, `{"seats":2,"from":"2027-03-19"}`).status() == 204
+    expect scenes.set_group_seats(school.friday, 2, from: 19).status() == 204
     expect meera.place(19, school.friday).status() == 204
-    expect teacher().put(path, `{"seats":1}`).status() == 409
+    expect scenes.set_group_seats(school.friday, 1).status() == 409
   })
 }
 
@@ -57,7 +55,7 @@ test "a visitor who had the last seat can join the group from that day" {
     _ = id_of(meera.book(school.miss(meera, 9), class))
     go_to(12, 20)
     expect meera.place(12, school.friday).status() == 204
-    expect column(teacher().get("/classes/{class}/roster"), "is_makeup") == ["false"]
+    expect roster(class, "is_makeup") == ["false"]
   })
 }
 
@@ -76,7 +74,7 @@ test "a seat that's withdrawn and booked at once goes to one of them" {
       ),
     )
     expect statuses == (201, 409) or statuses == (409, 204)
-    expect teacher().get("/classes/{class}/roster").int_at("items.size") == 1
+    expect roster(class).size == 1
   })
 }
 
@@ -177,8 +175,7 @@ test "a student who has visited a class has one seat in it, whatever is recorded
 
 // Asks both the roster and the database's rule, and leaves the class with no seat to spare.
 fn expect_seats_taken(class: Int, taken: Int) {
-  expect teacher().get("/classes/{class}/roster").int_at("items.size") == taken
-  path = "/classes/{class}/seats"
-  expect teacher().put(path, json.object().put("seats", taken - 1).finish()).status() == 409
-  expect teacher().put(path, json.object().put("seats", taken).finish()).status() == 204
+  expect roster(class).size == taken
+  expect scenes.set_class_seats(class, taken - 1).status() == 409
+  expect scenes.set_class_seats(class, taken).status() == 204
 }

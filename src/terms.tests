@@ -1,5 +1,5 @@
 import server/scenarios
-import ./scenes { add_family, add_school, column, teacher, with_server }
+import ./scenes { add_family, add_school, teacher, with_server }
 
 with scenarios
 
@@ -17,6 +17,6 @@ test "new terms only apply to later reports" {
     _ = school.miss(meera, 2)
     expect teacher().put("/terms", `{"notice_hours":240,"makeup_days":5}`).status() == 204
     _ = (school.miss(meera, 9), school.miss(meera, 16))
-    expect column(meera.get("makeups"), "expires_on") == ["2027-03-12", "2027-03-21"]
+    expect meera.expiries() == ["2027-03-12", "2027-03-21"]
   })
 }

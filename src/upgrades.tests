@@ -3,7 +3,7 @@ import sql
 import server/scenarios
 import ./scenes {
   add_term, cancel, close, column, days_off, expect_overlap, go_to, id_of, listed_on, move_class,
-  reinstate, teacher,
+  reinstate, set_class_seats, set_group_seats, teacher,
 }
 
 with scenarios
@@ -42,8 +42,8 @@ test "overlapping classes that are already saved stay, and block no other change
   with_upgrade([saved_overlap], () => {
     expect add_term(1, ["tue"], 1, 9).int_at("added") == 1
     expect add_term(1, ["tue"], 2, 2, "18:30", "19:30").int_at("added") == 1
-    expect teacher().put("/groups/1/seats", `{"seats":5}`).status() == 204
-    expect teacher().put("/classes/2/seats", `{"seats":6}`).status() == 204
+    expect set_group_seats(1, 5).status() == 204
+    expect set_class_seats(2, 6).status() == 204
     expect teacher().delete("/closures/{close(2, 2)}").status() == 204
     expect reinstate(2).status() == 204
     expect move_class(1, 2).status() == 204

@@ -1,9 +1,8 @@
-import json
 import tasks
 import server/scenarios
 import ./scenes {
-  Child, Pupils, School, add_student, class_on, column, cancel, go_to, id_of, in_2030, teacher,
-  with_pupils,
+  Child, Pupils, School, add_student, cancel, class_on, column, expect_conflict, go_to, id_of,
+  in_2030, roster, set_class_seats, set_group_seats, teacher, waiting_names, with_pupils,
 }
 
 with scenarios
@@ -36,8 +35,6 @@ fn Term.ask(self, waiter: Waiter, notice_hours: Int? = none) -> scenarios.Reply 
 }
 
 fn Term.friday(self, month: Int, day: Int) -> Int { class_on(@school.friday, in_2030(month, day)) }
-
-fn waiting_names() -> List<Text> { column(teacher().get("/waiting-list"), "name") }
 
 // Returns the day and the status of each of her bookings.
 fn Waiter.bookings(self) -> List<Text> {
@@ -203,14 +200,14 @@ test "each other change that leaves a class that fits books it" {
         _ = id_of(kavya.report_absence(class))
         _ = anu.child.pay(1)
       }
-      :class_seats => set_seats("/classes/{class}", 3)
+      :class_seats => expect set_class_seats(class, 3).status() == 204
       :new_class => {
-        _ = teacher().put("/groups/{school.friday}/seats", `{"seats":3,"from":"2030-06-01"}`)
+        _ = set_group_seats(school.friday, 3, from: in_2030(6, 1))
         _ = scenes.add_term(school.friday, ["fri"], day, day, "10:00", "11:00")
       }
       :reinstated => {
         cancel(class)
-        set_seats("/classes/{class}", 3)
+        expect set_class_seats(class, 3).status() == 204
         _ = scenes.reinstate(class)
       }
       :exams => _ = kavya.take_break(day, day)
@@ -223,14 +220,10 @@ test "each other change that leaves a class that fits books it" {
 
 // ## A group's own students come first
 
-fn set_seats(path: Str, seats: Int) {
-  expect teacher().put("{path}/seats", json.object().put("seats", seats).finish()).status() == 204
-}
-
 test "a seat that was added for a new student is handed back to her" {
   with_waits(term => {
     Term { school, meera, anu, priya, .. } = term
-    set_seats("/groups/{school.friday}", 3)
+    expect set_group_seats(school.friday, 3).status() == 204
     expect anu.bookings() + meera.bookings() == ["03-08 booked", "03-15 booked"]
 
     expect priya.place(in_2030(3, 8), school.friday).status() == 204
@@ -250,7 +243,7 @@ test "the last booking that the list made gives way, and no more than are needed
   keeps_wait = each(true, false)
   with_waits(term => {
     Term { meera, anu, .. } = term
-    set_seats("/classes/{term.friday(3, 15)}", 4)
+    expect set_class_seats(term.friday(3, 15), 4).status() == 204
     expect anu.bookings() + meera.bookings() == ["03-15 booked", "03-15 booked"]
     if not keeps_wait {
       expect meera.child.stop_waiting(meera.makeup).status() == 204
@@ -268,7 +261,7 @@ test "bookings that were made by hand never give way" {
       expect waiter.child.stop_waiting(waiter.makeup).status() == 204
     }
 
-    set_seats("/classes/{class}", 4)
+    expect set_class_seats(class, 4).status() == 204
     for waiter in waiters { _ = id_of(waiter.child.book(waiter.makeup, class)) }
     expect term.place_priya() == 409
     expect column(term.meera.child.get("bookings"), "from_wait") == ["false"]
@@ -290,9 +283,9 @@ test "nothing gives way if a class would still be overfull, or to a move" {
   with_waits(term => {
     Term { school, anu, priya, .. } = term
     class = term.friday(3, 8)
-    set_seats("/classes/{class}", 3)
+    expect set_class_seats(class, 3).status() == 204
     expect priya.place(in_2030(3, 8), school.friday).status() == 409
-    expect teacher().put("/classes/{class}/seats", `{"seats":1}`).status() == 409
+    expect set_class_seats(class, 1).status() == 409
     expect anu.bookings() == ["03-08 booked"]
 
     // Uma is only in the group on the day that the class would be moved to.
@@ -316,17 +309,17 @@ test "the list gives way when the teacher withdraws an absence or lowers a class
     Term { meera, anu, kavya, .. } = term
     class = term.friday(3, 15)
     absence = kavya.path("absences/{id_of(kavya.report_absence(class))}")
-    set_seats("/classes/{class}", 3)
+    expect set_class_seats(class, 3).status() == 204
     expect kavya.parent.delete(absence).status() == 409
     expect term.booked() == ["03-15 booked", "03-15 booked"]
 
     expect teacher().delete(absence).status() == 204
     expect term.booked() == ["03-15 booked", "03-15 unsuitable"]
-    expect column(teacher().get("/classes/{class}/roster"), "name") == ["Kavya", "Divya", "Meera"]
+    expect roster(class) == ["Kavya", "Divya", "Meera"]
 
-    expect teacher().put("/classes/{class}/seats", `{"seats":1}`).status() == 409
+    expect set_class_seats(class, 1).status() == 409
     expect meera.bookings() == ["03-15 booked"]
-    set_seats("/classes/{class}", 2)
+    expect set_class_seats(class, 2).status() == 204
     expect meera.bookings() == ["03-15 unsuitable"]
     expect (meera.shown("expires_on"), anu.shown("expires_on")) == ("2030-04-11", "2030-04-11")
     expect waiting_names() == ["Meera", "Anu"]
@@ -335,7 +328,10 @@ test "the list gives way when the teacher withdraws an absence or lowers a class
 
 test "it gives way in each class when a group's seats are lowered" {
   with_waits(term => {
-    for seats in [3, 2] { set_seats("/groups/{term.school.friday}", seats) }
+    for seats in [3, 2] {
+      expect set_group_seats(term.school.friday, seats).status() == 204
+    }
+
     expect term.booked() == ["03-15 unsuitable", "03-08 unsuitable"]
   })
 }
@@ -439,14 +435,16 @@ fn Term.make(self, mistake: Mistake) -> Undoing? {
       if not is_declined { return Undoing { method: "DELETE", path } }
       Undoing { method: "PUT", path: "{path}/decision", body: `{"is_agreed":false}` }
     }
-    :class_seats(week) => add_seat("/classes/{class_on(@school.friday, friday + 7 * week)}")
-    :group_seats => add_seat("/groups/{@school.friday}")
+    :class_seats(week) => {
+      class = class_on(@school.friday, friday + 7 * week)
+      expect set_class_seats(class, 3).status() == 204
+      Undoing { method: "PUT", path: "/classes/{class}/seats", body: `{"seats":2}` }
+    }
+    :group_seats => {
+      expect set_group_seats(@school.friday, 3).status() == 204
+      Undoing { method: "PUT", path: "/groups/{@school.friday}/seats", body: `{"seats":2}` }
+    }
   }
-}
-
-fn add_seat(path: Str) -> Undoing {
-  set_seats(path, 3)
-  Undoing { method: "PUT", path: "{path}/seats", body: `{"seats":2}` }
 }
 
 test "whatever the list has booked, the teacher can undo each mistake that freed a seat" (
@@ -460,10 +458,7 @@ test "whatever the list has booked, the teacher can undo each mistake that freed
       expect teacher().call(undoing.method, undoing.path, undoing.body).status() == 204
     }
 
-    for day in [8, 15, 22] {
-      roster = teacher().get("/classes/{term.friday(3, day)}/roster")
-      expect column(roster, "name") == ["Kavya", "Divya"]
-    }
+    for day in [8, 15, 22] { expect roster(term.friday(3, day)) == ["Kavya", "Divya"] }
 
     expect waiting_names() == ["Anu", "Meera"]
   })
@@ -494,8 +489,7 @@ test "a corrected payment only keeps her booking if it's entered before the wron
     expect meera.bookings() == ["03-15 unsuitable"]
     expect (meera.shown("status"), meera.shown("expires_on")) == ("available", "2030-04-11")
     expect anu.bookings() == ["03-15 booked"]
-    reply = meera.child.parent.delete(booking)
-    expect (reply.status(), reply.text_at("code")) == (409, "handed_back")
+    expect_conflict(meera.child.parent.delete(booking), "handed_back")
   })
 }
 
@@ -505,7 +499,7 @@ test "a waiting makeup outlasts a run of canceled classes, unless they're cancel
   calling_off = each(CallingOff.all)
   with_pupils(pupils => {
     school = pupils.school
-    set_seats("/groups/{school.friday}", 3)
+    expect set_group_seats(school.friday, 3).status() == 204
     meera = Waiter { child: pupils.meera, makeup: school.miss(pupils.meera, in_2030(3, 12)) }
     expect meera.child.wait_for(meera.makeup, [school.friday]).status() == 204
     expect meera.bookings() == ["03-15 booked"]
@@ -541,7 +535,7 @@ test "a class can be moved back out of a break while that break is declined" {
     expect kavya.decide(away, false).status() == 204
     expect scenes.move_class(class, friday).status() == 204
     expect kavya.decide(away, true).status() == 204
-    expect column(teacher().get("/classes/{class}/roster"), "name") == ["Kavya", "Divya"]
+    expect roster(class) == ["Kavya", "Divya"]
     expect meera.bookings() == ["03-15 unsuitable"]
     expect waiting_names() == ["Meera"]
     expect meera.shown("expires_on") == "2030-04-11"
@@ -564,7 +558,7 @@ test "a seat that the teacher restores as a makeup asks for it goes to its own s
       () => tasks.all(() => term.ask(anu).status(), () => teacher().delete(absence).status()),
     )
     expect statuses == (204, 204)
-    expect column(teacher().get("/classes/{class}/roster"), "name") == ["Kavya", "Divya"]
+    expect roster(class) == ["Kavya", "Divya"]
     expect waiting_names() == ["Anu"]
   })
 }

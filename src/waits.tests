@@ -1,7 +1,7 @@
 import server/scenarios
 import ./scenes {
-  Child, add_group, add_school, cancel, class_on, column, go_to, id_of, reinstate, teacher,
-  with_server,
+  Child, add_group, add_school, cancel, class_on, column, expect_conflict, go_to, id_of, reinstate,
+  teacher, waiting_names, with_server,
 }
 
 with scenarios
@@ -69,8 +69,7 @@ test "only a makeup of her own that's available can be given a wait" {
 
     // A wait outlasts its makeup, which a later change could extend.
     go_to(13, 0)
-    reply = meera.wait_for(lapsing, groups)
-    expect (reply.status(), reply.text_at("code")) == (409, "expired")
+    expect_conflict(meera.wait_for(lapsing, groups), "expired")
     expect meera.shown_wait() != "null"
     expect meera.stop_waiting(lapsing).status() == 204
   })
@@ -99,7 +98,7 @@ test "deleting a wait leaves its booking, and withdrawing its absence ends it" {
     for makeup in [booked, mistaken] { _ = meera.wait_for(makeup, [school.tuesday]) }
     _ = id_of(meera.book(booked, class_on(school.friday, 12)))
     expect meera.stop_waiting(booked).status() == 204
-    expect column(meera.get("bookings"), "status") == ["booked"]
+    expect meera.booking_statuses() == ["booked"]
 
     expect meera.parent.delete(meera.path("absences/{mistaken}")).status() == 204
     _ = school.miss(meera, 16)
@@ -123,12 +122,12 @@ test "a wait ends each time that its makeup becomes used, and no hand-back resto
     // A new wait isn't ended by that visit, until it counts again.
     expect meera.wait_for(makeup, [school.tuesday]).status() == 204
     _ = meera.take_break(12, 12)
-    expect column(teacher().get("/waiting-list"), "name") == ["Meera"]
+    expect waiting_names() == ["Meera"]
     expect reinstate(class).status() == 204
     expect teacher().delete(meera.path("breaks/1")).status() == 204
     expect meera.shown_wait() == "null"
     cancel(class)
     expect meera.shown_wait() == "null"
-    expect column(teacher().get("/waiting-list"), "name").is_empty()
+    expect waiting_names().is_empty()
   })
 }
