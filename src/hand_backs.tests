@@ -2,8 +2,8 @@
 import tasks
 import server/scenarios
 import ./scenes {
-  Child, School, add_school_of_2030, cancel, class_on, close, days_off, go_to, id_of, in_2030,
-  reinstate, set_group_seats, teacher, with_server,
+  Child, School, add_school_of_2030, cancel, close, days_off, go_to, id_of, in_2030, reinstate,
+  set_group_seats, teacher, with_server,
 }
 
 with scenarios
@@ -15,7 +15,7 @@ fn with_visit(scene: fn(Visit)) {
   with_server(() => {
     school = add_school_of_2030()
     meera = school.enroll("Meera", from: in_2030(3, 1))
-    (makeup, class) = (school.miss(meera, in_2030(3, 5)), class_on(school.friday, in_2030(3, 29)))
+    (makeup, class) = (school.miss(meera, in_2030(3, 5)), school.friday_on(3, 29))
     _ = id_of(meera.book(makeup, class))
     scene(Visit { school, meera, makeup, class })
   })
@@ -38,7 +38,7 @@ test "a late placement gives the makeup its days back, and deleting it takes the
     expect visit.shown() == "available 2030-04-12"
     expect meera.offered_days(makeup) == ["2030-04-09"]
 
-    _ = id_of(meera.book(makeup, class_on(school.tuesday, in_2030(4, 9))))
+    _ = id_of(meera.book(makeup, school.tuesday_on(4, 9)))
     go_to(in_2030(4, 6), 9)
     expect teacher().delete(meera.path("placements/2030-03-29")).status() == 204
     expect meera.booking_statuses() == ["used", "unsuitable"]
@@ -115,7 +115,7 @@ test "a makeup that's handed back late twice gets the days from both visits" {
     Visit { school, meera, makeup, class } = visit
     go_to(in_2030(4, 16), 9)
     cancel(class)
-    _ = id_of(meera.book(makeup, class_on(school.friday, in_2030(4, 19))))
+    _ = id_of(meera.book(makeup, school.friday_on(4, 19)))
 
     // It had five days left on the morning of April 19.
     go_to(in_2030(5, 1), 9)
@@ -139,8 +139,8 @@ test "a change that hands a visit back and removes a pause still leaves it a day
   scenes.with_pupils(pupils => {
     (school, meera) = (pupils.school, pupils.meera)
     expect set_group_seats(school.friday, 3).status() == 204
-    (makeup, class) = (school.miss(meera, in_2030(3, 5)), pupils.friday(4, 5))
-    cancel(class_on(school.tuesday, in_2030(3, 19)))
+    (makeup, class) = (school.miss(meera, in_2030(3, 5)), school.friday_on(4, 5))
+    cancel(school.tuesday_on(3, 19))
     _ = id_of(meera.book(makeup, class))
 
     visit = Visit { school, meera, makeup, class }
@@ -160,7 +160,7 @@ test "removing a pause later leaves that day too, and a booking on it stands" {
   with_server(() => {
     school = add_school_of_2030()
     meera = school.enroll("Meera", from: in_2030(3, 1))
-    (makeup, class) = (school.miss(meera, in_2030(3, 5)), class_on(school.friday, in_2030(4, 5)))
+    (makeup, class) = (school.miss(meera, in_2030(3, 5)), school.friday_on(4, 5))
     tour = close(in_2030(3, 20), in_2030(3, 23))
     _ = id_of(meera.book(makeup, class))
 
@@ -168,12 +168,12 @@ test "removing a pause later leaves that day too, and a booking on it stands" {
     go_to(in_2030(4, 18), 12)
     cancel(class)
     expect visit.shown() == "available 2030-04-22"
-    _ = id_of(meera.book(makeup, class_on(school.friday, in_2030(4, 19))))
+    _ = id_of(meera.book(makeup, school.friday_on(4, 19)))
     expect teacher().delete("/closures/{tour}").status() == 204
     expect visit.shown() == "booked 2030-04-19"
 
     // Like any other last day, it's put off by a week if that class is canceled.
-    cancel(class_on(school.friday, in_2030(4, 19)))
+    cancel(school.friday_on(4, 19))
     expect visit.shown() == "available 2030-04-26"
   })
 }

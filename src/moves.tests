@@ -6,15 +6,15 @@ import server/scenarios { Reply }
 import server/test_db
 import ./model { Slot }
 import ./scenes {
-  Child, Pupils, School, add_school_of_2030, add_term, cancel, class_on, close, column,
-  expect_conflict, expect_overlap, go_to, id_of, in_2030, listed_on, move_class, new_time, roster,
-  set_class_seats, set_group_seats, teacher, with_pupils, with_server,
+  Child, Pupils, School, add_term, cancel, class_on, close, column, expect_conflict, expect_overlap,
+  go_to, id_of, in_2030, listed_on, move_class, new_time, roster, set_class_seats, set_group_seats,
+  teacher, with_pupils,
 }
 
 with scenarios
 
 // `visited` is the class of March 15. `makeup` is Meera's, and `booking` is its booking there.
-data Term {
+data Booked {
   school: School,
   meera: Child,
   kavya: Child,
@@ -24,65 +24,53 @@ data Term {
   booking: Int,
 }
 
-// It's noon on March 4, 2030, and Kavya and Divya fill the Friday group. Meera will miss Tuesday,
-// March 12, and has booked the seat that Kavya's absence leaves on March 15.
-fn with_term(scene: fn(Term)) {
-  with_server(() => {
-    school = add_school_of_2030(friday_seats: 2)
-    go_to(in_2030(3, 4), 12)
-    [meera, kavya, divya] = ["Meera", "Kavya", "Divya"].map(
-      name => school.enroll(name, 4, in_2030(3, 1))
-    ) else panic("there are three")
-    for child in [kavya, divya] {
-      expect child.place(in_2030(3, 1), school.friday).status() == 204
-    }
-
-    visited = class_on(school.friday, in_2030(3, 15))
+// The pupils have each paid for four lessons. Meera will miss Tuesday, March 12, and has booked the
+// seat that Kavya's absence leaves on March 15.
+fn with_booking(scene: fn(Booked)) {
+  with_pupils(lessons: 4, pupils => {
+    Pupils { school, meera, kavya, divya, .. } = pupils
+    visited = school.friday_on(3, 15)
     makeup = school.miss(meera, in_2030(3, 12))
     _ = id_of(kavya.report_absence(visited))
     booking = id_of(meera.book(makeup, visited))
-    scene(Term { school, meera, kavya, divya, visited, makeup, booking })
+    scene(Booked { school, meera, kavya, divya, visited, makeup, booking })
   })
 }
-
-// These take a day of March.
-fn Term.tuesday(self, day: Int) -> Int { class_on(@school.tuesday, in_2030(3, day)) }
-fn Term.friday(self, day: Int) -> Int { class_on(@school.friday, in_2030(3, day)) }
 
 fn timetable() -> Text { teacher().get("/classes?from=2030-01-01").json_at("items") }
 
 test "a moved class keeps its id, its seats, its absences and its visitors" {
-  with_term(term => {
+  with_booking(given => {
     for _ in 0..2 {
-      expect move_class(term.visited, in_2030(3, 16), "10:00", "11:30").status() == 204
-      expect column(listed_on(in_2030(3, 16)), "id") == ["{term.visited}"]
+      expect move_class(given.visited, in_2030(3, 16), "10:00", "11:30").status() == 204
+      expect column(listed_on(in_2030(3, 16)), "id") == ["{given.visited}"]
       expect column(listed_on(in_2030(3, 16)), "seats") == ["2"]
       expect listed_on(in_2030(3, 15)).int_at("items.size") == 0
-      expect roster(term.visited) == ["Divya", "Meera"]
+      expect roster(given.visited) == ["Divya", "Meera"]
 
-      bookings = term.meera.get("bookings")
-      expect column(bookings, "id") == ["{term.booking}"]
+      bookings = given.meera.get("bookings")
+      expect column(bookings, "id") == ["{given.booking}"]
       expect column(bookings, "status") == ["booked"]
       expect ["day", "starts", "ends"].map(field => bookings.text_at("items.0.class.{field}"))
         == ["2030-03-16", "10:00:00", "11:30:00"]
-      expect term.meera.expiries() == ["2030-04-11"]
-      expect term.kavya.expiries() == ["2030-04-15"]
+      expect given.meera.expiries() == ["2030-04-11"]
+      expect given.kavya.expiries() == ["2030-04-15"]
     }
 
-    expect move_class(term.visited, in_2030(3, 15)).status() == 204
-    expect term.meera.booking_statuses() == ["booked"]
-    expect term.kavya.expiries() == ["2030-04-14"]
+    expect move_class(given.visited, in_2030(3, 15)).status() == 204
+    expect given.meera.booking_statuses() == ["booked"]
+    expect given.kavya.expiries() == ["2030-04-14"]
   })
 }
 
 test "a moved class is charged once, as a class of its new day" {
-  with_term(term => {
-    expect term.meera.renews_on() == "2030-04-02"
-    expect move_class(term.tuesday(26), in_2030(4, 4)).status() == 204
-    expect term.meera.get("payments").json_at("items.0.covers")
+  with_booking(given => {
+    expect given.meera.renews_on() == "2030-04-02"
+    expect move_class(given.school.tuesday_on(3, 26), in_2030(4, 4)).status() == 204
+    expect given.meera.get("payments").json_at("items.0.covers")
       == `["2030-03-05","2030-03-12","2030-03-19","2030-04-02"]`
 
-    renewal = term.meera.get("renewal")
+    renewal = given.meera.get("renewal")
     expect renewal.int_at("lessons_left") == 4
     expect renewal.text_at("paid_through") == "2030-04-02"
     expect renewal.text_at("renews_on") == "2030-04-04"
@@ -93,8 +81,8 @@ test "moving a missed class past her last paid lesson takes away its makeup, unt
   with_pupils(lessons: 4, pupils => {
     Pupils { school, meera, .. } = pupils
     expect set_group_seats(school.friday, 3).status() == 204
-    _ = id_of(meera.book(school.miss(meera, in_2030(3, 26)), pupils.friday(4, 12)))
-    expect move_class(class_on(school.tuesday, in_2030(3, 26)), in_2030(4, 4)).status() == 204
+    _ = id_of(meera.book(school.miss(meera, in_2030(3, 26)), school.friday_on(4, 12)))
+    expect move_class(school.tuesday_on(3, 26), in_2030(4, 4)).status() == 204
     expect meera.outcomes() == ["unpaid"]
     expect meera.expiries().is_empty()
     expect meera.booking_statuses() == ["unsuitable"]
@@ -109,7 +97,7 @@ test "moving a missed class past her last paid lesson takes away its makeup, unt
 test "a moved class is listed at its new time, and a page can end between two that start together" {
   with_pupils(pupils => {
     school = pupils.school
-    expect move_class(pupils.friday(3, 8), in_2030(3, 12)).status() == 204
+    expect move_class(school.friday_on(3, 8), in_2030(3, 12)).status() == 204
     path = "/classes?from=2030-03-01&to=2030-03-15&limit=3"
     first = teacher().get(path)
     expect column(first, "day") == ["2030-03-01", "2030-03-05", "2030-03-12"]
@@ -123,77 +111,77 @@ test "a moved class is listed at its new time, and a page can end between two th
 }
 
 test "an absence stays in time when its class is moved earlier, and a new one goes by the new start" {
-  with_term(term => {
-    class = term.friday(22)
+  with_booking(given => {
+    class = given.school.friday_on(3, 22)
     go_to(in_2030(3, 21), 16)
-    _ = id_of(term.divya.report_absence(class))
+    _ = id_of(given.divya.report_absence(class))
     expect move_class(class, in_2030(3, 22), "09:00", "10:00").status() == 204
-    expect term.divya.outcomes() == ["earned_makeup"]
-    expect term.divya.expiries() == ["2030-04-21"]
+    expect given.divya.outcomes() == ["earned_makeup"]
+    expect given.divya.expiries() == ["2030-04-21"]
 
-    _ = id_of(term.kavya.report_absence(class))
-    expect term.kavya.outcomes() == ["earned_makeup", "reported_late"]
+    _ = id_of(given.kavya.report_absence(class))
+    expect given.kavya.outcomes() == ["earned_makeup", "reported_late"]
 
     expect move_class(class, in_2030(3, 22)).status() == 204
-    expect term.divya.outcomes() == ["earned_makeup"]
-    expect term.kavya.outcomes() == ["earned_makeup", "reported_late"]
+    expect given.divya.outcomes() == ["earned_makeup"]
+    expect given.kavya.outcomes() == ["earned_makeup", "reported_late"]
   })
 }
 
 test "an absence stays late when its class is moved later" {
-  with_term(term => {
-    class = term.friday(22)
+  with_booking(given => {
+    class = given.school.friday_on(3, 22)
     go_to(in_2030(3, 21), 18)
-    absence = id_of(term.divya.report_absence(class))
-    expect term.divya.outcomes() == ["reported_late"]
+    absence = id_of(given.divya.report_absence(class))
+    expect given.divya.outcomes() == ["reported_late"]
     expect move_class(class, in_2030(3, 24)).status() == 204
-    expect term.divya.outcomes() == ["reported_late"]
+    expect given.divya.outcomes() == ["reported_late"]
 
-    path = term.divya.path("absences/{absence}/excuse")
+    path = given.divya.path("absences/{absence}/excuse")
     expect teacher().put(path, `{"is_excused":true}`).status() == 204
-    expect term.divya.expiries() == ["2030-04-23"]
+    expect given.divya.expiries() == ["2030-04-23"]
   })
 }
 
 test "a class can be moved out of a closure, but not into one" {
-  with_term(term => {
-    class = term.tuesday(19)
+  with_booking(given => {
+    class = given.school.tuesday_on(3, 19)
     _ = close(in_2030(3, 19), in_2030(3, 19))
-    expect term.meera.renews_on() == "2030-04-09"
-    expect term.meera.expiries() == ["2030-04-12"]
+    expect given.meera.renews_on() == "2030-04-09"
+    expect given.meera.expiries() == ["2030-04-12"]
 
     expect move_class(class, in_2030(3, 20)).status() == 204
-    expect term.meera.renews_on() == "2030-04-02"
-    expect term.meera.expiries() == ["2030-04-12"]
+    expect given.meera.renews_on() == "2030-04-02"
+    expect given.meera.expiries() == ["2030-04-12"]
     expect_conflict(move_class(class, in_2030(3, 19)), "class_off")
     expect column(listed_on(in_2030(3, 20)), "status") == ["held"]
   })
 }
 
 test "a move books a waiting makeup that the class now fits" {
-  with_term(term => {
-    meera = term.meera
-    expect meera.parent.delete(meera.path("bookings/{term.booking}")).status() == 204
-    expect meera.wait_for(term.makeup, [term.school.friday], 288).status() == 204
+  with_booking(given => {
+    meera = given.meera
+    expect meera.parent.delete(meera.path("bookings/{given.booking}")).status() == 204
+    expect meera.wait_for(given.makeup, [given.school.friday], 288).status() == 204
     expect meera.booking_statuses().is_empty()
 
-    expect move_class(term.visited, in_2030(3, 17)).status() == 204
-    expect column(meera.get("bookings"), "class.id") == ["{term.visited}"]
+    expect move_class(given.visited, in_2030(3, 17)).status() == 204
+    expect column(meera.get("bookings"), "class.id") == ["{given.visited}"]
     expect column(meera.get("bookings"), "from_wait") == ["true"]
 
     // Once she's booked, she stays like any other visitor.
-    expect move_class(term.visited, in_2030(3, 15)).status() == 204
+    expect move_class(given.visited, in_2030(3, 15)).status() == 204
     expect meera.booking_statuses() == ["booked"]
   })
 }
 
 test "a refused move changes nothing" {
-  with_term(term => {
-    (class, day, before) = (term.friday(8), in_2030(3, 9), timetable())
-    expect_conflict(move_class(term.friday(1), day), "started")
+  with_booking(given => {
+    (class, day, before) = (given.school.friday_on(3, 8), in_2030(3, 9), timetable())
+    expect_conflict(move_class(given.school.friday_on(3, 1), day), "started")
     expect_conflict(move_class(class, in_2030(3, 4), "11:00", "13:00"), "started")
     expect_conflict(move_class(class, in_2030(3, 4), "12:00", "13:00"), "started")
-    expect term.divya.parent.put("/classes/{class}/time", new_time(day)).status() == 403
+    expect given.divya.parent.put("/classes/{class}/time", new_time(day)).status() == 403
     expect move_class(class, day, "17:00", "17:00").status() == 400
     too_far = `{"day":"3000-01-01","starts":"17:00","ends":"18:00"}`
     expect teacher().put("/classes/{class}/time", too_far).status() == 400
@@ -203,13 +191,13 @@ test "a refused move changes nothing" {
     cancel(class)
     expect_conflict(move_class(class, day), "class_off")
     expect_conflict(move_class(class, in_2030(3, 3)), "started")
-    expect term.friday(8) == class
+    expect given.school.friday_on(3, 8) == class
   })
 }
 
 test "the database refuses to move a class that has started, even if a handler doesn't" {
-  with_term(term => {
-    class = term.friday(1)
+  with_booking(given => {
+    class = given.school.friday_on(3, 1)
     with db.Pool = db.new_pool(), db.Db = test_db.of_scene() {
       expect db.execute(
         "update class set day = '2030-03-09' where id = {class}"
@@ -219,8 +207,8 @@ test "the database refuses to move a class that has started, even if a handler d
 }
 
 test "a moved class can't overlap another of its group, but may overlap its own old time" {
-  with_term(term => {
-    (class, before) = (term.friday(8), timetable())
+  with_booking(given => {
+    (class, before) = (given.school.friday_on(3, 8), timetable())
     expect_overlap(move_class(class, in_2030(3, 22)), "2030-03-22")
     expect_overlap(move_class(class, in_2030(3, 22), "16:00", "17:01"), "2030-03-22")
     expect timetable() == before
@@ -232,29 +220,30 @@ test "a moved class can't overlap another of its group, but may overlap its own 
 }
 
 test "a class can take the very time of a canceled one, which then can't be reinstated" {
-  with_term(term => {
-    (class, canceled, day) = (term.tuesday(19), term.tuesday(26), in_2030(3, 26))
+  with_booking(given => {
+    (class, canceled, day) =
+      (given.school.tuesday_on(3, 19), given.school.tuesday_on(3, 26), in_2030(3, 26))
     cancel(canceled)
     expect move_class(class, day).status() == 204
-    expect add_term(term.school.tuesday, ["tue"], day, day).int_at("added") == 0
+    expect add_term(given.school.tuesday, ["tue"], day, day).int_at("added") == 0
     expect column(listed_on(day), "status") == ["held", "canceled"]
-    expect term.meera.get("payments").json_at("items.0.covers")
+    expect given.meera.get("payments").json_at("items.0.covers")
       == `["2030-03-05","2030-03-12","2030-03-26","2030-04-02"]`
     expect_overlap(scenes.reinstate(canceled), "2030-03-26")
   })
 }
 
 test "a move is refused if the class would be overfull on its new day" {
-  with_term(term => {
+  with_booking(given => {
     // Priya takes Kavya's place from March 16, and hasn't reported an absence.
-    expect term.kavya.place(in_2030(3, 16), none).status() == 204
-    expect scenes.add_student("Priya").place(in_2030(3, 16), term.school.friday).status() == 204
-    expect move_class(term.visited, in_2030(3, 16)).status() == 409
-    expect term.friday(15) == term.visited
+    expect given.kavya.place(in_2030(3, 16), none).status() == 204
+    expect scenes.add_student("Priya").place(in_2030(3, 16), given.school.friday).status() == 204
+    expect move_class(given.visited, in_2030(3, 16)).status() == 409
+    expect given.school.friday_on(3, 15) == given.visited
 
-    expect set_class_seats(term.visited, 3).status() == 204
-    expect move_class(term.visited, in_2030(3, 16)).status() == 204
-    expect roster(term.visited) == ["Divya", "Priya", "Meera"]
+    expect set_class_seats(given.visited, 3).status() == 204
+    expect move_class(given.visited, in_2030(3, 16)).status() == 204
+    expect roster(given.visited) == ["Divya", "Priya", "Meera"]
   })
 }
 
@@ -270,12 +259,12 @@ type Spoiler =
 
 test "a move hands back a booking that it spoils, with a week if it was in that class" {
   spoiler = each(Spoiler.all)
-  with_term(term => {
-    Term { school, meera, visited, .. } = term
+  with_booking(given => {
+    Booked { school, meera, visited, .. } = given
     saturday = in_2030(3, 16)
     match spoiler {
       :other_level => _ = meera.place(saturday, school.tuesday, school.senior)
-      :own_group => _ = (term.divya.place(saturday, none), meera.place(saturday, school.friday))
+      :own_group => _ = (given.divya.place(saturday, none), meera.place(saturday, school.friday))
       :in_break => _ = meera.take_break(saturday, saturday)
       else => {}
     }
@@ -286,8 +275,8 @@ test "a move hands back a booking that it spoils, with a week if it was in that 
       :other_level | :own_group | :in_break => (visited, saturday, "2030-04-18")
       :before_missed_class => (visited, in_2030(3, 11), "2030-04-18")
       :onto_own_class => (visited, in_2030(3, 19), "2030-04-18")
-      :missed_class_later => (term.tuesday(12), saturday, "2030-04-15")
-      :own_class_onto_it => (term.tuesday(19), in_2030(3, 15), "2030-04-11")
+      :missed_class_later => (school.tuesday_on(3, 12), saturday, "2030-04-15")
+      :own_class_onto_it => (school.tuesday_on(3, 19), in_2030(3, 15), "2030-04-11")
     }
 
     expect move_class(class, day).status() == 204
@@ -302,7 +291,7 @@ test "a visitor whose class is moved past her last day gets a week, and can book
   is_waiting = each(false, true)
   with_pupils(pupils => {
     Pupils { school, meera, kavya, .. } = pupils
-    (makeup, class) = (school.miss(meera, in_2030(3, 12)), pupils.friday(4, 12))
+    (makeup, class) = (school.miss(meera, in_2030(3, 12)), school.friday_on(4, 12))
     _ = close(in_2030(3, 20), in_2030(3, 20))
     expect meera.expiries() == ["2030-04-12"]
     _ = id_of(kavya.report_absence(class))
@@ -330,8 +319,8 @@ test "a visitor whose class is moved past her last day gets a week, and can book
 }
 
 test "the week is from the day that the class last left, whatever happens to the class afterward" {
-  with_term(term => {
-    Term { meera, visited, .. } = term
+  with_booking(given => {
+    Booked { meera, visited, .. } = given
     expect move_class(visited, in_2030(4, 10)).status() == 204
     expect meera.expiries() == ["2030-04-11"]
 
@@ -386,7 +375,7 @@ test "a move leaves a visitor either her seat, or the days that canceling would 
 }
 
 // Books Meera's makeup for missing March 5, which expires on April 4, in a workshop on March 9.
-fn Term.book_workshop(self) -> Int {
+fn Booked.book_workshop(self) -> Int {
   (group, day) = (scenes.add_group(@school.junior), in_2030(3, 9))
   _ = add_term(group, ["sat"], day, day)
   _ = id_of(@meera.book(@school.miss(@meera, in_2030(3, 5)), class_on(group, day)))
@@ -394,47 +383,47 @@ fn Term.book_workshop(self) -> Int {
 }
 
 test "a visitor stays in a class that's moved onto her other makeup, and gets that one back" {
-  with_term(term => {
-    expect move_class(term.book_workshop(), in_2030(3, 15), "17:30", "18:30").status() == 204
-    expect term.meera.booking_statuses() == ["unsuitable", "booked"]
-    expect term.meera.expiries() == ["2030-04-04", "2030-04-11"]
+  with_booking(given => {
+    expect move_class(given.book_workshop(), in_2030(3, 15), "17:30", "18:30").status() == 204
+    expect given.meera.booking_statuses() == ["unsuitable", "booked"]
+    expect given.meera.expiries() == ["2030-04-04", "2030-04-11"]
   })
 }
 
 test "she keeps her other makeup if she can't stay in the moved class anyway" {
-  with_term(term => {
-    expect move_class(term.visited, in_2030(4, 6)).status() == 204
-    expect move_class(term.book_workshop(), in_2030(4, 6)).status() == 204
-    expect term.meera.booking_statuses() == ["booked", "unsuitable"]
-    expect term.meera.expiries() == ["2030-04-11", "2030-04-11"]
+  with_booking(given => {
+    expect move_class(given.visited, in_2030(4, 6)).status() == 204
+    expect move_class(given.book_workshop(), in_2030(4, 6)).status() == 204
+    expect given.meera.booking_statuses() == ["booked", "unsuitable"]
+    expect given.meera.expiries() == ["2030-04-11", "2030-04-11"]
   })
 }
 
 test "she also keeps it if its class has started" {
-  with_term(term => {
-    _ = term.book_workshop()
+  with_booking(given => {
+    _ = given.book_workshop()
     go_to(in_2030(3, 9), 17)
-    expect move_class(term.visited, in_2030(3, 9), "17:30", "18:30").status() == 204
-    expect term.meera.booking_statuses() == ["unsuitable", "used"]
-    expect term.meera.expiries() == ["2030-04-04", "2030-04-18"]
+    expect move_class(given.visited, in_2030(3, 9), "17:30", "18:30").status() == 204
+    expect given.meera.booking_statuses() == ["unsuitable", "used"]
+    expect given.meera.expiries() == ["2030-04-04", "2030-04-18"]
   })
 }
 
 test "moving a class that was called off doesn't change the week that its visitor was given" {
   was_canceled = each(false, true)
-  with_term(term => {
+  with_booking(given => {
     if was_canceled {
-      cancel(term.visited)
-      expect scenes.reinstate(term.visited).status() == 204
+      cancel(given.visited)
+      expect scenes.reinstate(given.visited).status() == 204
     } else {
       _ = close(in_2030(3, 15), in_2030(3, 15))
     }
 
-    expect term.meera.expiries() == ["2030-04-18"]
+    expect given.meera.expiries() == ["2030-04-18"]
     for day in [in_2030(3, 16), in_2030(3, 6), in_2030(5, 1)] {
-      expect move_class(term.visited, day).status() == 204
-      expect term.meera.booking_statuses() == ["class_canceled"]
-      expect term.meera.expiries() == ["2030-04-18"]
+      expect move_class(given.visited, day).status() == 204
+      expect given.meera.booking_statuses() == ["class_canceled"]
+      expect given.meera.expiries() == ["2030-04-18"]
     }
   })
 }
@@ -450,7 +439,7 @@ fn extend_term(pupils: Pupils) -> Int {
 
 test "a term skips the time at which a moved class was first added, until it's deleted" {
   with_pupils(pupils => {
-    (class, saturday) = (pupils.friday(3, 15), in_2030(3, 16))
+    (class, saturday) = (pupils.school.friday_on(3, 15), in_2030(3, 16))
     for day in [saturday, in_2030(3, 17)] { expect move_class(class, day).status() == 204 }
     expect extend_term(pupils) == 4
     expect listed_on(in_2030(3, 15)).int_at("items.size") == 0
@@ -465,19 +454,19 @@ test "a term skips the time at which a moved class was first added, until it's d
 
 test "that time isn't an overlap, and another class can be moved to it" {
   with_pupils(pupils => {
-    class = pupils.friday(3, 15)
+    class = pupils.school.friday_on(3, 15)
     expect move_class(class, in_2030(3, 15), "17:30", "18:30").status() == 204
     expect extend_term(pupils) == 4
     cancel(class)
     expect extend_term(pupils) == 0
-    expect move_class(pupils.friday(3, 22), in_2030(3, 15)).status() == 204
+    expect move_class(pupils.school.friday_on(3, 22), in_2030(3, 15)).status() == 204
   })
 }
 
 test "only that group's terms skip it, and only those with that start" {
   with_pupils(pupils => {
     (school, day) = (pupils.school, in_2030(3, 15))
-    expect move_class(pupils.friday(3, 15), in_2030(3, 16)).status() == 204
+    expect move_class(school.friday_on(3, 15), in_2030(3, 16)).status() == 204
     expect add_term(school.friday, ["fri"], day, day, "17:00", "19:00").int_at("added") == 0
     expect add_term(school.friday, ["fri"], day, day, "17:30", "18:30").int_at("added") == 1
     expect add_term(school.tuesday, ["fri"], day, day).int_at("added") == 1
@@ -515,8 +504,9 @@ test "whatever has become of its classes, sending a term again changes nobody's 
 // ## Races
 
 test "of two classes that are moved to one time at once, one is moved" {
-  with_term(term => {
-    (first, second, day) = (term.tuesday(19), term.tuesday(26), in_2030(3, 20))
+  with_booking(given => {
+    (first, second, day) =
+      (given.school.tuesday_on(3, 19), given.school.tuesday_on(3, 26), in_2030(3, 20))
     replies = simulate(
       only: [],
       () => tasks.all(() => move_class(first, day), () => move_class(second, day)),
@@ -527,8 +517,8 @@ test "of two classes that are moved to one time at once, one is moved" {
 }
 
 test "a makeup that's booked as its class is moved past its expiry doesn't stay booked" {
-  with_term(term => {
-    (kavya, class) = (term.kavya, term.tuesday(19))
+  with_booking(given => {
+    (kavya, class) = (given.kavya, given.school.tuesday_on(3, 19))
     makeup = kavya.get("makeups").int_at("items.0.id")
     (moved, booked) = simulate(
       only: [],

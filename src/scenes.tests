@@ -259,6 +259,15 @@ pub fn add_school_of_2030(friday_seats: Int = 10) -> School {
   school
 }
 
+// These return a junior group's class on a date in 2030.
+pub fn School.tuesday_on(self, month: Int, day: Int) -> Int {
+  class_on(@tuesday, in_2030(month, day))
+}
+
+pub fn School.friday_on(self, month: Int, day: Int) -> Int {
+  class_on(@friday, in_2030(month, day))
+}
+
 // Adds a student to the Tuesday group.
 pub fn School.enroll(self, name: Str, lessons: Int = 8, from: Int = 1) -> Child {
   child = add_student(name)
@@ -289,8 +298,4 @@ pub fn with_pupils(lessons: Int = 12, scene: fn(Pupils)) {
 
     scene(Pupils { school, meera, anu, kavya, divya })
   })
-}
-
-pub fn Pupils.friday(self, month: Int, day: Int) -> Int {
-  class_on(@school.friday, in_2030(month, day))
 }

@@ -9,14 +9,21 @@ with scenarios
 
 data Waiter { child: Child, makeup: Int }
 
-data Term { school: School, meera: Waiter, anu: Waiter, kavya: Child, divya: Child, priya: Child }
+data Waiters {
+  school: School,
+  meera: Waiter,
+  anu: Waiter,
+  kavya: Child,
+  divya: Child,
+  priya: Child,
+}
 
 // Meera, and then Anu, have asked to wait for the full Friday group. Meera's makeup expires on
 // April 11. Anu's does on April 4, unless she misses another day of March.
-fn with_waits(anu_misses: Int = 5, scene: fn(Term)) {
+fn with_waits(anu_misses: Int = 5, scene: fn(Waiters)) {
   with_pupils(pupils => {
     Pupils { school, meera, anu, kavya, divya } = pupils
-    term = Term {
+    given = Waiters {
       school,
       meera: Waiter { child: meera, makeup: school.miss(meera, in_2030(3, 12)) },
       anu: Waiter { child: anu, makeup: school.miss(anu, in_2030(3, anu_misses)) },
@@ -25,16 +32,14 @@ fn with_waits(anu_misses: Int = 5, scene: fn(Term)) {
       priya: add_student("Priya"),
     }
 
-    for waiter in [term.meera, term.anu] { expect term.ask(waiter).status() == 204 }
-    scene(term)
+    for waiter in [given.meera, given.anu] { expect given.ask(waiter).status() == 204 }
+    scene(given)
   })
 }
 
-fn Term.ask(self, waiter: Waiter, notice_hours: Int? = none) -> scenarios.Reply {
+fn Waiters.ask(self, waiter: Waiter, notice_hours: Int? = none) -> scenarios.Reply {
   waiter.child.wait_for(waiter.makeup, [@school.friday], notice_hours)
 }
-
-fn Term.friday(self, month: Int, day: Int) -> Int { class_on(@school.friday, in_2030(month, day)) }
 
 // Returns the day and the status of each of her bookings.
 fn Waiter.bookings(self) -> List<Text> {
@@ -50,34 +55,34 @@ fn Waiter.shown(self, field: Str) -> Text { @child.get("makeups").text_at("items
 fn Waiter.offered_days(self) -> List<Text> { @child.offered_days(@makeup) }
 
 test "the teacher alone sees the list, with the makeup that expires soonest first" {
-  with_waits(term => {
+  with_waits(given => {
     listed = teacher().get("/waiting-list")
     expect column(listed, "name") == ["Anu", "Meera"]
     expect listed.json_at("items.0")
       == `{"student_id":2,"name":"Anu","makeup_id":2,"expires_on":"2030-04-04",`
         + `"group_ids":[2],"notice_hours":24}`
-    expect term.anu.child.parent.get("/waiting-list").status() == 403
+    expect given.anu.child.parent.get("/waiting-list").status() == 403
   })
 }
 
 test "on a tie the older wait is first, and only deleting it loses its place" {
-  with_waits(term => {
-    _ = term.anu.child.take_break(in_2030(3, 20), in_2030(3, 26))
+  with_waits(given => {
+    _ = given.anu.child.take_break(in_2030(3, 20), in_2030(3, 26))
     expect waiting_names() == ["Meera", "Anu"]
-    expect term.ask(term.meera, 48).status() == 204
+    expect given.ask(given.meera, 48).status() == 204
     expect waiting_names() == ["Meera", "Anu"]
 
-    expect term.meera.child.stop_waiting(term.meera.makeup).status() == 204
+    expect given.meera.child.stop_waiting(given.meera.makeup).status() == 204
     expect waiting_names() == ["Anu"]
-    expect term.ask(term.meera).status() == 204
+    expect given.ask(given.meera).status() == 204
     expect waiting_names() == ["Anu", "Meera"]
   })
 }
 
 test "a makeup that expires or is no longer earned is off the list, until that's undone" {
-  with_waits(term => {
-    _ = term.anu.child.take_break(in_2030(3, 20), in_2030(3, 26))
-    meera = term.meera.child
+  with_waits(given => {
+    _ = given.anu.child.take_break(in_2030(3, 20), in_2030(3, 26))
+    meera = given.meera.child
     expect teacher().delete(meera.path("payments/1")).status() == 204
     expect waiting_names() == ["Anu"]
     _ = meera.pay(12)
@@ -91,16 +96,16 @@ test "a makeup that expires or is no longer earned is off the list, until that's
 }
 
 test "an absence gives its seat to the first in line, and a withdrawn booking to the next" {
-  with_waits(term => {
-    Term { meera, anu, kavya, .. } = term
-    absence = id_of(kavya.report_absence(term.friday(3, 15)))
+  with_waits(given => {
+    Waiters { meera, anu, kavya, .. } = given
+    absence = id_of(kavya.report_absence(given.school.friday_on(3, 15)))
     expect anu.bookings() == ["03-15 booked"]
     expect column(anu.child.get("bookings"), "from_wait") == ["true"]
     expect anu.shown("wait") == `{"group_ids":[2],"notice_hours":24}`
     expect waiting_names() == ["Meera"]
     expect meera.offered_days().is_empty()
     expect kavya.parent.delete(kavya.path("absences/{absence}")).status() == 409
-    expect term.ask(anu).text_at("code") == "already_booked"
+    expect given.ask(anu).text_at("code") == "already_booked"
 
     expect anu.child.parent.delete(anu.child.path("bookings/1")).status() == 204
     expect anu.shown("wait") == "null"
@@ -109,62 +114,65 @@ test "an absence gives its seat to the first in line, and a withdrawn booking to
 }
 
 test "a makeup whose class is canceled waits again, by its new date" {
-  with_waits(term => {
-    Term { meera, anu, kavya, divya, .. } = term
-    _ = id_of(kavya.report_absence(term.friday(3, 15)))
-    cancel(term.friday(3, 15))
+  with_waits(given => {
+    Waiters { meera, anu, kavya, divya, .. } = given
+    _ = id_of(kavya.report_absence(given.school.friday_on(3, 15)))
+    cancel(given.school.friday_on(3, 15))
     expect anu.bookings() == ["03-15 class_canceled"]
     expect anu.shown("expires_on") == "2030-04-11"
     expect waiting_names() == ["Meera", "Anu"]
-    expect term.ask(meera, 48).status() == 204
+    expect given.ask(meera, 48).status() == 204
     expect waiting_names() == ["Meera", "Anu"]
 
-    _ = id_of(divya.report_absence(term.friday(3, 22)))
+    _ = id_of(divya.report_absence(given.school.friday_on(3, 22)))
     expect meera.bookings() == ["03-22 booked"]
     expect waiting_names() == ["Anu"]
   })
 }
 
 test "a seat at short notice is only offered, until a wait asks for no more than that" {
-  with_waits(term => {
-    Term { meera, anu, kavya, .. } = term
-    class = term.friday(3, 15)
+  with_waits(given => {
+    Waiters { meera, anu, kavya, .. } = given
+    class = given.school.friday_on(3, 15)
 
     // Requests take time, so this is a second before 18:00. rules/waiting.tests has the instant.
     go_to(in_2030(3, 14), 18)
     scenarios.move_clock(-1s)
     _ = id_of(kavya.report_absence(class))
     for waiter in [meera, anu] { expect waiter.offered_days() == ["2030-03-15"] }
-    expect term.ask(meera, 23).status() == 204
+    expect given.ask(meera, 23).status() == 204
     expect meera.bookings() == ["03-15 booked"]
     expect anu.bookings().is_empty()
   })
 }
 
 test "a makeup that's handed back after it was used has to ask again" {
-  with_waits(term => {
-    Term { meera, anu, kavya, divya, .. } = term
-    _ = id_of(kavya.report_absence(term.friday(3, 15)))
+  with_waits(given => {
+    Waiters { meera, anu, kavya, divya, .. } = given
+    _ = id_of(kavya.report_absence(given.school.friday_on(3, 15)))
     go_to(in_2030(3, 16), 12)
     expect (anu.shown("status"), anu.shown("wait")) == ("used", "null")
-    cancel(term.friday(3, 15))
+    cancel(given.school.friday_on(3, 15))
     expect (anu.shown("status"), anu.shown("wait")) == ("available", "null")
     expect anu.shown("expires_on") == "2030-04-11"
 
-    for child in [kavya, divya] { _ = id_of(child.report_absence(term.friday(3, 22))) }
+    for child in [kavya, divya] {
+      _ = id_of(child.report_absence(given.school.friday_on(3, 22)))
+    }
+
     expect meera.bookings() == ["03-22 booked"]
     expect anu.offered_days() == ["2030-03-22"]
-    expect term.ask(anu).status() == 204
+    expect given.ask(anu).status() == 204
     expect anu.bookings() == ["03-15 class_canceled", "03-22 booked"]
   })
 }
 
 test "a closure that extends a makeup to a free seat books it" {
-  with_waits(term => {
-    Term { meera, anu, kavya, .. } = term
+  with_waits(given => {
+    Waiters { meera, anu, kavya, .. } = given
     expect meera.child.stop_waiting(meera.makeup).status() == 204
     expect meera.child.stop_waiting(meera.makeup).status() == 404
-    _ = id_of(kavya.report_absence(term.friday(4, 5)))
+    _ = id_of(kavya.report_absence(given.school.friday_on(4, 5)))
     expect (meera.bookings() + anu.bookings()).is_empty()
 
     _ = scenes.close(in_2030(3, 20), in_2030(3, 20))
@@ -174,12 +182,12 @@ test "a closure that extends a makeup to a free seat books it" {
 }
 
 test "a makeup that nothing fits holds nobody up, and is booked once something does" {
-  with_waits(term => {
-    Term { school, meera, anu, kavya, divya, .. } = term
+  with_waits(given => {
+    Waiters { school, meera, anu, kavya, divya, .. } = given
     expect anu.child.place(in_2030(3, 15), school.tuesday, school.senior).status() == 204
-    _ = id_of(kavya.report_absence(term.friday(3, 15)))
+    _ = id_of(kavya.report_absence(school.friday_on(3, 15)))
     expect meera.bookings() == ["03-15 booked"]
-    _ = id_of(divya.report_absence(term.friday(3, 22)))
+    _ = id_of(divya.report_absence(school.friday_on(3, 22)))
     expect anu.bookings().is_empty()
 
     expect teacher().delete(anu.child.path("placements/2030-03-15")).status() == 204
@@ -191,9 +199,9 @@ type Chance = payment | class_seats | new_class | reinstated | exams | leaver
 
 test "each other change that leaves a class that fits books it" {
   chance = each(Chance.all)
-  with_waits(term => {
-    Term { school, anu, kavya, .. } = term
-    (class, day) = (term.friday(3, 8), in_2030(3, 8))
+  with_waits(given => {
+    Waiters { school, anu, kavya, .. } = given
+    (class, day) = (school.friday_on(3, 8), in_2030(3, 8))
     match chance {
       :payment => {
         expect teacher().delete(anu.child.path("payments/2")).status() == 204
@@ -221,8 +229,8 @@ test "each other change that leaves a class that fits books it" {
 // ## A group's own students come first
 
 test "a seat that was added for a new student is handed back to her" {
-  with_waits(term => {
-    Term { school, meera, anu, priya, .. } = term
+  with_waits(given => {
+    Waiters { school, meera, anu, priya, .. } = given
     expect set_group_seats(school.friday, 3).status() == 204
     expect anu.bookings() + meera.bookings() == ["03-08 booked", "03-15 booked"]
 
@@ -234,55 +242,55 @@ test "a seat that was added for a new student is handed back to her" {
 }
 
 // Priya joins the Friday group for March 15 alone.
-fn Term.place_priya(self) -> Int {
+fn Waiters.place_priya(self) -> Int {
   expect @priya.place(in_2030(3, 16), none).status() == 204
   @priya.place(in_2030(3, 15), @school.friday).status()
 }
 
 test "the last booking that the list made gives way, and no more than are needed" {
   keeps_wait = each(true, false)
-  with_waits(term => {
-    Term { meera, anu, .. } = term
-    expect set_class_seats(term.friday(3, 15), 4).status() == 204
+  with_waits(given => {
+    Waiters { meera, anu, .. } = given
+    expect set_class_seats(given.school.friday_on(3, 15), 4).status() == 204
     expect anu.bookings() + meera.bookings() == ["03-15 booked", "03-15 booked"]
     if not keeps_wait {
       expect meera.child.stop_waiting(meera.makeup).status() == 204
     }
 
-    expect term.place_priya() == 204
+    expect given.place_priya() == 204
     expect anu.bookings() + meera.bookings() == ["03-15 booked", "03-15 unsuitable"]
   })
 }
 
 test "bookings that were made by hand never give way" {
-  with_waits(term => {
-    (waiters, class) = ([term.anu, term.meera], term.friday(3, 15))
+  with_waits(given => {
+    (waiters, class) = ([given.anu, given.meera], given.school.friday_on(3, 15))
     for waiter in waiters {
       expect waiter.child.stop_waiting(waiter.makeup).status() == 204
     }
 
     expect set_class_seats(class, 4).status() == 204
     for waiter in waiters { _ = id_of(waiter.child.book(waiter.makeup, class)) }
-    expect term.place_priya() == 409
-    expect column(term.meera.child.get("bookings"), "from_wait") == ["false"]
+    expect given.place_priya() == 409
+    expect column(given.meera.child.get("bookings"), "from_wait") == ["false"]
   })
 }
 
 test "a booking that gives way to a deleted placement is booked in the next class that fits" {
-  with_waits(term => {
-    Term { school, meera, anu, kavya, divya, .. } = term
+  with_waits(given => {
+    Waiters { school, meera, anu, kavya, divya, .. } = given
     expect meera.child.stop_waiting(meera.makeup).status() == 204
     _ = (kavya.place(in_2030(3, 9), school.friday), kavya.place(in_2030(3, 8), none))
-    _ = id_of(divya.report_absence(term.friday(3, 22)))
+    _ = id_of(divya.report_absence(school.friday_on(3, 22)))
     expect teacher().delete(kavya.path("placements/2030-03-08")).status() == 204
     expect anu.bookings() == ["03-08 unsuitable", "03-22 booked"]
   })
 }
 
 test "nothing gives way if a class would still be overfull, or to a move" {
-  with_waits(term => {
-    Term { school, anu, priya, .. } = term
-    class = term.friday(3, 8)
+  with_waits(given => {
+    Waiters { school, anu, priya, .. } = given
+    class = school.friday_on(3, 8)
     expect set_class_seats(class, 3).status() == 204
     expect priya.place(in_2030(3, 8), school.friday).status() == 409
     expect set_class_seats(class, 1).status() == 409
@@ -302,19 +310,19 @@ test "nothing gives way if a class would still be overfull, or to a move" {
   })
 }
 
-fn Term.booked(self) -> List<Text> { @meera.bookings() + @anu.bookings() }
+fn Waiters.booked(self) -> List<Text> { @meera.bookings() + @anu.bookings() }
 
 test "the list gives way when the teacher withdraws an absence or lowers a class's seats" {
-  with_waits(anu_misses: 12, term => {
-    Term { meera, anu, kavya, .. } = term
-    class = term.friday(3, 15)
+  with_waits(anu_misses: 12, given => {
+    Waiters { meera, anu, kavya, .. } = given
+    class = given.school.friday_on(3, 15)
     absence = kavya.path("absences/{id_of(kavya.report_absence(class))}")
     expect set_class_seats(class, 3).status() == 204
     expect kavya.parent.delete(absence).status() == 409
-    expect term.booked() == ["03-15 booked", "03-15 booked"]
+    expect given.booked() == ["03-15 booked", "03-15 booked"]
 
     expect teacher().delete(absence).status() == 204
-    expect term.booked() == ["03-15 booked", "03-15 unsuitable"]
+    expect given.booked() == ["03-15 booked", "03-15 unsuitable"]
     expect roster(class) == ["Kavya", "Divya", "Meera"]
 
     expect set_class_seats(class, 1).status() == 409
@@ -327,12 +335,12 @@ test "the list gives way when the teacher withdraws an absence or lowers a class
 }
 
 test "it gives way in each class when a group's seats are lowered" {
-  with_waits(term => {
+  with_waits(given => {
     for seats in [3, 2] {
-      expect set_group_seats(term.school.friday, seats).status() == 204
+      expect set_group_seats(given.school.friday, seats).status() == 204
     }
 
-    expect term.booked() == ["03-15 unsuitable", "03-08 unsuitable"]
+    expect given.booked() == ["03-15 unsuitable", "03-08 unsuitable"]
   })
 }
 
@@ -340,19 +348,22 @@ type Obstacle = nothing | booked_by_hand | visit_started
 
 test "it gives way when the teacher undoes a break, unless a class would still be overfull" {
   (is_declined, obstacle) = (each(true, false), each(Obstacle.all))
-  with_waits(anu_misses: 12, term => {
-    Term { anu, kavya, .. } = term
+  with_waits(anu_misses: 12, given => {
+    Waiters { anu, kavya, .. } = given
     if obstacle is :booked_by_hand { expect anu.child.stop_waiting(anu.makeup).status() == 204 }
     away = scenes.days_off(in_2030(3, 15), in_2030(3, 22))
     id = id_of(teacher().post(kavya.path("breaks"), away))
-    if obstacle is :booked_by_hand { _ = id_of(anu.child.book(anu.makeup, term.friday(3, 22))) }
+    if obstacle is :booked_by_hand {
+      _ = id_of(anu.child.book(anu.makeup, given.school.friday_on(3, 22)))
+    }
+
     if obstacle is :visit_started { go_to(in_2030(3, 16), 12) }
 
     path = kavya.path("breaks/{id}")
     expect kavya.parent.delete(path).status() == 409
     reply = if is_declined { kavya.decide(id, false) } else { teacher().delete(path) }
     expect reply.status() == if obstacle is :nothing { 204 } else { 409 }
-    expect term.booked() == match obstacle {
+    expect given.booked() == match obstacle {
       :nothing => ["03-15 unsuitable", "03-22 unsuitable"]
       :booked_by_hand => ["03-15 booked", "03-22 booked"]
       :visit_started => ["03-15 used", "03-22 booked"]
@@ -361,10 +372,10 @@ test "it gives way when the teacher undoes a break, unless a class would still b
 }
 
 test "a booking that gives way to a withdrawn absence is booked in the next class that fits" {
-  with_waits(term => {
-    Term { meera, anu, kavya, .. } = term
+  with_waits(given => {
+    Waiters { meera, anu, kavya, .. } = given
     expect meera.child.stop_waiting(meera.makeup).status() == 204
-    absences = [15, 22].map(day => id_of(kavya.report_absence(term.friday(3, day))))
+    absences = [15, 22].map(day => id_of(kavya.report_absence(given.school.friday_on(3, day))))
     expect teacher().delete(kavya.path("absences/{absences[0]}")).status() == 204
     expect anu.bookings() == ["03-15 unsuitable", "03-22 booked"]
   })
@@ -374,22 +385,25 @@ type Withdrawal = by_teacher | by_family | after_her_class | booked_by_hand
 
 test "the list's booking of an absence's own makeup doesn't keep her out of a class to come" {
   withdrawal = each(Withdrawal.all)
-  with_waits(term => {
-    Term { meera, anu, kavya, .. } = term
+  with_waits(given => {
+    Waiters { meera, anu, kavya, .. } = given
     if withdrawal is :booked_by_hand { expect anu.child.stop_waiting(anu.makeup).status() == 204 }
-    _ = id_of(kavya.report_absence(term.friday(3, 8)))
-    if withdrawal is :booked_by_hand { _ = id_of(anu.child.book(anu.makeup, term.friday(3, 8))) }
+    _ = id_of(kavya.report_absence(given.school.friday_on(3, 8)))
+    if withdrawal is :booked_by_hand {
+      _ = id_of(anu.child.book(anu.makeup, given.school.friday_on(3, 8)))
+    }
+
     if withdrawal is :after_her_class { go_to(in_2030(3, 5), 17) }
 
     // Meera's makeup is for March 12, so only one for an earlier class can take over that seat.
-    second = term.school.miss(meera.child, in_2030(3, 5))
-    _ = meera.child.wait_for(second, [term.school.friday])
+    second = given.school.miss(meera.child, in_2030(3, 5))
+    _ = meera.child.wait_for(second, [given.school.friday])
 
     sender = if withdrawal is :by_family { anu.child.parent } else { teacher() }
     reply = sender.delete(anu.child.path("absences/{anu.makeup}"))
     if withdrawal is :by_teacher {
       expect reply.status() == 204
-      expect term.booked() == ["03-08 booked"]
+      expect given.booked() == ["03-08 booked"]
       expect anu.child.get("makeups").int_at("items.size") == 0
     } else {
       expect reply.text_at("code") == "already_booked"
@@ -414,12 +428,12 @@ type Mistakes = List<Mistake> where it.size <= 6
 // The request that undoes a mistake.
 data Undoing { method: Text, path: Text, body: Text = "" }
 
-fn Term.regular(self, who: Regular) -> Child {
+fn Waiters.regular(self, who: Regular) -> Child {
   if who is :kavya { @kavya } else { @divya }
 }
 
 // Returns none if it was refused, as a second absence from one class is.
-fn Term.make(self, mistake: Mistake) -> Undoing? {
+fn Waiters.make(self, mistake: Mistake) -> Undoing? {
   friday = in_2030(3, 8)
   match mistake {
     :absence(who, week, does_wait) => {
@@ -451,14 +465,16 @@ test "whatever the list has booked, the teacher can undo each mistake that freed
   mistakes: Mistakes,
   is_last_first: Bool,
 ) {
-  with_waits(term => {
-    var undoings = mistakes.filter_map(mistake => term.make(mistake))
+  with_waits(given => {
+    var undoings = mistakes.filter_map(mistake => given.make(mistake))
     if is_last_first { undoings.reverse() }
     for undoing in undoings {
       expect teacher().call(undoing.method, undoing.path, undoing.body).status() == 204
     }
 
-    for day in [8, 15, 22] { expect roster(term.friday(3, day)) == ["Kavya", "Divya"] }
+    for day in [8, 15, 22] {
+      expect roster(given.school.friday_on(3, day)) == ["Kavya", "Divya"]
+    }
 
     expect waiting_names() == ["Anu", "Meera"]
   })
@@ -470,7 +486,7 @@ test "a corrected payment only keeps her booking if it's entered before the wron
   is_entered_first = each(true, false)
   with_pupils(pupils => {
     Pupils { school, kavya, .. } = pupils
-    class = pupils.friday(3, 15)
+    class = school.friday_on(3, 15)
     meera = Waiter { child: pupils.meera, makeup: school.miss(pupils.meera, in_2030(3, 12)) }
     _ = id_of(kavya.report_absence(class))
     booking = meera.child.path("bookings/{id_of(meera.child.book(meera.makeup, class))}")
@@ -526,7 +542,7 @@ test "a class can be moved back out of a break while that break is declined" {
     Pupils { school, kavya, .. } = pupils
     meera = Waiter { child: pupils.meera, makeup: school.miss(pupils.meera, in_2030(3, 12)) }
     expect meera.child.wait_for(meera.makeup, [school.friday]).status() == 204
-    (class, friday, saturday) = (pupils.friday(3, 15), in_2030(3, 15), in_2030(3, 16))
+    (class, friday, saturday) = (school.friday_on(3, 15), in_2030(3, 15), in_2030(3, 16))
     away = id_of(teacher().post(kavya.path("breaks"), scenes.days_off(saturday, saturday)))
     expect scenes.move_class(class, saturday).status() == 204
     expect scenes.move_class(class, friday).status() == 409
@@ -545,17 +561,17 @@ test "a class can be moved back out of a break while that break is declined" {
 // ## Families at the same time
 
 test "a seat that the teacher restores as a makeup asks for it goes to its own student" {
-  with_waits(term => {
-    Term { meera, anu, kavya, .. } = term
+  with_waits(given => {
+    Waiters { meera, anu, kavya, .. } = given
     for waiter in [meera, anu] {
       expect waiter.child.stop_waiting(waiter.makeup).status() == 204
     }
 
-    class = term.friday(3, 15)
+    class = given.school.friday_on(3, 15)
     absence = kavya.path("absences/{id_of(kavya.report_absence(class))}")
     statuses = simulate(
       only: [],
-      () => tasks.all(() => term.ask(anu).status(), () => teacher().delete(absence).status()),
+      () => tasks.all(() => given.ask(anu).status(), () => teacher().delete(absence).status()),
     )
     expect statuses == (204, 204)
     expect roster(class) == ["Kavya", "Divya"]
@@ -564,16 +580,16 @@ test "a seat that the teacher restores as a makeup asks for it goes to its own s
 }
 
 test "a wait and an absence that arrive at once still find each other" {
-  with_waits(term => {
-    Term { meera, anu, kavya, .. } = term
+  with_waits(given => {
+    Waiters { meera, anu, kavya, .. } = given
     for waiter in [meera, anu] {
       expect waiter.child.stop_waiting(waiter.makeup).status() == 204
     }
 
-    class = term.friday(3, 15)
+    class = given.school.friday_on(3, 15)
     statuses = simulate(
       only: [],
-      () => tasks.all(() => term.ask(anu).status(), () => kavya.report_absence(class).status()),
+      () => tasks.all(() => given.ask(anu).status(), () => kavya.report_absence(class).status()),
     )
     expect statuses == (204, 201)
     expect anu.bookings() == ["03-15 booked"]
@@ -581,11 +597,11 @@ test "a wait and an absence that arrive at once still find each other" {
 }
 
 test "two seats that are freed at once go to the two who are waiting, and not to a third" {
-  with_waits(term => {
-    Term { school, meera, anu, kavya, divya, .. } = term
+  with_waits(given => {
+    Waiters { school, meera, anu, kavya, divya, .. } = given
     uma = school.enroll("Uma", from: in_2030(3, 1))
     makeup = school.miss(uma, in_2030(3, 12))
-    (early, late) = (term.friday(3, 15), term.friday(3, 22))
+    (early, late) = (school.friday_on(3, 15), school.friday_on(3, 22))
     statuses = simulate(
       only: [],
       () => tasks.all(
@@ -602,10 +618,10 @@ test "two seats that are freed at once go to the two who are waiting, and not to
 
 test "a family's replies are the same whoever is given its seat" {
   is_anu_waiting = each(true, false)
-  with_waits(term => {
-    Term { anu, kavya, .. } = term
+  with_waits(given => {
+    Waiters { anu, kavya, .. } = given
     if not is_anu_waiting { expect anu.child.stop_waiting(anu.makeup).status() == 204 }
-    expect kavya.report_absence(term.friday(3, 15)).json_at("") == `{"id":3}`
+    expect kavya.report_absence(given.school.friday_on(3, 15)).json_at("") == `{"id":3}`
     expect waiting_names().has("Meera") == is_anu_waiting
     expect kavya.parent.delete(kavya.path("absences/3")).text_at("error")
       == "That would leave a class with more students than seats."
