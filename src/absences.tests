@@ -13,7 +13,7 @@ test "a late report earns no makeup until the teacher excuses it" {
 
     path = meera.path("absences/{ids[0]}/excuse")
     expect meera.parent.put(path, `{"is_excused":true}`).status() == 403
-    expect teacher().put(path, `{"is_excused":true}`).status() == 204
+    expect meera.excuse(ids[0], true).status() == 204
     cancel(class_on(school.tuesday, 9))
     expect meera.outcomes() == ["earned_makeup", "not_charged", "earned_makeup"]
   })

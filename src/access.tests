@@ -33,7 +33,7 @@ fn set_up_family(name: Str) -> Customer {
   // No class of her own group can fit, so this books nothing.
   first = child.get("makeups").int_at("items.1.id")
   expect child.wait_for(first, [own], 48).status() == 204
-  _ = teacher().put(child.path("absences/{makeups[2]}/excuse"), `{"is_excused":true}`)
+  _ = child.excuse(makeups[2], true)
   _ = set_class_seats(class_on(other, 26), 2)
   expect scenes.move_class(class_on(other, 26), 26, "18:00", "19:00").status() == 204
   _ = teacher().delete("/classes/{class_on(other, 5)}")

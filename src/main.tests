@@ -1,6 +1,7 @@
 // Runs generated steps on both the server and a plain model, and compares what families then see.
 import json
-import server/scenarios { Reply, move_clock }
+import server/scenarios { Reply, TestClient, move_clock }
+import ./actions { Action, Sender, Who }
 import ./model {
   Class, Dancer, DaysOff, Group, Level, Missed, Model, Payment, Place, Slot, Visit, Wait,
   day_minutes, unknown_ids,
@@ -14,12 +15,10 @@ import ./scenes {
 with scenarios
 
 // These ranges are small, so that steps often meet on the same days. A Few also picks from a list.
-type Who = Int where 0 <= it < 2
 type Day = Int where 1 <= it <= 28
 type ClassNumber = Int where 0 <= it < 16
 type Few = Int where 0 <= it <= 7
 type FewSeats = Int where 1 <= it <= 3
-type Sender = family | teacher
 
 // At `class_time`, a class in the usual slot has just started, and one in the late slot hasn't.
 table Hour   | o_clock: Int {
@@ -247,20 +246,41 @@ fn Stage.level_id(self, level: Level) -> Int {
 
 // ## Steps
 
-// A step that would break a rule has to be refused, and change nothing.
 fn Stage.take_step(self, edit model: Model, step: Step) {
-  var next = copy model
-  reply = @send(edit next, step) else {
-    model = next
-    return @serve(edit model)
+  if step is :pass_time(days, hour) { pass_time(edit model, days, hour) }
+  if step.action(model) is some(action) { @try_on_both(edit model, action) }
+  @serve(edit model)
+}
+
+fn pass_time(edit model: Model, days: Few, hour: Hour) {
+  // It's a minute past the hour, so that the time which requests take never matters.
+  later = (model.today() + days) * day_minutes + hour.o_clock * 60 + 1
+  if later <= model.now { return }
+  model.now = later
+  go_to(model.today(), hour.o_clock)
+  move_clock(1m)
+}
+
+// The server has to refuse the action exactly when the model does, and then neither changes.
+fn Stage.try_on_both(self, edit model: Model, action: Action) {
+  reply = @send(action)
+  if action.refusal(model) is some(status) {
+    expect reply.status() == status
+    return
   }
 
+  if action is :add_class(group, day, slot) and model.skips(group, day, slot) {
+    expect reply.int_at("added") == 0
+  }
+
+  var next = copy model
+  action.apply(edit next, @new_id(action, reply))
   if next.day_of_overlap() is some(day) { return scenes.expect_overlap(reply, "{march(day)}") }
 
   next.date_late_hand_backs(model)
   next.hand_back_spoiled_visits()
   next.give_weeks_for_move(model)
-  if step.takes_seats_back() { next.give_way() }
+  if action.takes_seats_back() { next.give_way() }
   if next.breaks_a_rule() {
     expect reply.status() == 409
     return
@@ -268,17 +288,6 @@ fn Stage.take_step(self, edit model: Model, step: Step) {
 
   expect reply.status() is 201 | 204
   model = next
-  @serve(edit model)
-}
-
-fn Step.takes_seats_back(self) -> Bool {
-  match self {
-    :place(_, _, _, _) | :remove_placement(_, _) => true
-    :withdraw_absence(_, _, sender) | :withdraw_break(_, _, sender) => sender is :teacher
-    :decide(_, _, is_agreed) => not is_agreed
-    :set_class_seats(_, _) | :set_group_seats(_, _, _) => true
-    else => false
-  }
 }
 
 // The model does this after every step, even one for which the server has no need to.
@@ -299,276 +308,135 @@ fn Stage.serve(self, edit model: Model) {
   }
 }
 
-// Returns the position that `choice` picks in a list of that size.
-fn pick(choice: Int, size: Int) -> Int? {
-  if size == 0 { none } else { choice % size }
+// ## Picking what a step acts on
+
+// Returns none if the list is empty.
+fn pick<T: Copy>(choice: Few, items: [T]) -> T? {
+  if items.is_empty() { none } else { items[choice % items.size] }
 }
 
-fn refused(reply: Reply, status: Int = 409) -> Reply? {
-  expect reply.status() == status
-  none
-}
-
-// Returns the reply to a change that only an overlap or the database's rules could stop.
-fn Stage.send(self, edit model: Model, step: Step) -> Reply? {
-  match step {
-    :place(who, day, group, level) => {
-      model.dancers[who].placements[day] = Place { group, level: level else group?.level }
-      @children[who].place(
-        day,
-        group.map(each => @group_id(each)),
-        level.map(each => @level_id(each)),
-      )
-    }
-    :remove_placement(who, which) => {
-      days = model.dancers[who].placements.keys()
-      day = days[try pick(which, days.size)]
-      model.dancers[who].placements.swap_remove(day)
-      @delete(:teacher, who, "placements/{march(day)}")
-    }
-    :pay(who, more) => {
-      model.dancers[who].payments.push(Payment {
-        id: @children[who].pay(more + 1),
-        lessons: more + 1,
-      })
-
-      none
-    }
-    :remove_payment(who, which) => {
-      edit payments = model.dancers[who].payments
-      at = try pick(which, payments.size)
-      @delete(:teacher, who, "payments/{payments.remove(at).id}")
-    }
-    :add_class(group, beside, slot) =>
-      @add_class(edit model, group, model.classes[beside].day, slot)
+// Returns none if the step sends no request, since it has nothing to pick or only passes time.
+fn Step.action(self, model: Model) -> Action? {
+  Model { dancers, classes, .. } = model
+  match self {
+    :place(who, day, group, level) => :place(who, day, group, level)
+    :remove_placement(who, which) =>
+      :remove_placement(who, try pick(which, dancers[who].placements.keys()))
+    :pay(who, more) => :pay(who, more + 1)
+    :remove_payment(who, which) => :remove_payment(who, try pick(which, dancers[who].payments))
+    :add_class(group, beside, slot) => :add_class(group, classes[beside].day, slot)
     :add_class_again(number) => {
-      Class { group, day, slot, .. } = model.originals[model.classes[number].id]
-      @add_class(edit model, group, day, slot)
+      Class { group, day, slot, .. } = model.originals[classes[number].id]
+      :add_class(group, day, slot)
     }
-    :remove_class(number) => {
-      id = model.classes[number].id
-      reply = teacher().delete("/classes/{id}")
-      if model.is_named(id) { return refused(reply) }
-      model.classes.remove(number)
-      reply
-    }
-    :move_class(number, day, slot) => move_class(edit model, copy model.classes[number], day, slot)
-    :move_missed_class(who, which, day, slot) => {
-      absences = copy model.dancers[who].absences
-      move_class(edit model, absences[try pick(which, absences.size)].class, day, slot)
-    }
-    :move_visited_class(who, which, beside, slot) => {
-      (visits, day) = (model.dancers[who].visits(), model.classes[beside].day)
-      move_class(edit model, visits[try pick(which, visits.size)].class, day, slot)
-    }
-    :set_canceled(number, is_canceled) => {
-      id = model.classes[number].id
-      if is_canceled { model.canceled.add(id) } else { model.canceled.swap_remove(id) }
-      teacher().call(if is_canceled { "PUT" } else { "DELETE" }, "/classes/{id}/cancellation", "")
-    }
-    :close(first, more) => {
-      reply = teacher().post("/closures", days_off(first, first + more))
-      model.closures.push(DaysOff { id: reply.int_at("id"), first, last: first + more })
-      reply
-    }
-    :reopen => teacher().delete("/closures/{(try model.closures.pop()).id}")
-    :ask_for_break(who, first, more) => {
-      id = @children[who].ask_for_break(first, first + more)
-      model.dancers[who].breaks.push(DaysOff { id, first, last: first + more, is_agreed: false })
-      none
-    }
-    :take_break(who, first, more) => {
-      reply = teacher().post(@children[who].path("breaks"), days_off(first, first + more))
-      model.dancers[who].breaks.push(DaysOff { id: id_of(reply), first, last: first + more })
-      reply
-    }
-    :decide(who, which, is_agreed) => {
-      at = try pick(which, model.dancers[who].breaks.size)
-      model.dancers[who].breaks[at].is_agreed = is_agreed
-      @children[who].decide(model.dancers[who].breaks[at].id, is_agreed)
-    }
-    :withdraw_break(who, which, sender) => @withdraw_break(edit model, who, which, sender)
-    :miss(who, number) => @miss(edit model, who, copy model.classes[number])
-    :miss_own(who, which) => {
-      own = model.own_classes(model.dancers[who])
-      @miss(edit model, who, own[try pick(which, own.size)])
-    }
-    :excuse(who, which, is_excused) => {
-      at = try pick(which, model.dancers[who].absences.size)
-      model.dancers[who].absences[at].is_excused = is_excused
-      path = @children[who].path("absences/{model.dancers[who].absences[at].id}/excuse")
-      teacher().put(path, json.object().put("is_excused", is_excused).finish())
-    }
-    :withdraw_absence(who, which, sender) => @withdraw_absence(edit model, who, which, sender)
-    :book(who, which, number) => {
-      absence = try pick(which, model.dancers[who].absences.size)
-      @book(edit model, who, absence, copy model.classes[number])
-    }
+    :remove_class(number) => :remove_class(classes[number])
+    :move_class(number, day, slot) => move_to(classes[number], day, slot)
+    :move_missed_class(who, which, day, slot) =>
+      move_to(try pick(which, dancers[who].absences)?.class, day, slot)
+    :move_visited_class(who, which, beside, slot) =>
+      move_to(try pick(which, dancers[who].visits())?.class, classes[beside].day, slot)
+    :set_canceled(number, is_canceled) => :set_canceled(classes[number], is_canceled)
+    :close(first, more) => :close(first, first + more)
+    :reopen => :reopen(try model.closures.last())
+    :ask_for_break(who, first, more) => :add_break(who, first, first + more, :family)
+    :take_break(who, first, more) => :add_break(who, first, first + more, :teacher)
+    :decide(who, which, is_agreed) => :decide(who, try pick(which, dancers[who].breaks), is_agreed)
+    :withdraw_break(who, which, sender) =>
+      :withdraw_break(who, try pick(which, dancers[who].breaks), sender)
+    :miss(who, number) => :miss(who, classes[number])
+    :miss_own(who, which) => :miss(who, try pick(which, model.own_classes(dancers[who])))
+    :excuse(who, which, is_excused) =>
+      :excuse(who, try pick(which, dancers[who].absences), is_excused)
+    :withdraw_absence(who, which, sender) =>
+      :withdraw_absence(who, try pick(which, dancers[who].absences), sender)
+    :book(who, which, number) => :book(who, try pick(which, dancers[who].absences), classes[number])
     :book_offer(who, which, offer) => {
-      dancer = copy model.dancers[who]
-      absence = try pick(which, dancer.absences.size)
-      offers = model.offers(dancer, dancer.absences[absence])
-      @book(
-        edit model,
-        who,
-        absence,
-        offers.get(pick(offer, offers.size) else 0) else copy model.classes[offer],
-      )
+      missed = try pick(which, dancers[who].absences)
+      :book(who, missed, pick(offer, model.offers(dancers[who], missed)) else classes[offer])
     }
-    :withdraw_booking(who, which, sender) => @withdraw_booking(edit model, who, which, sender)
+    :withdraw_booking(who, which, sender) =>
+      :withdraw_booking(who, try pick(which, dancers[who].visits()), sender)
     :ask_to_wait(who, which, group, other, notice_days) => {
-      absence = try pick(which, model.dancers[who].absences.size)
-      @ask_to_wait(edit model, who, absence, [group, other else group], 24 * notice_days)
+      missed = try pick(which, dancers[who].absences)
+      :ask_to_wait(who, missed, [group, other else group], 24 * notice_days)
     }
-    :stop_waiting(who, which) => {
-      at = try pick(which, model.dancers[who].absences.size)
-      edit missed = model.dancers[who].absences[at]
-      reply = @children[who].stop_waiting(missed.id)
-      if missed.wait.take() is none { return refused(reply, 404) }
-      reply
+    :stop_waiting(who, which) => :stop_waiting(who, try pick(which, dancers[who].absences))
+    :set_terms(notice_days, makeup_days) => :set_terms(24 * notice_days, makeup_days)
+    :set_class_seats(number, seats) => :set_class_seats(classes[number], seats)
+    :set_group_seats(group, from, seats) => :set_group_seats(group, from, seats)
+    :pass_time(_, _) => none
+  }
+}
+
+fn move_to(class: Class, day: Int, slot: Slot) -> Action {
+  :move_class(class, Class { ..class, day, slot })
+}
+
+// ## Requests
+
+fn Stage.send(self, action: Action) -> Reply {
+  match action {
+    :place(who, day, group, level) => {
+      (group_id, level_id) =
+        (group.map(each => @group_id(each)), level.map(each => @level_id(each)))
+      @children[who].place(day, group_id, level_id)
     }
-    :set_terms(notice_days, makeup_days) => {
-      model.notice_hours = 24 * notice_days
-      model.makeup_days = makeup_days
-      body = json.object().put("notice_hours", model.notice_hours).put("makeup_days", makeup_days)
+    :remove_placement(who, day) => @delete(:teacher, who, "placements/{march(day)}")
+    :pay(who, lessons) => @children[who].send_payment(lessons)
+    :remove_payment(who, payment) => @delete(:teacher, who, "payments/{payment.id}")
+    :add_class(group, day, slot) =>
+      add_term(@group_id(group), scenes.every_day, day, day, slot.starts, slot.ends)
+    :remove_class(class) => teacher().delete("/classes/{class.id}")
+    :move_class(_, to) => scenes.move_class(to.id, to.day, to.slot.starts, to.slot.ends)
+    :set_canceled(class, true) => teacher().put("/classes/{class.id}/cancellation", "")
+    :set_canceled(class, false) => scenes.reinstate(class.id)
+    :close(first, last) => teacher().post("/closures", days_off(first, last))
+    :reopen(closure) => teacher().delete("/closures/{closure.id}")
+    :add_break(who, first, last, sender) =>
+      @client(sender, who).post(@children[who].path("breaks"), days_off(first, last))
+    :decide(who, days, is_agreed) => @children[who].decide(days.id, is_agreed)
+    :withdraw_break(who, days, sender) => @delete(sender, who, "breaks/{days.id}")
+    :miss(who, class) => @children[who].report_absence(class.id)
+    :excuse(who, missed, is_excused) => @children[who].excuse(missed.id, is_excused)
+    :withdraw_absence(who, missed, sender) => @delete(sender, who, "absences/{missed.id}")
+    :book(who, missed, class) => @children[who].book(missed.id, class.id)
+    :withdraw_booking(who, visit, sender) => @delete(sender, who, "bookings/{visit.id}")
+    :ask_to_wait(who, missed, groups, notice_hours) =>
+      @children[who].wait_for(missed.id, groups.map(group => @group_id(group)), notice_hours)
+    :stop_waiting(who, missed) => @children[who].stop_waiting(missed.id)
+    :set_terms(notice_hours, makeup_days) => {
+      body = json.object().put("notice_hours", notice_hours).put("makeup_days", makeup_days)
       teacher().put("/terms", body.finish())
     }
-    :set_class_seats(number, seats) => {
-      id = model.classes[number].id
-      model.class_seats[id] = seats
-      set_class_seats(id, seats)
-    }
-    :set_group_seats(group, from, seats) => {
-      model.set_group_seats(group, from else model.today(), seats)
-      set_group_seats(@group_id(group), seats, from)
-    }
-    :pass_time(days, hour) => {
-      // It's a minute past the hour, so that the time which requests take never matters.
-      later = (model.today() + days) * day_minutes + hour.o_clock * 60 + 1
-      if later <= model.now { return none }
-      model.now = later
-      go_to(model.today(), hour.o_clock)
-      move_clock(1m)
-      none
-    }
+    :set_class_seats(class, seats) => set_class_seats(class.id, seats)
+    :set_group_seats(group, from, seats) => set_group_seats(@group_id(group), seats, from)
   }
 }
 
-fn Stage.add_class(self, edit model: Model, group: Group, day: Int, slot: Slot) -> Reply {
-  reply = add_term(@group_id(group), scenes.every_day, day, day, slot.starts, slot.ends)
-  if model.skips(group, day, slot) {
-    expect reply.int_at("added") == 0
-    return reply
+fn Stage.client(self, sender: Sender, who: Who) -> TestClient {
+  match sender {
+    :family => @children[who].parent
+    :teacher => teacher()
   }
-
-  // If the class was refused it has no id, and the model is about to be thrown away.
-  listed = listed_on(day, @group_id(group))
-  at = column(listed, "starts").find("{slot.starts}:00")
-  id = at.map(found => listed.int_at("items.{found}.id")) else 0
-  model.add_class(Class { id, group, day, slot })
-  reply
-}
-
-fn move_class(edit model: Model, class: Class, day: Int, slot: Slot) -> Reply? {
-  reply = scenes.move_class(class.id, day, slot.starts, slot.ends)
-  moved = Class { ..class, day, slot }
-  if model.has_started(class) or model.has_started(moved) or model.is_off(moved) {
-    return refused(reply)
-  }
-
-  model.move_class(moved)
-  reply
-}
-
-fn Stage.miss(self, edit model: Model, who: Who, class: Class) -> Reply? {
-  reply = @children[who].report_absence(class.id)
-  dancer = model.dancers[who]
-  if not model.lessons(dancer).has(class) or not dancer.has_own_seat(class) {
-    return refused(reply)
-  }
-
-  is_in_time = class.start() - model.now >= model.notice_hours * 60
-  missed = Missed { id: id_of(reply), class, is_in_time, makeup_days: model.makeup_days }
-  model.dancers[who].absences.push(missed)
-  reply
-}
-
-fn Stage.book(self, edit model: Model, who: Who, absence: Int, class: Class) -> Reply? {
-  dancer = model.dancers[who]
-  missed = dancer.absences[absence]
-  reply = @children[who].book(missed.id, class.id)
-  if not model.has_earned(dancer, missed) { return refused(reply, 404) }
-  if not model.offers(dancer, missed).has(class) { return refused(reply) }
-
-  model.dancers[who].absences[absence].visits.push(Visit { id: id_of(reply), class })
-  reply
-}
-
-fn Stage.ask_to_wait(
-  self,
-  edit model: Model,
-  who: Who,
-  absence: Int,
-  groups: List<Group>,
-  notice_hours: Int,
-) -> Reply? {
-  dancer = copy model.dancers[who]
-  missed = dancer.absences[absence]
-  reply = @children[who].wait_for(missed.id, groups.map(group => @group_id(group)), notice_hours)
-  if not model.has_earned(dancer, missed) { return refused(reply, 404) }
-  if model.makeup_status(dancer, missed) != "available" { return refused(reply) }
-
-  turn = missed.wait?.turn else model.take_turn()
-  model.dancers[who].absences[absence].wait = Wait { groups, notice_hours, turn }
-  reply
 }
 
 fn Stage.delete(self, sender: Sender, who: Who, rest: Str) -> Reply {
-  child = @children[who]
-  match sender {
-    :family => child.parent.delete(child.path(rest))
-    :teacher => teacher().delete(child.path(rest))
-  }
+  @client(sender, who).delete(@children[who].path(rest))
 }
 
-fn Stage.withdraw_break(self, edit model: Model, who: Who, which: Few, sender: Sender) -> Reply? {
-  at = try pick(which, model.dancers[who].breaks.size)
-  DaysOff { id, first, is_agreed, .. } = model.dancers[who].breaks[at]
-  reply = @delete(sender, who, "breaks/{id}")
-  if sender is :family and is_agreed and first <= model.today() { return refused(reply) }
-
-  model.dancers[who].breaks.remove(at)
-  reply
-}
-
-fn Stage.withdraw_absence(self, edit model: Model, who: Who, which: Few, sender: Sender) -> Reply? {
-  dancer = model.dancers[who]
-  at = try pick(which, dancer.absences.size)
-  missed = dancer.absences[at]
-  reply = @delete(sender, who, "absences/{missed.id}")
-  if sender is :family and model.has_started(missed.class) { return refused(reply) }
-  restores_seat = sender is :teacher and not model.has_started(missed.class)
-  for visit in missed.visits {
-    gives_way = restores_seat and visit.listed_as is not none
-    if visit.handed_back is none and not gives_way { return refused(reply) }
+// Returns the id of the record that the request added, or 0 if it added none. By now, a class is
+// the only one that may have been skipped or refused.
+fn Stage.new_id(self, action: Action, reply: Reply) -> Int {
+  match action {
+    :pay(_, _) | :close(_, _) | :add_break(_, _, _, _) | :miss(_, _) | :book(_, _, _) =>
+      id_of(reply)
+    :add_class(group, day, slot) => {
+      listed = listed_on(day, @group_id(group))
+      at = column(listed, "starts").find("{slot.starts}:00") else return 0
+      listed.int_at("items.{at}.id")
+    }
+    else => 0
   }
-
-  model.dancers[who].absences.remove(at)
-  reply
-}
-
-fn Stage.withdraw_booking(self, edit model: Model, who: Who, which: Few, sender: Sender) -> Reply? {
-  visits = model.dancers[who].visits()
-  visit = visits[try pick(which, visits.size)]
-  reply = @delete(sender, who, "bookings/{visit.id}")
-  if model.visit_status(model.dancers[who], visit) != "booked" { return refused(reply) }
-
-  for edit missed in model.dancers[who].absences {
-    if missed.visits.has(visit) { missed.wait = none }
-    missed.visits.retain(each => each.id != visit.id)
-  }
-
-  reply
 }
 
 // ## Comparisons

@@ -62,6 +62,14 @@ pub data Dancer {
   absences: List<Missed> = [],
 }
 
+pub fn Dancer.break_by_id(self, id: Int) -> edit DaysOff {
+  @breaks.first_where(each => each.id == id) else panic("it's one of hers")
+}
+
+pub fn Dancer.absence_by_id(self, id: Int) -> edit Missed {
+  @absences.first_where(each => each.id == id) else panic("it's one of hers")
+}
+
 pub data Model {
   now: Int,
   dancers: List<Dancer>,

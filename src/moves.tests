@@ -137,8 +137,7 @@ test "an absence stays late when its class is moved later" {
     expect move_class(class, in_2030(3, 24)).status() == 204
     expect given.divya.outcomes() == ["reported_late"]
 
-    path = given.divya.path("absences/{absence}/excuse")
-    expect teacher().put(path, `{"is_excused":true}`).status() == 204
+    expect given.divya.excuse(absence, true).status() == 204
     expect given.divya.expiries() == ["2030-04-23"]
   })
 }

@@ -74,10 +74,9 @@ test "taking back an excuse hands back its booking" {
     meera = school.enroll("Meera")
     go_to(9, 9)
     makeup = school.miss(meera, 9)
-    path = meera.path("absences/{makeup}/excuse")
-    expect teacher().put(path, `{"is_excused":true}`).status() == 204
+    expect meera.excuse(makeup, true).status() == 204
     _ = id_of(meera.book(makeup, class_on(school.friday, 12)))
-    expect teacher().put(path, `{"is_excused":false}`).status() == 204
+    expect meera.excuse(makeup, false).status() == 204
     expect meera.booking_statuses() == ["unsuitable"]
   })
 }

@@ -184,13 +184,20 @@ pub fn Child.take_break(self, first: Int, last: Int) -> Int {
   request
 }
 
-pub fn Child.pay(self, lessons: Int) -> Int {
+pub fn Child.send_payment(self, lessons: Int) -> Reply {
   body = json.object().put("lessons", lessons).put("rupees", 300 * lessons)
-  id_of(teacher().post(@path("payments"), body.finish()))
+  teacher().post(@path("payments"), body.finish())
 }
+
+pub fn Child.pay(self, lessons: Int) -> Int { id_of(@send_payment(lessons)) }
 
 pub fn Child.report_absence(self, class: Int) -> Reply {
   @parent.post(@path("absences"), json.object().put("class_id", class).finish())
+}
+
+pub fn Child.excuse(self, absence: Int, is_excused: Bool) -> Reply {
+  body = json.object().put("is_excused", is_excused).finish()
+  teacher().put(@path("absences/{absence}/excuse"), body)
 }
 
 pub fn Child.offered_days(self, makeup: Int) -> List<Text> {
