@@ -72,9 +72,9 @@ fn may_withdraw(model: Model, missed: Missed, sender: Sender) -> Bool {
 // Makes the change, but not what follows from it. If it adds a record, that gets `new_id`.
 pub fn Action.apply(self, edit model: Model, new_id: Int) {
   match self {
-    :place(who, day, group, level) => model.dancers[who].placements[day] = Place {
-      group,
-      level: level else group?.level,
+    :place(who, day, group, level) => {
+      place = Place { group, level: level else group?.level }
+      model.dancers[who].placements[day] = place
     }
     :remove_placement(who, day) => _ = model.dancers[who].placements.swap_remove(day)
     :pay(who, lessons) => model.dancers[who].payments.push(Payment { id: new_id, lessons })

@@ -13,8 +13,8 @@ import ./records
 import ./refusals
 import ./rules/calendar
 import ./rules/history { Progress }
-import ./rules/makeups { Makeup, MakeupStatus }
-import ./rules/offers { Opening, Refusal }
+import ./rules/makeups { MakeupStatus }
+import ./rules/offers { Opening }
 import ./rules/waiting { Choices }
 import ./waiting_list
 import ./waits

@@ -1,7 +1,7 @@
 import error
 import tasks
 import server/db
-import server/scenarios { Reply }
+import server/scenarios
 import server/test_db
 import ./rules/samples { march }
 import ./scenes {

@@ -1,11 +1,9 @@
 // Runs generated steps on both the server and a plain model, and compares what families then see.
+// A step picks an `Action` from the model as it stands, and that's tried on both.
 import json
 import server/scenarios { Reply, TestClient, move_clock }
 import ./actions { Action, Sender, Who }
-import ./model {
-  Class, Dancer, DaysOff, Group, Level, Missed, Model, Payment, Place, Slot, Visit, Wait,
-  day_minutes, unknown_ids,
-}
+import ./model { Class, Dancer, Group, Level, Missed, Model, Slot, Wait, day_minutes, unknown_ids }
 import ./rules/samples { march }
 import ./scenes {
   Child, School, add_school, add_term, column, days_off, go_to, id_of, listed_on, roster,

@@ -2,7 +2,7 @@
 import error
 import tasks
 import server/db
-import server/scenarios { Reply }
+import server/scenarios
 import server/test_db
 import ./model { Slot }
 import ./scenes {
