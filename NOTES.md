@@ -18,67 +18,54 @@
 
 ## Other rules
 Lessons and payments
-- A student is charged for each class of her group that's held outside her agreed breaks, whether or not she comes. A lesson counts as used when its class starts.
-- Payments are spent in the order that they were recorded, on the oldest unpaid classes first, whatever their `paid_on`.
-- A block of lessons doesn't lapse by date. It lasts until its last lesson is used, so an interruption puts off the renewal date.
+- A student is charged for a class whether or not she comes. A lesson counts as used when its class starts.
+- Payments are spent in the order that they were recorded, on the oldest unpaid classes first, whatever their `paid_on`. A block of lessons doesn't lapse by date.
 - The renewal date is in the past if lessons are owed, and is null if the timetable ends before her lessons do.
 - A placement lasts until her next one. Its level is the group's, unless the teacher gives another. With no group she isn't charged, and with no level she's offered no makeups.
-- A group's level never changes. A class can't be deleted while an absence or a booking names it, even one that the waiting list made. The teacher can move or cancel it.
 
 Classes
-- A request that would add a class overlapping one of the same group gets 409 `overlap`, which names the earliest such day, and adds nothing. One class may start when another ends, and different groups may overlap.
-- A class with the same day and start as one that the group has, even a canceled one, is skipped and isn't an overlap. So is one with the day and start that any of its classes was first added with, though a class can still be moved to that time.
-- A canceled class blocks nothing, but reinstating it gets the same 409 if it would overlap. A class in a closure still blocks.
-- Overlapping classes that are already saved stay, are both charged, and block no other change.
+- A group's level never changes. A class can't be deleted while an absence or a booking names it, even one that the waiting list made.
+- Adding, moving or reinstating a class so that it would overlap another of its group gets 409 `overlap`, which names the earliest such day, and changes nothing. A class in a closure counts, but a day that a term skips doesn't. A term skips a canceled class's day and start too.
+- One class may start when another ends, and different groups may overlap. A class can be moved to the very time of a canceled one, or to a time that another has left.
 
 Moving a class
-- A moved class keeps its id, group, level, seats, absences and visitors. It's charged as a class of its new day, and a makeup for missing it counts its days from there. A move pauses no makeup, except as below.
+- A moved class keeps its id, group, level and seats. It's charged as a class of its new day, and is held if it has left a closure. A makeup for missing it counts its days from the new day, and isn't earned while that makes the class unpaid.
 - After 400 and 404, a move gets 409 `started` if the class has started or its new start isn't in the future, and then `class_off` if it's canceled or its new day is in a closure. Otherwise, sending the day and times that it has gets 204.
-- A move gets 409 `overlap` if the class would overlap another of its group, and 409 if it would have more students than seats on its new day. It can take the very day and start of a canceled class.
-- A class that's moved out of a closure is held. Bookings that the closure handed back stay handed back.
-- A move hands back, as `unsuitable`, any booking that it spoils, in that class or another. If a visitor's only trouble is that it now overlaps another of her makeups that's to come, she stays in the moved class and gets the other back.
-- A visitor can't stay if her makeup has expired by the new day, she's at another level, in that group or on a break then, or the class overlaps her own or is no longer after the one that she missed.
-- If a move hands back a booking in the moved class, its makeup gains the week that starts on the day that the class left. The hand-back is decided without that week, so the class may then be offered to her, or booked by the list. The week stays whatever happens to the class afterward.
-- A visitor who stays gets no week. Nor does a booking in another class, or one that was already handed back.
-- A booking that the list made stays, even if the move leaves less warning than its wait asked for.
+- A move can spoil a booking in that class or in another. If a visitor's only trouble is that it now overlaps another of her makeups that's to come, she stays in the moved class and gets the other back. A booking that the list made stays, even if the move leaves less warning than its wait asked for.
 
 Breaks and absences
-- A break only counts while it's agreed. One that the teacher enters is agreed at once, and she can change her answer later.
-- A family can withdraw an agreed break before its first day, and an absence before its class starts. The teacher can do either at any time. An absence can't be withdrawn if its makeup is booked or has ever been used, even if it was handed back afterward, so the family keeps the makeup of a mistaken absence until it expires. Bookings that were handed back before their class are deleted with it.
-- The exception is a booking that the list made. Until the missed class starts, the teacher can withdraw the absence, and that booking is deleted with it.
-- An absence earns a makeup if it's reported 24 hours before the class, or the teacher excuses it. A makeup lasts 30 days. The teacher can change both numbers, and an absence keeps those that stood when it was reported. Its notice goes by the start that its class had then, so a move leaves it in time, or late, as it was.
-- An absence from an unpaid class earns its makeup once the class is paid for. If its class is later canceled, closed or put in a break, she gets the lesson back in place of the makeup.
+- A break only counts while it's agreed. One that the teacher enters is agreed at once, and she can change her answer later. A family can withdraw an agreed break before its first day, and the teacher at any time.
+- An absence is in time if it's reported 24 hours before the start that its class has then, and its makeup lasts 30 days. The teacher can change both numbers, and an absence keeps those that stood when it was reported.
+- An absence from an unpaid class earns its makeup once the class is paid for, even if that makeup has expired by then. If its class is later canceled, closed or put in a break, she gets the lesson back in place of the makeup.
+- A family can withdraw an absence before its class starts, and the teacher at any time, and its bookings are deleted with it. That's refused if its makeup is booked or has ever been used, even if it was handed back afterward. But until the missed class starts, a booking that the list made doesn't stop the teacher.
 
-Makeups
-- A makeup's days are counted from the day after the missed class, and it can be used through its last day. A pause that begins after that doesn't revive it.
-- A canceled class of her own extends a makeup by its one day. If the class that a makeup was booked in is canceled or closed, that makeup is extended by the week that starts on its day, so that a weekly class comes round again. That week stays where it is if the class is moved afterward.
-- It's for a class that starts after the missed one, and doesn't overlap her own class or another of her makeups.
-- It's used when its class starts, whether or not she comes. Until then the booking can be withdrawn.
-- If a change spoils a booking for a class that's to come, the makeup is handed back, and undoing the change doesn't book it again, unless it's waiting and that class fits.
-- A used makeup is only handed back if its class is afterward canceled, closed or put in an agreed break, or if she's placed in its group from that day or earlier, so that it's charged as a lesson. Undoing that makes it used again, and hands back any booking that has been made with it since. The student keeps her seat in the first class meanwhile.
-- The days from that class's day through the day of the hand-back, in Chennai, don't count against that makeup. That's the day on which the visit last went from used to handed back, whatever other reasons come and go. If the visit counts again, those days go too.
-- So it comes back with the days that it had on the morning of that class. Whichever pauses are removed, then or later, it lasts at least through the first day after the hand-back that isn't paused for it. That holds for each hand-back with a recorded day, until its visit counts again.
-- A visit that was already handed back before those days were recorded gets no days for that hand-back. Nor does a booking that's handed back before its class starts.
-- If the makeup has been used again, undoing the change that handed it back gets 409, since one makeup would have given two classes. To go ahead, the teacher first enters a break for that student over one of the two days.
+How long a makeup lasts
+- Its days are counted from the day after the missed class, and it can be used through its last day. A pause that begins after that doesn't revive it. A canceled class of her own pauses it for its one day.
+- It's paused for a week if the class that it's booked or used in is canceled or closed, or if moving that class hands the booking back. The week starts on the day that the class was called off for or moved from, and stays there if the class is moved afterward. A week from a move stays whatever happens to the class, and a move pauses no other makeup.
+- A move's hand-back is decided without that week, so the class may then be offered to her, or booked by the list.
+- The day of a used makeup's hand-back, in rule 3, is the one in Chennai on which the visit last went from used to handed back, whatever other reasons come and go. Whichever pauses are removed, then or later, the makeup lasts at least through the first day after each such hand-back that isn't paused for it. It loses both that and the days of rule 3 if the visit counts again. A booking that's handed back before its class starts gets neither.
+
+Booking and handing back
+- A class suits a makeup if it meets rule 4, is being held outside her breaks, starts after the missed one, and neither is nor overlaps a class of her own that's being held or another of her makeups.
+- A booking can be withdrawn until its class starts, unless it has been handed back.
+- If a change spoils a booking for a class that's to come, it becomes `class_canceled` if the class is canceled or closed, and otherwise `unsuitable`. Undoing the change doesn't book it again, unless the makeup is waiting and that class fits.
+- A used makeup is only handed back if its class is afterward canceled, closed or put in an agreed break, or if she's placed in its group from that day or earlier. She keeps her seat in that class meanwhile.
+- Undoing that makes it used again, and hands back any booking that has been made with it since. If that one has been used too, undoing gets 409. To go ahead, the teacher first enters a break for that student over one of the two days.
 - If a backdated change means that a used makeup was never earned, the family keeps the class that it had, and isn't charged for it.
 
 Waiting for a seat
 - Only an `available` makeup can be given a wait. Sending it again replaces both the groups and the notice, and keeps her place.
-- A makeup is waiting while it has a wait and is `available`. A class fits it if it's among its offers, belongs to one of the wait's groups, and starts at least the wait's `notice_hours` from now.
-- Any change that leaves a waiting makeup with a class that fits books it before the reply, after handing back the bookings that it spoils.
+- A makeup is waiting while it has a wait and is `available`, and a class fits it if it meets rule 10. Any change that leaves it with a class that fits books it before the reply.
 - The makeup that expires soonest, as the change leaves it, goes first, and on a tie the wait that began first. Each takes the earliest class that fits, and then the lowest id. One that nothing fits holds nobody up.
-- A wait ends when it's deleted, when its absence or any booking of its makeup is withdrawn, or when the makeup is used. A late hand-back doesn't restore it. Deleting it leaves any booking.
-- Otherwise it stays, and keeps its age while its makeup is booked, expired or no longer earned. It can be deleted in any of those states.
-- The list gives way when the teacher sets or deletes a placement, withdraws an absence, withdraws or declines a break, or lowers a group's or a class's seats. If that would overfill a class that hasn't started, the bookings that the list made there are handed back as `unsuitable`, the last made first, and only as many as needed. That includes one whose wait has been deleted. If any class would still be overfull, it's 409 and nothing changes.
-- Bookings made by hand never give way. No other change takes a seat back, so neither a move nor a family's own withdrawal does.
+- A wait ends when it's deleted, when its absence or any booking of its makeup is withdrawn, or when the makeup is used. A late hand-back doesn't restore it. Otherwise it stays, and keeps its age while its makeup is booked, expired or no longer earned. It can be deleted in any of those states, which leaves any booking.
 
 Seats
-- A student only takes one seat in a class, even if she visited it and was then placed in its group.
-- An absence or an agreed break frees a seat for a makeup. Any change that would overfill a class, past or future, gets 409, even if it only withdraws that absence, unless the list's bookings give way to it. The teacher can add seats.
+- An absence or an agreed break frees a seat for a makeup. A student only takes one seat in a class, even if she visited it and was then placed in its group.
+- A change that would overfill a class, past or future, gets 409 and changes nothing, unless the list's bookings can make room. They only give way when the teacher sets or deletes a placement, withdraws an absence, withdraws or declines a break, or lowers seats, and so not to a move or to a family's own withdrawal. In each class that hasn't started, they're handed back as `unsuitable`, the last made first, and only as many as needed. That includes one whose wait has been deleted, but never a booking that was made by hand.
 - A group's new seat count applies to every class that's added afterward, even one on a day before its `from`.
 
 Limits
 - Days are in the years 2000 to 2999. One request adds up to three years of classes.
-- A payment buys up to 1,000 lessons, for up to 100,000,000 rupees. A class has up to 1,000 seats. Notice is up to 30 days, and a makeup lasts up to 366.
+- A payment buys 1 to 1,000 lessons, for 0 to 100,000,000 rupees. A class has up to 1,000 seats. Notice is up to 30 days, and a makeup lasts up to 366.
 - A wait names 1 to 50 different groups, and asks for up to 720 hours of notice.
-- A student can have 50 requests for breaks waiting. A family can make 200 changes an hour, on each copy of the server.
+- A student can have 50 unanswered requests for breaks. A family can make 200 changes an hour, on each copy of the server.
